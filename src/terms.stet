@@ -1,0 +1,117 @@
+// Finds confidential terms in a file's bytes or in a path.
+import unicode
+
+// A confidential term, with the forms that are searched for.
+pub type Term { pub readonly text: Text, folded: Text, loose: Text }
+  claim @folded == unicode.fold_full(@text)
+
+// Returns none if the text has nothing visible in it.
+pub fn Term.of(text: Str) -> Term? {
+  claim if result is some(term) { term.text == text }
+
+  loose = loosen(text)
+  if loose.is_blank() { return none }
+  Term { text, folded: unicode.fold_full(text), loose }
+}
+
+// The first place where a term was found.
+pub data Sighting { term: Text, line: Int }
+
+// This is the promise that's proved. The search also tries other encodings and spellings.
+pub spec fn is_free_of(bytes: [u8], terms: [Term]) -> Bool {
+  every term in terms {
+    not unicode.fold_full(bytes.utf8_lossy()).contains(unicode.fold_full(term.text))
+  }
+}
+
+// Returns a sighting for each of the terms that the bytes hold, even inside a longer word.
+pub fn find(bytes: [u8], terms: [Term]) -> List<Sighting> {
+  claim if result.is_empty() { is_free_of(bytes, terms) }
+
+  folded = unicode.fold_full(bytes.utf8_lossy())
+  others = other_readings(bytes)
+  var sightings = List<Sighting>()
+  for at, term in terms {
+    invariant if sightings.is_empty() { is_free_of(bytes, terms[..at]) }
+
+    if (line_of(folded, term.folded) else loose_line_of(folded, others, term)) is some(line) {
+      sightings.push(Sighting { term: term.text, line })
+    }
+  }
+
+  sightings
+}
+
+fn line_of(text: Str, part: Str) -> Int? {
+  claim (result is none) == not text.contains(part)
+
+  at = try text.bytes.find_bytes(part.bytes)
+  1 + text.bytes[..at].count(byte => byte == '\n')
+}
+
+fn loose_line_of(folded: Str, others: [Text], term: Term) -> Int? {
+  if term.loose != term.folded and line_of(folded, term.loose) is some(line) { return line }
+  for reading in others {
+    if line_of(reading, term.loose) is some(line) { return line }
+  }
+
+  none
+}
+
+// Returns true for UTF-8 with no zero bytes. Anything else may hide a term from the search.
+pub fn is_text(bytes: [u8]) -> Bool { bytes.utf8() is not none and not bytes.has(0) }
+
+// The loosened texts that the bytes could stand for. Nothing says what a file's encoding is, so
+// this tries each likely one, and UTF-16 from both an even and an odd offset.
+fn other_readings(bytes: [u8]) -> List<Text> {
+  var readings = List<Text>()
+  if not bytes.is_ascii() { readings.push(loosen(bytes.utf8_lossy())) }
+  if is_text(bytes) { return readings }
+
+  readings.push(loosen(from_latin1(bytes)))
+  for offset in 0..2 {
+    readings.push(loosen(from_utf16(bytes, offset, is_big_endian: false)))
+    readings.push(loosen(from_utf16(bytes, offset, is_big_endian: true)))
+  }
+
+  readings
+}
+
+// Drops what a reader wouldn't count as a different spelling: case, the way that an accent is
+// stored, full-width forms and invisible characters. Turkish pairs I with ı and İ with i, so all
+// four become i.
+fn loosen(text: Str) -> Text {
+  var visible = ""
+  for char in unicode.fold_full(unicode.nfkd(text)).chars {
+    if not unicode.is_default_ignorable(char) { visible.push_char(char) }
+  }
+
+  visible.replace("ı", "i").replace("i\u{307}", "i")
+}
+
+// Leaves out zero bytes, so that this also reads Western text in UTF-32.
+fn from_latin1(bytes: [u8]) -> Text {
+  var text = ""
+  for byte in bytes {
+    if byte != 0 { text.push_char(Char(byte)) }
+  }
+
+  text
+}
+
+fn from_utf16(bytes: [u8], offset: Size, is_big_endian: Bool) -> Text {
+  var text = "", previous: u32 = 0
+  for at in offset..bytes.size by 2 {
+    unit: u32 = (if is_big_endian { bytes.be16(at) } else { bytes.le16(at) }) else break
+    if previous is 0xd800..=0xdbff and unit is 0xdc00..=0xdfff {
+      code = 0x10000 + (previous - 0xd800) * 0x400 + (unit - 0xdc00)
+      text.push_char(Char.of(code) else panic("a surrogate pair is a character"))
+    } else if Char.of(unit) is some(char) {
+      text.push_char(char)
+    }
+
+    previous = unit
+  }
+
+  text
+}

@@ -1,0 +1,45 @@
+fn term(text: Str) -> Term { Term.of(text) else panic("the term is blank") }
+
+fn holds(bytes: [u8], text: Str) -> Bool { not find(bytes, [term(text)]).is_empty() }
+
+test "a term is found in any letter case, and inside a word" {
+  expect holds(each("acme", "ACME", "int getAcMeId();", "\u{212a}ACME_H"), each("Acme", "aCME"))
+  expect holds("ÖSTERBANK", "Österbank")
+  expect holds("STRASSE", "Straße") and holds("straße", "STRASSE")
+  expect holds("ΟΔΟΣ", "οδος") and holds("οδοσ", "οδος")
+  expect holds("IŞIK", "Işık") and holds("ışık", "IŞIK") and holds("ipek", "İPEK")
+}
+
+test "other words aren't taken for a term" {
+  expect not holds(each("", "acm", "ac me", "ac\nme", "äcme"), "Acme")
+  expect not holds("market", "Mär")
+}
+
+test "a term is found however its letters are stored" {
+  expect holds("Mu\u{308}ller", "MÜLLER") and holds("Müller", "MU\u{308}LLER")
+  expect holds(each("ＡＣＭＥ", "ac\u{ad}me", "ac\u{200b}me"), "acme")
+  expect holds("acme", "ac\u{200b}me")
+}
+
+test "a term is found in Latin-1, in UTF-16 and among binary data" {
+  expect holds(['M', 0xdc, 'L', 'L', 'E', 'R'], "müller")
+  expect holds([0xff, 0xfe, 'A', 0, 'c', 0, 'm', 0, 'e', 0], "acme")
+  expect holds([0xff, 0xfe, 0x14, 0x04, 0x10, 0x04], "да")
+  expect holds([0xff, 0x04, 0x14, 0x04, 0x10], "да")
+  expect holds([0xd8, 0x01, 0xdc, 0x00], "\u{10428}")
+  expect holds([0xe2, 'A', 'C', 'M', 'E', 0x80, 0], "acme")
+}
+
+test "each term is reported once, with its first line" {
+  expect find("a\nGlobex ß\nacme globex", [term("Acme"), term("Initech"), term("globex")])
+    == [Sighting { term: "Acme", line: 3 }, Sighting { term: "globex", line: 2 }]
+}
+
+expect Term.of(each("", " ", "\u{200b}")) is none
+
+test "no bytes around a term hide it" (before: List<u8>, text: Text, after: List<u8>) {
+  if Term.of(text) is none { return }
+  for spelling in [copy text, unicode.upper(text), unicode.lower(text)] {
+    expect holds(concat([before, " {spelling} ", after]), text)
+  }
+}
