@@ -1,0 +1,110 @@
+// What the consultancy supplies in its rules file, and the questions that those rules answer.
+import unicode
+import ./patterns { Pattern }
+import ./places
+import ./terms { Term }
+import ./words { Word }
+
+pub data Ownership { owner: Text, pattern: Pattern }
+
+pub data Policy {
+  ownerships: List<Ownership> = [],
+  permitted: List<Text> = [],  // the owners whose files may leave
+  terms: List<Term> = [],
+  wanted: List<Pattern> = [],
+  public: List<Pattern> = [],  // the includes that the open project supplies
+  search_folders: List<Text> = [],
+}
+
+// Returns the position of the rule that says who owns a file, which is the last one to cover it.
+fn Policy.deciding_rule(self, path: Str) -> Int? {
+  @ownerships.find_last_where(rule => rule.pattern.covers(path))
+}
+
+pub fn Policy.owner_of(self, path: Str) -> Text? { @ownerships[try @deciding_rule(path)].owner }
+
+pub fn Policy.wants(self, path: Str) -> Bool { @wanted.any(pattern => pattern.covers(path)) }
+
+pub fn Policy.declares_public(self, include: Str) -> Bool {
+  not places.has_parent_step(include) and @public.any(pattern => pattern.matches(include))
+}
+
+pub data BadRule { line: Int, message: Text }
+
+table Keyword | word: Str | operands: Str     | least: Int {
+  owner       | "owner"   | "NAME PATTERN..." | 2
+  permit      | "permit"  | "NAME..."         | 1
+  term        | "term"    | "TERM..."         | 1
+  share       | "share"   | "PATTERN..."      | 1
+  public      | "public"  | "INCLUDE..."      | 1
+  search      | "search"  | "FOLDER..."       | 1
+}
+
+pub fn parse(text: Str) -> Policy {
+  var policy = Policy {}
+  for index, source in text.trim_prefix("\u{feff}")
+      .replace("\r\n", "\n")
+      .split_in(line_ends)
+      .list() {
+    line = index + 1
+    all_words = words.split(source) catch _ {
+      fail BadRule { line, message: "double quotes have to go around a whole word" }
+    }
+
+    first = all_words.first() else continue
+    keyword = Keyword.all.first_where(each => each.word == first.text) else {
+      known = Keyword.all.map(each => each.word).join(", ")
+      fail BadRule { line, message: "'{first.text}' isn't one of the rules: {known}" }
+    }
+
+    operands = all_words[1..]
+    if operands.size < keyword.least {
+      fail BadRule { line, message: "expected {keyword.word} {keyword.operands}" }
+    }
+
+    policy.add(keyword, operands, line)
+  }
+
+  policy
+}
+
+const line_ends = ascii_set("\r\n")
+
+fn Policy.add(edit self, keyword: Keyword, operands: [Word], line: Int) {
+  match keyword {
+    :owner => for word in operands[1..] {
+      pattern = Pattern.of(word.text, line) else fail bad_pattern(word, line)
+      @ownerships.push(Ownership { owner: operands[0].text, pattern })
+    }
+    :permit => for word in operands { @permitted.push(word.text) }
+    :term => for word in operands { @terms.push(parse_term(word, line)) }
+    :share => for word in operands {
+      @wanted.push(Pattern.of(word.text, line) else fail bad_pattern(word, line))
+    }
+    :public => for word in operands {
+      @public.push(Pattern.from_top(word.text, line) else fail bad_pattern(word, line))
+    }
+    :search => for word in operands { @search_folders.push(parse_place(word, line)) }
+  }
+}
+
+fn bad_pattern(word: Word, line: Int) -> BadRule {
+  BadRule { line, message: "'{word.text}' isn't a valid pattern" }
+}
+
+// Stray punctuation, as in `term Acme, 'Globex'`, would become part of a term and let the real name
+// through. So it's only accepted in quotes.
+fn parse_term(word: Word, line: Int) -> Term {
+  bare = unicode.trim_where(word.text, unicode.is_punctuation_or_symbol)
+  if not word.is_quoted and (bare != word.text or word.text.has(',') or word.text.has(';')) {
+    message = "remove the punctuation from {word.text}, or put the term in double quotes"
+    fail BadRule { line, message }
+  }
+
+  Term.of(word.text) else fail BadRule { line, message: "a term can't be blank" }
+}
+
+fn parse_place(word: Word, line: Int) -> Text {
+  places.follow("", word.text)
+    else fail BadRule { line, message: "'{word.text}' has to be a relative path inside the tree" }
+}

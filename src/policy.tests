@@ -1,0 +1,37 @@
+test "the last rule that covers a file says who owns it" {
+  policy = parse("owner us src docs\nowner client src/billing *.pem\nowner us src/billing/money.h")
+  expect policy.owner_of(each("src/a.c", "docs/x/y.md", "src/billing/money.h")) == "us"
+  expect policy.owner_of(each("src/billing/a.c", "src/x/key.pem")) == "client"
+  expect policy.owner_of("tools/a.c") is none
+}
+
+test "a public name is matched whole" {
+  policy = parse("public stdio.h sys/*.h boost/**")
+  expect policy.declares_public(each("stdio.h", "sys/types.h", "boost/a/b.hpp"))
+  expect not policy.declares_public(
+    each("client/stdio.h", "sys/a/b.h", "boost/../x.h", "stdio.h/x")
+  )
+}
+
+test "rules are read with any line ending, comments and quotes" {
+  text = ["\u{feff}# note", "term Acme \"Blue Heron\" # names", "", "share a", "search . ./inc/"]
+  policy = parse(text.join(each("\n", "\r\n", "\r")))
+  expect policy.terms.map(term => term.text).join("|") == "Acme|Blue Heron"
+  expect policy.wants("a/b.c") and not policy.wants("b.c")
+  expect policy.search_folders.join("|") == "|inc"
+}
+
+test "a mistake is refused with its line" {
+  mistake = each("terms Acme", "term", "owner us", "share !a", "share [", "search ../a", "term \"a")
+  expect parse("share a\r\n\r\n{mistake}") fails BadRule { line: 3, .. }
+}
+
+test "a term that probably isn't what was meant is refused" {
+  term = each("Acme, Globex", "Acme,Globex", "'Acme'", "“Blue Heron”", "Acme*", "a #b", `""`)
+  expect parse("term {term}") fails BadRule { line: 1, .. }
+  expect parse(`term O'Brien acme.example "C++Now!"`).terms.size == 3
+}
+
+test "any text is read or refused" (text: Text) {
+  _ = parse(text) catch BadRule(_) { return }
+}
