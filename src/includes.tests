@@ -1,0 +1,73 @@
+fn names_in(bytes: [u8]) -> Text {
+  scan(bytes).includes.map(include => "{include.line}:{include.name.written()}").join(" ")
+}
+
+test "an include line is read however it's spaced" {
+  line = each(
+    `#include "a b.h"`,
+    `#include"a b.h"// note`,
+    "\t # \t include  \"a b.h\" ",
+    "\u{feff}#include \"a b.h\"",
+    `/* x */ /**/ #/* y */include /* "z" */ "a b.h"`,
+    `  the end of a comment */ #include "a b.h"`,
+    `#import "a b.h"`,
+    `#embed "a b.h" limit(4)`,
+  )
+  expect names_in(line) == `1:"a b.h"`
+  include = scan(line).includes[0]
+  expect line[include.start..include.end] == `"a b.h"`
+}
+
+test "lines are counted with any ending" {
+  text = ["#include <a>", "", "#if 0", `#include "b"`].join(each("\n", "\r\n", "\r"))
+  expect names_in(text) == `1:<a> 4:"b"`
+}
+
+test "other lines are left alone" {
+  line = each(
+    `// #include "a"`,
+    `puts("#include <a>");`,
+    "#included",
+    "# import os",
+    "# include the tests",
+  )
+  expect scan(line) == Scan {}
+}
+
+test "an include that doesn't plainly name a file is unclear" {
+  line = each(
+    "#include HEADER",
+    "#  include HEADER /* note */",
+    "# include PATH(a, b)",
+    "#include A B",
+    "#include_next <a.h>",
+    `#include "a.h`,
+    "#include <>",
+    "#include \\\n  \"a.h\"",
+    "#inc\\\nlude \"a.h\"",
+  )
+  expect scan("\n{line}") == Scan { unclear_lines: [2] }
+}
+
+test "an include in UTF-16 is unclear" {
+  wide = "\n#include <a>".bytes.flat_map(byte => [byte, 0])
+  expect scan(concat([[0xff, 0xfe], wide])) == Scan { unclear_lines: [2] }
+}
+
+test "any bytes after a directive's start can be scanned" (tail: List<u8>) {
+  bytes = concat([each("", "#", "#include", "#include <", "/*"), tail])
+  for include in scan(bytes).includes {
+    expect bytes[include.start..include.end] == system.raw_name_bytes(include.name.written())
+  }
+}
+
+test "a name is looked up beside its includer, and then in the search folders in order" {
+  paths: List<Text> = ["src/a.h", "one/a.h", "two/a.h", "two/b.h"]
+  files = Set.of(paths)
+  folders: List<Text> = ["one", "two"]
+  expect resolve(Name { form: :quoted, text: "a.h" }, "src/x.c", folders, files) == "src/a.h"
+  expect resolve(Name { form: :angled, text: "a.h" }, "src/x.c", folders, files) == "one/a.h"
+  expect resolve(Name { form: :quoted, text: "b.h" }, "src/x.c", folders, files) == "two/b.h"
+  expect resolve(Name { form: :quoted, text: "../two/a.h" }, "src/x.c", [], files) == "two/a.h"
+  expect resolve(Name { form: :quoted, text: "/src/a.h" }, "x.c", [""], files) is none
+}
