@@ -1,9 +1,10 @@
 // Finds confidential terms in a file's bytes or in a path.
+import system
 import unicode
 
 // A confidential term, with the forms that are searched for.
 pub type Term { pub readonly text: Text, folded: Text, loose: Text }
-  claim @folded == unicode.fold_full(@text)
+  claim @folded.bytes == case_folded(@text.bytes)
 
 // Returns none if the text has nothing visible in it.
 pub fn Term.of(text: Str) -> Term? {
@@ -20,9 +21,12 @@ pub data Sighting { term: Text, line: Int }
 // This is the promise that's proved. The search also tries other encodings and spellings.
 pub spec fn is_free_of(bytes: [u8], terms: [Term]) -> Bool {
   every term in terms {
-    not unicode.fold_full(bytes.utf8_lossy()).contains(unicode.fold_full(term.text))
+    not case_folded(bytes.utf8_lossy().bytes).contains(case_folded(term.text.bytes))
   }
 }
+
+// Unicode's full case folding, as the library specifies it.
+spec fn case_folded(text: [u8]) -> [u8] { unicode.fold_full_spec(utf8_chars(text)) }
 
 // Returns a sighting for each of the terms that the bytes hold, even inside a longer word.
 pub fn find(bytes: [u8], terms: [Term]) -> List<Sighting> {
@@ -40,6 +44,15 @@ pub fn find(bytes: [u8], terms: [Term]) -> List<Sighting> {
   }
 
   sightings
+}
+
+// A name that isn't UTF-8 is searched both as it's listed and as it's stored.
+pub fn find_in_path(path: Str, terms: [Term]) -> List<Sighting> {
+  claim if result.is_empty() { is_free_of(path.bytes, terms) }
+
+  listed = find(path.bytes, terms)
+  if not listed.is_empty() or path.is_ascii() { return listed }
+  find(system.raw_name_bytes(path), terms)
 }
 
 fn line_of(text: Str, part: Str) -> Int? {

@@ -30,6 +30,10 @@ test "a term is found in Latin-1, in UTF-16 and among binary data" {
   expect holds([0xe2, 'A', 'C', 'M', 'E', 0x80, 0], "acme")
 }
 
+test "a term is found in a name that's in Latin-1" {
+  expect find_in_path(system.decode_file_name(['a', '/', 0xc4, 'X']), [term("äx")]).size == 1
+}
+
 test "each term is reported once, with its first line" {
   expect find("a\nGlobex ß\nacme globex", [term("Acme"), term("Initech"), term("globex")])
     == [Sighting { term: "Acme", line: 3 }, Sighting { term: "globex", line: 2 }]

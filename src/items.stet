@@ -1,0 +1,128 @@
+// Gathers the wanted files, and all that their include lines lead to.
+import ./includes { Include }
+import ./policy { Policy }
+import ./terms { Sighting }
+
+// A reason why something can't leave, whatever it includes.
+pub type Fault =
+  | no_owner
+  | private_owner(Text)
+  | not_a_file
+  | missing
+  | unclear_include(line: Int)
+  | term_in_path(term: Text)
+  | term_in_file(Sighting)
+
+pub data Contents { bytes: List<u8> = [], is_executable: Bool = false }
+
+// An include line that isn't public, and the position of the item that it names.
+pub data Link { include: Include, target: Size }
+
+// A file, or an include that names no file. Then its path is the name, and its fault is `missing`.
+pub data Item {
+  path: Text,
+  is_wanted: Bool = false,
+  faults: List<Fault> = [],
+  contents: Contents = Contents {},
+  links: List<Link> = [],
+}
+
+pub spec fn is_permitted(policy: Policy, item: Item) -> Bool {
+  policy.owner_of(item.path) is some(owner) and policy.permitted.has(owner)
+}
+
+pub spec fn has_valid_links(items: [Item]) -> Bool {
+  every item in items { links_below(item, items.size) }
+}
+
+spec fn links_below(item: Item, count: Int) -> Bool {
+  every link in item.links { link.target < count }
+}
+
+type Target = file(Text) | missing(Text)
+
+// Gives each target a position, in the order that they're first met.
+type Queue { targets: List<Target> = [], positions: Map<Target, Size> = Map() }
+  claim every _, position in @positions { position < @targets.size }
+
+fn Queue.add(edit self, target: Target) -> ignorable Size {
+  claim result < @targets.size and @targets.size >= old @targets.size
+
+  if @positions.get(target) is some(position) { return position }
+  @targets.push(target)
+  @positions[target] = @targets.size - 1
+  @targets.size - 1
+}
+
+// `read` returns none for a link or another special file. It's never asked for a private file.
+pub fn gather<E>(
+  policy: Policy,
+  files: Set<Text>,
+  read: fn(Str) -> Contents? fails E,
+) -> List<Item> {
+  claim if succeeds { has_valid_links(result) }
+  claim if succeeds {
+    every item in result {
+      if item.faults.is_empty() { is_permitted(policy, item) }
+    }
+  }
+
+  var queue = Queue {}, items = List<Item>()
+  for path in files {
+    if policy.wants(path) { queue.add(:file(path)) }
+  }
+
+  while items.size < queue.targets.size {
+    invariant items.size <= queue.targets.size
+    invariant every item in items { links_below(item, queue.targets.size) }
+
+    match copy queue.targets[items.size] {
+      :missing(name) => items.push(Item { path: name, faults: [:missing] })
+      :file(path) => {
+        var item = load(policy, path, read)
+        item.add_links(policy, files, edit queue)
+        items.push(item)
+      }
+    }
+  }
+
+  items
+}
+
+fn load<E>(policy: Policy, path: Str, read: fn(Str) -> Contents? fails E) -> Item {
+  claim if succeeds and result.faults.is_empty() { is_permitted(policy, result) }
+  claim if succeeds { result.links.is_empty() }
+
+  var item = Item { path, is_wanted: policy.wants(path) }
+  if ownership_fault(policy, path) is some(fault) {
+    item.faults.push(fault)
+  } else if read(path) is some(contents) {
+    item.contents = contents
+  } else {
+    item.faults.push(:not_a_file)
+  }
+
+  item
+}
+
+fn ownership_fault(policy: Policy, path: Str) -> Fault? {
+  owner = policy.owner_of(path) else return :no_owner
+  if policy.permitted.has(owner) { none } else { :private_owner(owner) }
+}
+
+// A project file comes before a public name, since it's the one that the client's build uses.
+fn Item.add_links(edit self, policy: Policy, files: Set<Text>, edit queue: Queue) {
+  claim queue.targets.size >= old queue.targets.size
+  claim if (old @links).is_empty() { links_below(self, queue.targets.size) }
+  claim @faults.size >= old @faults.size
+
+  found = includes.scan(@contents.bytes)
+  for line in found.unclear_lines { @faults.push(:unclear_include(line)) }
+  for include in found.includes {
+    if includes.resolve(include.name, @path, policy.search_folders, files) is some(path) {
+      @links.push(Link { include, target: queue.add(:file(path)) })
+    } else if not policy.declares_public(include.name.text) {
+      @links.push(Link { include, target: queue.add(:missing(include.name.text)) })
+    }
+  }
+}

@@ -1,0 +1,98 @@
+// Finds each file's faults, and so which files leave.
+import ./items { Contents, Fault, Item, has_valid_links, is_permitted }
+import ./policy { Policy }
+import ./selection
+import ./terms { is_free_of }
+
+pub type Survey {
+  pub readonly policy: Policy,
+  pub readonly items: List<Item>,
+  pub readonly leaves: List<Bool>,  // a flag for each item
+}
+  claim @leaves.size == @items.size and has_valid_links(@items)
+  claim every at in 0..@items.size {
+    if @leaves[at] { is_cleared(@policy, @items[at]) }
+  }
+  claim every at in 0..@items.size {
+    if @leaves[at] {
+      every link in @items[at].links { @leaves[link.target] }
+    }
+  }
+
+// The file's owner is permitted, and neither its path nor its bytes hold a term.
+pub spec fn is_cleared(policy: Policy, item: Item) -> Bool {
+  is_permitted(policy, item)
+    and is_free_of(item.path.bytes, policy.terms)
+    and is_free_of(item.contents.bytes, policy.terms)
+}
+
+pub fn Survey.of<E>(
+  take policy: Policy,
+  files: Set<Text>,
+  read: fn(Str) -> Contents? fails E,
+) -> Survey {
+  all = inspect_all(items.gather(policy, files, read), policy)
+  Survey { leaves: choose(all), policy, items: all }
+}
+
+fn inspect_all(take gathered: List<Item>, policy: Policy) -> List<Item> {
+  proved require has_valid_links(gathered)
+  proved require every item in gathered {
+    if item.faults.is_empty() { is_permitted(policy, item) }
+  }
+
+  claim has_valid_links(result)
+  claim every item in result {
+    if item.faults.is_empty() { is_cleared(policy, item) }
+  }
+
+  var all = List<Item>()
+  for at, item in take gathered {
+    invariant all.size == at
+    invariant every done in 0..at { all[done].links == (old gathered)[done].links }
+    invariant every done in all {
+      if done.faults.is_empty() { is_cleared(policy, done) }
+    }
+
+    all.push(inspect(item, policy))
+  }
+
+  all
+}
+
+// Adds a fault for each term that the item holds.
+fn inspect(take item: Item, policy: Policy) -> Item {
+  proved require if item.faults.is_empty() { is_permitted(policy, item) }
+  claim if result.faults.is_empty() { is_cleared(policy, result) }
+  claim result.links == old item.links
+
+  in_path = terms.find_in_path(item.path, policy.terms)
+  in_file = terms.find(item.contents.bytes, policy.terms)
+  item.faults.append(in_path.map(sighting => Fault.term_in_path(sighting.term)))
+  item.faults.append(in_file.map(sighting => Fault.term_in_file(sighting)))
+  item
+}
+
+fn choose(all: [Item]) -> List<Bool> {
+  proved require has_valid_links(all)
+  claim result.size == all.size
+  claim every at in 0..all.size {
+    if result[at] {
+      all[at].faults.is_empty() and every link in all[at].links { result[link.target] }
+    }
+  }
+
+  is_faulty = all.map(item => not item.faults.is_empty())
+  selection.select(needs_of(all), is_faulty, all.map(item => item.is_wanted))
+}
+
+// Returns, for each item, the positions of the items that it includes.
+pub fn needs_of(all: [Item]) -> List<List<Size>> {
+  claim result.size == all.size
+  claim if has_valid_links(all) { selection.is_graph(result) }
+  claim every at in 0..all.size {
+    every link in all[at].links { result[at].has(link.target) }
+  }
+
+  all.map(item => item.links.map(link => link.target))
+}

@@ -1,0 +1,57 @@
+import ./fixtures { survey_of }
+import ./items { Fault }
+import ./terms { Sighting }
+
+const rules =
+  "owner us src\nowner client src/private\npermit us\nterm Acme\npublic stdio.h\nshare src/a.c"
+
+fn Survey.leaving(self) -> Text {
+  range_of(@items.size).filter(at => @leaves[at]).map(at => @items[at].path).sorted().join(" ")
+}
+
+fn range_of(size: Size) -> List<Int> { List.filled_by(size, at => at) }
+
+fn Survey.faults_of(self, path: Str) -> List<Fault> {
+  (@items.first_where(item => item.path == path) else panic("it wasn't gathered")).faults
+}
+
+test "a wanted file takes along what it includes, and nothing else" {
+  survey = survey_of(rules, [
+    ("src/a.c", "#include <stdio.h>\n#include \"a.h\""),
+    ("src/a.h", "#include \"b.h\""),
+    ("src/b.h", "#include \"a.h\""),
+    ("src/c.h", ""),
+  ])
+  expect survey.leaving() == "src/a.c src/a.h src/b.h"
+}
+
+test "each kind of fault holds back the file that includes it" {
+  cases: List<(Str, Str, Str, Fault)> = [
+    ("../x.h", "x.h", "", :no_owner),
+    ("private/x.h", "src/private/x.h", "", :private_owner("client")),
+    ("x.h", "src/x.h", "\n// ACME", :term_in_file(Sighting { term: "Acme", line: 2 })),
+    ("x.h", "src/x.h", "#include NAME", :unclear_include(1)),
+    ("aCmE.h", "src/aCmE.h", "", :term_in_path("Acme")),
+  ]
+  for (name, path, text, fault) in cases {
+    includer = "#include \"{name}\""
+    survey = survey_of(rules, [("src/a.c", `#include "a.h"`), ("src/a.h", includer), (path, text)])
+    expect survey.leaving() == ""
+    expect survey.faults_of(path) == [fault]
+  }
+}
+
+test "an include that's neither in the project nor public holds its file back" {
+  survey = survey_of(rules, [("src/a.c", "#include <gone.h>")])
+  expect survey.leaving() == "" and survey.faults_of("gone.h") == [:missing]
+}
+
+test "a private file with a public name is still private" {
+  files = [("src/a.c", "#include <stdio.h>"), ("src/private/stdio.h", "")]
+  expect survey_of("{rules}\nsearch src/private", files).leaving() == ""
+  expect survey_of(rules, files).leaving() == "src/a.c"
+}
+
+test "with no owners or no permission, nothing leaves" {
+  expect survey_of(each("share **", "share **\nowner us **"), [("a.c", "")]).leaving() == ""
+}
