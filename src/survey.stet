@@ -96,3 +96,8 @@ pub fn needs_of(all: [Item]) -> List<List<Size>> {
 
   all.map(item => item.links.map(link => link.target))
 }
+
+// Returns the items' positions, in the order of their paths.
+pub fn Survey.by_path(self) -> List<Size> {
+  List.filled_by(@items.size, at => Size(at)).sorted_by(at => @items[at].path[..])
+}

@@ -1,0 +1,43 @@
+// Works out which blockers hold back which wanted files.
+//
+// A blocker is an item with a fault. It holds back each file that reaches it through files with no
+// fault. What lies behind another blocker doesn't count, since it goes when that one is replaced.
+import ./selection
+import ./survey { Survey, needs_of }
+
+const named_blockers = 3
+
+// What holds one wanted file back: how many blockers, and the first few of them.
+pub data Holdup { count: Int = 0, first: List<Size> = [] }
+
+// Returns a Holdup for each item. It's empty for one that isn't wanted.
+pub fn holdups(survey: Survey) -> List<Holdup> {
+  var found = List.filled(survey.items.size, Holdup {})
+  each_hold(survey, (blocker, held) => {
+    found[held].count += 1
+    if found[held].first.size < named_blockers { found[held].first.push(blocker) }
+  })
+
+  found
+}
+
+// Calls `visit` once for each blocker and each other wanted file that it holds back. The pairs
+// aren't stored, since there can be as many as files times blockers.
+fn each_hold(survey: Survey, visit: fn(Size, Size)) {
+  users = selection.reversed(needs_of(survey.items))
+  is_faulty = survey.items.map(item => not item.faults.is_empty())
+  is_wanted = survey.items.map(item => item.is_wanted)
+  var last_reached_from = List.filled(users.size, -1), pending = List<Size>()
+  for blocker in survey.by_path().filter(at => is_faulty[at]) {
+    last_reached_from[blocker] = blocker
+    pending.push(blocker)
+    while pending.pop() is some(at) {
+      for user in users[at] {
+        if last_reached_from[user] == blocker { continue }
+        last_reached_from[user] = blocker
+        if is_wanted[user] { visit(blocker, user) }
+        if not is_faulty[user] { pending.push(user) }
+      }
+    }
+  }
+}

@@ -1,0 +1,38 @@
+// All reading from the disk. No link is followed below a folder that the user named.
+import file_details
+import io
+import ./items { Contents }
+import ./policy
+import ./survey { Survey }
+
+pub const rules_name = "rules.txt"
+
+// A project's history holds its private files too, in forms that no search could see into.
+const history_names = [".git", ".hg", ".svn"]
+
+pub fn read_survey(policy_path: Path, project_path: Path) -> Survey {
+  policy_folder = io.Folder.open_to_read(policy_path)
+  rules = policy.parse(policy_folder.read_text(rules_name))
+  project = io.Folder.open_to_read(project_path)
+  Survey.of(rules, list_files(project), path => read_contents(project, path))
+}
+
+// Links and other special files are listed too, so that they show up as blockers.
+fn list_files(project: io.Folder) -> Set<Text> {
+  var files = Set<Text>()
+  for entry in project.walk(enter: path => not is_history(path)) {
+    if entry.stat.kind is not :folder and not is_history(entry.name) { files.add(entry.name) }
+  }
+
+  files
+}
+
+fn is_history(path: Str) -> Bool {
+  path.split('/').any(name => history_names.any(history => name == history))
+}
+
+fn read_contents(folder: io.Folder, path: Str) -> Contents? {
+  details = file_details.metadata_in(folder, path) else fail folder.error(path, :missing)
+  if details.kind is not :file { return none }
+  Contents { bytes: folder.read(path), is_executable: details.mode & 0o100 != 0 }
+}

@@ -1,0 +1,55 @@
+// The text that each command prints. Names come from other people's files, so they go through
+// `format_table`, which makes control characters harmless.
+import unicode
+import ./blockers { Holdup }
+import ./items { Fault, Item }
+import ./survey { Survey }
+
+pub fn status(survey: Survey) -> Text {
+  holdups = blockers.holdups(survey)
+  var rows = List<List<Text>>()
+  for at in survey.by_path() {
+    item = survey.items[at]
+    if not item.is_wanted { continue }
+
+    var reasons = item.faults.map(describe)
+    if holdups[at].count > 0 {
+      reasons.push("relies on {name_blockers(survey, holdups[at])}")
+    }
+
+    rows.push(
+      [mark(survey, at), item.path] + if reasons.is_empty() { [] } else { [reasons.join("; ")] }
+    )
+  }
+
+  "{unicode.format_table(rows, [])}{summary(survey)}\n"
+}
+
+fn mark(survey: Survey, at: Size) -> Text {
+  if survey.leaves[at] { return "ready" }
+  if survey.items[at].faults.is_empty() { "waiting" } else { "blocked" }
+}
+
+fn name_blockers(survey: Survey, holdup: Holdup) -> Text {
+  names = holdup.first.map(at => survey.items[at].path).join(", ")
+  unnamed = holdup.count - holdup.first.size
+  if unnamed == 0 { names } else { "{names} and {unnamed} more" }
+}
+
+fn summary(survey: Survey) -> Text {
+  wanted = survey.by_path().filter(at => survey.items[at].is_wanted)
+  ready = wanted.count(at => survey.leaves[at])
+  "{ready.with_commas()} of {wanted.size.with_noun("wanted file", "wanted files")} can leave."
+}
+
+fn describe(fault: Fault) -> Text {
+  match fault {
+    :no_owner => "private: no known owner"
+    :private_owner(owner) => "private: owned by {owner}"
+    :not_a_file => "a link or a special file"
+    :missing => "not found, and not declared public"
+    :unclear_include(line) => "the include on line {line} can't be followed"
+    :term_in_path(term) => "\"{term}\" is in its path"
+    :term_in_file(sighting) => "\"{sighting.term}\" is on line {sighting.line}"
+  }
+}
