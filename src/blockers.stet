@@ -21,6 +21,26 @@ pub fn holdups(survey: Survey) -> List<Holdup> {
   found
 }
 
+pub data Rank {
+  blocker: Size,
+  releases: Int = 0,  // the wanted files that nothing else holds back
+  holds: Int = 0,     // all the wanted files that it holds back
+}
+
+// Returns the blockers that hold back some other file, with the most rewarding to replace first.
+pub fn ranking(survey: Survey) -> List<Rank> {
+  found = holdups(survey)
+  var ranks = Map<Size, Rank>()
+  each_hold(survey, (blocker, held) => {
+    edit rank = ranks.get_or_insert(blocker, Rank { blocker })
+    rank.holds += 1
+    if found[held].count == 1 and survey.items[held].faults.is_empty() { rank.releases += 1 }
+  })
+
+  ranks.values()
+    .sorted_by(rank => (-rank.releases, -rank.holds, survey.items[rank.blocker].path[..]))
+}
+
 // Calls `visit` once for each blocker and each other wanted file that it holds back. The pairs
 // aren't stored, since there can be as many as files times blockers.
 fn each_hold(survey: Survey, visit: fn(Size, Size)) {

@@ -13,6 +13,7 @@ data Options { command: Command }
 
 type Command =
   | status(policy: cli.File, project: cli.File)  // mark each wanted file: ready, waiting or blocked
+  | blockers(policy: cli.File, project: cli.File)  // rank what holds the wanted files back
 
 Options is cli.Cli { command as "COMMAND" }
 
@@ -26,6 +27,7 @@ data Failure { problem: Problem, message: Text }
 fn run(command: Command) -> Text {
   match command {
     :status(policy, project) => reports.status(load(policy, project))
+    :blockers(policy, project) => reports.ranking(load(policy, project))
   }
 }
 

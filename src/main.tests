@@ -57,6 +57,25 @@ test "status names three blockers of a file, and counts the rest" with scenarios
   })
 }
 
+test "blockers are ranked by what each would release, and then by what it holds" with scenarios {
+  with_project("", () => {
+    expect run_command("blockers policy app") == printed("""
+      releases  holds  blocker            why
+             1      2  src/billing/log.h  private: owned by client
+             0      1  config.h           private: no known owner
+             0      1  sso.h              not found, and not declared public
+      1 of 4 wanted files can leave.
+      """)
+  })
+}
+
+test "there may be no blockers" with scenarios {
+  with_project("owner us **\npublic sso.h", () => {
+    expect run_command("blockers policy app")
+      == printed("No file is held back by another.\n3 of 4 wanted files can leave.")
+  })
+}
+
 test "a project's history is never looked at" with scenarios {
   with_project("owner us **\nshare **", () => {
     write_file("app/.git/config", "")

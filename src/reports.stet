@@ -42,6 +42,23 @@ fn summary(survey: Survey) -> Text {
   "{ready.with_commas()} of {wanted.size.with_noun("wanted file", "wanted files")} can leave."
 }
 
+pub fn ranking(survey: Survey) -> Text {
+  ranks = blockers.ranking(survey)
+  if ranks.is_empty() {
+    return "No file is held back by another.\n{summary(survey)}\n"
+  }
+
+  var rows: List<List<Text>> = [["releases", "holds", "blocker", "why"]]
+  for rank in ranks {
+    item = survey.items[rank.blocker]
+    rows.push([rank.releases.with_commas(), rank.holds.with_commas(), item.path, faults_of(item)])
+  }
+
+  "{unicode.format_table(rows, [:right, :right])}{summary(survey)}\n"
+}
+
+fn faults_of(item: Item) -> Text { item.faults.map(describe).join("; ") }
+
 fn describe(fault: Fault) -> Text {
   match fault {
     :no_owner => "private: no known owner"
