@@ -61,3 +61,39 @@ fn each_hold(survey: Survey, visit: fn(Size, Size)) {
     }
   }
 }
+
+// One include line, which leads from one item to another.
+pub data Step { from: Size, line: Int, to: Size }
+
+// The include lines that lead from a file to one of its blockers.
+pub data Chain { blocker: Size, steps: List<Step> }
+
+// Returns a shortest chain from `start` to each of its blockers, with the nearest first.
+pub fn chains(survey: Survey, start: Size) -> List<Chain> {
+  var arrivals = Map<Size, Step>(), pending = Deque<Size>(), found = List<Chain>()
+  pending.push_back(start)
+  while pending.pop_front() is some(from) {
+    for link in survey.items[from].links {
+      to = link.target
+      if to == start or arrivals.has(to) { continue }
+      arrivals[to] = Step { from, line: link.include.line, to }
+      if survey.items[to].faults.is_empty() {
+        pending.push_back(to)
+      } else {
+        found.push(Chain { blocker: to, steps: steps_to(to, arrivals) })
+      }
+    }
+  }
+
+  found
+}
+
+fn steps_to(end: Size, arrivals: Map<Size, Step>) -> List<Step> {
+  var steps = List<Step>(), at = end
+  while arrivals.get(at) is some(step) {
+    steps.push(step)
+    at = step.from
+  }
+
+  steps.reversed()
+}

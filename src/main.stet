@@ -3,6 +3,7 @@ import cli
 import io
 import system
 import ./disk
+import ./places
 import ./policy { BadRule }
 import ./reports
 import ./survey { Survey }
@@ -14,6 +15,7 @@ data Options { command: Command }
 type Command =
   | status(policy: cli.File, project: cli.File)  // mark each wanted file: ready, waiting or blocked
   | blockers(policy: cli.File, project: cli.File)  // rank what holds the wanted files back
+  | why(policy: cli.File, project: cli.File, file: Text)  // trace one file's blockers, line by line
 
 Options is cli.Cli { command as "COMMAND" }
 
@@ -28,7 +30,18 @@ fn run(command: Command) -> Text {
   match command {
     :status(policy, project) => reports.status(load(policy, project))
     :blockers(policy, project) => reports.ranking(load(policy, project))
+    :why(policy, project, file) => explain(load(policy, project), file)
   }
+}
+
+fn explain(survey: Survey, file: Str) -> Text {
+  if places.follow("", file) is some(path) and survey.find_file(path) is some(at) {
+    return reports.why(survey, at)
+  }
+
+  message =
+    "{file} isn't a wanted file, or one that they include (give its path inside the project)"
+  fail Failure { problem: :bad_input, message }
 }
 
 fn load(policy: cli.File, project: cli.File) -> Survey {

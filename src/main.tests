@@ -76,6 +76,34 @@ test "there may be no blockers" with scenarios {
   })
 }
 
+test "why traces a file to each of its blockers" with scenarios {
+  with_project("", () => {
+    expect run_command("why policy app ./src/retry.c") == printed("""
+      src/retry.c is waiting.
+      It relies on src/billing/log.h (private: owned by client):
+        src/retry.c:1 includes src/retry.h
+        src/retry.h:1 includes src/billing/log.h
+      It relies on config.h (private: no known owner):
+        src/retry.c:1 includes src/retry.h
+        src/retry.h:2 includes config.h
+      """)
+    expect run_command("why policy app src/list.h") == printed("src/list.h is ready.")
+    expect run_command("why policy app config.h")
+      == printed("config.h is blocked (private: no known owner).")
+    expect run_command("why policy app {each("sso.h", "../x", "src/billing/rates.h")}").exit_code
+      == 2
+  })
+}
+
+test "a name can't send control characters to the terminal" with scenarios {
+  with_project("", () => {
+    write_file("app/src/list.h", "#include <\u{1b}[2J>")
+    for command in ["status policy app", "blockers policy app", "why policy app src/list.c"] {
+      expect run_command(command).stdout.contains("\u{fffd}[2J")
+    }
+  })
+}
+
 test "a project's history is never looked at" with scenarios {
   with_project("owner us **\nshare **", () => {
     write_file("app/.git/config", "")

@@ -1,5 +1,6 @@
 // The text that each command prints. Names come from other people's files, so they go through
-// `format_table`, which makes control characters harmless.
+// `format_table` or `as_lines`, which make control characters harmless.
+import printf
 import unicode
 import ./blockers { Holdup }
 import ./items { Fault, Item }
@@ -55,6 +56,37 @@ pub fn ranking(survey: Survey) -> Text {
   }
 
   "{unicode.format_table(rows, [:right, :right])}{summary(survey)}\n"
+}
+
+pub fn why(survey: Survey, at: Size) -> Text {
+  item = survey.items[at]
+  chains = blockers.chains(survey, at)
+  var lines: List<Text> = [
+    if not item.faults.is_empty() {
+      "{item.path} is blocked ({faults_of(item)})."
+    } else if not chains.is_empty() {
+      "{item.path} is waiting."
+    } else if survey.leaves[at] {
+      "{item.path} is ready."
+    } else {
+      "{item.path} could leave, but no file that leaves needs it."
+    },
+  ]
+  for chain in chains {
+    blocker = survey.items[chain.blocker]
+    lines.push("It relies on {blocker.path} ({faults_of(blocker)}):")
+    for step in chain.steps {
+      lines.push(
+        "  {survey.items[step.from].path}:{step.line} includes {survey.items[step.to].path}"
+      )
+    }
+  }
+
+  as_lines(lines)
+}
+
+fn as_lines(lines: [Text]) -> Text {
+  lines.map(line => "{printf.replace_control_chars(line)}\n").join("")
 }
 
 fn faults_of(item: Item) -> Text { item.faults.map(describe).join("; ") }

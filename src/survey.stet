@@ -101,3 +101,8 @@ pub fn needs_of(all: [Item]) -> List<List<Size>> {
 pub fn Survey.by_path(self) -> List<Size> {
   List.filled_by(@items.size, at => Size(at)).sorted_by(at => @items[at].path[..])
 }
+
+// Returns none for a file that isn't wanted, and that no wanted file leads to.
+pub fn Survey.find_file(self, path: Str) -> Size? {
+  @items.find_where(item => item.path == path and not item.faults.has(:missing))
+}
