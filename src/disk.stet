@@ -14,7 +14,10 @@ pub fn read_survey(policy_path: Path, project_path: Path) -> Survey {
   policy_folder = io.Folder.open_to_read(policy_path)
   rules = policy.parse(policy_folder.read_text(rules_name))
   project = io.Folder.open_to_read(project_path)
-  Survey.of(rules, list_files(project), path => read_contents(project, path))
+  Survey.of(rules, list_files(project), origin => match origin {
+    :project(path) => read_contents(project, path)
+    :stand_in(file) => read_contents(policy_folder, file)
+  })
 }
 
 // Links and other special files are listed too, so that they show up as blockers.

@@ -13,6 +13,9 @@ pub type Fault =
   | term_in_path(term: Text)
   | term_in_file(Sighting)
 
+// Where a file's bytes are read from: a path in the project, or in the policy's folder.
+pub type Origin = project(Text) | stand_in(Text)
+
 pub data Contents { bytes: List<u8> = [], is_executable: Bool = false }
 
 // An include line that isn't public, and the position of the item that it names.
@@ -21,6 +24,7 @@ pub data Link { include: Include, target: Size }
 // A file, or an include that names no file. Then its path is the name, and its fault is `missing`.
 pub data Item {
   path: Text,
+  origin: Origin,
   is_wanted: Bool = false,
   faults: List<Fault> = [],
   contents: Contents = Contents {},
@@ -28,7 +32,10 @@ pub data Item {
 }
 
 pub spec fn is_permitted(policy: Policy, item: Item) -> Bool {
-  policy.owner_of(item.path) is some(owner) and policy.permitted.has(owner)
+  match item.origin {
+    :project(path) => policy.owner_of(path) is some(owner) and policy.permitted.has(owner)
+    :stand_in(file) => policy.stand_ins.get(item.path) == file
+  }
 }
 
 pub spec fn has_valid_links(items: [Item]) -> Bool {
@@ -57,8 +64,8 @@ fn Queue.add(edit self, target: Target) -> ignorable Size {
 // `read` returns none for a link or another special file. It's never asked for a private file.
 pub fn gather<E>(
   policy: Policy,
-  files: Set<Text>,
-  read: fn(Str) -> Contents? fails E,
+  project_files: Set<Text>,
+  read: fn(Origin) -> Contents? fails E,
 ) -> List<Item> {
   claim if succeeds { has_valid_links(result) }
   claim if succeeds {
@@ -67,6 +74,7 @@ pub fn gather<E>(
     }
   }
 
+  files = project_files.union(Set.of(policy.stand_ins.keys()))
   var queue = Queue {}, items = List<Item>()
   for path in files {
     if policy.wants(path) { queue.add(:file(path)) }
@@ -77,7 +85,7 @@ pub fn gather<E>(
     invariant every item in items { links_below(item, queue.targets.size) }
 
     match copy queue.targets[items.size] {
-      :missing(name) => items.push(Item { path: name, faults: [:missing] })
+      :missing(name) => items.push(Item { path: name, origin: :project(name), faults: [:missing] })
       :file(path) => {
         var item = load(policy, path, read)
         item.add_links(policy, files, edit queue)
@@ -89,14 +97,20 @@ pub fn gather<E>(
   items
 }
 
-fn load<E>(policy: Policy, path: Str, read: fn(Str) -> Contents? fails E) -> Item {
+fn load<E>(policy: Policy, path: Str, read: fn(Origin) -> Contents? fails E) -> Item {
   claim if succeeds and result.faults.is_empty() { is_permitted(policy, result) }
   claim if succeeds { result.links.is_empty() }
 
-  var item = Item { path, is_wanted: policy.wants(path) }
-  if ownership_fault(policy, path) is some(fault) {
+  origin: Origin = if policy.stand_ins.get(path) is some(file) {
+    :stand_in(file)
+  } else {
+    :project(path)
+  }
+
+  var item = Item { path, origin, is_wanted: policy.wants(path) }
+  if origin is :project(_) and ownership_fault(policy, path) is some(fault) {
     item.faults.push(fault)
-  } else if read(path) is some(contents) {
+  } else if read(origin) is some(contents) {
     item.contents = contents
   } else {
     item.faults.push(:not_a_file)

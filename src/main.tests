@@ -104,6 +104,17 @@ test "a name can't send control characters to the terminal" with scenarios {
   })
 }
 
+test "a stand-in is read from the policy's folder" with scenarios {
+  with_project("stand-in src/billing/log.h log.h", () => {
+    expect run_command("status policy app") == failed(2, "policy/log.h: no such file or folder")
+    write_file("policy/log.h", "// Replaces Acme's log.")
+    expect run_command("blockers policy app").stdout
+      .contains(`its stand-in log.h: "Acme" is on line 1`)
+    write_file("policy/log.h", "")
+    expect run_command("status policy app").stdout.contains("ready    src/queue.c\n")
+  })
+}
+
 test "a project's history is never looked at" with scenarios {
   with_project("owner us **\nshare **", () => {
     write_file("app/.git/config", "")

@@ -14,6 +14,7 @@ pub data Policy {
   wanted: List<Pattern> = [],
   public: List<Pattern> = [],  // the includes that the open project supplies
   search_folders: List<Text> = [],
+  stand_ins: Map<Text, Text> = Map(),  // for a project path, a file in the policy's folder
 }
 
 // Returns the position of the rule that says who owns a file, which is the last one to cover it.
@@ -31,13 +32,14 @@ pub fn Policy.declares_public(self, include: Str) -> Bool {
 
 pub data BadRule { line: Int, message: Text }
 
-table Keyword | word: Str | operands: Str     | least: Int {
-  owner       | "owner"   | "NAME PATTERN..." | 2
-  permit      | "permit"  | "NAME..."         | 1
-  term        | "term"    | "TERM..."         | 1
-  share       | "share"   | "PATTERN..."      | 1
-  public      | "public"  | "INCLUDE..."      | 1
-  search      | "search"  | "FOLDER..."       | 1
+table Keyword | word: Str  | operands: Str     | least: Int | takes_more: Bool {
+  owner       | "owner"    | "NAME PATTERN..." | 2          | true
+  permit      | "permit"   | "NAME..."         | 1          | true
+  term        | "term"     | "TERM..."         | 1          | true
+  share       | "share"    | "PATTERN..."      | 1          | true
+  public      | "public"   | "INCLUDE..."      | 1          | true
+  search      | "search"   | "FOLDER..."       | 1          | true
+  stand_in    | "stand-in" | "PATH FILE"       | 2          | false
 }
 
 pub fn parse(text: Str) -> Policy {
@@ -58,7 +60,7 @@ pub fn parse(text: Str) -> Policy {
     }
 
     operands = all_words[1..]
-    if operands.size < keyword.least {
+    if operands.size < keyword.least or (operands.size > keyword.least and not keyword.takes_more) {
       fail BadRule { line, message: "expected {keyword.word} {keyword.operands}" }
     }
 
@@ -85,6 +87,19 @@ fn Policy.add(edit self, keyword: Keyword, operands: [Word], line: Int) {
       @public.push(Pattern.from_top(word.text, line) else fail bad_pattern(word, line))
     }
     :search => for word in operands { @search_folders.push(parse_place(word, line)) }
+    :stand_in => {
+      path = parse_place(operands[0], line)
+      file = parse_place(operands[1], line)
+      if path == "" or file == "" {
+        fail BadRule { line, message: "a stand-in has to be a file" }
+      }
+
+      if @stand_ins.has(path) {
+        fail BadRule { line, message: "{path} already has a stand-in" }
+      }
+
+      @stand_ins[path] = file
+    }
   }
 }
 

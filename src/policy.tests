@@ -26,6 +26,12 @@ test "a mistake is refused with its line" {
   expect parse("share a\r\n\r\n{mistake}") fails BadRule { line: 3, .. }
 }
 
+test "a stand-in names two files, and a path has only one" {
+  expect parse("stand-in ./a.h quiet/a.h").stand_ins.get("a.h") == "quiet/a.h"
+  mistake = each("b.h", "b.h c.h d.h", "b.h ../c.h", ". c.h", "./a.h c.h")
+  expect parse("stand-in a.h b.h\nstand-in {mistake}") fails BadRule { line: 2, .. }
+}
+
 test "a term that probably isn't what was meant is refused" {
   term = each("Acme, Globex", "Acme,Globex", "'Acme'", "“Blue Heron”", "Acme*", "a #b", `""`)
   expect parse("term {term}") fails BadRule { line: 1, .. }

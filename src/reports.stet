@@ -13,7 +13,8 @@ pub fn status(survey: Survey) -> Text {
     item = survey.items[at]
     if not item.is_wanted { continue }
 
-    var reasons = item.faults.map(describe)
+    var reasons = List<Text>()
+    if not item.faults.is_empty() { reasons.push(faults_of(item)) }
     if holdups[at].count > 0 {
       reasons.push("relies on {name_blockers(survey, holdups[at])}")
     }
@@ -89,7 +90,10 @@ fn as_lines(lines: [Text]) -> Text {
   lines.map(line => "{printf.replace_control_chars(line)}\n").join("")
 }
 
-fn faults_of(item: Item) -> Text { item.faults.map(describe).join("; ") }
+fn faults_of(item: Item) -> Text {
+  faults = item.faults.map(describe).join("; ")
+  if item.origin is :stand_in(file) { "its stand-in {file}: {faults}" } else { faults }
+}
 
 fn describe(fault: Fault) -> Text {
   match fault {

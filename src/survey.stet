@@ -1,5 +1,5 @@
 // Finds each file's faults, and so which files leave.
-import ./items { Contents, Fault, Item, has_valid_links, is_permitted }
+import ./items { Contents, Fault, Item, Origin, has_valid_links, is_permitted }
 import ./policy { Policy }
 import ./selection
 import ./terms { is_free_of }
@@ -19,7 +19,8 @@ pub type Survey {
     }
   }
 
-// The file's owner is permitted, and neither its path nor its bytes hold a term.
+// The file is an approved stand-in or its owner is permitted, and neither its path nor its bytes
+// hold a term.
 pub spec fn is_cleared(policy: Policy, item: Item) -> Bool {
   is_permitted(policy, item)
     and is_free_of(item.path.bytes, policy.terms)
@@ -29,7 +30,7 @@ pub spec fn is_cleared(policy: Policy, item: Item) -> Bool {
 pub fn Survey.of<E>(
   take policy: Policy,
   files: Set<Text>,
-  read: fn(Str) -> Contents? fails E,
+  read: fn(Origin) -> Contents? fails E,
 ) -> Survey {
   all = inspect_all(items.gather(policy, files, read), policy)
   Survey { leaves: choose(all), policy, items: all }

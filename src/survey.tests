@@ -55,3 +55,23 @@ test "a private file with a public name is still private" {
 test "with no owners or no permission, nothing leaves" {
   expect survey_of(each("share **", "share **\nowner us **"), [("a.c", "")]).leaving() == ""
 }
+
+test "a stand-in takes a private file's place, with includes of its own" {
+  survey = survey_of("{rules}\nstand-in src/private/x.h x.h", [
+    ("src/a.c", `#include "private/x.h"`),
+    ("src/private/x.h", `#include "y.h"`),
+    ("src/private/y.h", ""),
+    ("src/b.h", ""),
+    ("policy/x.h", `#include "../b.h"`),
+  ])
+  expect survey.leaving() == "src/a.c src/b.h src/private/x.h"
+  expect survey.items[try survey.find_file("src/private/x.h")].contents.bytes
+    == `#include "../b.h"`.bytes
+}
+
+test "a stand-in can supply a file that the project lacks, but is checked like any other" {
+  text = each("", "// acme", "#include <gone.h>")
+  files: List<(Str, Str)> = [("src/a.c", `#include "made.h"`), ("policy/x.h", text)]
+  expect survey_of("{rules}\nstand-in src/made.h x.h", files).leaving()
+    == if text == "" { "src/a.c src/made.h" } else { "" }
+}
