@@ -1,5 +1,6 @@
 // What the consultancy supplies in its rules file, and the questions that those rules answer.
 import unicode
+import ./layout { Move, Moves }
 import ./patterns { Pattern }
 import ./places
 import ./terms { Term }
@@ -15,6 +16,7 @@ pub data Policy {
   public: List<Pattern> = [],  // the includes that the open project supplies
   search_folders: List<Text> = [],
   stand_ins: Map<Text, Text> = Map(),  // for a project path, a file in the policy's folder
+  moves: Moves = Map(),
 }
 
 // Returns the position of the rule that says who owns a file, which is the last one to cover it.
@@ -40,6 +42,7 @@ table Keyword | word: Str  | operands: Str     | least: Int | takes_more: Bool {
   public      | "public"   | "INCLUDE..."      | 1          | true
   search      | "search"   | "FOLDER..."       | 1          | true
   stand_in    | "stand-in" | "PATH FILE"       | 2          | false
+  move        | "move"     | "FROM TO"         | 2          | false
 }
 
 pub fn parse(text: Str) -> Policy {
@@ -99,6 +102,15 @@ fn Policy.add(edit self, keyword: Keyword, operands: [Word], line: Int) {
       }
 
       @stand_ins[path] = file
+    }
+    :move => {
+      from = parse_place(operands[0], line)
+      to = parse_place(operands[1], line)
+      if @moves.has(from) {
+        fail BadRule { line, message: "{operands[0].text} is already moved" }
+      }
+
+      @moves[from] = Move { to, is_folder: to == "" or operands[1].text.ends_with("/") }
     }
   }
 }

@@ -32,6 +32,10 @@ test "a stand-in names two files, and a path has only one" {
   expect parse("stand-in a.h b.h\nstand-in {mistake}") fails BadRule { line: 2, .. }
 }
 
+test "a move stays inside the tree, and a path has only one" {
+  expect parse("move a b\nmove {each("a/ c", "c ../d", "c /d", "c")}") fails BadRule { line: 2, .. }
+}
+
 test "a term that probably isn't what was meant is refused" {
   term = each("Acme, Globex", "Acme,Globex", "'Acme'", "“Blue Heron”", "Acme*", "a #b", `""`)
   expect parse("term {term}") fails BadRule { line: 1, .. }
