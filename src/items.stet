@@ -1,5 +1,6 @@
 // Gathers the wanted files, and all that their include lines lead to.
-import ./includes { Include }
+import ./includes { Include, Name }
+import ./layout
 import ./policy { Policy }
 import ./terms { Sighting }
 
@@ -18,12 +19,17 @@ pub type Origin = project(Text) | stand_in(Text)
 
 pub data Contents { bytes: List<u8> = [], is_executable: Bool = false }
 
-// An include line that isn't public, and the position of the item that it names.
-pub data Link { include: Include, target: Size }
+// An include line that isn't public, as the file had it.
+pub data Link {
+  include: Include,
+  target: Size,            // the position of the item that it names
+  new_name: Name? = none,  // what the export has in its place, if that differs
+}
 
 // A file, or an include that names no file. Then its path is the name, and its fault is `missing`.
 pub data Item {
   path: Text,
+  destination: Text,  // its path in the export
   origin: Origin,
   is_wanted: Bool = false,
   faults: List<Fault> = [],
@@ -42,7 +48,7 @@ pub spec fn has_valid_links(items: [Item]) -> Bool {
   every item in items { links_below(item, items.size) }
 }
 
-spec fn links_below(item: Item, count: Int) -> Bool {
+pub spec fn links_below(item: Item, count: Int) -> Bool {
   every link in item.links { link.target < count }
 }
 
@@ -85,7 +91,12 @@ pub fn gather<E>(
     invariant every item in items { links_below(item, queue.targets.size) }
 
     match copy queue.targets[items.size] {
-      :missing(name) => items.push(Item { path: name, origin: :project(name), faults: [:missing] })
+      :missing(name) => items.push(Item {
+        path: name,
+        destination: name,
+        origin: :project(name),
+        faults: [:missing],
+      })
       :file(path) => {
         var item = load(policy, path, read)
         item.add_links(policy, files, edit queue)
@@ -107,7 +118,8 @@ fn load<E>(policy: Policy, path: Str, read: fn(Origin) -> Contents? fails E) -> 
     :project(path)
   }
 
-  var item = Item { path, origin, is_wanted: policy.wants(path) }
+  destination = layout.move_file(policy.moves, path)
+  var item = Item { path, destination, origin, is_wanted: policy.wants(path) }
   if origin is :project(_) and ownership_fault(policy, path) is some(fault) {
     item.faults.push(fault)
   } else if read(origin) is some(contents) {

@@ -1,6 +1,7 @@
 // Finds each file's faults, and so which files leave.
 import ./items { Contents, Fault, Item, Origin, has_valid_links, is_permitted }
 import ./policy { Policy }
+import ./rewriting { Rewriter }
 import ./selection
 import ./terms { is_free_of }
 
@@ -19,11 +20,11 @@ pub type Survey {
     }
   }
 
-// The file is an approved stand-in or its owner is permitted, and neither its path nor its bytes
-// hold a term.
+// The file is an approved stand-in or its owner is permitted, and neither its new path nor its
+// bytes hold a term.
 pub spec fn is_cleared(policy: Policy, item: Item) -> Bool {
   is_permitted(policy, item)
-    and is_free_of(item.path.bytes, policy.terms)
+    and is_free_of(item.destination.bytes, policy.terms)
     and is_free_of(item.contents.bytes, policy.terms)
 }
 
@@ -47,15 +48,16 @@ fn inspect_all(take gathered: List<Item>, policy: Policy) -> List<Item> {
     if item.faults.is_empty() { is_cleared(policy, item) }
   }
 
+  rewriter = Rewriter.of(policy, gathered)
   var all = List<Item>()
   for at, item in take gathered {
     invariant all.size == at
-    invariant every done in 0..at { all[done].links == (old gathered)[done].links }
+    invariant every done in 0..at { items.links_below(all[done], (old gathered).size) }
     invariant every done in all {
       if done.faults.is_empty() { is_cleared(policy, done) }
     }
 
-    all.push(inspect(item, policy))
+    all.push(inspect(rewriter.rewrite(item), policy))
   }
 
   all
@@ -67,7 +69,7 @@ fn inspect(take item: Item, policy: Policy) -> Item {
   claim if result.faults.is_empty() { is_cleared(policy, result) }
   claim result.links == old item.links
 
-  in_path = terms.find_in_path(item.path, policy.terms)
+  in_path = terms.find_in_path(item.destination, policy.terms)
   in_file = terms.find(item.contents.bytes, policy.terms)
   item.faults.append(in_path.map(sighting => Fault.term_in_path(sighting.term)))
   item.faults.append(in_file.map(sighting => Fault.term_in_file(sighting)))

@@ -75,3 +75,37 @@ test "a stand-in can supply a file that the project lacks, but is checked like a
   expect survey_of("{rules}\nstand-in src/made.h x.h", files).leaving()
     == if text == "" { "src/a.c src/made.h" } else { "" }
 }
+
+test "only the names in a file change when the layout does" {
+  survey = survey_of("{rules}\nmove src/b.h include/", [
+    (
+      "src/a.c",
+      "#include <stdio.h>\r\n  #include \"b.h\" // b.h\r\n#include \"c.h\"\n#include \"b.h\"",
+    ),
+    ("src/b.h", ""),
+    ("src/c.h", ""),
+  ])
+  expect survey.items[0].contents.bytes.utf8()
+    == "#include <stdio.h>\r\n  #include \"../include/b.h\" // b.h\r\n#include \"c.h\"\n#include \"../include/b.h\""
+}
+
+test "a term in a header's path is that header's fault, and a move can mend it" {
+  files = [("src/a.c", `#include "acme/b.h"`), ("src/acme/b.h", "")]
+  stuck = survey_of(rules, files)
+  expect stuck.leaving() == "" and stuck.faults_of("src/a.c").is_empty()
+  expect survey_of("{rules}\nmove src/acme lib", files).leaving() == "src/a.c src/acme/b.h"
+}
+
+test "a move can't bring a term in" {
+  survey = survey_of("{rules}\nmove src for-ACME", [("src/a.c", "")])
+  expect survey.leaving() == "" and survey.faults_of("src/a.c") == [:term_in_path("Acme")]
+}
+
+test "a term that only the rewriting makes is found" {
+  files = [("src/a.c", `#include "b.h"`), ("src/b.h", "")]
+  expect survey_of("{rules}\nmove src/b.h lib/\nterm \"../lib\"", files).leaving() == ""
+}
+
+test "a term in the name of a public include is found" {
+  expect survey_of("{rules}\npublic acme.h", [("src/a.c", "#include <acme.h>")]).leaving() == ""
+}
