@@ -3,6 +3,7 @@ import cli
 import io
 import system
 import ./disk
+import ./export { Export }
 import ./places
 import ./policy { BadRule }
 import ./reports
@@ -16,10 +17,12 @@ type Command =
   | status(policy: cli.File, project: cli.File)  // mark each wanted file: ready, waiting or blocked
   | blockers(policy: cli.File, project: cli.File)  // rank what holds the wanted files back
   | why(policy: cli.File, project: cli.File, file: Text)  // trace one file's blockers, line by line
+  | preview(policy: cli.File, project: cli.File)  // list what an export would hold
 
 Options is cli.Cli { command as "COMMAND" }
 
 table Problem | exit_code: u8 {
+  refused     | 1
   bad_input   | 2
   lost_output | 3
 }
@@ -31,6 +34,10 @@ fn run(command: Command) -> Text {
     :status(policy, project) => reports.status(load(policy, project))
     :blockers(policy, project) => reports.ranking(load(policy, project))
     :why(policy, project, file) => explain(load(policy, project), file)
+    :preview(policy, project) => {
+      export = plan(load(policy, project))
+      "{reports.listing(export)}Would export {reports.file_count(export)}.\n"
+    }
   }
 }
 
@@ -42,6 +49,12 @@ fn explain(survey: Survey, file: Str) -> Text {
   message =
     "{file} isn't a wanted file, or one that they include (give its path inside the project)"
   fail Failure { problem: :bad_input, message }
+}
+
+fn plan(take survey: Survey) -> Export {
+  Export.of(survey) catch reason {
+    fail Failure { problem: :refused, message: reports.refusal(reason) }
+  }
 }
 
 fn load(policy: cli.File, project: cli.File) -> Survey {

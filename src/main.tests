@@ -132,3 +132,44 @@ test "input that can't be read is an error" with scenarios {
     expect run_command("status policy").exit_code == 2
   })
 }
+
+const open_layout = "stand-in src/billing/log.h log.h\nmove src lib\nmove src/billing .\nsearch src"
+
+const open_listing = """
+  path         from
+  lib/list.c   src/list.c
+  lib/list.h   src/list.h
+                 not asked for, but included by another file
+  lib/queue.c  src/queue.c
+                 line 2: "billing/log.h" becomes "../log.h"
+  log.h        log.h, standing in for src/billing/log.h
+                 not asked for, but included by another file
+                 not UTF-8 text, so check it by hand
+  Search folders: lib
+  2 of 4 wanted files can leave.
+  """
+
+fn with_open_layout(scene: fn()) {
+  with_project(open_layout, () => {
+    write_file("policy/log.h", "// quiet\0")
+    scene()
+  })
+}
+
+test "a preview shows the stand-ins, the layout and each changed line" with scenarios {
+  with_open_layout(() => {
+    expect run_command("preview policy app") == printed("{open_listing}\nWould export 4 files.")
+  })
+}
+
+test "a preview says why there can be no export" with scenarios {
+  (rule, message) = each(
+    ("owner client **", "no wanted file can leave (the status command says why)"),
+    ("move src/list.h src/list.c", "src/list.c and src/list.h would both become src/list.c"),
+    ("move src/list.h src", "src/list.h would become src, which is a folder for src/list.c"),
+    ("move src/list.h stdio.h\nsearch .", "the public include at src/list.c:1 would find stdio.h"),
+  )
+  with_project(rule, () => {
+    expect run_command("preview policy app") == failed(1, message)
+  })
+}

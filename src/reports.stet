@@ -3,8 +3,10 @@
 import printf
 import unicode
 import ./blockers { Holdup }
+import ./export { Export, Refusal }
 import ./items { Fault, Item }
 import ./survey { Survey }
+import ./terms
 
 pub fn status(survey: Survey) -> Text {
   holdups = blockers.holdups(survey)
@@ -84,6 +86,55 @@ pub fn why(survey: Survey, at: Size) -> Text {
   }
 
   as_lines(lines)
+}
+
+pub fn listing(export: Export) -> Text {
+  var rows: List<List<Text>> = [["path", "from"]]
+  for at in export.files {
+    item = export.survey.items[at]
+    source = match item.origin {
+      :project(path) => copy path
+      :stand_in(file) => "{file}, standing in for {item.path}"
+    }
+
+    rows.push([item.destination, source])
+    for note in notes_on(item) { rows.push(["", "  {note}"]) }
+  }
+
+  var lines = List<Text>()
+  if not export.search_folders.is_empty() {
+    folders = export.search_folders.map(folder => if folder == "" { "." } else { copy folder })
+    lines.push("Search folders: {folders.join(", ")}")
+  }
+
+  lines.push(summary(export.survey))
+  "{unicode.format_table(rows, [])}{as_lines(lines)}"
+}
+
+// What a reviewer of the export might not expect.
+fn notes_on(item: Item) -> List<Text> {
+  var notes = List<Text>()
+  if not item.is_wanted { notes.push("not asked for, but included by another file") }
+  if not terms.is_text(item.contents.bytes) { notes.push("not UTF-8 text, so check it by hand") }
+  for link in item.links {
+    name = link.new_name else continue
+    notes.push("line {link.include.line}: {link.include.name.written()} becomes {name.written()}")
+  }
+
+  notes
+}
+
+pub fn file_count(export: Export) -> Text { export.files.size.with_noun("file", "files") }
+
+pub fn refusal(reason: Refusal) -> Text {
+  match reason {
+    :nothing_leaves => "no wanted file can leave (the status command says why)"
+    :same_destination(first, second, path) => "{first} and {second} would both become {path}"
+    :file_is_folder(file, inside, path) =>
+      "{file} would become {path}, which is a folder for {inside}"
+    :hidden_public(includer, line, path) =>
+      "the public include at {includer}:{line} would find {path}"
+  }
 }
 
 fn as_lines(lines: [Text]) -> Text {

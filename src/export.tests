@@ -1,0 +1,27 @@
+import ./fixtures { survey_of }
+
+fn export_of(moves: Str) -> Export {
+  files = [("a/x.c", `#include "time.h"`), ("b/x.c", ""), ("b/time.h", ""), ("private.c", "")]
+  Export.of(survey_of("owner us a b\npermit us\npublic time.h\nshare **\n{moves}", files))
+}
+
+test "the files are in the order of their new paths" {
+  export = export_of("move a c")
+  expect export.files.map(at => export.survey.items[at].destination).join(" ")
+    == "b/time.h b/x.c c/x.c"
+}
+
+test "two files can't have one path, but one that stays behind is in nobody's way" {
+  expect export_of("move b/x.c a/") fails Refusal.same_destination("a/x.c", "b/x.c", "a/x.c")
+  expect export_of("move private.c a/x.c").files.size == 3
+}
+
+test "a file can't be where a folder is" {
+  expect export_of("move b/x.c a") fails Refusal.file_is_folder("b/x.c", "a/x.c", "a")
+}
+
+test "a file can't move in front of a public include" {
+  expect export_of("move b/time.h a/") fails Refusal.hidden_public("a/x.c", 1, "a/time.h")
+}
+
+expect export_of("owner client **") fails Refusal.nothing_leaves
