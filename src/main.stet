@@ -1,5 +1,6 @@
 // The command line. The work is done by the other modules, and README.md describes it.
 import cli
+import file_trees
 import io
 import system
 import ./disk
@@ -7,7 +8,12 @@ import ./export { Export }
 import ./places
 import ./policy { BadRule }
 import ./reports
+import ./saving
 import ./survey { Survey }
+import ./terms
+
+// Every exported file goes through the one function that has to be given a cleared file.
+claim never uses file_trees.TreeWriter.add_file except [saving.add_file]
 
 // Copies the publishable part of a client project into a clean tree.
 // POLICY is a folder that holds rules.txt, and PROJECT is the client's project.
@@ -18,6 +24,7 @@ type Command =
   | blockers(policy: cli.File, project: cli.File)  // rank what holds the wanted files back
   | why(policy: cli.File, project: cli.File, file: Text)  // trace one file's blockers, line by line
   | preview(policy: cli.File, project: cli.File)  // list what an export would hold
+  | export(policy: cli.File, project: cli.File, out: cli.File)  // copy that to the new folder OUT
 
 Options is cli.Cli { command as "COMMAND" }
 
@@ -38,6 +45,11 @@ fn run(command: Command) -> Text {
       export = plan(load(policy, project))
       "{reports.listing(export)}Would export {reports.file_count(export)}.\n"
     }
+    :export(policy, project, out) => {
+      export = plan(load(policy, project))
+      save(export, project, out)
+      "{reports.listing(export)}Exported {reports.file_count(export)}.\n"
+    }
   }
 }
 
@@ -54,6 +66,33 @@ fn explain(survey: Survey, file: Str) -> Text {
 fn plan(take survey: Survey) -> Export {
   Export.of(survey) catch reason {
     fail Failure { problem: :refused, message: reports.refusal(reason) }
+  }
+}
+
+fn save(export: Export, project: cli.File, out: cli.File) {
+  // The folder's own name goes along when it's packed or uploaded.
+  name = places.name_of(out.text().trim_end_chars("/"))
+  if terms.find_in_path(name, export.survey.policy.terms).first() is some(sighting) {
+    fail Failure {
+      problem: :refused,
+      message: "the name {name} holds the term \"{sighting.term}\"",
+    }
+  }
+
+  is_inside = io.is_within(out.path(), project.path()) catch e {
+    fail Failure { problem: :lost_output, message: e.unquoted() }
+  }
+
+  if is_inside {
+    fail Failure { problem: :refused, message: "{out.text()} is inside the project" }
+  }
+
+  saving.save(export, out.path()) catch e {
+    if e.code == "exists" {
+      fail Failure { problem: :refused, message: e.operator_message() }
+    }
+
+    fail Failure { problem: :lost_output, message: e.operator_message() }
   }
 }
 

@@ -1,5 +1,7 @@
 // These tests run the real main on a simulated machine.
-import server/scenarios { CommandResult, run_command, write_file }
+import server/scenarios {
+  CommandResult, check_all_or_nothing, check_concurrent, read_file, run_command, write_file,
+}
 
 const rules = """
   owner us src
@@ -171,5 +173,39 @@ test "a preview says why there can be no export" with scenarios {
   )
   with_project(rule, () => {
     expect run_command("preview policy app") == failed(1, message)
+  })
+}
+
+test "an export holds what the preview shows, and leaves the project as it was" with scenarios {
+  with_open_layout(() => {
+    expect run_command("export policy app out") == printed("{open_listing}\nExported 4 files.")
+    expect read_file("out/lib/queue.c") == "#include \"list.h\"\n#include \"../log.h\"\n"
+    expect read_file("out/lib/list.c") == read_file("app/src/list.c")
+    expect read_file("out/log.h") == "// quiet\0"
+    expect read_file("out/lib/retry.c") is none
+    expect read_file("app/src/queue.c") == "#include \"list.h\"\n#include \"billing/log.h\"\n"
+  })
+}
+
+test "an export needs a new folder, outside the project, with a clean name" with scenarios {
+  with_open_layout(() => {
+    write_file("taken/mine", "mine")
+    expect run_command("export policy app taken") == failed(1, "taken: it already exists")
+    expect read_file("taken/mine") == "mine" and read_file("taken/log.h") is none
+    expect run_command("export policy app app/out") == failed(1, "app/out is inside the project")
+    expect run_command("export policy app from-acme/")
+      == failed(1, `the name from-acme holds the term "Acme"`)
+    expect run_command("export policy app x/y") == failed(3, "x/y: no such file or folder")
+  })
+}
+
+test "whatever fails, the export is whole or absent" with scenarios {
+  with_open_layout(() => check_all_or_nothing("export policy app out"))
+}
+
+test "two commands at once act as if one ran after the other" with scenarios {
+  with_open_layout(() => {
+    second = each("export policy app out", "preview policy app")
+    check_concurrent("export policy app out", second, busy: ["busy"])
   })
 }

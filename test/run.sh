@@ -22,3 +22,21 @@ blocked  src/pipe    a link or a special file
 ready    src/run.sh
 1 of 6 wanted files can leave.
 END
+
+umask 022
+chmod 700 app/src/run.sh
+echo 'notes' > app/src/notes
+"$PROGRAM" export policy app clean/ > out
+(cd clean && stat -c '%a %n' * src/*) > out
+diff - out <<'END'
+755 src
+644 src/notes
+755 src/run.sh
+END
+
+# A link doesn't disguise a folder that's inside the project.
+ln -s app/src alias
+code=0
+"$PROGRAM" export policy app alias/clean 2> err || code=$?
+[ "$code" = 1 ]
+[ ! -e app/src/clean ]

@@ -1,0 +1,35 @@
+// All writing to the disk.
+import file_trees { TreeWriter }
+import system
+import ./export { Export }
+import ./items { Item }
+import ./policy { Policy }
+import ./survey { is_cleared }
+
+// The library's limits are for untrusted archives, so they're lifted here.
+const options = system.TreeOptions {
+  max_total_bytes: Size.largest(),
+  max_entries: Size.largest(),
+  max_name_bytes: Size.largest(),
+  max_depth: Size.largest(),
+  allow_control_chars: true,
+  mode: 0o666,
+  allow_executable: true,
+}
+
+// Creates the folder `out`, whole or not at all. It writes the very bytes that were checked, and
+// doesn't read the project again, which may have changed since.
+pub fn save(export: Export, out: Path) {
+  file_trees.save_tree_with(out, options, tree => {
+    for at in export.files {
+      add_file(edit tree, export.survey.policy, export.survey.items[at])
+    }
+  })
+}
+
+fn add_file(edit tree: TreeWriter, policy: Policy, item: Item) {
+  proved require is_cleared(policy, item)
+
+  mode = if item.contents.is_executable { 0o777 } else { 0o666 }
+  tree.add_file(item.destination, mode, add => add(item.contents.bytes))
+}
