@@ -4,20 +4,26 @@ import io
 import ./items { Contents }
 import ./policy
 import ./survey { Survey }
+import ./warnings
 
 pub const rules_name = "rules.txt"
 
 // A project's history holds its private files too, in forms that no search could see into.
 const history_names = [".git", ".hg", ".svn"]
 
-pub fn read_survey(policy_path: Path, project_path: Path) -> Survey {
+// Also returns the warnings about the rules.
+pub fn read_survey(policy_path: Path, project_path: Path) -> (Survey, List<Text>) {
   policy_folder = io.Folder.open_to_read(policy_path)
   rules = policy.parse(policy_folder.read_text(rules_name))
   project = io.Folder.open_to_read(project_path)
-  Survey.of(rules, list_files(project), origin => match origin {
+  files = list_files(project)
+  doubts = warnings.find(rules, files)
+  survey = Survey.of(rules, files, origin => match origin {
     :project(path) => read_contents(project, path)
     :stand_in(file) => read_contents(policy_folder, file)
   })
+
+  (survey, doubts)
 }
 
 // Links and other special files are listed too, so that they show up as blockers.

@@ -2,6 +2,7 @@
 import cli
 import file_trees
 import io
+import printf
 import system
 import ./disk
 import ./export { Export }
@@ -97,7 +98,7 @@ fn save(export: Export, project: cli.File, out: cli.File) {
 }
 
 fn load(policy: cli.File, project: cli.File) -> Survey {
-  disk.read_survey(policy.path(), project.path()) catch e {
+  (survey, warnings) = disk.read_survey(policy.path(), project.path()) catch e {
     message = match e {
       BadRule(rule) => "{disk.rules_name}:{rule.line}: {rule.message}"
       io.Error(error) => error.unquoted()
@@ -105,6 +106,12 @@ fn load(policy: cli.File, project: cli.File) -> Survey {
 
     fail Failure { problem: :bad_input, message }
   }
+
+  for warning in warnings {
+    io.print_error("shareable: warning: {disk.rules_name}: {printf.replace_control_chars(warning)}")
+  }
+
+  survey
 }
 
 fn print(report: Str) {

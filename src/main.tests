@@ -72,7 +72,7 @@ test "blockers are ranked by what each would release, and then by what it holds"
 }
 
 test "there may be no blockers" with scenarios {
-  with_project("owner us **\npublic sso.h", () => {
+  with_project("owner us config.h\npermit client\npublic sso.h", () => {
     expect run_command("blockers policy app")
       == printed("No file is held back by another.\n3 of 4 wanted files can leave.")
   })
@@ -114,6 +114,14 @@ test "a stand-in is read from the policy's folder" with scenarios {
       .contains(`its stand-in log.h: "Acme" is on line 1`)
     write_file("policy/log.h", "")
     expect run_command("status policy app").stdout.contains("ready    src/queue.c\n")
+  })
+}
+
+test "a rule that has no effect is warned of" with scenarios {
+  with_project("owner client src/secert", () => {
+    result = run_command("{each("status", "preview")} policy app")
+    expect result.exit_code == 0
+    expect result.stderr == "shareable: warning: rules.txt: line 7: src/secert matches no file\n"
   })
 }
 
@@ -166,7 +174,7 @@ test "a preview shows the stand-ins, the layout and each changed line" with scen
 
 test "a preview says why there can be no export" with scenarios {
   (rule, message) = each(
-    ("owner client **", "no wanted file can leave (the status command says why)"),
+    ("owner client *.c", "no wanted file can leave (the status command says why)"),
     ("move src/list.h src/list.c", "src/list.c and src/list.h would both become src/list.c"),
     ("move src/list.h src", "src/list.h would become src, which is a folder for src/list.c"),
     ("move src/list.h stdio.h\nsearch .", "the public include at src/list.c:1 would find stdio.h"),

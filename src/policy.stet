@@ -20,7 +20,7 @@ pub data Policy {
 }
 
 // Returns the position of the rule that says who owns a file, which is the last one to cover it.
-fn Policy.deciding_rule(self, path: Str) -> Int? {
+pub fn Policy.deciding_rule(self, path: Str) -> Int? {
   @ownerships.find_last_where(rule => rule.pattern.covers(path))
 }
 
