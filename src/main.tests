@@ -117,6 +117,14 @@ test "a stand-in is read from the policy's folder" with scenarios {
   })
 }
 
+test "status says when it's a stand-in that's ready, and not the file itself" with scenarios {
+  with_project("stand-in src/login.c login.c", () => {
+    write_file("policy/login.c", "")
+    expect run_command("status policy app").stdout
+      .contains("ready    src/login.c  replaced by login.c\n")
+  })
+}
+
 test "a rule that has no effect is warned of" with scenarios {
   with_project("owner client src/secert", () => {
     result = run_command("{each("status", "preview")} policy app")

@@ -16,7 +16,12 @@ pub fn status(survey: Survey) -> Text {
     if not item.is_wanted { continue }
 
     var reasons = List<Text>()
-    if not item.faults.is_empty() { reasons.push(faults_of(item)) }
+    if not item.faults.is_empty() {
+      reasons.push(faults_of(item))
+    } else if item.origin is :stand_in(file) {
+      reasons.push("replaced by {file}")
+    }
+
     if holdups[at].count > 0 {
       reasons.push("relies on {name_blockers(survey, holdups[at])}")
     }
