@@ -24,7 +24,19 @@ pub fn Policy.deciding_rule(self, path: Str) -> Int? {
   @ownerships.find_last_where(rule => rule.pattern.covers(path))
 }
 
-pub fn Policy.owner_of(self, path: Str) -> Text? { @ownerships[try @deciding_rule(path)].owner }
+pub fn Policy.owner_of(self, path: Str) -> Text? {
+  // A file gets an owner only from a rule that covers it, and that no later rule overrides.
+  claim (result is none) == not @ownerships.any(rule => rule.pattern.covers(path))
+  claim if result is some(owner) {
+    any at in 0..@ownerships.size {
+      @ownerships[at].owner == owner
+        and @ownerships[at].pattern.covers(path)
+        and every later in at + 1..@ownerships.size { not @ownerships[later].pattern.covers(path) }
+    }
+  }
+
+  @ownerships[try @deciding_rule(path)].owner
+}
 
 pub fn Policy.wants(self, path: Str) -> Bool { @wanted.any(pattern => pattern.covers(path)) }
 
