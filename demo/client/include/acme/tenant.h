@@ -1,0 +1,1 @@
+int tenant_limit(void);

@@ -1,0 +1,1 @@
+int rate_in_cents(void) { return 1999; }

@@ -1,0 +1,2 @@
+// Written for the BLUE HERON launch.
+int is_alive(void) { return 1; }

@@ -1,0 +1,1 @@
+static inline int doubled(int delay) { return 2 * delay; }

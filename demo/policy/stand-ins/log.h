@@ -1,0 +1,2 @@
+#include <stdio.h>
+#define log_line(text) fprintf(stderr, "%s\n", text)

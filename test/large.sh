@@ -1,0 +1,31 @@
+#!/bin/sh
+# Runs each command on 20,000 files in two chains of 10,000 includes. One chain ends in 500 private
+# headers, and the other in one.
+set -eu
+
+mkdir -p policy app/a app/b app/private
+awk 'BEGIN {
+  for (i = 0; i < 10000; i++) for (chain = 0; chain < 2; chain++) {
+    file = "app/" (chain ? "b/" : "a/") i ".h"
+    if (i < 9999) print "#include \"" (i + 1) ".h\"" > file
+    else if (chain) print "#include <private/one.h>" > file
+    else for (p = 0; p < 500; p++) print "#include <private/" p ".h>" > file
+    close(file)
+  }
+  for (p = 0; p < 500; p++) { file = "app/private/" p ".h"; print "" > file; close(file) }
+}'
+touch app/private/one.h policy/one.h
+printf 'owner us a b\npermit us\nterm acme\nshare a b\nsearch .\nmove b lib\n' > policy/rules.txt
+
+"$PROGRAM" status policy app > out
+grep -q '^waiting  a/0.h .* and 497 more$' out
+"$PROGRAM" blockers policy app > out
+sed -n 2p out | grep -q '^ *10,000  10,000  private/one.h '
+"$PROGRAM" why policy app b/0.h > out
+[ "$(wc -l < out)" -eq 10002 ]
+
+echo 'stand-in private/one.h one.h' >> policy/rules.txt
+"$PROGRAM" preview policy app > out
+grep -q '^Would export 10,001 files.$' out
+"$PROGRAM" export policy app clean > out
+[ "$(find clean -type f | wc -l)" -eq 10001 ]
