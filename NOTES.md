@@ -17,3 +17,34 @@
 4. A wanted file that nothing blocks does leave, and nothing leaves that no wanted file needs.
 5. Replacing a blocker releases just as many files as the ranking says.
 6. The export is what the preview shows. It appears whole or not at all, and overwrites nothing.
+
+## Other rules
+- An include in quotes is looked up beside its file and then in the search folders, and one in angle
+  brackets only in the search folders. No folder is searched unless it's listed.
+- A project file comes before a public name, so a private `string.h` still blocks its includers.
+- A `public` pattern matches the whole name as it's written, and never one with a `..` in it.
+- `#import` and `#embed` count as includes, and so does a line under `#if 0` or in a block comment.
+  `%:include` doesn't.
+- An include that can't be followed blocks its file: a macro, `#include_next`, one that's continued on
+  the next line, or any in a UTF-16 file. But `# import os` and `# include two words`, with a space
+  after the `#`, are taken for a script's comments.
+- An include that's neither found nor public is ranked as a blocker, under its name.
+- A private file is never opened. What lies behind a blocker isn't counted against the files before it.
+- The ranking leaves out a blocked file that holds back no other. Ties go by `holds`, then by path.
+- The status names up to three blockers of a file, and `why` names them all.
+- Terms are looked for in the paths and bytes as they would be exported, so a move can remove one. A
+  term in a header's path counts against that header, and not the files that include it.
+- A term with punctuation at either end, or a comma or semicolon in it, has to be in double quotes.
+- A stand-in is checked for terms and includes like any file, and its includes are looked up from the
+  path that it replaces. It may supply a file that the project lacks, which draws a warning.
+- The move that starts nearest to a file applies, and moves aren't chained. A file keeps its name if TO
+  ends in a slash or is `.`. Search folders move too.
+- An include line changes only if it would no longer find its file the same way, or if it goes through
+  a folder that the export may lack. Only its name changes.
+- Links and special files are never followed or exported. `.git`, `.hg` and `.svn` are ignored.
+- An export keeps whether a file is executable, and no other permission, owner or time.
+- A preview or an export is refused if nothing can leave, if two files' new paths clash, or if an
+  exported file would be found in place of a public include.
+- An export is also refused if OUT exists, is inside the project, or has a term in its own name. The
+  folder above OUT has to exist.
+- Reports name private files and terms. They're printed, and never put in the export.
