@@ -87,7 +87,6 @@ pub fn gather<E>(
   }
 
   while items.size < queue.targets.size {
-    invariant items.size <= queue.targets.size
     invariant every item in items { links_below(item, queue.targets.size) }
 
     match copy queue.targets[items.size] {

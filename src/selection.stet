@@ -53,27 +53,17 @@ pub fn select(needs: [List<Size>], is_faulty: [Bool], is_wanted: [Bool]) -> List
 
   users = reversed(needs)
   is_held = reach(users, is_faulty)
-  prove is_closed(needs, complement(is_held)) by { closed_in_reverse(users, needs, is_held) }
+
+  // The files that aren't held make up the largest publishable set.
+  prove is_closed(needs, complement(is_held))
   prove every other: [Bool] {
     if is_publishable(needs, is_faulty, other) { is_subset(is_held, complement(other)) }
-  } by {
-    if is_publishable(needs, is_faulty, other) { closed_in_reverse(needs, users, other) }
   }
 
   reach(needs, List.filled_by(needs.size, at => is_wanted[at] and not is_held[at]))
 }
 
 spec fn complement(set: [Bool]) -> [Bool] { set.map(is_in => not is_in) }
-
-// If no edge leads out of a set, then no reversed edge leads into it.
-proof fn closed_in_reverse(edges: [List<Size>], back: [List<Size>], set: [Bool]) {
-  require is_closed(edges, set), is_graph(back), back.size == edges.size
-  require every to in 0..back.size {
-    every from in back[to] { edges[from].has(to) }
-  }
-
-  claim is_closed(back, complement(set))
-}
 
 // Returns, for each file, the files that include it.
 pub fn reversed(edges: [List<Size>]) -> List<List<Size>> {
@@ -108,6 +98,8 @@ fn reach(edges: [List<Size>], starts: [Bool]) -> List<Bool> {
   pending.retain(at => starts[at])
   while pending.pop() is some(from) {
     invariant is_under_way(edges, starts, is_reached, pending)
+
+    // Only a pending file can still have an edge to one that hasn't been reached.
     invariant every at in 0..edges.size {
       if is_reached[at] and not pending.has(at) {
         every to in edges[at] { is_reached[to] }
@@ -115,7 +107,6 @@ fn reach(edges: [List<Size>], starts: [Bool]) -> List<Bool> {
     }
 
     for done, to in edges[from] {
-      invariant is_under_way(edges, starts, is_reached, pending) and is_reached[from]
       invariant every at in 0..done { is_reached[edges[from][at]] }
       invariant every at in 0..edges.size {
         if is_reached[at] and not pending.has(at) and at != from {

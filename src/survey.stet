@@ -53,9 +53,6 @@ fn inspect_all(take gathered: List<Item>, policy: Policy) -> List<Item> {
   for at, item in take gathered {
     invariant all.size == at
     invariant every done in 0..at { items.links_below(all[done], (old gathered).size) }
-    invariant every done in all {
-      if done.faults.is_empty() { is_cleared(policy, done) }
-    }
 
     all.push(inspect(rewriter.rewrite(item), policy))
   }

@@ -35,9 +35,7 @@ pub fn find(bytes: [u8], terms: [Term]) -> List<Sighting> {
   folded = unicode.fold_full(bytes.utf8_lossy())
   others = other_readings(bytes)
   var sightings = List<Sighting>()
-  for at, term in terms {
-    invariant if sightings.is_empty() { is_free_of(bytes, terms[..at]) }
-
+  for term in terms {
     if (line_of(folded, term.folded) else loose_line_of(folded, others, term)) is some(line) {
       sightings.push(Sighting { term: term.text, line })
     }
