@@ -48,9 +48,9 @@ words too. Read the warnings: they name the rules that have no effect, which are
 - No exported path or file, read as UTF-8, contains a term under Unicode's case folding.
 - Each exported file is an approved stand-in, or the last owner rule that covers it names a permitted
   owner. So a file with no known owner never leaves.
-- Once an include has been traced to a project file, its includer leaves only if that file does.
-- Given the files' faults and includes, the choice leaves out no wanted file that could go, and takes
-  no file that those could do without.
+- A file leaves only if all the dependencies that were found for it do. Finding them is only tested.
+- Given each file's faults and dependencies and whether it's wanted, the choice leaves out no wanted
+  file that could go, and takes no file that those could do without. What it's given is only tested.
 
 **Checked on every preview and export**
 - Each include line in the final bytes finds its file in the final tree, or is declared public.
