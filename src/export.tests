@@ -24,4 +24,12 @@ test "a file can't move in front of a public include" {
   expect export_of("move b/time.h a/") fails Refusal.hidden_public("a/x.c", 1, "a/time.h")
 }
 
+test "a file that takes a search folder's own path is named from its includer" {
+  rules = "owner us **\npermit us\nshare a.c\nsearch include vendor\nmove vendor/ring.h include"
+  export = Export.of(survey_of(rules, [("a.c", "#include <ring.h>"), ("vendor/ring.h", "")]))
+  leaving = export.files.map(at => export.survey.items[at])
+  expect leaving.map(item => item.destination).join(" ") == "a.c include"
+  expect leaving[0].contents.bytes == `#include "include"`.bytes
+}
+
 expect export_of("owner client **") fails Refusal.nothing_leaves

@@ -1,4 +1,5 @@
 // The open project's folder layout: where each file goes, and how its includes are spelled there.
+import system
 import ./includes { Name }
 import ./places
 
@@ -39,8 +40,15 @@ pub data Tree { files: Set<Text>, search_folders: List<Text> }
 
 // Returns a name by which `includer` finds `target` in the new tree, as near to the old one as it
 // can be. `was_beside` says that the old name needed no search folder, and then nor does the new.
-// Returns none if the name would have a quote or a line break in it.
+// Returns none if an include line couldn't hold the name.
 pub fn Tree.respell(self, name: Name, was_beside: Bool, includer: Str, target: Str) -> Name? {
+  proved require if was_beside { name.form is :quoted }
+  claim if result is some(new_name) and @files.has(target) {
+    includes.resolve(new_name, includer, @search_folders, @files) == target
+  }
+
+  claim if result is some(new_name) { new_name == name or can_be_written(new_name) }
+
   folder = places.folder_of(includer)
   if was_beside {
     if places.follow(folder, name.text) == target and not has_detour(name.text) { return name }
@@ -54,7 +62,7 @@ pub fn Tree.respell(self, name: Name, was_beside: Bool, includer: Str, target: S
   }
 
   relative = Name { form: :quoted, text: places.route(folder, target) }
-  if can_be_written(relative) { relative } else { none }
+  if can_be_written(relative) and @finds(relative, includer, target) { relative } else { none }
 }
 
 fn Tree.finds(self, name: Name, includer: Str, target: Str) -> Bool {
@@ -68,6 +76,10 @@ fn has_detour(name: Str) -> Bool {
   places.has_parent_step(rest)
 }
 
+// Returns true if an include line with this name would be read back the same. The name is empty
+// when a file has moved to the very path of a search folder.
 fn can_be_written(name: Name) -> Bool {
-  not (name.text.contains(name.form.close) or name.text.has('\n') or name.text.has('\r'))
+  name.text != ""
+    and not [name.form.close, "\n", "\r"].any(part => name.text.contains(part))
+    and system.decode_file_name(system.raw_name_bytes(name.text)) == name.text
 }

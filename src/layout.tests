@@ -50,3 +50,6 @@ test "a name isn't left to find another file that has moved in front" {
 }
 
 expect respelled(:quoted, "z.h", true, each("a\"b/z.h", "a\nb/z.h")) is none
+
+// These two escapes stand for the bytes of é, which would be read back as that letter.
+expect respelled(:quoted, "z.h", true, "\u{10fec3}\u{10fea9}.h") is none

@@ -4,18 +4,45 @@ import ./export { Export, Refusal }
 import ./fixtures { survey_of }
 import ./survey { Survey }
 
-// Two files have one name, and the new layout puts the second where it could hide the first.
-table Slot | path: Str   | moved: Str  | searched: Str? {
-  header   | "inc/x.h"   | "api/x.h"   | "x.h"
-  twin     | "b/x.h"     | "lib/x.h"   | none
-  source   | "a/y.c"     | "lib/y.c"   | none
-  nested   | "inc/q/z.h" | "tools/z.h" | "q/z.h"
-  branded  | "Acme/w.h"  | "api/w.h"   | none
+// Two files have one name, and the usual layout puts the second where it could hide the first.
+table Slot | path: Str {
+  header   | "inc/x.h"
+  twin     | "b/x.h"
+  source   | "a/y.c"
+  nested   | "inc/q/z.h"
+  branded  | "Acme/w.h"
 }
 
-const moves = "move inc api\nmove inc/q tools\nmove a lib\nmove b lib\nmove Acme api"
+// What a rule about the layout can name: old and new folders, and old and new files.
+table Place | path: Str {
+  top       | "."
+  inc       | "inc"
+  inc_q     | "inc/q"
+  a         | "a"
+  b         | "b"
+  acme      | "Acme"
+  api       | "api"
+  lib       | "lib"
+  tools     | "tools"
+  header    | "inc/x.h"
+  twin      | "b/x.h"
+  source    | "a/y.c"
+  nested    | "inc/q/z.h"
+  public    | "inc/stdio.h"
+}
 
-type Need = relative(Slot) | searched(Slot) | public | missing
+// `move_into` is a move whose TO ends in a slash.
+type Rule = move(Place, Place) | move_into(Place, Place) | search(Place)
+
+const usual_layout: List<Rule> = [
+  :move(:inc, :api),
+  :move(:inc_q, :tools),
+  :move(:a, :lib),
+  :move(:b, :lib),
+  :move(:acme, :api),
+]
+
+type Need = relative(Slot) | searched(Slot) | searched_in_quotes(Slot) | public | missing
 
 // A project starts with five clean, wanted files of ours, and each change is applied in turn.
 type Change =
@@ -36,9 +63,9 @@ data File {
   needs: List<Need> = [],
 }
 
-data World { files: List<File>, is_moved: Bool }
+data World { files: List<File>, moves: Map<Text, Text> = Map(), searches: List<Text> = [] }
 
-fn World.of(changes: [Change], is_moved: Bool) -> World {
+fn World.of(changes: [Change], layout: [Rule]) -> World {
   var files = List.filled(Slot.all.size, File {})
   for change in changes {
     match change {
@@ -52,7 +79,17 @@ fn World.of(changes: [Change], is_moved: Bool) -> World {
     }
   }
 
-  World { files, is_moved }
+  var world = World { files }
+  for rule in layout {
+    match rule {
+      :move(from, to) => world.moves[from.path] = to.path
+      :move_into(from, to) => world.moves[from.path] = "{to.path}/"
+      :search(folder) => world.searches.push(folder.path)
+    }
+  }
+
+  world.searches.push("inc")
+  world
 }
 
 fn replacement(file: File) -> File {
@@ -61,12 +98,45 @@ fn replacement(file: File) -> File {
 
 fn World.destination(self, slot: Slot) -> Text {
   if @files[Int(slot)].is_renamed { return "new/{Int(slot)}.h" }
-  if @is_moved { slot.moved } else { slot.path }
+  if @moves.get(slot.path) is some(to) and (to == "." or to.ends_with("/")) {
+    return tidy("{to}/{slot.path.cut_last('/').1 else slot.path}")
+  }
+
+  @moved(slot.path)
+}
+
+fn World.moved(self, path: Str) -> Text {
+  covering = @moves.keys().filter(from => from == "." or "{path}/".starts_with("{from}/"))
+  nearest = covering.max_by(from => tidy(from).size) else return tidy(path)
+  tidy("{@moves[nearest]}/{path[tidy(nearest).size..]}")
+}
+
+// A path that leaves the tree keeps its .. steps, and so names no file.
+fn tidy(path: Str) -> Text {
+  var names = List<Text>()
+  for step in path.split('/').filter(step => step != "" and step != ".") {
+    if step == ".." and (names.last() else "..") != ".." {
+      _ = names.pop()
+    } else {
+      names.push(step)
+    }
+  }
+
+  names.join("/")
+}
+
+// The file that a compiler would take for a name, which is in its quotes or brackets.
+fn look_up(written: Str, includer: Str, searches: [Text], files: [Text]) -> Text? {
+  var folders = copy searches
+  if written.starts_with("\"") { folders.insert(0, "{includer}/..") }
+  folders
+    .map(folder => tidy("{folder}/{written[1..written.size - 1]}"))
+    .first_where(path => files.has(path))
 }
 
 fn target_of(need: Need) -> Slot? {
   match need {
-    :relative(slot) | :searched(slot) => slot
+    :relative(slot) | :searched(slot) | :searched_in_quotes(slot) => slot
     :public | :missing => none
   }
 }
@@ -98,98 +168,92 @@ fn World.ready(self) -> List<Slot> {
 }
 
 fn World.survey(self) -> Survey {
-  var rules = "permit us\nterm acme\npublic stdio.h\nsearch inc\n"
+  var rules = "permit us\nterm acme\npublic stdio.h\nsearch {@searches.join(" ")}\n"
   var texts = List<(Text, Text)>()
-  if @is_moved { rules.add("{moves}\n") }
+  var moves = copy @moves
   for slot in Slot.all {
     file = @files[Int(slot)]
     if file.owner is some(owner) { rules.add("owner {owner} {slot.path}\n") }
     if file.is_wanted { rules.add("share {slot.path}\n") }
-    if file.is_renamed { rules.add("move {slot.path} {@destination(slot)}\n") }
+    if file.is_renamed { moves[slot.path] = @destination(slot) }
     if file.is_replaced {
       rules.add("stand-in {slot.path} {Int(slot)}\n")
       texts.push((slot.path, "the original"))
-      texts.push(("policy/{Int(slot)}", text_of(slot, file)))
+      texts.push(("policy/{Int(slot)}", @text_of(slot)))
     } else {
-      texts.push((slot.path, text_of(slot, file)))
+      texts.push((slot.path, @text_of(slot)))
     }
   }
 
+  for from, to in moves { rules.add("move {from} {to}\n") }
   survey_of(rules, texts.map(pair => (pair.0[..], pair.1[..])))
 }
 
 // The first line says which file it is, and each include is on a line after it.
-fn text_of(slot: Slot, file: File) -> Text {
+fn World.text_of(self, slot: Slot) -> Text {
+  file = @files[Int(slot)]
   var text = "// {Int(slot)}{if file.has_term { " for aCME" } else { "" }}"
-  to_top = "../".repeat(slot.path.count("/"))
-  for need in file.needs {
-    name = match need {
-      :searched(target) if target.searched is some(short) => "<{short}>"
-      :relative(target) | :searched(target) => "\"{to_top}{target.path}\""
-      :public => "<stdio.h>"
-      :missing => "<gone.h>"
-    }
-
-    text.add("\n#include {name}")
-  }
-
+  for need in file.needs { text.add("\n#include {@name_for(need, slot)}") }
   text
 }
 
-// Where a compiler would look for an include in the export, in order.
-fn candidates(line: Str, includer: Str, search_folder: Str) -> List<Text> {
-  name = line["#include <".size..line.size - 1]
-  var folders: List<Str> = [search_folder]
-  if line.ends_with("\"") { folders.insert(0, includer.cut_last('/').0) }
-  folders.map(folder => {
-    var names = List<Text>()
-    for step in "{folder}/{name}".split('/') {
-      if step == ".." { _ = names.pop() } else { names.push(step) }
+// A file that no search would find is named from its includer instead.
+fn World.name_for(self, need: Need, includer: Slot) -> Text {
+  target = target_of(need) else return if need is :public { "<stdio.h>" } else { "<gone.h>" }
+  if need is not :relative(_) {
+    paths = Slot.all.map(slot => Text(slot.path))
+    for folder in @searches {
+      short = target.path.trim_prefix("{folder}/")
+      name = if need is :searched(_) { "<{short}>" } else { "\"{short}\"" }
+      if look_up(name, includer.path, @searches, paths) == target.path { return name }
     }
+  }
 
-    names.join("/")
-  })
+  "\"{"../".repeat(includer.path.count("/"))}{target.path}\""
 }
 
-test "the export has the model's files, and each include finds the right one" (
-  changes: List<Change>,
-  is_moved: Bool,
-) {
-  world = World.of(changes, is_moved)
+fn check_export(world: World) {
   expected = world.closure(world.ready())
+  paths = expected.map(slot => world.destination(slot)).sorted()
+  searches = world.searches.map(folder => world.moved(folder))
+  uses_public = expected.any(slot => world.files[Int(slot)].needs.has(:public))
+  survey = world.survey()
   if expected.is_empty() {
-    expect Export.of(world.survey()) fails Refusal.nothing_leaves
-    return
+    expect Export.of(survey) fails Refusal.nothing_leaves
+  } else if Set.of(paths).size < paths.size {
+    expect Export.of(survey) fails Refusal.same_destination(_, _, _)
+  } else if paths.any(file => paths.any(other => other.starts_with("{file}/"))) {
+    expect Export.of(survey) fails Refusal.file_is_folder(_, _, _)
+  } else if uses_public and look_up("<stdio.h>", "", searches, paths) is not none {
+    expect Export.of(survey) fails Refusal.hidden_public(_, _, _)
+  } else {
+    export = Export.of(survey)
+    leaving = export.files.map(at => export.survey.items[at])
+    expect leaving.map(item => item.destination) == paths
+    expect export.search_folders == searches
+
+    tree = Map.of(leaving, item => (item.destination, item.contents.bytes.utf8_lossy()))
+    for slot in expected { check_file(world, slot, tree, searches) }
   }
+}
 
-  export = Export.of(world.survey())
-  leaving = export.files.map(at => export.survey.items[at])
-  expect leaving.map(item => item.destination)
-    == expected.map(slot => world.destination(slot)).sorted()
-
-  tree = Map.of(leaving, item => (item.destination, item.contents.bytes.utf8_lossy()))
-  for slot in expected {
-    path = world.destination(slot)
-    lines = tree[path].lines()
-    needs = world.files[Int(slot)].needs
-    expect not "{path} {tree[path]}".lower_ascii().contains("acme")
-    expect lines[0] == "// {Int(slot)}" and lines.size == 1 + needs.size
-    for at, need in needs {
-      if target_of(need) is some(target) {
-        tried = candidates(lines[1 + at], path, if is_moved { "api" } else { "inc" })
-        expect tried.first_where(each => tree.has(each)) == world.destination(target)
-      } else {
-        expect lines[1 + at] == "#include <stdio.h>"
-      }
+fn check_file(world: World, slot: Slot, tree: Map<Text, Text>, searches: [Text]) {
+  path = world.destination(slot)
+  lines = tree[path].lines()
+  needs = world.files[Int(slot)].needs
+  expect not "{path} {tree[path]}".lower_ascii().contains("acme")
+  expect lines[0] == "// {Int(slot)}" and lines.size == 1 + needs.size
+  for at, need in needs {
+    name = lines[1 + at].strip_prefix("#include ") else panic("more than the name has changed")
+    if target_of(need) is some(target) {
+      expect look_up(name, path, searches, tree.keys()) == world.destination(target)
+    } else {
+      expect name == "<stdio.h>"
     }
   }
 }
 
-test "replacing a blocker releases as many files as the ranking says" (
-  changes: List<Change>,
-  is_moved: Bool,
-) {
-  world = World.of(changes, is_moved)
+fn check_ranking(world: World) {
   survey = world.survey()
   ranks = blockers.ranking(survey)
   expect ranks.map(rank => -rank.releases).is_sorted()
@@ -213,4 +277,50 @@ test "replacing a blocker releases as many files as the ranking says" (
 
 fn ready_count(survey: Survey) -> Int {
   survey.by_path().count(at => survey.items[at].is_wanted and survey.leaves[at])
+}
+
+test "the export has the model's files, and each include finds the right one" (
+  changes: List<Change>,
+  is_moved: Bool,
+) {
+  check_export(World.of(changes, if is_moved { usual_layout } else { [] }))
+}
+
+test "replacing a blocker releases as many files as the ranking says" (
+  changes: List<Change>,
+  is_moved: Bool,
+) {
+  check_ranking(World.of(changes, if is_moved { usual_layout } else { [] }))
+}
+
+test "the export and the ranking are the model's in any layout" (
+  changes: List<Change>,
+  layout: List<Rule>,
+) {
+  world = World.of(changes, layout)
+  check_export(world)
+  check_ranking(world)
+}
+
+// Each of the files with a clean name includes all of those in every way, and a public header.
+fn all_includes() -> List<Change> {
+  slots = Slot.all.filter(slot => slot is not :branded)
+  var needs: List<Need> = [:public]
+  for slot in slots {
+    needs.extend([:relative(slot), :searched(slot), :searched_in_quotes(slot)])
+  }
+
+  slots.flat_map(slot => needs.map(need => Change.includes(slot, need)))
+}
+
+test "every kind of include survives any layout" (layout: List<Rule>) {
+  check_export(World.of(all_includes(), layout))
+}
+
+test "every kind of include survives each single move" {
+  searched = each(Place.top, :b, :api)
+  from = each(Place.all)
+  for to in Place.all {
+    check_export(World.of(all_includes(), [:search(searched), :move(from, to)]))
+  }
 }
