@@ -23,11 +23,11 @@
   brackets only in the search folders. No folder is searched unless it's listed.
 - A project file comes before a public name, so a private `string.h` still blocks its includers.
 - A `public` pattern matches the whole name as it's written, and never one with a `..` in it.
-- `#import` and `#embed` count as includes, and so does a line under `#if 0` or in a block comment.
-  `%:include` doesn't.
-- An include that can't be followed blocks its file: a macro, `#include_next`, one that's continued on
-  the next line, or any in a UTF-16 file. But `# import os` and `# include two words`, with a space
-  after the `#`, are taken for a script's comments.
+- `#import` and `#embed` count as includes, and so does one under `#if 0`, in a block comment or after
+  any `*/`. The `#` may be spelled `%:` or `??=`.
+- An include that can't be followed blocks its file: a macro, `#include_next`, one that a backslash or
+  a comment carries onto another line, one with `*/` in its name, or any in a UTF-16 file. But
+  `# import os` and `# include two words`, with a space after the `#`, are taken for a script's comments.
 - An include that's neither found nor public is ranked as a blocker, under its name.
 - A private file is never opened. What lies behind a blocker isn't counted against the files before it.
 - The ranking leaves out a blocked file that holds back no other. Ties go by `holds`, then by path.

@@ -4,6 +4,7 @@
 // can hold a file back, but never lets one out without something that it needs.
 import system
 import ./places
+import ./source { Source, blanks, line_ends, word_bytes }
 
 pub table Form | open: Str | close: Str {
   quoted       | `"`       | `"`
@@ -23,9 +24,6 @@ pub data Scan {
   unclear_lines: List<Int> = [],  // includes that don't plainly name a file, such as by a macro
 }
 
-const line_ends = ascii_set("\r\n")
-const blanks = ascii_set(" \t\u{b}\u{c}")
-const word_bytes = ascii_set_where(byte => byte is 'a'..='z' | 'A'..='Z' | '0'..='9' | '_')
 const utf8_mark = "\u{feff}"
 
 pub fn scan(bytes: [u8]) -> Scan {
@@ -40,73 +38,74 @@ fn scan_utf16(bytes: [u8]) -> Scan {
   Scan { unclear_lines: lines.sorted() }
 }
 
+// A directive can begin at the start of any line, and after any */. Trying all of those places
+// finds it whichever comments and strings are open, so one line may have several.
 fn scan_lines(bytes: [u8]) -> Scan {
-  var found = Scan {}, line = 1
-  var start = if bytes.starts_with(utf8_mark) { utf8_mark.size } else { 0 }
+  source = Source.of(bytes)
+  var found = Scan {}, line = 1, comments_done = 0
+  var start: Size = if bytes.starts_with(utf8_mark) { utf8_mark.size } else { 0 }
   while start < bytes.size {
-    end = start + (bytes[start..].find_in(line_ends) else bytes.size - start)
-    match read_line(bytes[start..end]) {
-      :other => {}
-      :unclear => found.unclear_lines.push(line)
-      :include(name, from, to) => {
-        found.includes.push(Include { name, line, start: start + from, end: start + to })
-      }
+    end = start + source.rest_of_line(start).size
+    found.add(read_directive(source, start), line)
+    while source.comment_ends.get(comments_done) is some(comment) and comment.end <= end {
+      found.add(read_directive(source, comment.end), line)
+      comments_done += 1
     }
 
-    start = end + if bytes[end..].starts_with("\r\n") { 2 } else { 1 }
+    start = source.after_line_end(end) else break
     line += 1
   }
 
   found
 }
 
-type Line = other | unclear | include(Name, from: Size, to: Size)
+type Directive = other | unclear | include(Name, start: Size, end: Size)
 
-fn read_line(line: [u8]) -> Line {
-  after_hash = (directive_start(line) else return :other)
-  word_start = skip_space(line, after_hash)
-  word_end = line.skip(word_start, word_bytes)
-  word = line[word_start..word_end]
-  at = skip_space(line, word_end)
-  rest = line[at..]
-  if rest == `\`.bytes and "include".bytes.starts_with(word) { return :unclear }
+// Two names that overlap couldn't both be rewritten, so the second is unclear.
+fn Scan.add(edit self, take directive: Directive, line: Int) {
+  match take directive {
+    :other => {}
+    :include(name, start, end) if (@includes.last()?.end else 0) <= start => {
+      @includes.push(Include { name, line, start, end })
+    }
+    else => if @unclear_lines.last() != line { @unclear_lines.push(line) }
+  }
+}
+
+fn read_directive(source: Source, from: Size) -> Directive {
+  hash = source.bytes.skip(from, blanks)
+  if source.bytes.get(hash) is not some('#' | '%' | '?') { return :other }
+
+  after_hash = (source.after(hash, "#")
+      else source.after(hash, "%:")
+      else source.after(hash, "??="))
+    else return :other
+  (word, word_end) = source.word(source.skip_space(after_hash) else return :unclear)
   if word == "include_next".bytes { return :unclear }
   if not ["include", "import", "embed"].any(known => word == known.bytes) { return :other }
 
-  for form in Form.all {
-    if rest.strip_prefix(form.open) is some(inside) {
-      size = inside.find_bytes(form.close) else return :unclear
-      if size == 0 { return :unclear }
-      name = Name { form, text: system.decode_file_name(inside[..size]) }
-      return :include(name, at, at + size + 2)
-    }
+  start = source.skip_space(word_end) else return :unclear
+  rest = source.rest_of_line(start)
+  if Form.all.first_where(form => rest.starts_with(form.open)) is some(form) {
+    if source.bytes[hash..start].find_in(line_ends) is not none { return :unclear }
+    text = name_at_start(rest, form) else return :unclear
+    return :include(
+      Name { form, text: system.decode_file_name(text) },
+      start,
+      start + text.size + 2,
+    )
   }
 
   // In a script, "# import os" and "# include the tests" are comments.
-  is_comment = word_start > after_hash and (word != "include".bytes or is_prose(rest))
+  is_comment = blanks.has(source.bytes[hash + 1]) and (word != "include".bytes or is_prose(rest))
   if is_comment { :other } else { :unclear }
 }
 
-// Returns the position after the # that begins a directive. A comment may come before it, even one
-// that began on an earlier line.
-fn directive_start(line: [u8]) -> Size? {
-  if not line.has('#') { return none }
-  after_hash(line, 0) else after_hash(line, (try line.find_bytes("*/")) + 2)
-}
-
-fn after_hash(line: [u8], from: Size) -> Size? {
-  at = skip_space(line, from)
-  if line.get(at) == '#' { at + 1 } else { none }
-}
-
-// Skips blanks, and the comments that end on this line.
-fn skip_space(line: [u8], from: Size) -> Size {
-  var at = line.skip(from, blanks)
-  while line[at..].starts_with("/*") and line[at + 2..].find_bytes("*/") is some(size) {
-    at = line.skip(at + size + 4, blanks)
-  }
-
-  at
+// Returns what's inside the quotes or brackets. A */ in there may end a comment, and then to
+// rewrite the name would change what the code around it means.
+fn name_at_start(rest: [u8], form: Form) -> [u8]? {
+  text = rest[1..][..try rest[1..].find_bytes(form.close)]
+  if text.is_empty() or text.contains("*/") { none } else { text }
 }
 
 // Returns true if the text begins with two words, which a macro's name doesn't.

@@ -12,6 +12,9 @@ test "an include line is read however it's spaced" {
     `  the end of a comment */ #include "a b.h"`,
     `#import "a b.h"`,
     `#embed "a b.h" limit(4)`,
+    `%:include "a b.h"`,
+    `??=include "a b.h"`,
+    "#include \"a b.h\" \\\n",
   )
   expect names_in(line) == `1:"a b.h"`
   include = scan(line).includes[0]
@@ -30,6 +33,9 @@ test "other lines are left alone" {
     "#included",
     "# import os",
     "# include the tests",
+    "# /*.log",
+    "# \\\n  define A",
+    "# /* a\n b */ define A",
   )
   expect scan(line) == Scan {}
 }
@@ -45,8 +51,29 @@ test "an include that doesn't plainly name a file is unclear" {
     "#include <>",
     "#include \\\n  \"a.h\"",
     "#inc\\\nlude \"a.h\"",
+    "#imp\\\nort \"a.h\"",
+    "#inc\\ \nlude \"a.h\"",
+    "#em??/\r\nbed \"a.h\"",
+    "%\\\n:include \"a.h\"",
+    "# /* a\n b */ include \"a.h\"",
+    "# import /* a\n b */ \"a.h\"",
+    "# import \\\n \"a.h\"",
+    "# /* *??/\n/ x */ include \"a.h\"",
+    "#/**/import HEADER",
+    `#include "a*/b.h"`,
   )
   expect scan("\n{line}") == Scan { unclear_lines: [2] }
+}
+
+test "an include is found after a comment, whatever that holds and however it ends" {
+  expect names_in("/*\n#include <a> */ #include <b>") == "2:<a> 2:<b>"
+  expect names_in("/*\n# note */ #include <b>") == "2:<b>"
+  expect names_in("/* a *\\\n/ #include <b>") == "2:<b>"
+}
+
+test "a name that two readings of a line share is unclear" {
+  found = scan("# /*/ # /* */ include <a>")
+  expect found.includes.size == 1 and found.unclear_lines == [1]
 }
 
 test "an include in UTF-16 is unclear" {

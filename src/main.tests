@@ -106,6 +106,17 @@ test "a name can't send control characters to the terminal" with scenarios {
   })
 }
 
+test "an include that's split across lines keeps its file from leaving" with scenarios {
+  directive = each("#imp\\\nort", "#inc\\ \nlude", "# /* a\n b */ include")
+  with_project("", () => {
+    write_file("app/src/split.c", "{directive} \"billing/log.h\"\n")
+    expect run_command("why policy app src/split.c")
+      == printed("src/split.c is blocked (the include on line 1 can't be followed).")
+    expect run_command("export policy app out").exit_code == 0
+    expect read_file("out/src/split.c") is none
+  })
+}
+
 test "a stand-in is read from the policy's folder" with scenarios {
   with_project("stand-in src/billing/log.h log.h", () => {
     expect run_command("status policy app") == failed(2, "policy/log.h: no such file or folder")
