@@ -26,8 +26,9 @@
 - `#import` and `#embed` count as includes, and so does one under `#if 0`, in a block comment or after
   any `*/`. The `#` may be spelled `%:` or `??=`.
 - An include that can't be followed blocks its file: a macro, `#include_next`, one that a backslash or
-  a comment carries onto another line, one with `*/` in its name, or any in a UTF-16 file. But
-  `# import os` and `# include two words`, with a space after the `#`, are taken for a script's comments.
+  a comment carries onto another line, one with `*/` in its name, or any in UTF-16 or UTF-32, with a
+  byte-order mark or without. But `# import os` and `# include two words`, with a space after the `#`,
+  are taken for a script's comments.
 - An include that's neither found nor public is ranked as a blocker, under its name.
 - A private file is never opened. What lies behind a blocker isn't counted against the files before it.
 - The ranking leaves out a blocked file that holds back no other. Ties go by `holds`, then by path.

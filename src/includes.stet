@@ -27,16 +27,28 @@ pub data Scan {
 const utf8_mark = "\u{feff}"
 
 pub fn scan(bytes: [u8]) -> Scan {
-  if bytes.be16(0) is some(0xfffe | 0xfeff) { return scan_utf16(bytes) }
-  scan_lines(bytes)
+  var found = scan_lines(bytes)
+  if bytes.has(0) or has_utf16_mark(bytes) {
+    found.unclear_lines.append(wide_lines(bytes, found.includes))
+    found.unclear_lines.sort()
+    found.unclear_lines.dedup()
+  }
+
+  found
 }
 
-// A name in UTF-16 couldn't be rewritten in place, so each of its includes counts as unclear.
-fn scan_utf16(bytes: [u8]) -> Scan {
-  narrow = scan_lines(bytes[2..].filter(byte => byte != 0))
-  lines = narrow.includes.map(include => include.line) + narrow.unclear_lines
-  Scan { unclear_lines: lines.sorted() }
+// Returns the lines that are unclear if the file is in UTF-16 or UTF-32. It needn't have a
+// byte-order mark, and may be so only in part. Such a name couldn't be rewritten in place, so
+// that's every include but the plain ones.
+fn wide_lines(bytes: [u8], plain: [Include]) -> List<Int> {
+  narrowed = bytes.filter(byte => byte != 0)
+  found = scan_lines(narrowed[if has_utf16_mark(narrowed) { 2 } else { 0 }..])
+  known = Set.of(plain.map(include => (include.line, include.name)))
+  hidden = found.includes.filter(include => not known.has((include.line, include.name)))
+  hidden.map(include => include.line) + found.unclear_lines
 }
+
+fn has_utf16_mark(bytes: [u8]) -> Bool { bytes.be16(0) is some(0xfffe | 0xfeff) }
 
 // A directive can begin at the start of any line, and after any */. Trying all of those places
 // finds it whichever comments and strings are open, so one line may have several.
@@ -97,7 +109,7 @@ fn read_directive(source: Source, from: Size) -> Directive {
   }
 
   // In a script, "# import os" and "# include the tests" are comments.
-  is_comment = blanks.has(source.bytes[hash + 1]) and (word != "include".bytes or is_prose(rest))
+  is_comment = source.bytes[hash + 1] is ' ' | '\t' and (word != "include".bytes or is_prose(rest))
   if is_comment { :other } else { :unclear }
 }
 

@@ -81,6 +81,27 @@ test "an include in UTF-16 is unclear" {
   expect scan(concat([[0xff, 0xfe], wide])) == Scan { unclear_lines: [2] }
 }
 
+test "an include in UTF-16 or UTF-32 is unclear in either byte order, with a mark or without" {
+  text = each("", "\u{feff}") + each("#include <a>", "# /* é上 */ import \"a\"\r\n", "#include A")
+  width = each(2, 4)
+  is_big_endian = each(false, true)
+  var wide = List<u8>()
+  for char in text.chars {
+    unit = copy u32(Int(char)).le_bytes()[..width]
+    wide.extend(if is_big_endian { unit.reversed() } else { unit })
+  }
+
+  expect scan(wide) == Scan { unclear_lines: [1] }
+}
+
+test "a zero byte hides no include, and doesn't spoil a plain one" {
+  wide = "#include <b>".bytes.flat_map(byte => [byte, 0])
+  expect scan(concat(["#include <a>\n", wide])).unclear_lines == [2]
+  expect names_in("#\0include\0<a>") == "1:<a>"
+  expect scan("#include <a>\n\0").unclear_lines.is_empty()
+  expect names_in("\0\n#include <a>") == "2:<a>"
+}
+
 test "any bytes after a directive's start can be scanned" (tail: List<u8>) {
   bytes = concat([each("", "#", "#include", "#include <", "/*"), tail])
   for include in scan(bytes).includes {

@@ -80,6 +80,6 @@ fn has_detour(name: Str) -> Bool {
 // when a file has moved to the very path of a search folder.
 fn can_be_written(name: Name) -> Bool {
   name.text != ""
-    and not [name.form.close, "\n", "\r", "*/"].any(part => name.text.contains(part))
+    and not [name.form.close, "\n", "\r", "\0", "*/"].any(part => name.text.contains(part))
     and system.decode_file_name(system.raw_name_bytes(name.text)) == name.text
 }

@@ -49,7 +49,7 @@ test "a name isn't left to find another file that has moved in front" {
   expect respelled(:quoted, "x.h", false, "include/x.h") == `"../include/x.h"`
 }
 
-expect respelled(:quoted, "z.h", true, each("a\"b/z.h", "a\nb/z.h", "a*/z.h")) is none
+expect respelled(:quoted, "z.h", true, each("a\"b/z.h", "a\nb/z.h", "a*/z.h", "a\0b/z.h")) is none
 
 // These two escapes stand for the bytes of é, which would be read back as that letter.
 expect respelled(:quoted, "z.h", true, "\u{10fec3}\u{10fea9}.h") is none

@@ -1,6 +1,7 @@
 // These tests run the real main on a simulated machine.
 import server/scenarios {
-  CommandResult, check_all_or_nothing, check_concurrent, read_file, run_command, write_file,
+  CommandResult, check_all_or_nothing, check_concurrent, read_file, read_file_bytes, run_command,
+  write_file,
 }
 
 const rules = """
@@ -114,6 +115,14 @@ test "an include that's split across lines keeps its file from leaving" with sce
       == printed("src/split.c is blocked (the include on line 1 can't be followed).")
     expect run_command("export policy app out").exit_code == 0
     expect read_file("out/src/split.c") is none
+  })
+}
+
+test "an include in UTF-16 with no byte-order mark keeps its file from leaving" with scenarios {
+  with_project("", () => {
+    write_file("app/src/wide.c", `#include "billing/log.h"`.bytes.flat_map(byte => [byte, 0]))
+    expect run_command("export policy app out").exit_code == 0
+    expect read_file_bytes("out/src/wide.c") is none
   })
 }
 

@@ -4,7 +4,7 @@
 // of a word or of a comment's /* or */.
 
 pub const line_ends = ascii_set("\r\n")
-pub const blanks = ascii_set(" \t\u{b}\u{c}")
+pub const blanks = ascii_set(" \t\u{b}\u{c}\0")  // A compiler takes a zero byte for one too.
 pub const word_bytes = ascii_set_where(byte => byte is 'a'..='z' | 'A'..='Z' | '0'..='9' | '_')
 
 // Where a */ is. Whether a comment is really open there isn't worked out.

@@ -32,6 +32,10 @@ BEGIN {
   }
 }'
 
+# A compiler takes a zero byte for a blank.
+printf '\0#\0include\0"p.h"\n' > app/zero.c
+printf '#\0include\0MACRO\n' > app/zero-macro.c
+
 "$PROGRAM" status policy app | awk '$1 == "ready" { print $2 }' > ready
 
 # Prints what each of the listed files includes. Many aren't valid C, so complaints are expected.
