@@ -1,7 +1,7 @@
 // The clean tree. A preview prints an Export, and the export command saves one.
-import ./includes
+import ./includes { Include }
 import ./items { Item }
-import ./layout
+import ./layout { Tree }
 import ./places
 import ./survey { Survey }
 
@@ -9,12 +9,52 @@ pub type Export {
   pub readonly survey: Survey,
   // positions of the survey's items, in the order of their new paths
   pub readonly files: List<Size>,
-  pub readonly search_folders: List<Text>,
+  pub readonly tree: Tree,
 }
   claim every at in @files { at < @survey.leaves.size and @survey.leaves[at] }
   claim every at in 0..@survey.leaves.size {
     if @survey.leaves[at] { @files.has(at) }
   }
+  claim has_just(@tree.files, @survey, @files) and are_apart(@survey, @files)
+  claim every at in @files {
+    if includes.scan(@survey.items[at].contents.bytes) returns found {
+      found.unclear_lines.is_empty() and every include in found.includes {
+        is_supplied(include, @survey.items[at], @survey, @tree)
+      }
+    }
+  }
+
+// The paths are those that the files go to.
+spec fn has_just(paths: Set<Text>, survey: Survey, files: [Size]) -> Bool {
+  (every at in files {
+    at < survey.items.size and paths.has(survey.items[at].destination)
+  })
+    and (every path in paths {
+      any at in files { survey.items[at].destination == path }
+    })
+}
+
+// No two of the files go to one path.
+spec fn are_apart(survey: Survey, files: [Size]) -> Bool {
+  (every at in files { at < survey.items.size }) and every first in files {
+    every second in files {
+      first == second or survey.items[first].destination != survey.items[second].destination
+    }
+  }
+}
+
+// In the tree, the include finds the file that its line led to in the project. Or it finds none,
+// and is declared public.
+spec fn is_supplied(include: Include, item: Item, survey: Survey, tree: Tree) -> Bool {
+  match includes.resolve(include.name, item.destination, tree.search_folders, tree.files) {
+    some(path) => tree.files.has(path) and any link in item.links {
+      link.include.line == include.line
+        and link.target < survey.items.size
+        and survey.items[link.target].destination == path
+    }
+    none => survey.policy.declares_public(include.name.text)
+  }
+}
 
 // Why no tree can be made of the files that could leave.
 pub type Refusal =
@@ -28,9 +68,9 @@ pub fn Export.of(take survey: Survey) -> Export {
   if files.is_empty() { fail Refusal.nothing_leaves }
 
   search_folders = layout.move_folders(survey.policy.moves, survey.policy.search_folders)
-  tree = layout.Tree { files: destinations(survey, files), search_folders }
+  tree = Tree { files: destinations(survey, files), search_folders }
   for at in files { check_includes(survey, survey.items[at], tree) }
-  Export { survey, files, search_folders: tree.search_folders }
+  Export { survey, files, tree }
 }
 
 fn leaving_files(survey: Survey) -> List<Size> {
@@ -49,8 +89,22 @@ fn leaving_files(survey: Survey) -> List<Size> {
 
 // Fails if the files can't all be in one tree.
 fn destinations(survey: Survey, files: [Size]) -> Set<Text> {
+  claim if succeeds { has_just(result, survey, files) and are_apart(survey, files) }
+
   var sources = Map<Text, Text>()
-  for at in files {
+  for done, at in files {
+    invariant every other in files[..done] {
+      other < survey.items.size and sources.has(survey.items[other].destination)
+    }
+
+    invariant every path, _ in sources {
+      any other in files {
+        other < survey.items.size and survey.items[other].destination == path
+      }
+    }
+
+    invariant are_apart(survey, files[..done])
+
     item = survey.items[at]
     if sources.get(item.destination) is some(first) {
       fail Refusal.same_destination(first, item.path, item.destination)
@@ -70,21 +124,33 @@ fn destinations(survey: Survey, files: [Size]) -> Set<Text> {
   Set.of(sources.keys())
 }
 
-// Reads the include lines again from the final bytes, and looks each one up in the final tree. The
-// rewriting isn't proved, so this is what stops a slip in it from reaching the export.
-fn check_includes(survey: Survey, item: Item, tree: layout.Tree) {
+// Reads the include lines again from the final bytes, and looks each one up in the final tree. It
+// isn't proved that a new name is read back the same, so this is what stops such a slip.
+fn check_includes(survey: Survey, item: Item, tree: Tree) {
+  claim if succeeds and includes.scan(item.contents.bytes) returns found {
+    found.unclear_lines.is_empty()
+      and every include in found.includes { is_supplied(include, item, survey, tree) }
+  }
+
   scan = includes.scan(item.contents.bytes)
   if not scan.unclear_lines.is_empty() { panic("an exported file has an unclear include") }
 
-  targets = Map.of(item.links, link => (link.include.line, link.target))
+  // The links are in the same order, without the public includes.
+  var links_done = 0
   for include in scan.includes {
     found = includes.resolve(include.name, item.destination, tree.search_folders, tree.files)
-    if targets.get(include.line) is some(target) {
-      if found != survey.items[target].destination { panic("an include doesn't find its file") }
+    if item.links.get(links_done) is some(link) and link.became(include) {
+      if found != survey.items[link.target].destination {
+        panic("an include doesn't find its file")
+      }
+
+      links_done += 1
     } else if found is some(path) {
       fail Refusal.hidden_public(item.path, include.line, path)
     } else if not survey.policy.declares_public(include.name.text) {
       panic("an include is neither exported nor public")
     }
   }
+
+  if links_done != item.links.size { panic("an include was lost in the rewriting") }
 }

@@ -32,4 +32,12 @@ test "a file that takes a search folder's own path is named from its includer" {
   expect leaving[0].contents.bytes == `#include "include"`.bytes
 }
 
+test "each include on a line is rewritten and checked by itself" {
+  rules = "owner us **\npermit us\nshare a.c\npublic time.h\nmove b.h lib/"
+  text = `#include "b.h" */ #include <time.h> */ #include "c.h"`
+  export = Export.of(survey_of(rules, [("a.c", text), ("b.h", ""), ("c.h", "")]))
+  expect export.files.size == 3
+  expect export.survey.items[0].contents.bytes.utf8() == text.replace("b.h", "lib/b.h")
+}
+
 expect export_of("owner client **") fails Refusal.nothing_leaves

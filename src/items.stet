@@ -26,6 +26,11 @@ pub data Link {
   new_name: Name? = none,  // what the export has in its place, if that differs
 }
 
+// Returns true if this is what the link's include looks like in the export.
+pub fn Link.became(self, include: Include) -> Bool {
+  include.line == @include.line and include.name == (@new_name else @include.name)
+}
+
 // A file, or an include that names no file. Then its path is the name, and its fault is `missing`.
 pub data Item {
   path: Text,

@@ -230,7 +230,7 @@ fn check_export(world: World) {
     export = Export.of(survey)
     leaving = export.files.map(at => export.survey.items[at])
     expect leaving.map(item => item.destination) == paths
-    expect export.search_folders == searches
+    expect export.tree.search_folders == searches
 
     tree = Map.of(leaving, item => (item.destination, item.contents.bytes.utf8_lossy()))
     for slot in expected { check_file(world, slot, tree, searches) }

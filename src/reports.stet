@@ -107,8 +107,8 @@ pub fn listing(export: Export) -> Text {
   }
 
   var lines = List<Text>()
-  if not export.search_folders.is_empty() {
-    folders = export.search_folders.map(folder => if folder == "" { "." } else { copy folder })
+  if not export.tree.search_folders.is_empty() {
+    folders = export.tree.search_folders.map(folder => if folder == "" { "." } else { copy folder })
     lines.push("Search folders: {folders.join(", ")}")
   }
 
