@@ -16,8 +16,30 @@ pub data Name { form: Form, text: Text }
 
 pub fn Name.written(self) -> Text { "{@form.open}{@text}{@form.close}" }
 
+// Returns the name as a file holds it, which needn't be UTF-8.
+pub fn Name.stored(self) -> List<u8> {
+  claim result == spelling(self)
+
+  concat([@form.open, system.raw_name_bytes(@text), @form.close])
+}
+
+pub spec fn spelling(name: Name) -> [u8] {
+  name.form.open.bytes + system.unescaped_name(name.text.bytes) + name.form.close.bytes
+}
+
 // `start` and `end` are where the name is in the file, with its quotes or brackets.
 pub data Include { name: Name, line: Int, start: Size, end: Size }
+
+// The include's name is just where it says, with nothing else.
+pub spec fn is_placed(bytes: [u8], include: Include) -> Bool {
+  include.start <= include.end <= bytes.size
+    and bytes[include.start..include.end] == spelling(include.name)
+}
+
+pub spec fn are_placed(bytes: [u8], all: [Include]) -> Bool {
+  (every include in all { is_placed(bytes, include) })
+    and every at in 1..all.size { all[at - 1].end <= all[at].start }
+}
 
 pub data Scan {
   includes: List<Include> = [],
@@ -27,6 +49,8 @@ pub data Scan {
 const utf8_mark = "\u{feff}"
 
 pub fn scan(bytes: [u8]) -> Scan {
+  claim are_placed(bytes, result.includes)
+
   var found = scan_lines(bytes)
   if bytes.has(0) or has_utf16_mark(bytes) {
     found.unclear_lines.append(wide_lines(bytes, found.includes))
@@ -53,6 +77,8 @@ fn has_utf16_mark(bytes: [u8]) -> Bool { bytes.be16(0) is some(0xfffe | 0xfeff) 
 // A directive can begin at the start of any line, and after any */. Trying all of those places
 // finds it whichever comments and strings are open, so one line may have several.
 fn scan_lines(bytes: [u8]) -> Scan {
+  claim are_placed(bytes, result.includes)
+
   source = Source.of(bytes)
   var found = Scan {}, line = 1, comments_done = 0
   var start: Size = if bytes.starts_with(utf8_mark) { utf8_mark.size } else { 0 }
@@ -85,6 +111,10 @@ fn Scan.add(edit self, take directive: Directive, line: Int) {
 }
 
 fn read_directive(source: Source, from: Size) -> Directive {
+  claim if result is :include(name, start, end) {
+    start <= end <= source.bytes.size and source.bytes[start..end] == spelling(name)
+  }
+
   hash = source.bytes.skip(from, blanks)
   if source.bytes.get(hash) is not some('#' | '%' | '?') { return :other }
 

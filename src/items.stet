@@ -39,6 +39,7 @@ pub data Item {
   is_wanted: Bool = false,
   faults: List<Fault> = [],
   contents: Contents = Contents {},
+  original: ProofOnly<Contents> = proof_only(Contents {}),  // as it was read, before any rewriting
   links: List<Link> = [],
 }
 
@@ -47,6 +48,25 @@ pub spec fn is_permitted(policy: Policy, item: Item) -> Bool {
     :project(path) => policy.owner_of(path) is some(owner) and policy.permitted.has(owner)
     :stand_in(file) => policy.stand_ins.get(item.path) == file
   }
+}
+
+// The links are the includes of the file as it was read, and those that have no link are public.
+pub spec fn is_traced(policy: Policy, bytes: [u8], links: [Link]) -> Bool {
+  includes.scan(bytes) returns _ and accounts_for(policy, includes.scan(bytes), links)
+}
+
+spec fn accounts_for(policy: Policy, found: includes.Scan, links: [Link]) -> Bool {
+  found.unclear_lines.is_empty()
+    and (every link in links { found.includes.has(link.include) })
+    and (every at in 1..links.size { links[at - 1].include.end <= links[at].include.start })
+    and every include in found.includes {
+      (any link in links { link.include == include }) or policy.declares_public(include.name.text)
+    }
+}
+
+// What's known of a file with no fault, once it's gathered.
+pub spec fn is_admitted(policy: Policy, item: Item) -> Bool {
+  is_permitted(policy, item) and is_traced(policy, item.original.bytes, item.links)
 }
 
 pub spec fn has_valid_links(items: [Item]) -> Bool {
@@ -81,7 +101,7 @@ pub fn gather<E>(
   claim if succeeds { has_valid_links(result) }
   claim if succeeds {
     every item in result {
-      if item.faults.is_empty() { is_permitted(policy, item) }
+      item.contents == item.original and if item.faults.is_empty() { is_admitted(policy, item) }
     }
   }
 
@@ -114,7 +134,9 @@ pub fn gather<E>(
 
 fn load<E>(policy: Policy, path: Str, read: fn(Origin) -> Contents? fails E) -> Item {
   claim if succeeds and result.faults.is_empty() { is_permitted(policy, result) }
-  claim if succeeds { result.links.is_empty() }
+  claim if succeeds {
+    result.links.is_empty() and result.contents == result.original
+  }
 
   origin: Origin = if policy.stand_ins.get(path) is some(file) {
     :stand_in(file)
@@ -127,6 +149,7 @@ fn load<E>(policy: Policy, path: Str, read: fn(Origin) -> Contents? fails E) -> 
   if origin is :project(_) and ownership_fault(policy, path) is some(fault) {
     item.faults.push(fault)
   } else if read(origin) is some(contents) {
+    item.original = proof_only(contents)
     item.contents = contents
   } else {
     item.faults.push(:not_a_file)
@@ -145,10 +168,24 @@ fn Item.add_links(edit self, policy: Policy, files: Set<Text>, edit queue: Queue
   claim queue.targets.size >= old queue.targets.size
   claim if (old @links).is_empty() { links_below(self, queue.targets.size) }
   claim @faults.size >= old @faults.size
+  claim if (old @links).is_empty() and @faults.is_empty() {
+    is_traced(policy, @contents.bytes, @links)
+  }
 
   found = includes.scan(@contents.bytes)
   for line in found.unclear_lines { @faults.push(:unclear_include(line)) }
-  for include in found.includes {
+  for done, include in found.includes {
+    invariant if (old @links).is_empty() {
+      (every link in @links { found.includes.has(link.include) })
+        and (every at in 1..@links.size { @links[at - 1].include.end <= @links[at].include.start })
+        and (@links.is_empty()
+          or (done > 0 and @links[@links.size - 1].include.end <= found.includes[done - 1].end))
+    }
+
+    invariant every earlier in found.includes[..done] {
+      (any link in @links { link.include == earlier }) or policy.declares_public(earlier.name.text)
+    }
+
     if includes.resolve(include.name, @path, policy.search_folders, files) is some(path) {
       @links.push(Link { include, target: queue.add(:file(path)) })
     } else if not policy.declares_public(include.name.text) {

@@ -13,6 +13,8 @@ pub data CommentEnd { start: Size, end: Size }
 pub type Source { pub readonly bytes: [u8], pub readonly comment_ends: List<CommentEnd> = [] }
 
 pub fn Source.of(bytes: [u8]) -> Source {
+  claim result.bytes == bytes
+
   var source = Source { bytes }, at: Size = 0
   while bytes[at..].find('*') is some(distance) {
     start = at + distance

@@ -1,7 +1,7 @@
 // Finds each file's faults, and so which files leave.
-import ./items { Contents, Fault, Item, Origin, has_valid_links, is_permitted }
+import ./items { Contents, Fault, Item, Origin, has_valid_links, is_admitted }
 import ./policy { Policy }
-import ./rewriting { Rewriter }
+import ./rewriting { Rewriter, is_faithful }
 import ./selection
 import ./terms { is_free_of }
 
@@ -20,10 +20,11 @@ pub type Survey {
     }
   }
 
-// The file is an approved stand-in or its owner is permitted, and neither its new path nor its
-// bytes hold a term.
+// The file is an approved stand-in or its owner is permitted, and each of its includes is a link or
+// public. Only their names have changed, and neither its new path nor its bytes hold a term.
 pub spec fn is_cleared(policy: Policy, item: Item) -> Bool {
-  is_permitted(policy, item)
+  is_admitted(policy, item)
+    and is_faithful(item)
     and is_free_of(item.destination.bytes, policy.terms)
     and is_free_of(item.contents.bytes, policy.terms)
 }
@@ -40,7 +41,7 @@ pub fn Survey.of<E>(
 fn inspect_all(take gathered: List<Item>, policy: Policy) -> List<Item> {
   proved require has_valid_links(gathered)
   proved require every item in gathered {
-    if item.faults.is_empty() { is_permitted(policy, item) }
+    item.contents == item.original and if item.faults.is_empty() { is_admitted(policy, item) }
   }
 
   claim has_valid_links(result)
@@ -62,7 +63,7 @@ fn inspect_all(take gathered: List<Item>, policy: Policy) -> List<Item> {
 
 // Adds a fault for each term that the item holds.
 fn inspect(take item: Item, policy: Policy) -> Item {
-  proved require if item.faults.is_empty() { is_permitted(policy, item) }
+  proved require if item.faults.is_empty() { is_admitted(policy, item) and is_faithful(item) }
   claim if result.faults.is_empty() { is_cleared(policy, result) }
   claim result.links == old item.links
 
