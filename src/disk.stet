@@ -1,8 +1,8 @@
 // All reading from the disk. No link is followed below a folder that the user named.
 import file_details
 import io
-import ./items { Contents }
-import ./policy
+import ./items { Contents, Item }
+import ./policy { Policy }
 import ./survey { Survey }
 import ./warnings
 
@@ -11,8 +11,31 @@ pub const rules_name = "rules.txt"
 // A project's history holds its private files too, in forms that no search could see into.
 const history_names = [".git", ".hg", ".svn"]
 
+pub spec fn was_parsed(rules: Policy) -> Bool {
+  any policy.parse(_) returned parsed { identical(parsed, rules) }
+}
+
+// The item's original bytes were read from the file that its origin names, in the right folder.
+pub spec fn was_read(item: Item, policy_path: Path, project_path: Path) -> Bool {
+  any io.Folder.read(folder, name, _) returned bytes {
+    bytes == item.original.bytes and any io.Folder.open_to_read(top) returned opened {
+      identical(opened, folder) and match item.origin {
+        :project(path) => top == project_path and name == path
+        :stand_in(file) => top == policy_path and name == file
+      }
+    }
+  }
+}
+
 // Also returns the warnings about the rules.
 pub fn read_survey(policy_path: Path, project_path: Path) -> (Survey, List<Text>) {
+  claim if succeeds { was_parsed(result.0.policy) }
+  claim if succeeds {
+    every at in 0..result.0.items.size {
+      if result.0.leaves[at] { was_read(result.0.items[at], policy_path, project_path) }
+    }
+  }
+
   policy_folder = io.Folder.open_to_read(policy_path)
   rules = policy.parse(policy_folder.read_text(rules_name))
   project = io.Folder.open_to_read(project_path)

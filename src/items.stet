@@ -43,10 +43,21 @@ pub data Item {
   links: List<Link> = [],
 }
 
-pub spec fn is_permitted(policy: Policy, item: Item) -> Bool {
-  match item.origin {
-    :project(path) => policy.owner_of(path) is some(owner) and policy.permitted.has(owner)
-    :stand_in(file) => policy.stand_ins.get(item.path) == file
+// The origin is the path's approved stand-in, or else that very file, whose owner is permitted.
+pub spec fn is_permitted(policy: Policy, path: Str, origin: Origin) -> Bool {
+  match origin {
+    :project(file) => file == path
+      and not policy.stand_ins.has(path)
+      and policy.owner_of(file) is some(owner)
+      and policy.permitted.has(owner)
+    :stand_in(file) => policy.stand_ins.get(path) == file
+  }
+}
+
+// The item's original contents are what a read of its own origin returned.
+pub spec fn was_fetched(item: Item) -> Bool {
+  any fetch(origin, _) returned some(contents) {
+    origin == item.origin and contents == item.original
   }
 }
 
@@ -66,7 +77,8 @@ spec fn accounts_for(policy: Policy, found: includes.Scan, links: [Link]) -> Boo
 
 // What's known of a file with no fault, once it's gathered.
 pub spec fn is_admitted(policy: Policy, item: Item) -> Bool {
-  is_permitted(policy, item) and is_traced(policy, item.original.bytes, item.links)
+  is_permitted(policy, item.path, item.origin)
+    and is_traced(policy, item.original.bytes, item.links)
 }
 
 pub spec fn has_valid_links(items: [Item]) -> Bool {
@@ -98,7 +110,17 @@ pub fn gather<E>(
   project_files: Set<Text>,
   read: fn(Origin) -> Contents? fails E,
 ) -> List<Item> {
+  claim before fetch(origin, _) {
+    if origin is :project(path) { is_permitted(policy, path, origin) }
+  }
+
   claim if succeeds { has_valid_links(result) }
+  claim if succeeds {
+    every item in result {
+      if item.faults.is_empty() { was_fetched(item) }
+    }
+  }
+
   claim if succeeds {
     every item in result {
       item.contents == item.original and if item.faults.is_empty() { is_admitted(policy, item) }
@@ -133,7 +155,10 @@ pub fn gather<E>(
 }
 
 fn load<E>(policy: Policy, path: Str, read: fn(Origin) -> Contents? fails E) -> Item {
-  claim if succeeds and result.faults.is_empty() { is_permitted(policy, result) }
+  claim if succeeds and result.faults.is_empty() {
+    is_permitted(policy, result.path, result.origin) and was_fetched(result)
+  }
+
   claim if succeeds {
     result.links.is_empty() and result.contents == result.original
   }
@@ -148,7 +173,7 @@ fn load<E>(policy: Policy, path: Str, read: fn(Origin) -> Contents? fails E) -> 
   var item = Item { path, destination, origin, is_wanted: policy.wants(path) }
   if origin is :project(_) and ownership_fault(policy, path) is some(fault) {
     item.faults.push(fault)
-  } else if read(origin) is some(contents) {
+  } else if fetch(origin, read) is some(contents) {
     item.original = proof_only(contents)
     item.contents = contents
   } else {
@@ -157,6 +182,9 @@ fn load<E>(policy: Policy, path: Str, read: fn(Origin) -> Contents? fails E) -> 
 
   item
 }
+
+// Every read goes through here, so that claims can name it.
+fn fetch<E>(origin: Origin, read: fn(Origin) -> Contents? fails E) -> Contents? { read(origin) }
 
 fn ownership_fault(policy: Policy, path: Str) -> Fault? {
   owner = policy.owner_of(path) else return :no_owner

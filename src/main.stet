@@ -15,6 +15,7 @@ import ./terms
 
 // Every exported file goes through the one function that has to be given a cleared file.
 claim never uses file_trees.TreeWriter.add_file except [saving.add_file]
+claim never uses files except [files.read, file_trees.save_tree_with, saving.add_file]
 
 // Copies the publishable part of a client project into a clean tree.
 // POLICY is a folder that holds rules.txt, and PROJECT is the client's project.
@@ -38,6 +39,14 @@ table Problem | exit_code: u8 {
 data Failure { problem: Problem, message: Text }
 
 fn run(command: Command) -> Text {
+  // Only an export writes files. Each was read from the folders that the command names, and is
+  // cleared by the rules just as they were parsed.
+  claim before saving.add_file(_, rules, item) {
+    command is :export(policy, project, _)
+      and disk.was_read(item, policy.path(), project.path())
+      and disk.was_parsed(rules)
+  }
+
   match command {
     :status(policy, project) => reports.status(load(policy, project))
     :blockers(policy, project) => reports.ranking(load(policy, project))

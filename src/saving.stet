@@ -29,7 +29,12 @@ pub fn save(export: Export, out: Path) {
 
 fn add_file(edit tree: TreeWriter, policy: Policy, item: Item) {
   proved require is_cleared(policy, item)
+  claim before TreeWriter.add_file(_, path, _, _) { path == item.destination }
+  claim before write(bytes, _) { bytes == item.contents.bytes }
 
   mode = if item.contents.is_executable { 0o777 } else { 0o666 }
-  tree.add_file(item.destination, mode, add => add(item.contents.bytes))
+  tree.add_file(item.destination, mode, add => write(item.contents.bytes, add))
 }
+
+// The bytes go through here so that a claim can name them.
+fn write<E>(bytes: [u8], add: fn([u8]) fails E) { add(bytes) }

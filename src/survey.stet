@@ -34,6 +34,13 @@ pub fn Survey.of<E>(
   files: Set<Text>,
   read: fn(Origin) -> Contents? fails E,
 ) -> Survey {
+  claim if succeeds { identical(result.policy, old policy) }
+  claim if succeeds {
+    every at in 0..result.items.size {
+      if result.leaves[at] { items.was_fetched(result.items[at]) }
+    }
+  }
+
   all = inspect_all(items.gather(policy, files, read), policy)
   Survey { leaves: choose(all), policy, items: all }
 }
@@ -45,6 +52,8 @@ fn inspect_all(take gathered: List<Item>, policy: Policy) -> List<Item> {
   }
 
   claim has_valid_links(result)
+  claim result.size == (old gathered).size
+    and every at in 0..result.size { comes_from(result[at], (old gathered)[at]) }
   claim every item in result {
     if item.faults.is_empty() { is_cleared(policy, item) }
   }
@@ -53,6 +62,7 @@ fn inspect_all(take gathered: List<Item>, policy: Policy) -> List<Item> {
   var all = List<Item>()
   for at, item in take gathered {
     invariant all.size == at
+    invariant every done in 0..at { comes_from(all[done], (old gathered)[done]) }
     invariant every done in 0..at { items.links_below(all[done], (old gathered).size) }
 
     all.push(inspect(rewriter.rewrite(item), policy))
@@ -61,11 +71,18 @@ fn inspect_all(take gathered: List<Item>, policy: Policy) -> List<Item> {
   all
 }
 
+// It's the same file, and has lost no fault.
+spec fn comes_from(item: Item, gathered: Item) -> Bool {
+  item.origin == gathered.origin
+    and item.original == gathered.original
+    and item.faults.size >= gathered.faults.size
+}
+
 // Adds a fault for each term that the item holds.
 fn inspect(take item: Item, policy: Policy) -> Item {
   proved require if item.faults.is_empty() { is_admitted(policy, item) and is_faithful(item) }
   claim if result.faults.is_empty() { is_cleared(policy, result) }
-  claim result.links == old item.links
+  claim result.links == old item.links and comes_from(result, old item)
 
   in_path = terms.find_in_path(item.destination, policy.terms)
   in_file = terms.find(item.contents.bytes, policy.terms)
