@@ -89,14 +89,77 @@ pub spec fn links_below(item: Item, count: Int) -> Bool {
   every link in item.links { link.target < count }
 }
 
+// No wanted file is overlooked, and no other is taken for wanted.
+pub spec fn has_the_wanted(policy: Policy, files: Set<Text>, items: [Item]) -> Bool {
+  (every item in items {
+    if item.is_wanted { policy.wants(item.path) }
+  })
+    and every path in files {
+      if policy.wants(path) {
+        any item in items { item.path == path and item.is_wanted }
+      }
+    }
+}
+
+// An include that finds a file is linked to that very file, even if its name is public too.
+pub spec fn has_true_links(policy: Policy, files: Set<Text>, items: [Item]) -> Bool {
+  every item in items {
+    if item.faults.is_empty() and includes.scan(item.original.bytes) returns found {
+      every include in found.includes {
+        if includes.resolve(include.name, item.path, policy.search_folders, files) is some(path) {
+          any link in item.links {
+            link.include == include and link.target < items.size and items[link.target].path == path
+          }
+        }
+      }
+    }
+  }
+}
+
 type Target = file(Text) | missing(Text)
+
+spec fn stands_for(policy: Policy, item: Item, target: Target) -> Bool {
+  match target {
+    :file(path) => item.path == path and item.is_wanted == policy.wants(path)
+    :missing(_) => not item.faults.is_empty() and not item.is_wanted
+  }
+}
+
+// Each include that finds a file has a link to where that file is among the targets.
+spec fn links_all_found(policy: Policy, files: Set<Text>, item: Item, targets: [Target]) -> Bool {
+  includes.scan(item.original.bytes) returns _
+    and every include in includes.scan(item.original.bytes).includes {
+      is_linked(policy, files, item.path, include, item.links, targets)
+    }
+}
+
+spec fn is_linked(
+  policy: Policy,
+  files: Set<Text>,
+  from: Str,
+  include: Include,
+  links: [Link],
+  targets: [Target],
+) -> Bool {
+  if includes.resolve(include.name, from, policy.search_folders, files) is some(path) {
+    any link in links {
+      link.include == include
+        and link.target < targets.size
+        and targets[link.target] is :file(linked)
+        and linked == path
+    }
+  }
+}
 
 // Gives each target a position, in the order that they're first met.
 type Queue { targets: List<Target> = [], positions: Map<Target, Size> = Map() }
-  claim every _, position in @positions { position < @targets.size }
+  claim every target, position in @positions {
+    position < @targets.size and @targets[position] == target
+  }
 
 fn Queue.add(edit self, target: Target) -> ignorable Size {
   claim result < @targets.size and @targets.size >= old @targets.size
+  claim @targets[result] == target and (old @targets).is_prefix_of(@targets)
 
   if @positions.get(target) is some(position) { return position }
   @targets.push(target)
@@ -115,6 +178,10 @@ pub fn gather<E>(
   }
 
   claim if succeeds { has_valid_links(result) }
+  claim if succeeds and with_stand_ins(policy, project_files) returns all {
+    has_the_wanted(policy, all, result) and has_true_links(policy, all, result)
+  }
+
   claim if succeeds {
     every item in result {
       if item.faults.is_empty() { was_fetched(item) }
@@ -127,14 +194,27 @@ pub fn gather<E>(
     }
   }
 
-  files = project_files.union(Set.of(policy.stand_ins.keys()))
+  files = with_stand_ins(policy, project_files)
   var queue = Queue {}, items = List<Item>()
   for path in files {
+    invariant every done in files {
+      if not _rest.has(done) and policy.wants(done) { queue.targets.has(:file(done)) }
+    }
+
     if policy.wants(path) { queue.add(:file(path)) }
   }
 
   while items.size < queue.targets.size {
     invariant every item in items { links_below(item, queue.targets.size) }
+    invariant every path in files {
+      if policy.wants(path) { queue.targets.has(:file(path)) }
+    }
+
+    invariant items.size <= queue.targets.size
+    invariant every at in 0..items.size { stands_for(policy, items[at], queue.targets[at]) }
+    invariant every item in items {
+      if item.faults.is_empty() { links_all_found(policy, files, item, queue.targets) }
+    }
 
     match copy queue.targets[items.size] {
       :missing(name) => items.push(Item {
@@ -152,6 +232,14 @@ pub fn gather<E>(
   }
 
   items
+}
+
+pub fn with_stand_ins(policy: Policy, project_files: Set<Text>) -> Set<Text> {
+  claim every path: Text {
+    result.has(path) == (project_files.has(path) or policy.stand_ins.has(path))
+  }
+
+  project_files.union(Set.of(policy.stand_ins.keys()))
 }
 
 fn load<E>(policy: Policy, path: Str, read: fn(Origin) -> Contents? fails E) -> Item {
@@ -196,6 +284,8 @@ fn Item.add_links(edit self, policy: Policy, files: Set<Text>, edit queue: Queue
   claim queue.targets.size >= old queue.targets.size
   claim if (old @links).is_empty() { links_below(self, queue.targets.size) }
   claim @faults.size >= old @faults.size
+  claim (old queue.targets).is_prefix_of(queue.targets)
+  claim if @contents == @original { links_all_found(policy, files, self, queue.targets) }
   claim if (old @links).is_empty() and @faults.is_empty() {
     is_traced(policy, @contents.bytes, @links)
   }
@@ -203,6 +293,11 @@ fn Item.add_links(edit self, policy: Policy, files: Set<Text>, edit queue: Queue
   found = includes.scan(@contents.bytes)
   for line in found.unclear_lines { @faults.push(:unclear_include(line)) }
   for done, include in found.includes {
+    invariant (old queue.targets).is_prefix_of(queue.targets)
+    invariant every earlier in found.includes[..done] {
+      is_linked(policy, files, @path, earlier, @links, queue.targets)
+    }
+
     invariant if (old @links).is_empty() {
       (every link in @links { found.includes.has(link.include) })
         and (every at in 1..@links.size { @links[at - 1].include.end <= @links[at].include.start })

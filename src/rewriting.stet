@@ -55,7 +55,7 @@ pub fn Rewriter.rewrite(self, take item: Item) -> Item {
       and result.links[at].include == (old item.links)[at].include
   }
 
-  claim result.original == old item.original
+  claim result.original == old item.original and result.is_wanted == old item.is_wanted
   claim if old item.contents == old item.original { is_faithful(result) }
 
   for at in 0..item.links.size {

@@ -19,6 +19,33 @@ pub type Survey {
       every link in @items[at].links { @leaves[link.target] }
     }
   }
+  claim is_best_choice(@items, @leaves)
+
+// The set holds no file with a fault, and all that its files include.
+spec fn could_leave(all: [Item], set: [Bool]) -> Bool {
+  set.size == all.size and every at in 0..all.size {
+    if set[at] {
+      all[at].faults.is_empty()
+        and every link in all[at].links { link.target < set.size and set[link.target] }
+    }
+  }
+}
+
+// No other choice has a wanted file that this one lacks, or gets the same ones out with less.
+spec fn is_best_choice(all: [Item], leaves: [Bool]) -> Bool {
+  could_leave(all, leaves) and every other: [Bool] {
+    if could_leave(all, other) {
+      has_wanted_of(all, leaves, other)
+        and if has_wanted_of(all, other, leaves) { selection.is_subset(leaves, other) }
+    }
+  }
+}
+
+spec fn has_wanted_of(all: [Item], set: [Bool], other: [Bool]) -> Bool {
+  set.size == all.size and other.size == all.size and every at in 0..all.size {
+    if other[at] and all[at].is_wanted { set[at] }
+  }
+}
 
 // The file is an approved stand-in or its owner is permitted, and each of its includes is a link or
 // public. Only their names have changed, and neither its new path nor its bytes hold a term.
@@ -35,6 +62,11 @@ pub fn Survey.of<E>(
   read: fn(Origin) -> Contents? fails E,
 ) -> Survey {
   claim if succeeds { identical(result.policy, old policy) }
+  claim if succeeds and items.with_stand_ins(result.policy, files) returns paths {
+    items.has_the_wanted(result.policy, paths, result.items)
+      and items.has_true_links(result.policy, paths, result.items)
+  }
+
   claim if succeeds {
     every at in 0..result.items.size {
       if result.leaves[at] { items.was_fetched(result.items[at]) }
@@ -71,11 +103,17 @@ fn inspect_all(take gathered: List<Item>, policy: Policy) -> List<Item> {
   all
 }
 
-// It's the same file, and has lost no fault.
+// It's the same file with the same links, and has lost no fault.
 spec fn comes_from(item: Item, gathered: Item) -> Bool {
-  item.origin == gathered.origin
+  item.path == gathered.path
+    and item.is_wanted == gathered.is_wanted
+    and item.origin == gathered.origin
     and item.original == gathered.original
     and item.faults.size >= gathered.faults.size
+    and item.links.size == gathered.links.size
+    and every at, link in gathered.links {
+      item.links[at].include == link.include and item.links[at].target == link.target
+    }
 }
 
 // Adds a fault for each term that the item holds.
@@ -93,7 +131,7 @@ fn inspect(take item: Item, policy: Policy) -> Item {
 
 fn choose(all: [Item]) -> List<Bool> {
   proved require has_valid_links(all)
-  claim result.size == all.size
+  claim result.size == all.size and is_best_choice(all, result)
   claim every at in 0..all.size {
     if result[at] {
       all[at].faults.is_empty() and every link in all[at].links { result[link.target] }
@@ -110,6 +148,12 @@ pub fn needs_of(all: [Item]) -> List<List<Size>> {
   claim if has_valid_links(all) { selection.is_graph(result) }
   claim every at in 0..all.size {
     every link in all[at].links { result[at].has(link.target) }
+  }
+
+  claim every at in 0..all.size {
+    every target in result[at] {
+      any link in all[at].links { link.target == target }
+    }
   }
 
   all.map(item => item.links.map(link => link.target))
