@@ -84,9 +84,9 @@ fn scan_lines(bytes: [u8]) -> Scan {
   var start: Size = if bytes.starts_with(utf8_mark) { utf8_mark.size } else { 0 }
   while start < bytes.size {
     end = start + source.rest_of_line(start).size
-    found.add(read_directive(source, start), line)
+    found.try_at(source, start, line)
     while source.comment_ends.get(comments_done) is some(comment) and comment.end <= end {
-      found.add(read_directive(source, comment.end), line)
+      found.try_at(source, comment.end, line)
       comments_done += 1
     }
 
@@ -95,6 +95,12 @@ fn scan_lines(bytes: [u8]) -> Scan {
   }
 
   found
+}
+
+// Most places are ruled out by their first byte, without a call.
+inline fn Scan.try_at(edit self, source: Source, from: Size, line: Int) {
+  at = source.bytes.skip(from, blanks)
+  if source.bytes.get(at) is some('#' | '%' | '?') { @add(read_directive(source, at), line) }
 }
 
 type Directive = other | unclear | include(Name, start: Size, end: Size)
@@ -110,13 +116,10 @@ fn Scan.add(edit self, take directive: Directive, line: Int) {
   }
 }
 
-fn read_directive(source: Source, from: Size) -> Directive {
+fn read_directive(source: Source, hash: Size) -> Directive {
   claim if result is :include(name, start, end) {
     start <= end <= source.bytes.size and source.bytes[start..end] == spelling(name)
   }
-
-  hash = source.bytes.skip(from, blanks)
-  if source.bytes.get(hash) is not some('#' | '%' | '?') { return :other }
 
   after_hash = (source.after(hash, "#")
       else source.after(hash, "%:")

@@ -72,7 +72,7 @@ pub fn Source.skip_space(self, from: Size) -> Size? {
 // Returns the bytes from a position to the end of its line, with no regard to splices.
 pub fn Source.rest_of_line(self, from: Size) -> [u8] {
   rest = @bytes[from..]
-  rest[..rest.find_in(line_ends) else rest.size]
+  rest[..rest.find_in_or_end(line_ends)]
 }
 
 pub fn Source.after_line_end(self, at: Size) -> Size? {
@@ -80,9 +80,10 @@ pub fn Source.after_line_end(self, at: Size) -> Size? {
   if line_ends.has(try @bytes.get(at)) { at + 1 } else { none }
 }
 
-fn Source.skip_splices(self, from: Size) -> Size {
+// This runs at each step, and splices are rare, so it looks at one byte first.
+inline fn Source.skip_splices(self, from: Size) -> Size {
   var at = from
-  while @after_splice(at) is some(next) { at = next }
+  while @bytes.get(at) is some('\\' | '?') and @after_splice(at) is some(next) { at = next }
   at
 }
 

@@ -29,3 +29,12 @@ echo 'stand-in private/one.h one.h' >> policy/rules.txt
 grep -q '^Would export 10,001 files.$' out
 "$PROGRAM" export policy app clean > out
 [ "$(find clean -type f | wc -l)" -eq 10001 ]
+
+# No run of open comments, closed ones or splices has the scanner go over a file again and again.
+mkdir -p odd/a odd/b odd/private
+touch odd/private/one.h
+yes '# /*' | head -n 400000 > odd/a/open.c
+yes '*/ #x' | head -n 400000 | tr '\n' ' ' > odd/a/closed.c
+yes '\' | head -n 400000 > odd/b/spliced.c
+timeout 20 "$PROGRAM" preview policy odd > out
+grep -q '^Would export 3 files.$' out
