@@ -40,4 +40,42 @@ test "each include on a line is rewritten and checked by itself" {
   expect export.survey.items[0].contents.bytes.utf8() == text.replace("b.h", "lib/b.h")
 }
 
+// What a file is made of, where a new name could change how the rest of it is read.
+table Piece       | text: Str {
+  quoted          | `#include "b.h"`
+  angled          | "#import<b.h>"
+  public          | "#include <time.h>"
+  hash            | "#"
+  word            | "include"
+  name            | `"b.h"`
+  line_feed       | "\n"
+  carriage_return | "\r"
+  splice          | "\\\n"
+  blank           | " "
+  zero            | "\0"
+  open            | "/*"
+  close           | "*/"
+}
+
+test "an odd text in an odd layout leaves with only its names changed, or is blocked" (
+  pieces: List<Piece>,
+) {
+  text = pieces.map(piece => piece.text).join("")
+  for to in ["i/c.h", "c.h", "i/*c", "i/c>", "i/c\\", "i/é", "i/c*", "i/c*/#include <x>", "i"] {
+    rules = "owner us **\npermit us\nshare a.c\npublic time.h\nsearch i\nmove i/b.h \"{to}\""
+    survey = survey_of(rules, [("a.c", text[..]), ("i/b.h", "")])
+    if survey.items[0].faults.any(fault => fault is :unclear_include(_)) {
+      expect to.contains("*/") or not includes.scan(text).unclear_lines.is_empty()
+      continue
+    }
+
+    var restored = Export.of(survey).survey.items[0].contents.bytes.utf8_lossy()
+    for name in [to, to.trim_prefix("i/")] {
+      restored = restored.replace("\"{name}\"", `"b.h"`).replace("<{name}>", `"b.h"`)
+    }
+
+    expect restored.replace("<b.h>", `"b.h"`) == text.replace("<b.h>", `"b.h"`)
+  }
+}
+
 expect export_of("owner client **") fails Refusal.nothing_leaves

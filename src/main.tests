@@ -98,6 +98,32 @@ test "why traces a file to each of its blockers" with scenarios {
   })
 }
 
+test "why takes the shortest way through a cycle, and says when a file isn't needed"
+    with scenarios {
+  with_project("", () => {
+    write_file("app/src/a.c", "#include \"a.h\"\n#include \"b.h\"\n#include \"spare.h\"")
+    write_file("app/src/a.h", "#include \"a.c\"\n#include \"b.h\"")
+    write_file("app/src/b.h", "#include \"a.h\"\n#include \"acme.h\"")
+    write_file("app/src/acme.h", "")
+    write_file("app/src/spare.h", "")
+    expect run_command("why policy app src/a.c") == printed("""
+      src/a.c is waiting.
+      It relies on src/acme.h ("Acme" is in its exported path):
+        src/a.c:2 includes src/b.h
+        src/b.h:2 includes src/acme.h
+      """)
+    expect run_command("why policy app src/spare.h")
+      == printed("src/spare.h could leave, but no file that leaves needs it.")
+  })
+}
+
+test "a file is blocked if no include line could name its header's new path" with scenarios {
+  with_project("move src/list.h odd*/", () => {
+    expect run_command("why policy app src/list.c")
+      == printed("src/list.c is blocked (the include on line 2 can't be followed).")
+  })
+}
+
 test "a name can't send control characters to the terminal" with scenarios {
   with_project("", () => {
     write_file("app/src/list.h", "#include <\u{1b}[2J>")

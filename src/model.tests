@@ -143,12 +143,27 @@ fn target_of(need: Need) -> Slot? {
 
 // A file can leave unless it leads, in a few steps or none, to one that's unfit.
 fn World.can_leave(self, slot: Slot) -> Bool {
-  @closure([slot]).all(each => {
-    file = @files[Int(each)]
-    (file.is_replaced or file.owner == "us")
-      and not file.has_term
-      and not @destination(each).contains("Acme")
-      and not file.needs.has(:missing)
+  @closure([slot]).all(each => @is_fit(each) and not @files[Int(each)].needs.has(:missing))
+}
+
+fn World.is_fit(self, slot: Slot) -> Bool {
+  file = @files[Int(slot)]
+  file.is_permitted() and not file.has_term and not @destination(slot).contains("Acme")
+}
+
+fn File.is_permitted(self) -> Bool { @is_replaced or @owner == "us" }
+
+// Counts the other wanted files that lead to the blocker through fit ones. A private file is never
+// opened, so it leads nowhere.
+fn World.held_by(self, blocker: Slot) -> Int {
+  var cut = copy self
+  for slot in Slot.all.filter(slot => not @is_fit(slot)) { cut.files[Int(slot)].needs = [] }
+  Slot.all.count(slot => {
+    file = @files[Int(slot)]
+    slot != blocker
+      and file.is_wanted
+      and file.is_permitted()
+      and cut.closure(file.needs.filter_map(target_of)).has(blocker)
   })
 }
 
@@ -256,7 +271,9 @@ fn check_file(world: World, slot: Slot, tree: Map<Text, Text>, searches: [Text])
 fn check_ranking(world: World) {
   survey = world.survey()
   ranks = blockers.ranking(survey)
-  expect ranks.map(rank => -rank.releases).is_sorted()
+  expect ranks
+    .map(rank => (-rank.releases, -rank.holds, survey.items[rank.blocker].path))
+    .is_sorted()
 
   promised = Map.of(ranks, rank => (survey.items[rank.blocker].path, rank.releases))
   for slot in Slot.all {
@@ -267,6 +284,7 @@ fn check_ranking(world: World) {
     mended.files[Int(slot)] = File { ..replacement(world.files[Int(slot)]), is_renamed: true }
     released = mended.ready().count(other => other != slot and not world.can_leave(other))
     expect (promised.get(slot.path) else 0) == released
+    expect (ranks.first_where(rank => rank.blocker == at)?.holds else 0) == world.held_by(slot)
     expect ready_count(mended.survey()) == mended.ready().size
   }
 

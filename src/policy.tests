@@ -22,7 +22,17 @@ test "rules are read with any line ending, comments and quotes" {
 }
 
 test "a mistake is refused with its line" {
-  mistake = each("terms Acme", "term", "owner us", "share !a", "share [", "search ../a", "term \"a")
+  mistake = each(
+    "terms Acme",
+    "term",
+    "owner us",
+    "share !a",
+    "share [",
+    "owner us [",
+    "public !a",
+    "search ../a",
+    "term \"a",
+  )
   expect parse("share a\r\n\r\n{mistake}") fails BadRule { line: 3, .. }
 }
 
