@@ -79,6 +79,7 @@ test "a name that two readings of a line share is unclear" {
 test "an include in UTF-16 is unclear" {
   wide = "\n#include <a>".bytes.flat_map(byte => [byte, 0])
   expect scan(concat([[0xff, 0xfe], wide])) == Scan { unclear_lines: [2] }
+  expect scan(concat([[0xff, 0xfe], "#include <a>"])) == Scan { unclear_lines: [1] }
 }
 
 test "an include in UTF-16 or UTF-32 is unclear in either byte order, with a mark or without" {

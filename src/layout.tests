@@ -43,6 +43,7 @@ test "a name that doesn't is respelled in the same manner, or else from the incl
   expect respelled(:quoted, "y.h", true, "include/open/y.h") == `"../include/open/y.h"`
   expect respelled(:angled, "z.h", false, "tools/z.h") == `"../tools/z.h"`
   expect respelled(:quoted, "gone/../x.h", true, "lib/x.h") == `"x.h"`
+  expect respelled(:angled, "gone/../x.h", false, "include/x.h") == "<x.h>"
 }
 
 test "a name isn't left to find another file that has moved in front" {

@@ -183,7 +183,11 @@ test "a project's history is never looked at" with scenarios {
   with_project("owner us **\nshare **", () => {
     write_file("app/.git/config", "")
     write_file("app/src/.git", "gitdir: ../.git")
-    expect not run_command("status policy app").stdout.contains(".git")
+    write_file("app/.hg/hgrc", "")
+    write_file("app/src/.svn/entries", "")
+    status = run_command("status policy app").stdout
+    expect status.contains("config.h")
+    for name in [".git", ".hg", ".svn"] { expect not status.contains(name) }
   })
 }
 
@@ -243,6 +247,7 @@ test "an export holds what the preview shows, and leaves the project as it was" 
     expect run_command("export policy app out") == printed("{open_listing}\nExported 4 files.")
     expect read_file("out/lib/queue.c") == "#include \"list.h\"\n#include \"../log.h\"\n"
     expect read_file("out/lib/list.c") == read_file("app/src/list.c")
+    expect read_file("out/lib/list.h") == "struct list;\n"
     expect read_file("out/log.h") == "// quiet\0"
     expect read_file("out/lib/retry.c") is none
     expect read_file("app/src/queue.c") == "#include \"list.h\"\n#include \"billing/log.h\"\n"

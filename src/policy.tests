@@ -47,7 +47,16 @@ test "a move stays inside the tree, and a path has only one" {
 }
 
 test "a term that probably isn't what was meant is refused" {
-  term = each("Acme, Globex", "Acme,Globex", "'Acme'", "“Blue Heron”", "Acme*", "a #b", `""`)
+  term = each(
+    "Acme, Globex",
+    "Acme,Globex",
+    "Acme;Globex",
+    "'Acme'",
+    "“Blue Heron”",
+    "Acme*",
+    "a #b",
+    `""`,
+  )
   expect parse("term {term}") fails BadRule { line: 1, .. }
   expect parse(`term O'Brien acme.example "C++Now!"`).terms.size == 3
 }

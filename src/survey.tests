@@ -89,6 +89,16 @@ test "only the names in a file change when the layout does" {
     == "#include <stdio.h>\r\n  #include \"../include/b.h\" // b.h\r\n#include \"c.h\"\n#include \"../include/b.h\""
 }
 
+test "an include that needed no search folder doesn't come to need one" {
+  files = [("src/a.c", `#include "b.h"`), ("src/b.h", "")]
+  survey = survey_of("{rules}\nsearch src\nmove src/a.c lib/", files)
+  expect survey.items[0].contents.bytes.utf8() == `#include "../src/b.h"`
+}
+
+test "a term in a missing include's name isn't held against its includer" {
+  expect survey_of(rules, [("src/a.c", "#include <acme.h>")]).faults_of("src/a.c").is_empty()
+}
+
 test "a term in a header's path is that header's fault, and a move can mend it" {
   files = [("src/a.c", `#include "acme/b.h"`), ("src/acme/b.h", "")]
   stuck = survey_of(rules, files)

@@ -30,6 +30,10 @@ test "a term is found in Latin-1, in UTF-16 and among binary data" {
   expect holds([0xe2, 'A', 'C', 'M', 'E', 0x80, 0], "acme")
 }
 
+test "a Western term is found in UTF-32" {
+  expect holds("ACME".bytes.flat_map(byte => [byte, 0, 0, 0]), "acme")
+}
+
 test "a term is found in a name that's in Latin-1" {
   expect find_in_path(system.decode_file_name(['a', '/', 0xc4, 'X']), [term("äx")]).size == 1
 }

@@ -40,3 +40,16 @@ code=0
 "$PROGRAM" export policy app alias/clean 2> err || code=$?
 [ "$code" = 1 ]
 [ ! -e app/src/clean ]
+
+# A large file with every byte in it arrives whole, and only its include's name has changed.
+LC_ALL=C awk 'BEGIN { for (i = 0; i < 3000000; i++) printf "%c", 1 + i % 255 }' > body
+printf '\0' >> body
+{ cat body; printf '\n#include "notes"\r\n'; cat body; } > app/src/data
+echo 'move src/notes docs/' >> policy/rules.txt
+"$PROGRAM" export policy app moved > out
+{ cat body; printf '\n#include "../docs/notes"\r\n'; cat body; } | cmp - moved/src/data
+
+# A report that can't be written isn't a success.
+code=0
+"$PROGRAM" status policy app > /dev/full 2> err || code=$?
+[ "$code" = 3 ]
