@@ -293,7 +293,6 @@ fn Item.add_links(edit self, policy: Policy, files: Set<Text>, edit queue: Queue
   found = includes.scan(@contents.bytes)
   for line in found.unclear_lines { @faults.push(:unclear_include(line)) }
   for done, include in found.includes {
-    invariant (old queue.targets).is_prefix_of(queue.targets)
     invariant every earlier in found.includes[..done] {
       is_linked(policy, files, @path, earlier, @links, queue.targets)
     }

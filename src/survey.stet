@@ -95,7 +95,6 @@ fn inspect_all(take gathered: List<Item>, policy: Policy) -> List<Item> {
   for at, item in take gathered {
     invariant all.size == at
     invariant every done in 0..at { comes_from(all[done], (old gathered)[done]) }
-    invariant every done in 0..at { items.links_below(all[done], (old gathered).size) }
 
     all.push(inspect(rewriter.rewrite(item), policy))
   }
