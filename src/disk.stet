@@ -64,6 +64,12 @@ fn is_history(path: Str) -> Bool {
 }
 
 fn read_contents(folder: io.Folder, path: Str) -> Contents? {
+  claim if succeeds and result is some(contents) {
+    any io.Folder.read(from, name, _) returned bytes {
+      identical(from, folder) and name == path and bytes == contents.bytes
+    }
+  }
+
   details = file_details.metadata_in(folder, path) else fail folder.error(path, :missing)
   if details.kind is not :file { return none }
   Contents { bytes: folder.read(path), is_executable: details.mode & 0o100 != 0 }

@@ -99,6 +99,12 @@ test "a term in a missing include's name isn't held against its includer" {
   expect survey_of(rules, [("src/a.c", "#include <acme.h>")]).faults_of("src/a.c").is_empty()
 }
 
+test "a missing include's name isn't taken for a file that's in another's way" {
+  files = [("src/a.c", `#include "b.h"`), ("src/c.c", "#include <src/b.h>"), ("src/inc/b.h", "")]
+  survey = survey_of("{rules}\nshare src/c.c\nsearch src/inc", files)
+  expect survey.items[0].contents.bytes.utf8() == `#include "b.h"`
+}
+
 test "a term in a header's path is that header's fault, and a move can mend it" {
   files = [("src/a.c", `#include "acme/b.h"`), ("src/acme/b.h", "")]
   stuck = survey_of(rules, files)
