@@ -46,23 +46,31 @@ words too. Read the warnings: they name the rules that have no effect, which are
 ## How sure it is
 **Proved**
 - No exported path or file, read as UTF-8, contains a term under Unicode's case folding.
-- Each exported file is an approved stand-in, or the last owner rule that covers it names a permitted
-  owner. So a file with no known owner never leaves.
-- A file leaves only if all the dependencies that were found for it do. Finding them is only tested.
-- Given each file's faults and dependencies and whether it's wanted, the choice leaves out no wanted
-  file that could go, and takes no file that those could do without. What it's given is only tested.
+- Each exported file was read from the stand-in that's approved for its path. If there's none, it was
+  read from that path in the project, and the last owner rule that covers it names a permitted owner.
+  So a file with no known owner never leaves. The proof runs from the library call that reads the
+  bytes to the one that's handed them for writing, and only `export` gets that far.
+- An exported file's bytes are those that were read, except for the names of its includes.
+- Each include that's recognized in the original of an exported file leads to a file that's exported
+  too, or else finds none and is declared public. Recognizing it and looking it up are only tested.
+- Each wanted file in the project's listing leaves, unless it or something that it needs was given a
+  fault, and no file leaves that those could do without. That each fault is deserved is only tested.
 
-**Checked on every preview and export**
-- Each include line in the final bytes finds its file in the final tree, or is declared public.
+**Checked on every preview and export,** and it's proved that none is made without these checks
+- Each include that's recognized in the final bytes finds, in the final tree, a file that its line led
+  to in the project. Or it finds none, and is declared public.
+- No two files have one path.
 
 **Only tested**
-- Reading the rules, matching patterns, and reading and writing the right bytes.
-- Recognizing include lines and looking them up, which the check above relies on too.
+- Recognizing includes, which both the proof and the check rely on. A C compiler is the judge of
+  thousands of odd spellings, and UTF-16 and UTF-32 have examples. One kind is knowingly missed: a
+  macro's include that looks like a script's comment, such as `# import NAME` (see NOTES.md).
+- Reading the rules, matching patterns, listing the project, and what the reports say.
 - Finding terms in Latin-1 and UTF-16, and past invisible characters or another way to store an accent.
-- That a file is given no fault that it doesn't have, the ranking's numbers and the rewritten
-  includes. These are compared with a slow model on generated projects.
-- That the export is what the preview shows, overwrites nothing, and is whole or absent after a kill,
-  a power cut or a failing disk.
+- Looking includes up, the faults, the new paths and names, the refusals and the ranking's numbers.
+  These are compared with a slow model, on generated projects in generated layouts.
+- That the export on disk is what the preview shows, overwrites nothing, and is whole or absent after
+  a kill, a power cut or a failing disk.
 
 The permitted files that it examines are held in memory. With 50,000 files (250 MB) and 200 terms,
 each command took about 10 seconds and 720 MB.
