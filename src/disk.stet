@@ -46,6 +46,16 @@ pub fn read_survey(policy_path: Path, project_path: Path) -> (Survey, List<Text>
     :stand_in(file) => read_contents(policy_folder, file)
   })
 
+  // The survey only knows what each fetch returned, so this says where that came from.
+  prove every items.fetch(origin, _) returned fetched {
+    if fetched is some(contents) {
+      match origin {
+        :project(path) => came_from(project, path, contents)
+        :stand_in(file) => came_from(policy_folder, file, contents)
+      }
+    }
+  }
+
   (survey, doubts)
 }
 
@@ -63,12 +73,14 @@ fn is_history(path: Str) -> Bool {
   path.split('/').any(name => history_names.any(history => name == history))
 }
 
-fn read_contents(folder: io.Folder, path: Str) -> Contents? {
-  claim if succeeds and result is some(contents) {
-    any io.Folder.read(from, name, _) returned bytes {
-      identical(from, folder) and name == path and bytes == contents.bytes
-    }
+spec fn came_from(folder: io.Folder, path: Str, contents: Contents) -> Bool {
+  any io.Folder.read(from, name, _) returned bytes {
+    identical(from, folder) and name == path and bytes == contents.bytes
   }
+}
+
+fn read_contents(folder: io.Folder, path: Str) -> Contents? {
+  claim if succeeds and result is some(contents) { came_from(folder, path, contents) }
 
   details = file_details.metadata_in(folder, path) else fail folder.error(path, :missing)
   if details.kind is not :file { return none }
