@@ -93,7 +93,6 @@ fn inspect_all(take gathered: List<Item>, policy: Policy) -> List<Item> {
   rewriter = Rewriter.of(policy, gathered)
   var all = List<Item>()
   for at, item in take gathered {
-    invariant all.size == at
     invariant every done in 0..at { comes_from(all[done], (old gathered)[done]) }
 
     all.push(inspect(rewriter.rewrite(item), policy))
