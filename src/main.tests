@@ -144,6 +144,17 @@ test "an include that's split across lines keeps its file from leaving" with sce
   })
 }
 
+test "an indented include of a macro isn't taken for a script's comment" with scenarios {
+  directive = each("#  import LOG", "# embed LOG", "# include EXPORTED LOG")
+  with_project("", () => {
+    write_file("app/src/macro.c", "#define LOG \"billing/log.h\"\n{directive}\n")
+    expect run_command("why policy app src/macro.c")
+      == printed("src/macro.c is blocked (the include on line 2 can't be followed).")
+    expect run_command("export policy app out").exit_code == 0
+    expect read_file("out/src/macro.c") is none
+  })
+}
+
 test "an include in UTF-16 with no byte-order mark keeps its file from leaving" with scenarios {
   with_project("", () => {
     write_file("app/src/wide.c", `#include "billing/log.h"`.bytes.flat_map(byte => [byte, 0]))
