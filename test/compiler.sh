@@ -6,7 +6,8 @@ export LC_ALL=C
 if ! command -v cc > /dev/null; then echo 'there is no C compiler' > "$SKIP_FILE"; exit 0; fi
 
 mkdir policy app
-printf 'owner us *.c\npermit us\nterm acme\nshare *.c\nsearch .\npublic stddef.h\n' > policy/rules.txt
+printf 'owner us *\nowner client p.h\npermit us\nterm acme\nshare *\nsearch .\npublic stddef.h\n' \
+  > policy/rules.txt
 touch app/p.h
 
 # Each piece goes at each place in each line. Then several go into a line at random places.
@@ -15,7 +16,8 @@ function insert(text, at, piece) { return substr(text, 1, at) piece substr(text,
 function below(limit) { seed = seed * 16807 % 2147483647; return seed % limit }
 BEGIN {
   lines = split("#include \"p.h\"|#import <p.h>|%:include \"p.h\"|??=import \"p.h\"|" \
-    "#include_next <p.h>|#include MACRO", line, "|")
+    "#include_next <p.h>|#include MACRO|#import MACRO|#include EMPTY MACRO|#include MACRO more",
+    line, "|")
   pieces = split(" |\t|\f|\v|\n|\r|\\\n|\\\r\n|\\\r|\\ \t\n|??/\n|/**/|/* a\n b */|/*/*/|" \
     "/\\\n* *\\\n/|/* *??/\n/|/*|*/|//|\357\273\277|/*\n#include <stddef.h> */|" \
     "/*\n#include <a*/|/*\n# */|/* a */ /* b\n */", piece, "|")
@@ -36,10 +38,18 @@ BEGIN {
 printf '\0#\0include\0"p.h"\n' > app/zero.c
 printf '#\0include\0MACRO\n' > app/zero-macro.c
 
+# It will include a file of any name, too.
+for suffix in .h .cc .hpp .m .mm .S .inc .def .h.in .txt .py.h .unheard-of ''; do
+  echo '# import MACRO' > "app/import$suffix"
+  echo '# include EMPTY MACRO' > "app/include$suffix"
+done
+
 "$PROGRAM" status policy app | awk '$1 == "ready" { print $2 }' > ready
 
 # Prints what each of the listed files includes. Many aren't valid C, so complaints are expected.
-compile() { (cd app && xargs cc -std="$1" -I. -DMACRO='"p.h"' -MM -MG 2> /dev/null || true); }
+compile() {
+  (cd app && xargs cc -x c -std="$1" -I. -DMACRO='"p.h"' -DEMPTY= -MM -MG 2> /dev/null || true)
+}
 
 # Lists those of the files that lead the compiler to p.h. Only the first dialect has trigraphs.
 followed() {
