@@ -7,9 +7,6 @@
   could leave if that blocker alone gave way to a stand-in with a clean name and no includes.
 - **Which lines are "simple include lines"?** We take C's: `#include "name"` and `#include <name>`.
   Other languages' imports aren't followed.
-- **Is `# import NAME` an include, or a script's comment?** With a space after the `#` and no quotes or
-  brackets, we take `# import os`, `# embed it` and `# include two words` for comments, so that scripts
-  can leave. A C compiler would follow one whose first word is a macro, and rule 2 would miss that.
 - **What of a term inside a compressed file, such as a zip or a .docx?** We search a file's own bytes
   and don't unpack it. The preview marks each file that isn't text, for a person to look at.
 
@@ -32,6 +29,9 @@
   a comment carries onto another line, one with `*/` in its name, or any in UTF-16 or UTF-32, with a
   byte-order mark or without.
 - So does one whose new name an include line couldn't hold, such as one with a `"` or a `*/` in it.
+- In a script, `# import os`, `# embed it` and `# include two words` are comments. In any other file
+  they're includes of a macro. A script begins with `#!`, or has a name that src/scripts.stet lists,
+  such as `*.py` or `Makefile`.
 - An include that's neither found nor public is ranked as a blocker, under its name.
 - A private file is never opened. What lies behind a blocker isn't counted against the files before it.
 - The ranking leaves out a blocked file that holds back no other. Ties go by `holds`, then by path.

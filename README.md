@@ -63,8 +63,8 @@ words too. Read the warnings: they name the rules that have no effect, which are
 
 **Only tested**
 - Recognizing includes, which both the proof and the check rely on. A C compiler is the judge of
-  thousands of odd spellings, and UTF-16 and UTF-32 have examples. One kind is knowingly missed: a
-  macro's include that looks like a script's comment, such as `# import NAME` (see NOTES.md).
+  thousands of odd spellings, and UTF-16 and UTF-32 have examples. One kind is knowingly missed:
+  `# import MACRO` or the like in C code that's named as a script is, such as `table.py`.
 - Reading the rules, matching patterns, listing the project, and what the reports say.
 - Finding terms in Latin-1 and UTF-16, and past invisible characters or another way to store an accent.
 - Looking includes up, the faults, the new paths and names, the refusals and the ranking's numbers.

@@ -17,7 +17,7 @@ pub type Export {
   }
   claim has_just(@tree.files, @survey, @files) and are_apart(@survey, @files)
   claim every at in @files {
-    if includes.scan(@survey.items[at].contents.bytes) returns found {
+    if includes.scan(@survey.items[at].path, @survey.items[at].contents.bytes) returns found {
       found.unclear_lines.is_empty() and every include in found.includes {
         is_supplied(include, @survey.items[at], @survey, @tree)
       }
@@ -127,12 +127,12 @@ fn destinations(survey: Survey, files: [Size]) -> Set<Text> {
 // Reads the include lines again from the final bytes, and looks each one up in the final tree. It
 // isn't proved that a new name is read back the same, so this is what stops such a slip.
 fn check_includes(survey: Survey, item: Item, tree: Tree) {
-  claim if succeeds and includes.scan(item.contents.bytes) returns found {
+  claim if succeeds and includes.scan(item.path, item.contents.bytes) returns found {
     found.unclear_lines.is_empty()
       and every include in found.includes { is_supplied(include, item, survey, tree) }
   }
 
-  scan = includes.scan(item.contents.bytes)
+  scan = includes.scan(item.path, item.contents.bytes)
   if not scan.unclear_lines.is_empty() { panic("an exported file has an unclear include") }
 
   // The links are in the same order, without the public includes.

@@ -65,7 +65,7 @@ test "an odd text in an odd layout leaves with only its names changed, or is blo
     rules = "owner us **\npermit us\nshare a.c\npublic time.h\nsearch i\nmove i/b.h \"{to}\""
     survey = survey_of(rules, [("a.c", text[..]), ("i/b.h", "")])
     if survey.items[0].faults.any(fault => fault is :unclear_include(_)) {
-      expect to.contains("*/") or not includes.scan(text).unclear_lines.is_empty()
+      expect to.contains("*/") or not includes.scan("a.c", text).unclear_lines.is_empty()
       continue
     }
 

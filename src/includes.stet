@@ -4,6 +4,7 @@
 // can hold a file back, but never lets one out without something that it needs.
 import system
 import ./places
+import ./scripts
 import ./source { Source, blanks, line_ends, word_bytes }
 
 pub table Form | open: Str | close: Str {
@@ -48,12 +49,13 @@ pub data Scan {
 
 const utf8_mark = "\u{feff}"
 
-pub fn scan(bytes: [u8]) -> Scan {
+pub fn scan(path: Str, bytes: [u8]) -> Scan {
   claim are_placed(bytes, result.includes)
 
-  var found = scan_lines(bytes)
+  is_script = scripts.is_script(path, bytes)
+  var found = scan_lines(bytes, is_script)
   if bytes.has(0) or has_utf16_mark(bytes) {
-    found.unclear_lines.append(wide_lines(bytes, found.includes))
+    found.unclear_lines.append(wide_lines(bytes, is_script, found.includes))
     found.unclear_lines.sort()
     found.unclear_lines.dedup()
   }
@@ -64,9 +66,9 @@ pub fn scan(bytes: [u8]) -> Scan {
 // Returns the lines that are unclear if the file is in UTF-16 or UTF-32. It needn't have a
 // byte-order mark, and may be so only in part. Such a name couldn't be rewritten in place, so
 // that's every include but the plain ones.
-fn wide_lines(bytes: [u8], plain: [Include]) -> List<Int> {
+fn wide_lines(bytes: [u8], is_script: Bool, plain: [Include]) -> List<Int> {
   narrowed = bytes.filter(byte => byte != 0)
-  found = scan_lines(narrowed[if has_utf16_mark(narrowed) { 2 } else { 0 }..])
+  found = scan_lines(narrowed[if has_utf16_mark(narrowed) { 2 } else { 0 }..], is_script)
   known = Set.of(plain.map(include => (include.line, include.name)))
   hidden = found.includes.filter(include => not known.has((include.line, include.name)))
   hidden.map(include => include.line) + found.unclear_lines
@@ -76,7 +78,7 @@ fn has_utf16_mark(bytes: [u8]) -> Bool { bytes.be16(0) is some(0xfffe | 0xfeff) 
 
 // A directive can begin at the start of any line, and after any */. Trying all of those places
 // finds it whichever comments and strings are open, so one line may have several.
-fn scan_lines(bytes: [u8]) -> Scan {
+fn scan_lines(bytes: [u8], is_script: Bool) -> Scan {
   claim are_placed(bytes, result.includes)
 
   source = Source.of(bytes)
@@ -84,9 +86,9 @@ fn scan_lines(bytes: [u8]) -> Scan {
   var start: Size = if bytes.starts_with(utf8_mark) { utf8_mark.size } else { 0 }
   while start < bytes.size {
     end = start + source.rest_of_line(start).size
-    found.try_at(source, start, line)
+    found.try_at(source, start, line, is_script)
     while source.comment_ends.get(comments_done) is some(comment) and comment.end <= end {
-      found.try_at(source, comment.end, line)
+      found.try_at(source, comment.end, line, is_script)
       comments_done += 1
     }
 
@@ -98,9 +100,11 @@ fn scan_lines(bytes: [u8]) -> Scan {
 }
 
 // Most places are ruled out by their first byte, without a call.
-inline fn Scan.try_at(edit self, source: Source, from: Size, line: Int) {
+inline fn Scan.try_at(edit self, source: Source, from: Size, line: Int, is_script: Bool) {
   at = source.bytes.skip(from, blanks)
-  if source.bytes.get(at) is some('#' | '%' | '?') { @add(read_directive(source, at), line) }
+  if source.bytes.get(at) is some('#' | '%' | '?') {
+    @add(read_directive(source, at, is_script), line)
+  }
 }
 
 type Directive = other | unclear | include(Name, start: Size, end: Size)
@@ -116,7 +120,7 @@ fn Scan.add(edit self, take directive: Directive, line: Int) {
   }
 }
 
-fn read_directive(source: Source, hash: Size) -> Directive {
+fn read_directive(source: Source, hash: Size, is_script: Bool) -> Directive {
   claim if result is :include(name, start, end) {
     start <= end <= source.bytes.size and source.bytes[start..end] == spelling(name)
   }
@@ -141,8 +145,11 @@ fn read_directive(source: Source, hash: Size) -> Directive {
     )
   }
 
-  // In a script, "# import os" and "# include the tests" are comments.
-  is_comment = source.bytes[hash + 1] is ' ' | '\t' and (word != "include".bytes or is_prose(rest))
+  // In a script, "# import os" and "# include the tests" are comments. In C, they'd include a
+  // macro.
+  is_comment = is_script
+    and source.bytes[hash + 1] is ' ' | '\t'
+    and (word != "include".bytes or is_prose(rest))
   if is_comment { :other } else { :unclear }
 }
 
@@ -153,7 +160,7 @@ fn name_at_start(rest: [u8], form: Form) -> [u8]? {
   if text.is_empty() or text.contains("*/") { none } else { text }
 }
 
-// Returns true if the text begins with two words, which a macro's name doesn't.
+// Returns true if the text begins with two words.
 fn is_prose(text: [u8]) -> Bool {
   first_end = text.skip(0, word_bytes)
   text.get(text.skip(first_end, blanks)) is some(byte) and word_bytes.has(byte)

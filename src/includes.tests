@@ -1,5 +1,5 @@
 fn names_in(bytes: [u8]) -> Text {
-  scan(bytes).includes.map(include => "{include.line}:{include.name.written()}").join(" ")
+  scan("a.c", bytes).includes.map(include => "{include.line}:{include.name.written()}").join(" ")
 }
 
 test "an include line is read however it's spaced" {
@@ -17,7 +17,7 @@ test "an include line is read however it's spaced" {
     "#include \"a b.h\" \\\n",
   )
   expect names_in(line) == `1:"a b.h"`
-  include = scan(line).includes[0]
+  include = scan("a.c", line).includes[0]
   expect line[include.start..include.end] == `"a b.h"`
 }
 
@@ -31,13 +31,22 @@ test "other lines are left alone" {
     `// #include "a"`,
     `puts("#include <a>");`,
     "#included",
-    "# import os",
-    "# include the tests",
     "# /*.log",
     "# \\\n  define A",
     "# /* a\n b */ define A",
   )
-  expect scan(line) == Scan {}
+  expect scan(each("a.c", "a.py"), line) == Scan {}
+}
+
+test "what's a comment in a script may include a macro in any other file" {
+  line = each("# import os", "# embed it", "# include the tests")
+  expect scan("a.py", line) == Scan {} and scan("a", "#!/bin/sh\n{line}") == Scan {}
+  expect scan(each("a.c", "a"), line) == Scan { unclear_lines: [1] }
+}
+
+test "a script's plain includes still count" {
+  expect scan("a.py", "# include <a>").includes.size == 1
+  expect scan("a.py", "#include A").unclear_lines == [1]
 }
 
 test "an include that doesn't plainly name a file is unclear" {
@@ -62,7 +71,7 @@ test "an include that doesn't plainly name a file is unclear" {
     "#/**/import HEADER",
     `#include "a*/b.h"`,
   )
-  expect scan("\n{line}") == Scan { unclear_lines: [2] }
+  expect scan("a.c", "\n{line}") == Scan { unclear_lines: [2] }
 }
 
 test "an include is found after a comment, whatever that holds and however it ends" {
@@ -72,14 +81,14 @@ test "an include is found after a comment, whatever that holds and however it en
 }
 
 test "a name that two readings of a line share is unclear" {
-  found = scan("# /*/ # /* */ include <a>")
+  found = scan("a.c", "# /*/ # /* */ include <a>")
   expect found.includes.size == 1 and found.unclear_lines == [1]
 }
 
 test "an include in UTF-16 is unclear" {
   wide = "\n#include <a>".bytes.flat_map(byte => [byte, 0])
-  expect scan(concat([[0xff, 0xfe], wide])) == Scan { unclear_lines: [2] }
-  expect scan(concat([[0xff, 0xfe], "#include <a>"])) == Scan { unclear_lines: [1] }
+  expect scan("a.c", concat([[0xff, 0xfe], wide])) == Scan { unclear_lines: [2] }
+  expect scan("a.c", concat([[0xff, 0xfe], "#include <a>"])) == Scan { unclear_lines: [1] }
 }
 
 test "an include in UTF-16 or UTF-32 is unclear in either byte order, with a mark or without" {
@@ -92,20 +101,20 @@ test "an include in UTF-16 or UTF-32 is unclear in either byte order, with a mar
     wide.extend(if is_big_endian { unit.reversed() } else { unit })
   }
 
-  expect scan(wide) == Scan { unclear_lines: [1] }
+  expect scan("a.c", wide) == Scan { unclear_lines: [1] }
 }
 
 test "a zero byte hides no include, and doesn't spoil a plain one" {
   wide = "#include <b>".bytes.flat_map(byte => [byte, 0])
-  expect scan(concat(["#include <a>\n", wide])).unclear_lines == [2]
+  expect scan("a.c", concat(["#include <a>\n", wide])).unclear_lines == [2]
   expect names_in("#\0include\0<a>") == "1:<a>"
-  expect scan("#include <a>\n\0").unclear_lines.is_empty()
+  expect scan("a.c", "#include <a>\n\0").unclear_lines.is_empty()
   expect names_in("\0\n#include <a>") == "2:<a>"
 }
 
 test "any bytes after a directive's start can be scanned" (tail: List<u8>) {
   bytes = concat([each("", "#", "#include", "#include <", "/*"), tail])
-  for include in scan(bytes).includes {
+  for include in scan("a.c", bytes).includes {
     expect bytes[include.start..include.end] == system.raw_name_bytes(include.name.written())
   }
 }

@@ -62,8 +62,8 @@ pub spec fn was_fetched(item: Item) -> Bool {
 }
 
 // The links are the includes of the file as it was read, and those that have no link are public.
-pub spec fn is_traced(policy: Policy, bytes: [u8], links: [Link]) -> Bool {
-  includes.scan(bytes) returns _ and accounts_for(policy, includes.scan(bytes), links)
+pub spec fn is_traced(policy: Policy, path: Str, bytes: [u8], links: [Link]) -> Bool {
+  includes.scan(path, bytes) returns _ and accounts_for(policy, includes.scan(path, bytes), links)
 }
 
 spec fn accounts_for(policy: Policy, found: includes.Scan, links: [Link]) -> Bool {
@@ -78,7 +78,7 @@ spec fn accounts_for(policy: Policy, found: includes.Scan, links: [Link]) -> Boo
 // What's known of a file with no fault, once it's gathered.
 pub spec fn is_admitted(policy: Policy, item: Item) -> Bool {
   is_permitted(policy, item.path, item.origin)
-    and is_traced(policy, item.original.bytes, item.links)
+    and is_traced(policy, item.path, item.original.bytes, item.links)
 }
 
 pub spec fn has_valid_links(items: [Item]) -> Bool {
@@ -104,7 +104,7 @@ pub spec fn has_the_wanted(policy: Policy, files: Set<Text>, items: [Item]) -> B
 // An include that finds a file is linked to that very file, even if its name is public too.
 pub spec fn has_true_links(policy: Policy, files: Set<Text>, items: [Item]) -> Bool {
   every item in items {
-    if item.faults.is_empty() and includes.scan(item.original.bytes) returns found {
+    if item.faults.is_empty() and includes.scan(item.path, item.original.bytes) returns found {
       every include in found.includes {
         if includes.resolve(include.name, item.path, policy.search_folders, files) is some(path) {
           any link in item.links {
@@ -127,8 +127,8 @@ spec fn stands_for(policy: Policy, item: Item, target: Target) -> Bool {
 
 // Each include that finds a file has a link to where that file is among the targets.
 spec fn links_all_found(policy: Policy, files: Set<Text>, item: Item, targets: [Target]) -> Bool {
-  includes.scan(item.original.bytes) returns _
-    and every include in includes.scan(item.original.bytes).includes {
+  includes.scan(item.path, item.original.bytes) returns _
+    and every include in includes.scan(item.path, item.original.bytes).includes {
       is_linked(policy, files, item.path, include, item.links, targets)
     }
 }
@@ -287,10 +287,10 @@ fn Item.add_links(edit self, policy: Policy, files: Set<Text>, edit queue: Queue
   claim (old queue.targets).is_prefix_of(queue.targets)
   claim if @contents == @original { links_all_found(policy, files, self, queue.targets) }
   claim if (old @links).is_empty() and @faults.is_empty() {
-    is_traced(policy, @contents.bytes, @links)
+    is_traced(policy, @path, @contents.bytes, @links)
   }
 
-  found = includes.scan(@contents.bytes)
+  found = includes.scan(@path, @contents.bytes)
   for line in found.unclear_lines { @faults.push(:unclear_include(line)) }
   for done, include in found.includes {
     invariant every earlier in found.includes[..done] {

@@ -57,6 +57,6 @@ expect respelled(:quoted, "z.h", true, "\u{10fec3}\u{10fea9}.h") is none
 
 test "a name that can be written is read back the same" (name: Name) {
   if not can_be_written(name) { return }
-  scan = includes.scan(system.raw_name_bytes("#include {name.written()}"))
+  scan = includes.scan("a.c", system.raw_name_bytes("#include {name.written()}"))
   expect scan.includes.map(include => include.name) == [name] and scan.unclear_lines.is_empty()
 }

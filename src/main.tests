@@ -155,6 +155,14 @@ test "an indented include of a macro isn't taken for a script's comment" with sc
   })
 }
 
+test "a script leaves with its comments, even under a new name" with scenarios {
+  with_project("share src/make.py\nmove src/make.py make", () => {
+    write_file("app/src/make.py", "# import os\n")
+    expect run_command("export policy app out").exit_code == 0
+    expect read_file("out/make") == "# import os\n"
+  })
+}
+
 test "an include in UTF-16 with no byte-order mark keeps its file from leaving" with scenarios {
   with_project("", () => {
     write_file("app/src/wide.c", `#include "billing/log.h"`.bytes.flat_map(byte => [byte, 0]))
