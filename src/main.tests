@@ -171,6 +171,16 @@ test "an include in UTF-16 with no byte-order mark keeps its file from leaving" 
   })
 }
 
+test "a phrase that's wrapped in a comment keeps its file from leaving" with scenarios {
+  with_project(`term "Blue Heron"`, () => {
+    write_file("app/src/bird.c", "/*\n * Written for Blue\n * Heron.\n */\n")
+    expect run_command("why policy app src/bird.c")
+      == printed(`src/bird.c is blocked ("Blue Heron" is on line 2).`)
+    expect run_command("export policy app out").exit_code == 0
+    expect read_file("out/src/bird.c") is none
+  })
+}
+
 test "a stand-in is read from the policy's folder" with scenarios {
   with_project("stand-in src/billing/log.h log.h", () => {
     expect run_command("status policy app") == failed(2, "policy/log.h: no such file or folder")
