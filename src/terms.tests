@@ -51,3 +51,43 @@ test "no bytes around a term hide it" (before: List<u8>, text: Text, after: List
     expect holds(concat([before, " {spelling} ", after]), text)
   }
 }
+
+// What a writer, a formatter or a programmer may put between two words.
+table Filler | text: Str {
+  space      | " "
+  tab        | "\t"
+  no_break   | "\u{a0}"
+  unix_end   | "\n"
+  dos_end    | "\r\n"
+  slashes    | "//"
+  star       | "*"
+  hash       | "#"
+  quote      | `"`
+  backslash  | `\`
+  underscore | "_"
+  hyphen     | "-"
+}
+
+table Part    | text: Str {
+  plain       | "Blue"
+  overlapping | "BlueBlue"
+  accented    | "Héron"
+  ampersand   | "&"
+  dashed      | "-X-"
+  dotted      | "Inc."
+}
+
+test "a phrase is found however its words are spaced or wrapped" (
+  first: Part,
+  rest: List<(Filler, List<Filler>, Part)>,
+) {
+  var phrase = Text(first.text), written = Text(first.text)
+  for (filler, more, part) in rest {
+    phrase.add(" {part.text}")
+    written.add("{filler.text}{more.map(each => each.text).join("")}{part.text}")
+  }
+
+  text = "{first.text}x {unicode.upper(written)}"
+  wide = text.chars.map(char => copy u16(Int(char)).le_bytes()[..]).join([])
+  expect holds(text, phrase) and holds(wide, phrase)
+}
