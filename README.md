@@ -39,8 +39,9 @@ rule. Each goes on one line, a word with spaces goes in double quotes, and `# ` 
 | `move FROM TO` | Where a file or folder goes in the export. Include lines are rewritten to match. |
 
 Patterns are as in .gitignore, without `!`. So `util` and `*.h` match at any depth, and `/util` and
-`src/util` start at the top. A phrase isn't found if it's broken across lines, so list its telling
-words too. Read the warnings: they name the rules that have no effect, which are usually slips.
+`src/util` start at the top. A phrase is found with any spaces, line breaks or ASCII punctuation
+between its words, as in `BLUE_HERON`, but not with none, so list `BlueHeron` too. Read the
+warnings: they name the rules that have no effect, which are usually slips.
 [NOTES.md](NOTES.md) has the finer points.
 
 ## How sure it is
@@ -66,7 +67,8 @@ words too. Read the warnings: they name the rules that have no effect, which are
   thousands of odd spellings, and UTF-16 and UTF-32 have examples. One kind is knowingly missed:
   `# import MACRO` or the like in C code that's named as a script is, such as `table.py`.
 - Reading the rules, matching patterns, listing the project, and what the reports say.
-- Finding terms in Latin-1 and UTF-16, and past invisible characters or another way to store an accent.
+- Finding terms in Latin-1 and UTF-16, past invisible characters or another way to store an accent,
+  and with other spacing between a phrase's words.
 - Looking includes up, the faults, the new paths and names, the refusals and the ranking's numbers.
   These are compared with a slow model, on generated projects in generated layouts.
 - That the export on disk is what the preview shows, overwrites nothing, and is whole or absent after

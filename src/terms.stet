@@ -2,8 +2,8 @@
 import system
 import unicode
 
-// A confidential term, with the forms that are searched for.
-pub type Term { pub readonly text: Text, folded: Text, loose: Text }
+// A confidential term, with the forms that are searched for. `words` are those of `loose`.
+pub type Term { pub readonly text: Text, folded: Text, loose: Text, words: List<Text> }
   claim @folded.bytes == case_folded(@text.bytes)
 
 // Returns none if the text has nothing visible in it.
@@ -12,7 +12,12 @@ pub fn Term.of(text: Str) -> Term? {
 
   loose = loosen(text)
   if loose.is_blank() { return none }
-  Term { text, folded: unicode.fold_full(text), loose }
+  Term {
+    text,
+    folded: unicode.fold_full(text),
+    loose,
+    words: loose.words().map(word => Text(word)),
+  }
 }
 
 // The first place where a term was found.
@@ -56,17 +61,51 @@ pub fn find_in_path(path: Str, terms: [Term]) -> List<Sighting> {
 fn line_of(text: Str, part: Str) -> Int? {
   claim (result is none) == not text.contains(part)
 
-  at = try text.bytes.find_bytes(part.bytes)
-  1 + text.bytes[..at].count(byte => byte == '\n')
+  line_at(text, try text.bytes.find_bytes(part.bytes))
 }
 
+fn line_at(text: [u8], at: Int) -> Int { 1 + text[..at].count(byte => byte == '\n') }
+
 fn loose_line_of(folded: Str, others: [Text], term: Term) -> Int? {
-  if term.loose != term.folded and line_of(folded, term.loose) is some(line) { return line }
+  is_exact = term.loose == term.folded and term.words.size == 1
+  if not is_exact and term.find_loosely(folded) is some(at) { return line_at(folded, at) }
   for reading in others {
-    if line_of(reading, term.loose) is some(line) { return line }
+    if term.find_loosely(reading) is some(at) { return line_at(reading, at) }
   }
 
   none
+}
+
+fn Term.find_loosely(self, text: [u8]) -> Int? {
+  if @words.size == 1 { return text.find_bytes(@loose) }
+
+  var from = 0
+  loop {
+    at = from + try text[from..].find_bytes(@words[0])
+    if starts_with_gapped(text[at + @words[0].size..], @words[1..]) { return at }
+    from = at + 1
+  }
+}
+
+// A phrase that's wrapped has a line's end and a comment's marks between its words, and one in a
+// name has underscores or hyphens.
+const gap_bytes = ascii_set_where(byte => byte is not 'a'..='z' | 'A'..='Z' | '0'..='9')
+
+// Returns true if the words come next, with a gap before each. A word may begin with punctuation,
+// so a gap ends as soon as its word fits.
+fn starts_with_gapped(text: [u8], words: [Text]) -> Bool {
+  var at = 0
+  for word in words {
+    loop {
+      if not (text.get(at) is some(byte) and gap_bytes.has(byte)) { return false }
+      at += 1
+      if text[at..].starts_with(word) { break }
+    }
+
+    at += word.size
+  }
+
+  true
 }
 
 // Returns true for UTF-8 with no zero bytes. Anything else may hide a term from the search.

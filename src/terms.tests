@@ -13,6 +13,11 @@ test "a term is found in any letter case, and inside a word" {
 test "other words aren't taken for a term" {
   expect not holds(each("", "acm", "ac me", "ac\nme", "äcme"), "Acme")
   expect not holds("market", "Mär")
+  expect not holds(
+    each("blue", "blue ", "heron blue", "blue or heron", "blue é heron"),
+    "Blue Heron",
+  )
+  expect not holds("blueheron", "Blue Heron") and not holds("c now", "C++ Now")
 }
 
 test "a term is found however its letters are stored" {
@@ -43,7 +48,7 @@ test "each term is reported once, with its first line" {
     == [Sighting { term: "Acme", line: 3 }, Sighting { term: "globex", line: 2 }]
 }
 
-expect Term.of(each("", " ", "\u{200b}")) is none
+expect Term.of(each("", " ", "\t\u{c}\r\n", "\u{200b}")) is none
 
 test "no bytes around a term hide it" (before: List<u8>, text: Text, after: List<u8>) {
   if Term.of(text) is none { return }
