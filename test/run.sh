@@ -49,6 +49,21 @@ echo 'move src/notes docs/' >> policy/rules.txt
 "$PROGRAM" export policy app moved > out
 { cat body; printf '\n#include "../docs/notes"\r\n'; cat body; } | cmp - moved/src/data
 
+# A private header that's reached through a link isn't mistaken for a public one, or for one of ours.
+mkdir -p linked/client linked/src/compat linked-policy
+printf 'owner us src\npermit us\nshare *.c\nsearch inc src/compat\npublic string.h\n' \
+  > linked-policy/rules.txt
+ln -s client linked/inc
+touch linked/client/string.h linked/client/config.h linked/src/compat/config.h
+echo '#include <string.h>' > linked/src/a.c
+echo '#include <config.h>' > linked/src/b.c
+"$PROGRAM" status linked-policy linked > out
+diff - out <<'END'
+blocked  src/a.c  the include on line 1 can't be followed through inc
+blocked  src/b.c  the include on line 1 can't be followed through inc
+0 of 2 wanted files can leave.
+END
+
 # A report that can't be written isn't a success.
 code=0
 "$PROGRAM" status policy app > /dev/full 2> err || code=$?
