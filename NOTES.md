@@ -29,6 +29,8 @@
   a comment carries onto another line, one with `*/` in its name, or any in UTF-16 or UTF-32, with a
   byte-order mark or without.
 - So does one whose new name an include line couldn't hold, such as one with a `"` or a `*/` in it.
+- So does one that a compiler would look for through a link before it found a file, even if its name
+  is public, and one such as `a/../b.h` where `a` holds no file. Name the real folder in `search`.
 - In a script, `# import os`, `# embed it` and `# include two words` are comments. In any other file
   they're includes of a macro. A script begins with `#!`, or has a name that src/scripts.stet lists,
   such as `*.py` or `Makefile`.

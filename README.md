@@ -70,7 +70,8 @@ warnings: they name the rules that have no effect, which are usually slips.
 - Finding terms in Latin-1 and UTF-16, past invisible characters or another way to store an accent,
   and with other spacing between a phrase's words.
 - Looking includes up, the faults, the new paths and names, the refusals and the ranking's numbers.
-  These are compared with a slow model, on generated projects in generated layouts.
+  These are compared with a slow model, on generated projects in generated layouts. A C compiler
+  judges the lookups that meet links.
 - That the export on disk is what the preview shows, overwrites nothing, and is whole or absent after
   a kill, a power cut or a failing disk.
 

@@ -39,9 +39,9 @@ pub fn read_survey(policy_path: Path, project_path: Path) -> (Survey, List<Text>
   policy_folder = io.Folder.open_to_read(policy_path)
   rules = policy.parse(policy_folder.read_text(rules_name))
   project = io.Folder.open_to_read(project_path)
-  files = list_files(project)
+  (files, symlinks) = list_files(project)
   doubts = warnings.find(rules, files)
-  survey = Survey.of(rules, files, origin => match origin {
+  survey = Survey.of(rules, files, symlinks, origin => match origin {
     :project(path) => read_contents(project, path)
     :stand_in(file) => read_contents(policy_folder, file)
   })
@@ -59,14 +59,17 @@ pub fn read_survey(policy_path: Path, project_path: Path) -> (Survey, List<Text>
   (survey, doubts)
 }
 
-// Links and other special files are listed too, so that they show up as blockers.
-fn list_files(project: io.Folder) -> Set<Text> {
-  var files = Set<Text>()
+// Links and other special files are listed too, so that they show up as blockers. The second
+// set has just the links.
+fn list_files(project: io.Folder) -> (Set<Text>, Set<Text>) {
+  var files = Set<Text>(), symlinks = Set<Text>()
   for entry in project.walk(enter: path => not is_history(path)) {
-    if entry.stat.kind is not :folder and not is_history(entry.name) { files.add(entry.name) }
+    if entry.stat.kind is :folder or is_history(entry.name) { continue }
+    files.add(entry.name)
+    if entry.stat.kind is :link { symlinks.add(entry.name) }
   }
 
-  files
+  (files, symlinks)
 }
 
 fn is_history(path: Str) -> Bool {

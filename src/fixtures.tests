@@ -7,7 +7,7 @@ import ./survey { Survey }
 pub fn survey_of(rules: Str, files: [(Str, Str)]) -> Survey {
   texts = Map.of(files, ((path, text)) => (Text(path), Text(text)))
   project = Set.of(texts.keys().filter(path => not path.starts_with("policy/")))
-  Survey.of(policy.parse(rules), project, origin => {
+  Survey.of(policy.parse(rules), project, Set(), origin => {
     path = match origin {
       :project(file) => copy file
       :stand_in(file) => "policy/{file}"

@@ -2,6 +2,7 @@
 import ./includes { Include, Name }
 import ./layout
 import ./policy { Policy }
+import ./routes { Routes }
 import ./terms { Sighting }
 
 // A reason why something can't leave, whatever it includes.
@@ -11,6 +12,7 @@ pub type Fault =
   | not_a_file
   | missing
   | unclear_include(line: Int)
+  | unclear_route(line: Int, through: Text)
   | term_in_path(term: Text)
   | term_in_file(Sighting)
 
@@ -171,6 +173,7 @@ fn Queue.add(edit self, target: Target) -> ignorable Size {
 pub fn gather<E>(
   policy: Policy,
   project_files: Set<Text>,
+  symlinks: Set<Text>,
   read: fn(Origin) -> Contents? fails E,
 ) -> List<Item> {
   claim before fetch(origin, _) {
@@ -195,6 +198,7 @@ pub fn gather<E>(
   }
 
   files = with_stand_ins(policy, project_files)
+  routes = Routes.of(files, symlinks)
   var queue = Queue {}, items = List<Item>()
   for path in files {
     invariant every done in files {
@@ -225,7 +229,7 @@ pub fn gather<E>(
       })
       :file(path) => {
         var item = load(policy, path, read)
-        item.add_links(policy, files, edit queue)
+        item.add_links(policy, files, routes, edit queue)
         items.push(item)
       }
     }
@@ -280,7 +284,7 @@ fn ownership_fault(policy: Policy, path: Str) -> Fault? {
 }
 
 // A project file comes before a public name, since it's the one that the client's build uses.
-fn Item.add_links(edit self, policy: Policy, files: Set<Text>, edit queue: Queue) {
+fn Item.add_links(edit self, policy: Policy, files: Set<Text>, routes: Routes, edit queue: Queue) {
   claim queue.targets.size >= old queue.targets.size
   claim if (old @links).is_empty() { links_below(self, queue.targets.size) }
   claim @faults.size >= old @faults.size
@@ -312,6 +316,11 @@ fn Item.add_links(edit self, policy: Policy, files: Set<Text>, edit queue: Queue
       @links.push(Link { include, target: queue.add(:file(path)) })
     } else if not policy.declares_public(include.name.text) {
       @links.push(Link { include, target: queue.add(:missing(include.name.text)) })
+      continue  // It holds the file back already, and a stand-in for it would settle the doubt.
+    }
+
+    if routes.obstacle(include.name, @path, policy.search_folders, files) is some(place) {
+      @faults.push(:unclear_route(include.line, place))
     }
   }
 }

@@ -12,6 +12,17 @@ pub fn follow(folder: Str, name: Str) -> Text? {
   names.join("/")
 }
 
+// Returns each folder that `name` steps into on its way from `folder`, until it leaves the tree.
+pub fn folders_entered(folder: Str, name: Str) -> List<Text> {
+  var entered = List<Text>(), place = Text(folder)
+  for step in names_in(folder_of(name)) {
+    place = follow(place, step) else break
+    if step != "." and step != ".." { entered.push(place) }
+  }
+
+  entered
+}
+
 pub fn folder_of(path: Str) -> Str { path[..path.find_last('/') else 0] }
 
 pub fn name_of(path: Str) -> Str { path[(path.find_last('/') else -1) + 1..] }
@@ -45,6 +56,8 @@ fn names_in(path: Str) -> List<Str> { path.split('/').filter(name => name != "")
 expect follow("a/b", "../c/./d.h") == "a/c/d.h"
 expect follow("", "a//b/") == "a/b" and follow("", ".") == ""
 expect follow("a", each("../../x.h", "/x.h")) is none
+expect folders_entered("a", "b/.././c/d/x.h").join(" ") == "a/b a/c a/c/d"
+expect folders_entered("a", each("x.h", "../../b/x.h")).is_empty()
 expect folder_of("a/b/c.h") == "a/b" and folder_of("c.h") == ""
 expect below("a", "a/b/c") == "b/c" and below("a", "ab/c") is none and below("", "a") == "a"
 expect route("a/b", "a/c/d.h") == "../c/d.h" and route("a", "a/d.h") == "d.h"

@@ -158,6 +158,7 @@ fn describe(fault: Fault) -> Text {
     :not_a_file => "a link or a special file"
     :missing => "not found, and not declared public"
     :unclear_include(line) => "the include on line {line} can't be followed"
+    :unclear_route(line, place) => "the include on line {line} can't be followed through {place}"
     :term_in_path(term) => "\"{term}\" is in its exported path"
     :term_in_file(sighting) => "\"{sighting.term}\" is on line {sighting.line}"
   }

@@ -59,6 +59,7 @@ pub spec fn is_cleared(policy: Policy, item: Item) -> Bool {
 pub fn Survey.of<E>(
   take policy: Policy,
   files: Set<Text>,
+  symlinks: Set<Text>,
   read: fn(Origin) -> Contents? fails E,
 ) -> Survey {
   claim if succeeds { identical(result.policy, old policy) }
@@ -73,7 +74,7 @@ pub fn Survey.of<E>(
     }
   }
 
-  all = inspect_all(items.gather(policy, files, read), policy)
+  all = inspect_all(items.gather(policy, files, symlinks, read), policy)
   Survey { leaves: choose(all), policy, items: all }
 }
 
