@@ -208,6 +208,16 @@ test "a rule that has no effect is warned of" with scenarios {
   })
 }
 
+test "a note with no space after its # doesn't permit the owner that it names" with scenarios {
+  with_project("permit us #not client", () => {
+    expect run_command("export policy app out") == failed(
+      2,
+      "rules.txt:7: put a space after the # of a comment, or put #not in double quotes",
+    )
+    expect read_file("out/src/billing/log.h") is none
+  })
+}
+
 test "a project's history is never looked at" with scenarios {
   with_project("owner us **\nshare **", () => {
     write_file("app/.git/config", "")
