@@ -64,3 +64,20 @@ test "a term that probably isn't what was meant is refused" {
 test "any text is read or refused" (text: Text) {
   _ = parse(text) catch BadRule(_) { return }
 }
+
+test "a note after any rule changes nothing, or is refused" (note: Text) {
+  rule = "{each(Keyword.all).word} a b"
+  plain = parse(rule)
+  noted = parse("{rule} #{note.replace("\n", " ").replace("\r", " ")}") catch BadRule(_) { return }
+  expect meaning_of(noted) == meaning_of(plain)
+}
+
+fn meaning_of(policy: Policy) -> List<Text> {
+  patterns = policy.ownerships.map(rule => rule.pattern) + policy.wanted + policy.public
+  patterns.map(pattern => pattern.text)
+    + policy.terms.map(term => term.text)
+    + policy.permitted
+    + policy.search_folders
+    + policy.stand_ins.keys()
+    + policy.moves.keys()
+}
