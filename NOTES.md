@@ -41,6 +41,7 @@
 - Terms are looked for in the paths and bytes as they would be exported, so a move can remove one. A
   term in a header's path counts against that header, and not the files that include it.
 - A term with punctuation at either end, or a comma or semicolon in it, has to be in double quotes.
+- So does any word of a rule that begins with `#`, since it would look like a comment.
 - A stand-in is checked for terms and includes like any file, and its includes are looked up from the
   path that it replaces. It may supply a file that the project lacks, which draws a warning.
 - The move that starts nearest to a file applies, and moves aren't chained. A file keeps its name if TO

@@ -68,6 +68,13 @@ pub fn parse(text: Str) -> Policy {
       fail BadRule { line, message: "double quotes have to go around a whole word" }
     }
 
+    // In `permit us #not client`, the words of the note would be permitted too.
+    if all_words.first_where(word => not word.is_quoted and word.text.starts_with("#"))
+        is some(word) {
+      message = "put a space after the # of a comment, or put {word.text} in double quotes"
+      fail BadRule { line, message }
+    }
+
     first = all_words.first() else continue
     keyword = Keyword.all.first_where(each => each.word == first.text) else {
       known = Keyword.all.map(each => each.word).join(", ")

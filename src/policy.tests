@@ -65,6 +65,8 @@ test "any text is read or refused" (text: Text) {
   _ = parse(text) catch BadRule(_) { return }
 }
 
+expect parse(`share "#a#"`).wants("#a#")
+
 test "a note after any rule changes nothing, or is refused" (note: Text) {
   rule = "{each(Keyword.all).word} a b"
   plain = parse(rule)
