@@ -171,6 +171,14 @@ test "an include in UTF-16 with no byte-order mark keeps its file from leaving" 
   })
 }
 
+test "an include with a zero byte in it blocks its file, even after its twin" with scenarios {
+  with_project("move src/list.h lib/", () => {
+    write_file("app/src/twins.c", "#include \"list.h\" */ #inc\0lude \"list.h\"\n")
+    expect run_command("export policy app out").exit_code == 0
+    expect read_file_bytes("out/src/twins.c") is none
+  })
+}
+
 test "a phrase that's wrapped in a comment keeps its file from leaving" with scenarios {
   with_project(`term "Blue Heron"`, () => {
     write_file("app/src/bird.c", "/*\n * Written for Blue\n * Heron.\n */\n")
