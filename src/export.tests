@@ -44,6 +44,7 @@ test "each include on a line is rewritten and checked by itself" {
 table Piece       | text: Str {
   quoted          | `#include "b.h"`
   angled          | "#import<b.h>"
+  wide            | "#inc\0lude \"b.h\""
   public          | "#include <time.h>"
   hash            | "#"
   word            | "include"
@@ -60,6 +61,17 @@ table Piece       | text: Str {
 test "an odd text in an odd layout leaves with only its names changed, or is blocked" (
   pieces: List<Piece>,
 ) {
+  check_odd_text(pieces)
+}
+
+test "each text of three pieces leaves with only its names changed, or is blocked" {
+  first = each(Piece.all)
+  for second in Piece.all {
+    for third in Piece.all { check_odd_text([first, second, third]) }
+  }
+}
+
+fn check_odd_text(pieces: [Piece]) {
   text = pieces.map(piece => piece.text).join("")
   for to in ["i/c.h", "c.h", "i/*c", "i/c>", "i/c\\", "i/é", "i/c*", "i/c*/#include <x>", "i"] {
     rules = "owner us **\npermit us\nshare a.c\npublic time.h\nsearch i\nmove i/b.h \"{to}\""
