@@ -68,9 +68,18 @@ pub fn scan(path: Str, bytes: [u8]) -> Scan {
 // that's every include but the plain ones.
 fn wide_lines(bytes: [u8], is_script: Bool, plain: [Include]) -> List<Int> {
   narrowed = bytes.filter(byte => byte != 0)
-  found = scan_lines(narrowed[if has_utf16_mark(narrowed) { 2 } else { 0 }..], is_script)
-  known = Set.of(plain.map(include => (include.line, include.name)))
-  hidden = found.includes.filter(include => not known.has((include.line, include.name)))
+  mark_size = if has_utf16_mark(narrowed) { 2 } else { 0 }
+  found = scan_lines(narrowed[mark_size..], is_script)
+
+  // A line may have one name twice, so the plain includes are known by where they now start.
+  var known = Set<(Int, Name)>(), dropped = mark_size, counted = 0
+  for include in plain {
+    dropped += bytes[counted..include.start].count(byte => byte == 0)
+    counted = include.start
+    known.add((include.start - dropped, include.name))
+  }
+
+  hidden = found.includes.filter(include => not known.has((include.start, include.name)))
   hidden.map(include => include.line) + found.unclear_lines
 }
 
