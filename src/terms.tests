@@ -48,6 +48,8 @@ test "each term is reported once, with its first line" {
     == [Sighting { term: "Acme", line: 3 }, Sighting { term: "globex", line: 2 }]
 }
 
+expect find("a\rb\racme", [term("Acme")]) == [Sighting { term: "Acme", line: 3 }]
+
 expect Term.of(each("", " ", "\t\u{c}\r\n", "\u{200b}")) is none
 
 test "no bytes around a term hide it" (before: List<u8>, text: Text, after: List<u8>) {
