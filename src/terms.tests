@@ -1,3 +1,5 @@
+import ./includes
+
 fn term(text: Str) -> Term { Term.of(text) else panic("the term is blank") }
 
 fn holds(bytes: [u8], text: Str) -> Bool { not find(bytes, [term(text)]).is_empty() }
@@ -49,6 +51,12 @@ test "each term is reported once, with its first line" {
 }
 
 expect find("a\rb\racme", [term("Acme")]) == [Sighting { term: "Acme", line: 3 }]
+
+test "a term is on the same line as the include that holds it" (before: List<Filler>) {
+  gap = before.map(filler => filler.text).join("")
+  text = "{gap}{each("\n", "\r", "\r\n", "\n\r")}#include <{each("ACME", "ＡＣＭＥ")}>"
+  expect find(text, [term("acme")])[0].line == includes.scan("a.c", text).includes[0].line
+}
 
 expect Term.of(each("", " ", "\t\u{c}\r\n", "\u{200b}")) is none
 
