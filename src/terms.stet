@@ -64,7 +64,11 @@ fn line_of(text: Str, part: Str) -> Int? {
   line_at(text, try text.bytes.find_bytes(part.bytes))
 }
 
-fn line_at(text: [u8], at: Int) -> Int { 1 + text[..at].count(byte => byte == '\n') }
+// A line ends in LF, CR LF or CR, as it does for includes.
+fn line_at(text: Str, at: Int) -> Int {
+  earlier = text[..at]
+  1 + earlier.count("\n") + earlier.count("\r") - earlier.count("\r\n")
+}
 
 fn loose_line_of(folded: Str, others: [Text], term: Term) -> Int? {
   is_exact = term.loose == term.folded and term.words.size == 1
