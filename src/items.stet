@@ -118,6 +118,19 @@ pub spec fn has_true_links(policy: Policy, files: Set<Text>, items: [Item]) -> B
   }
 }
 
+// No link leads anywhere else: it's to the file that its include finds, or else to a blocker.
+pub spec fn has_no_false_links(policy: Policy, files: Set<Text>, items: [Item]) -> Bool {
+  every item in items {
+    every link in item.links {
+      link.target < items.size
+        and match includes.resolve(link.include.name, item.path, policy.search_folders, files) {
+          some(path) => items[link.target].path == path
+          none => not items[link.target].faults.is_empty()
+        }
+    }
+  }
+}
+
 type Target = file(Text) | missing(Text)
 
 spec fn stands_for(policy: Policy, item: Item, target: Target) -> Bool {
@@ -133,6 +146,16 @@ spec fn links_all_found(policy: Policy, files: Set<Text>, item: Item, targets: [
     and every include in includes.scan(item.path, item.original.bytes).includes {
       is_linked(policy, files, item.path, include, item.links, targets)
     }
+}
+
+spec fn links_only_found(policy: Policy, files: Set<Text>, item: Item, targets: [Target]) -> Bool {
+  every link in item.links {
+    link.target < targets.size
+      and match includes.resolve(link.include.name, item.path, policy.search_folders, files) {
+        some(path) => targets[link.target] is :file(linked) and linked == path
+        none => targets[link.target] is :missing(_)
+      }
+  }
 }
 
 spec fn is_linked(
@@ -182,7 +205,9 @@ pub fn gather<E>(
 
   claim if succeeds { has_valid_links(result) }
   claim if succeeds and with_stand_ins(policy, project_files) returns all {
-    has_the_wanted(policy, all, result) and has_true_links(policy, all, result)
+    has_the_wanted(policy, all, result)
+      and has_true_links(policy, all, result)
+      and has_no_false_links(policy, all, result)
   }
 
   claim if succeeds {
@@ -214,6 +239,7 @@ pub fn gather<E>(
       if policy.wants(path) { queue.targets.has(:file(path)) }
     }
 
+    invariant every item in items { links_only_found(policy, files, item, queue.targets) }
     invariant items.size <= queue.targets.size
     invariant every at in 0..items.size { stands_for(policy, items[at], queue.targets[at]) }
     invariant every item in items {
@@ -230,6 +256,8 @@ pub fn gather<E>(
       :file(path) => {
         var item = load(policy, path, read)
         item.add_links(policy, files, routes, edit queue)
+        prove stands_for(policy, item, queue.targets[items.size])
+        prove every at in 0..items.size { stands_for(policy, items[at], queue.targets[at]) }
         items.push(item)
       }
     }
@@ -287,6 +315,7 @@ fn ownership_fault(policy: Policy, path: Str) -> Fault? {
 fn Item.add_links(edit self, policy: Policy, files: Set<Text>, routes: Routes, edit queue: Queue) {
   claim queue.targets.size >= old queue.targets.size
   claim if (old @links).is_empty() { links_below(self, queue.targets.size) }
+  claim if (old @links).is_empty() { links_only_found(policy, files, self, queue.targets) }
   claim @faults.size >= old @faults.size
   claim (old queue.targets).is_prefix_of(queue.targets)
   claim if @contents == @original { links_all_found(policy, files, self, queue.targets) }
@@ -297,6 +326,7 @@ fn Item.add_links(edit self, policy: Policy, files: Set<Text>, routes: Routes, e
   found = includes.scan(@path, @contents.bytes)
   for line in found.unclear_lines { @faults.push(:unclear_include(line)) }
   for done, include in found.includes {
+    invariant if (old @links).is_empty() { links_only_found(policy, files, self, queue.targets) }
     invariant every earlier in found.includes[..done] {
       is_linked(policy, files, @path, earlier, @links, queue.targets)
     }

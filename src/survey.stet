@@ -66,6 +66,7 @@ pub fn Survey.of<E>(
   claim if succeeds and items.with_stand_ins(result.policy, files) returns paths {
     items.has_the_wanted(result.policy, paths, result.items)
       and items.has_true_links(result.policy, paths, result.items)
+      and items.has_no_false_links(result.policy, paths, result.items)
   }
 
   claim if succeeds {
