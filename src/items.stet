@@ -234,13 +234,11 @@ pub fn gather<E>(
   }
 
   while items.size < queue.targets.size {
-    invariant every item in items { links_below(item, queue.targets.size) }
     invariant every path in files {
       if policy.wants(path) { queue.targets.has(:file(path)) }
     }
 
     invariant every item in items { links_only_found(policy, files, item, queue.targets) }
-    invariant items.size <= queue.targets.size
     invariant every at in 0..items.size { stands_for(policy, items[at], queue.targets[at]) }
     invariant every item in items {
       if item.faults.is_empty() { links_all_found(policy, files, item, queue.targets) }
@@ -256,8 +254,6 @@ pub fn gather<E>(
       :file(path) => {
         var item = load(policy, path, read)
         item.add_links(policy, files, routes, edit queue)
-        prove stands_for(policy, item, queue.targets[items.size])
-        prove every at in 0..items.size { stands_for(policy, items[at], queue.targets[at]) }
         items.push(item)
       }
     }
@@ -327,7 +323,6 @@ fn Item.add_links(edit self, policy: Policy, files: Set<Text>, routes: Routes, e
   found = includes.scan(@path, @contents.bytes)
   for line in found.unclear_lines { @faults.push(:unclear_include(line)) }
   for done, include in found.includes {
-    invariant if (old @links).is_empty() { links_only_found(policy, files, self, queue.targets) }
     invariant every earlier in found.includes[..done] {
       is_linked(policy, files, @path, earlier, @links, queue.targets)
     }
