@@ -6,9 +6,26 @@
 - **What does "how much replacing each would release" count?** We count the other wanted files that
   could leave if that blocker alone gave way to a stand-in with a clean name and no includes.
 - **Which lines are "simple include lines"?** We take C's: `#include "name"` and `#include <name>`.
-  Other languages' imports aren't followed.
-- **What of a term inside a compressed file, such as a zip or a .docx?** We search a file's own bytes
-  and don't unpack it. The preview marks each file that isn't text, for a person to look at.
+  Other languages' imports aren't followed, and nor are C++'s `import "name";` and an assembler's
+  `.include`. A file that uses a private one in those ways leaves without it.
+- **Should a file that we can't read as text be held back?** Today it leaves, and the preview marks it
+  for a person to look at. We don't unpack it or try every encoding. So a term gets out in a zip, a
+  .docx or a .gz, in a code page such as Windows-1251, or in Windows-1252 or UTF-32 if it has a letter
+  that Latin-1 lacks, as Škoda does. To block such files would hold back pictures too, until each was
+  approved as a stand-in.
+- **Which other spellings count as a term?** We find a phrase with any spacing or ASCII punctuation
+  between its words. These leave unmarked unless they're listed too: `BlueHeron`, capitals that drop
+  their accents (`SOCIETE` for Société, `ΑΘΗΝΑ` for Αθήνα), escapes such as `M\u00fcller`, and a word
+  that's broken across lines.
+- **Should a rule with no effect stop an export?** It only draws a warning. So after `owner us src`, a
+  misspelled `owner client src/secert` lets src/secret out.
+- **Which file does a missing include stand for?** We can't tell, so we rank it by its name as it's
+  written. Two folders that each lack their own `"config.h"` share a row, and `"../a/config.h"` has
+  another. So rule 5 may not hold for a single stand-in that supplies such a file.
+- **Are includes written for Windows?** We say no: letter case counts, and `\` is part of a name. So
+  `"..\billing\rates.h"` finds no file, and a broad rule such as `public *.h` passes it.
+- **Should a preview foresee what the disk will refuse?** It doesn't. A move to a name that's too long
+  or has a zero byte passes, and the export then exits with 3 and leaves nothing.
 
 ## Rules that must always hold
 1. No exported path or file contains a confidential term, whatever its letter case.
@@ -20,9 +37,10 @@
 
 ## Other rules
 - An include in quotes is looked up beside its file and then in the search folders, and one in angle
-  brackets only in the search folders. No folder is searched unless it's listed.
+  brackets only in the search folders. No folder is searched unless it's listed, and nothing outside
+  the project is looked at.
 - A project file comes before a public name, so a private `string.h` still blocks its includers.
-- A `public` pattern matches the whole name as it's written, and never one with a `..` in it.
+- A `public` pattern matches the whole name as it's written, and never one with a `..` step in it.
 - `#import` and `#embed` count as includes, and so does one under `#if 0`, in a block comment or after
   any `*/`. The `#` may be spelled `%:` or `??=`.
 - An include that can't be followed blocks its file: a macro, `#include_next`, one that a backslash or

@@ -46,14 +46,16 @@ warnings: they name the rules that have no effect, which are usually slips.
 
 ## How sure it is
 **Proved**
-- No exported path or file, read as UTF-8, contains a term under Unicode's case folding.
+- No exported path or file, read as UTF-8, contains a term under Unicode's case folding. A term in a
+  compressed file or in most other encodings isn't seen, so check each file that the preview marks.
 - Each exported file was read from the stand-in that's approved for its path. If there's none, it was
   read from that path in the project, and the last owner rule that covers it names a permitted owner.
   So a file with no known owner never leaves. The proof runs from the library call that reads the
   bytes to the one that's handed them for writing, and only `export` gets that far.
 - An exported file's bytes are those that were read, except for the names of its includes.
-- Each include that's recognized in the original of an exported file leads to a file that's exported
-  too, or else finds none and is declared public. Recognizing it and looking it up are only tested.
+- Each include that's recognized in the original of an exported file finds a file that's exported too,
+  or else finds none and is declared public. Recognizing it and looking it up are only tested, and so
+  is holding back one that goes through a link.
 - Each wanted file in the project's listing leaves, unless it or something that it needs was given a
   fault, and no file leaves that those could do without. That each fault is deserved is only tested.
 
