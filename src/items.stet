@@ -275,7 +275,10 @@ fn load<E>(policy: Policy, path: Str, read: fn(Origin) -> Contents? fails E) -> 
     is_permitted(policy, result.path, result.origin) and was_fetched(result)
   }
 
-  claim if succeeds { result.path == path and result.is_wanted == policy.wants(path) }
+  claim if succeeds {
+    result.path == path and result.is_wanted == policy.wants(path)
+  }
+
   claim if succeeds {
     result.links.is_empty() and result.contents == result.original
   }
