@@ -13,7 +13,8 @@ pub data Policy {
   permitted: List<Text> = [],  // the owners whose files may leave
   terms: List<Term> = [],
   wanted: List<Pattern> = [],
-  public: List<Pattern> = [],  // the includes that the open project supplies
+  checked: List<Pattern> = [],  // the files that a person has looked at
+  public: List<Pattern> = [],   // the includes that the open project supplies
   search_folders: List<Text> = [],
   stand_ins: Map<Text, Text> = Map(),  // for a project path, a file in the policy's folder
   moves: Moves = Map(),
@@ -40,6 +41,10 @@ pub fn Policy.owner_of(self, path: Str) -> Text? {
 
 pub fn Policy.wants(self, path: Str) -> Bool { @wanted.any(pattern => pattern.covers(path)) }
 
+pub fn Policy.declares_checked(self, path: Str) -> Bool {
+  @checked.any(pattern => pattern.covers(path))
+}
+
 pub fn Policy.declares_public(self, include: Str) -> Bool {
   not places.has_parent_step(include) and @public.any(pattern => pattern.matches(include))
 }
@@ -51,6 +56,7 @@ table Keyword | word: Str  | operands: Str     | least: Int | takes_more: Bool {
   permit      | "permit"   | "NAME..."         | 1          | true
   term        | "term"     | "TERM..."         | 1          | true
   share       | "share"    | "PATTERN..."      | 1          | true
+  checked     | "checked"  | "PATTERN..."      | 1          | true
   public      | "public"   | "INCLUDE..."      | 1          | true
   search      | "search"   | "FOLDER..."       | 1          | true
   stand_in    | "stand-in" | "PATH FILE"       | 2          | false
@@ -104,6 +110,9 @@ fn Policy.add(edit self, keyword: Keyword, operands: [Word], line: Int) {
     :term => for word in operands { @terms.push(parse_term(word, line)) }
     :share => for word in operands {
       @wanted.push(Pattern.of(word.text, line) else fail bad_pattern(word, line))
+    }
+    :checked => for word in operands {
+      @checked.push(Pattern.of(word.text, line) else fail bad_pattern(word, line))
     }
     :public => for word in operands {
       @public.push(Pattern.from_top(word.text, line) else fail bad_pattern(word, line))

@@ -5,6 +5,12 @@ test "the last rule that covers a file says who owns it" {
   expect policy.owner_of("tools/a.c") is none
 }
 
+test "a checked pattern covers what a shared one does" {
+  policy = parse("checked img *.jpg\nchecked /logo.png")
+  expect policy.declares_checked(each("img/a.png", "src/img/x/a.png", "src/a.jpg", "logo.png"))
+  expect not policy.declares_checked(each("imgs/a.png", "src/logo.png", "a.JPG"))
+}
+
 test "a public name is matched whole" {
   policy = parse("public stdio.h sys/*.h boost/**")
   expect policy.declares_public(each("stdio.h", "sys/types.h", "boost/a/b.hpp"))
@@ -30,6 +36,8 @@ test "a mistake is refused with its line" {
     "share [",
     "owner us [",
     "public !a",
+    "checked",
+    "checked !a",
     "search ../a",
     "term \"a",
   )
@@ -75,7 +83,8 @@ test "a note after any rule changes nothing, or is refused" (note: Text) {
 }
 
 fn meaning_of(policy: Policy) -> List<Text> {
-  patterns = policy.ownerships.map(rule => rule.pattern) + policy.wanted + policy.public
+  patterns =
+    policy.ownerships.map(rule => rule.pattern) + policy.wanted + policy.checked + policy.public
   patterns.map(pattern => pattern.text)
     + policy.terms.map(term => term.text)
     + policy.permitted

@@ -13,7 +13,7 @@ pub fn find(policy: Policy, project_files: Set<Text>) -> List<Text> {
   }
 
   paths = files + policy.stand_ins.keys()
-  for pattern in policy.wanted {
+  for pattern in policy.wanted + policy.checked {
     if not paths.any(path => pattern.covers(path)) {
       warnings.push("line {pattern.line}: {pattern.text} matches no file")
     }
@@ -54,6 +54,8 @@ test "each rule that has no effect gets a warning" {
     ("owner us **", "line 1: src is overridden by a later owner rule"),
     ("permit Us", "Us is permitted, but is in no owner rule"),
     ("share lib", "line 2: lib matches no file"),
+    ("checked src *.png", "line 2: *.png matches no file"),
+    ("checked b.png\nstand-in b.png c.png", "the stand-in for b.png replaces no file"),
     ("stand-in src/b.c b.c", "the stand-in for src/b.c replaces no file"),
     ("move sr lib", "the project has no sr"),
     ("search . include", "the project has no include"),
