@@ -323,3 +323,104 @@ test "two commands at once act as if one ran after the other" with scenarios {
     check_concurrent("export policy app out", second, busy: ["busy"])
   })
 }
+
+const open_rules = "owner us *\npermit us\nterm \"Blue Heron\"\nshare *\n"
+
+fn with_files(files: [(Str, [u8])], scene: fn()) {
+  scenarios.run(main, autostart: false, files: files, scene)
+}
+
+fn with_pictures(more_rules: Str, scene: fn()) {
+  all_rules = "{open_rules}{more_rules}"
+  files: List<(Str, [u8])> = [
+    ("pol/rules.txt", all_rules),
+    ("app/a.c", "#embed \"img/logo.png\"\n"),
+    ("app/b.c", "int b;\n"),
+    ("app/img/logo.png", "PNG\0\0\u{1}"),
+    ("app/plan.docx", "PK\u{3}\u{4}\0\0x"),
+  ]
+  with_files(files, scene)
+}
+
+test "a term doesn't leave in a file that can't be read as text" with scenarios {
+  with_pictures("term Škoda", () => {
+    write_file("app/car.c", concat(["// ", [0x8a], "koda\n"]))
+    expect run_command("export pol app out").exit_code == 0
+    expect read_file_bytes("out/car.c") is none and read_file_bytes("out/plan.docx") is none
+    expect read_file("out/b.c") == "int b;\n"
+  })
+}
+
+test "a file that isn't text is ranked like any blocker" with scenarios {
+  with_pictures("", () => {
+    expect run_command("blockers pol app") == printed("""
+      releases  holds  blocker       why
+             1      1  img/logo.png  not UTF-8 text, and not checked by hand
+      1 of 4 wanted files can leave.
+      """)
+  })
+}
+
+test "a file that isn't text leaves once it's checked, and the preview says so" with scenarios {
+  with_pictures("owner us lib\nchecked img *.jpg\nmove img art\n", () => {
+    result = run_command("preview pol app")
+    expect result.exit_code == 0
+    expect result.stderr.contains("warning: rules.txt: line 6: *.jpg matches no file\n")
+    expect result.stdout
+      == printed("""
+        path          from
+        a.c           a.c
+                        line 1: "img/logo.png" becomes "art/logo.png"
+        art/logo.png  img/logo.png
+                        not UTF-8 text, checked by hand
+        b.c           b.c
+        3 of 4 wanted files can leave.
+        Would export 3 files.
+        """).stdout
+  })
+}
+
+test "checked lifts no other reason, and a stand-in needs it under the path that it replaces"
+    with scenarios {
+  all_rules = """
+    {open_rules}owner client c.png e.bin f.png
+    checked *.png
+    stand-in e.bin new.png
+    stand-in f.png new.bin
+    """
+  files: List<(Str, [u8])> = [
+    ("pol/rules.txt", all_rules),
+    ("pol/new.png", "x\0"),
+    ("pol/new.bin", "y\0"),
+    ("app/a.png", "\0Blue Heron"),
+    ("app/b.bin", "\0Blue Heron"),
+    ("app/c.png", "\0"),
+    ("app/d.png", "\0"),
+    ("app/e.bin", "\0"),
+    ("app/f.png", "\0"),
+  ]
+  with_files(files, () => {
+    expect run_command("status pol app") == printed("""
+      blocked  a.png  "Blue Heron" is on line 1
+      blocked  b.bin  "Blue Heron" is on line 1; not UTF-8 text, and not checked by hand
+      blocked  c.png  private: owned by client
+      ready    d.png
+      blocked  e.bin  its stand-in new.png: not UTF-8 text, and not checked by hand
+      ready    f.png  replaced by new.bin
+      2 of 6 wanted files can leave.
+      """)
+  })
+}
+
+test "a file has to be text both before and after its includes are rewritten" with scenarios {
+  latin1_name = system.decode_file_name([0xe9, '.', 'h'])
+  (header, moved) = each((copy latin1_name, Text("e.h")), (Text("e.h"), copy latin1_name))
+  all_rules = "{open_rules}stand-in {header} new.h\nmove {header} {moved}\n"
+  source = system.raw_name_bytes("#include \"{header}\"\n")
+  with_files([("pol/rules.txt", all_rules), ("pol/new.h", ""), ("app/a.c", source)], () => {
+    expect run_command("why pol app a.c").stdout
+      == "a.c is blocked (not UTF-8 text, and not checked by hand).\n"
+    write_file("pol/rules.txt", "{all_rules}checked a.c")
+    expect run_command("preview pol app").stdout.contains("not UTF-8 text, checked by hand")
+  })
+}
