@@ -51,14 +51,18 @@ type Change =
   | owned_by_client(Slot)
   | ownerless(Slot)
   | mentions_client(Slot)
+  | not_text(Slot)
+  | checked(Slot)
   | unwanted(Slot)
-  | replaced(Slot)  // later includes and mentions are the stand-in's
+  | replaced(Slot)  // later changes to its contents are the stand-in's
 
 data File {
   owner: Text? = "us",
   is_wanted: Bool = true,
   is_replaced: Bool = false,
   has_term: Bool = false,
+  is_text: Bool = true,
+  is_checked: Bool = false,
   is_renamed: Bool = false,
   needs: List<Need> = [],
 }
@@ -74,6 +78,8 @@ fn World.of(changes: [Change], layout: [Rule]) -> World {
       :owned_by_client(slot) => files[Int(slot)].owner = "client"
       :ownerless(slot) => files[Int(slot)].owner = none
       :mentions_client(slot) => files[Int(slot)].has_term = true
+      :not_text(slot) => files[Int(slot)].is_text = false
+      :checked(slot) => files[Int(slot)].is_checked = true
       :unwanted(slot) => files[Int(slot)].is_wanted = false
       :replaced(slot) => files[Int(slot)] = replacement(files[Int(slot)])
     }
@@ -93,7 +99,7 @@ fn World.of(changes: [Change], layout: [Rule]) -> World {
 }
 
 fn replacement(file: File) -> File {
-  File { ..file, is_replaced: true, has_term: false, needs: [] }
+  File { ..file, is_replaced: true, has_term: false, is_text: true, needs: [] }
 }
 
 fn World.destination(self, slot: Slot) -> Text {
@@ -148,7 +154,10 @@ fn World.can_leave(self, slot: Slot) -> Bool {
 
 fn World.is_fit(self, slot: Slot) -> Bool {
   file = @files[Int(slot)]
-  file.is_permitted() and not file.has_term and not @destination(slot).contains("Acme")
+  file.is_permitted()
+    and (file.is_text or file.is_checked)
+    and not file.has_term
+    and not @destination(slot).contains("Acme")
 }
 
 fn File.is_permitted(self) -> Bool { @is_replaced or @owner == "us" }
@@ -190,6 +199,7 @@ fn World.survey(self) -> Survey {
     file = @files[Int(slot)]
     if file.owner is some(owner) { rules.add("owner {owner} {slot.path}\n") }
     if file.is_wanted { rules.add("share {slot.path}\n") }
+    if file.is_checked { rules.add("checked {slot.path}\n") }
     if file.is_renamed { moves[slot.path] = @destination(slot) }
     if file.is_replaced {
       rules.add("stand-in {slot.path} {Int(slot)}\n")
@@ -208,6 +218,7 @@ fn World.survey(self) -> Survey {
 fn World.text_of(self, slot: Slot) -> Text {
   file = @files[Int(slot)]
   var text = "// {Int(slot)}{if file.has_term { " for aCME" } else { "" }}"
+  if not file.is_text { text.push(0) }
   for need in file.needs { text.add("\n#include {@name_for(need, slot)}") }
   text
 }
@@ -257,7 +268,7 @@ fn check_file(world: World, slot: Slot, tree: Map<Text, Text>, searches: [Text])
   lines = tree[path].lines()
   needs = world.files[Int(slot)].needs
   expect not "{path} {tree[path]}".lower_ascii().contains("acme")
-  expect lines[0] == "// {Int(slot)}" and lines.size == 1 + needs.size
+  expect lines[0] == world.text_of(slot).lines()[0] and lines.size == 1 + needs.size
   for at, need in needs {
     name = lines[1 + at].strip_prefix("#include ") else panic("more than the name has changed")
     if target_of(need) is some(target) {

@@ -48,13 +48,18 @@ spec fn has_wanted_of(all: [Item], set: [Bool], other: [Bool]) -> Bool {
 }
 
 // The file is an approved stand-in or its owner is permitted, and each of its includes is a link or
-// public. Only their names have changed, and neither its new path nor its bytes hold a term.
+// public. Only their names have changed, and neither its new path nor its bytes hold a term. It's
+// text, both as it was read and as it leaves, or else a person has looked at it.
 pub spec fn is_cleared(policy: Policy, item: Item) -> Bool {
   is_admitted(policy, item)
     and is_faithful(item)
     and is_free_of(item.destination.bytes, policy.terms)
     and is_free_of(item.contents.bytes, policy.terms)
+    and ((is_legible(item.original.bytes) and is_legible(item.contents.bytes))
+      or any pattern in policy.checked { pattern.covers(item.path) })
 }
+
+spec fn is_legible(bytes: [u8]) -> Bool { is_utf8(bytes) and not bytes.has(0) }
 
 pub fn Survey.of<E>(
   take policy: Policy,
