@@ -8,11 +8,6 @@
 - **Which lines are "simple include lines"?** We take C's: `#include "name"` and `#include <name>`.
   Other languages' imports aren't followed, and nor are C++'s `import "name";` and an assembler's
   `.include`. A file that uses a private one in those ways leaves without it.
-- **Should a file that we can't read as text be held back?** Today it leaves, and the preview marks it
-  for a person to look at. We don't unpack it or try every encoding. So a term gets out in a zip, a
-  .docx or a .gz, in a code page such as Windows-1251, or in Windows-1252 or UTF-32 if it has a letter
-  that Latin-1 lacks, as Škoda does. To block such files would hold back pictures too, until each was
-  approved as a stand-in.
 - **Which other spellings count as a term?** We find a phrase with any spacing or ASCII punctuation
   between its words. These leave unmarked unless they're listed too: `BlueHeron`, capitals that drop
   their accents (`SOCIETE` for Société, `ΑΘΗΝΑ` for Αθήνα), escapes such as `M\u00fcller`, and a word
@@ -34,6 +29,8 @@
 4. A wanted file that nothing blocks does leave, and nothing leaves that no wanted file needs.
 5. Replacing a blocker releases just as many files as the ranking says.
 6. The export is what the preview shows. It appears whole or not at all, and overwrites nothing.
+7. A file that isn't UTF-8 text leaves only if a `checked` rule covers it, and `checked` frees nothing
+   that's held back for another reason.
 
 ## Other rules
 - An include in quotes is looked up beside its file and then in the search folders, and one in angle
@@ -52,6 +49,10 @@
 - In a script, `# import os`, `# embed it` and `# include two words` are comments. In any other file
   they're includes of a macro. A script begins with `#!`, or has a name that src/scripts.stet lists,
   such as `*.py` or `Makefile`.
+- A file is text if it's UTF-8 with no zero byte, both as it's read and with its includes rewritten.
+  That it isn't comes last among its own reasons.
+- `checked` goes by a file's path in the project, and a stand-in's is the path that it replaces. It
+  doesn't record what was looked at, so it also covers a file that's changed or added later.
 - An include that's neither found nor public is ranked as a blocker, under its name.
 - A private file is never opened. What lies behind a blocker isn't counted against the files before it.
 - The ranking leaves out a blocked file that holds back no other. Ties go by `holds`, then by path.

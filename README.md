@@ -18,7 +18,7 @@ The ranking says how many wanted files replacing each blocker `releases` by itse
     releases  holds  blocker                why
            1      2  include/acme/tenant.h  private: owned by client
            0      1  generated/region.h     private: no known owner
-    3 of 6 wanted files can leave.
+    4 of 7 wanted files can leave.
 
 The exit code is 0 even if some files stay behind, 1 if an export is refused, 2 for bad rules or
 input that can't be read, and 3 if the export or the report couldn't be written.
@@ -33,6 +33,7 @@ rule. Each goes on one line, a word with spaces goes in double quotes, and `# ` 
 | `permit NAME...` | These owners' files may leave. All other files are private. |
 | `term TERM...` | Confidential terms. One is found in any letter case, even inside a longer word. |
 | `share PATTERN...` | The files that you hope to share. What they include goes with them. |
+| `checked PATTERN...` | A person has looked at these files. One that isn't UTF-8, or has a zero byte, is blocked until then. |
 | `search FOLDER...` | Where includes are looked up, like a compiler's `-I`. The top is `.` |
 | `public INCLUDE...` | Includes that the open project supplies, such as `stdio.h` or `boost/**`. |
 | `stand-in PATH FILE` | FILE, in the policy folder, is approved to replace the project's PATH. |
@@ -46,8 +47,10 @@ warnings: they name the rules that have no effect, which are usually slips.
 
 ## How sure it is
 **Proved**
-- No exported path or file, read as UTF-8, contains a term under Unicode's case folding. A term in a
-  compressed file or in most other encodings isn't seen, so check each file that the preview marks.
+- No exported path or file, read as UTF-8, contains a term under Unicode's case folding.
+- A file that isn't UTF-8, or has a zero byte, leaves only if a `checked` rule covers it. All else in
+  this list holds for a checked file too. **But a term can still hide in one,** if it's compressed or
+  in another encoding, so look inside it before you list it. The preview marks each such file.
 - Each exported file was read from the stand-in that's approved for its path. If there's none, it was
   read from that path in the project, and the last owner rule that covers it names a permitted owner.
   So a file with no known owner never leaves. The proof runs from the library call that reads the

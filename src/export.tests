@@ -75,7 +75,7 @@ fn check_odd_text(pieces: [Piece]) {
   text = pieces.map(piece => piece.text).join("")
   for to in ["i/c.h", "c.h", "i/*c", "i/c>", "i/c\\", "i/é", "i/c*", "i/c*/#include <x>", "i"] {
     rules = "owner us **\npermit us\nshare a.c\npublic time.h\nsearch i\nmove i/b.h \"{to}\""
-    survey = survey_of(rules, [("a.c", text[..]), ("i/b.h", "")])
+    survey = survey_of("{rules}\nchecked a.c", [("a.c", text[..]), ("i/b.h", "")])
     if survey.items[0].faults.any(fault => fault is :unclear_include(_)) {
       expect to.contains("*/") or not includes.scan("a.c", text).unclear_lines.is_empty()
       continue

@@ -15,6 +15,7 @@ pub type Fault =
   | unclear_route(line: Int, through: Text)
   | term_in_path(term: Text)
   | term_in_file(Sighting)
+  | unchecked
 
 // Where a file's bytes are read from: a path in the project, or in the policy's folder.
 pub type Origin = project(Text) | stand_in(Text)
@@ -42,6 +43,7 @@ pub data Item {
   faults: List<Fault> = [],
   contents: Contents = Contents {},
   original: ProofOnly<Contents> = proof_only(Contents {}),  // as it was read, before any rewriting
+  is_text: Bool = true,  // both as it was read and as it would leave
   links: List<Link> = [],
 }
 

@@ -164,7 +164,7 @@ test "a script leaves with its comments, even under a new name" with scenarios {
 }
 
 test "an include in UTF-16 with no byte-order mark keeps its file from leaving" with scenarios {
-  with_project("", () => {
+  with_project("checked wide.c", () => {
     write_file("app/src/wide.c", `#include "billing/log.h"`.bytes.flat_map(byte => [byte, 0]))
     expect run_command("export policy app out").exit_code == 0
     expect read_file_bytes("out/src/wide.c") is none
@@ -172,7 +172,7 @@ test "an include in UTF-16 with no byte-order mark keeps its file from leaving" 
 }
 
 test "an include with a zero byte in it blocks its file, even after its twin" with scenarios {
-  with_project("move src/list.h lib/", () => {
+  with_project("move src/list.h lib/\nchecked twins.c", () => {
     write_file("app/src/twins.c", "#include \"list.h\" */ #inc\0lude \"list.h\"\n")
     expect run_command("export policy app out").exit_code == 0
     expect read_file_bytes("out/src/twins.c") is none
@@ -259,13 +259,13 @@ const open_listing = """
                  line 2: "billing/log.h" becomes "../log.h"
   log.h        log.h, standing in for src/billing/log.h
                  not asked for, but included by another file
-                 not UTF-8 text, so check it by hand
+                 not UTF-8 text, checked by hand
   Search folders: lib
   2 of 4 wanted files can leave.
   """
 
 fn with_open_layout(scene: fn()) {
-  with_project(open_layout, () => {
+  with_project("{open_layout}\nchecked src/billing/log.h", () => {
     write_file("policy/log.h", "// quiet\0")
     scene()
   })

@@ -6,7 +6,6 @@ import ./blockers { Holdup }
 import ./export { Export, Refusal }
 import ./items { Fault, Item }
 import ./survey { Survey }
-import ./terms
 
 pub fn status(survey: Survey) -> Text {
   holdups = blockers.holdups(survey)
@@ -120,7 +119,7 @@ pub fn listing(export: Export) -> Text {
 fn notes_on(item: Item) -> List<Text> {
   var notes = List<Text>()
   if not item.is_wanted { notes.push("not asked for, but included by another file") }
-  if not terms.is_text(item.contents.bytes) { notes.push("not UTF-8 text, so check it by hand") }
+  if not item.is_text { notes.push("not UTF-8 text, checked by hand") }
   for link in item.links {
     name = link.new_name else continue
     notes.push("line {link.include.line}: {link.include.name.written()} becomes {name.written()}")
@@ -161,5 +160,6 @@ fn describe(fault: Fault) -> Text {
     :unclear_route(line, place) => "the include on line {line} can't be followed through {place}"
     :term_in_path(term) => "\"{term}\" is in its exported path"
     :term_in_file(sighting) => "\"{sighting.term}\" is on line {sighting.line}"
+    :unchecked => "not UTF-8 text, and not checked by hand"
   }
 }

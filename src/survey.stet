@@ -102,7 +102,8 @@ fn inspect_all(take gathered: List<Item>, policy: Policy) -> List<Item> {
   for at, item in take gathered {
     invariant every done in 0..at { comes_from(all[done], (old gathered)[done]) }
 
-    all.push(inspect(rewriter.rewrite(item), policy))
+    was_text = terms.is_text(item.contents.bytes)
+    all.push(inspect(rewriter.rewrite(item), was_text, policy))
   }
 
   all
@@ -121,8 +122,10 @@ spec fn comes_from(item: Item, gathered: Item) -> Bool {
     }
 }
 
-// Adds a fault for each term that the item holds.
-fn inspect(take item: Item, policy: Policy) -> Item {
+// Adds a fault for each term that the item holds, and one if it could hide a term from the search.
+// `was_text` is about the file before its includes were rewritten, since a name needn't be UTF-8.
+fn inspect(take item: Item, was_text: Bool, policy: Policy) -> Item {
+  proved require if item.faults.is_empty() and was_text { is_legible(item.original.bytes) }
   proved require if item.faults.is_empty() { is_admitted(policy, item) and is_faithful(item) }
   claim if result.faults.is_empty() { is_cleared(policy, result) }
   claim result.links == old item.links and comes_from(result, old item)
@@ -131,6 +134,8 @@ fn inspect(take item: Item, policy: Policy) -> Item {
   in_file = terms.find(item.contents.bytes, policy.terms)
   item.faults.append(in_path.map(sighting => Fault.term_in_path(sighting.term)))
   item.faults.append(in_file.map(sighting => Fault.term_in_file(sighting)))
+  item.is_text = was_text and terms.is_text(item.contents.bytes)
+  if not item.is_text and not policy.declares_checked(item.path) { item.faults.push(:unchecked) }
   item
 }
 

@@ -34,7 +34,8 @@ BEGIN {
   }
 }'
 
-# A compiler takes a zero byte for a blank.
+# A compiler takes a zero byte for a blank. These are checked, so only their includes can block them.
+echo 'checked zero*.c' >> policy/rules.txt
 printf '\0#\0include\0"p.h"\n' > app/zero.c
 printf '#\0include\0MACRO\n' > app/zero-macro.c
 

@@ -10,6 +10,7 @@ find clean -type f | LC_ALL=C sort > files
 diff - files <<'END'
 clean/include/toolbox/log.h
 clean/include/toolbox/ring.h
+clean/lib/AUTHORS
 clean/lib/backoff.h
 clean/lib/net/retry.c
 clean/lib/ring.c

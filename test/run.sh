@@ -45,7 +45,7 @@ code=0
 LC_ALL=C awk 'BEGIN { for (i = 0; i < 3000000; i++) printf "%c", 1 + i % 255 }' > body
 printf '\0' >> body
 { cat body; printf '\n#include "notes"\r\n'; cat body; } > app/src/data
-echo 'move src/notes docs/' >> policy/rules.txt
+printf 'move src/notes docs/\nchecked src/data\n' >> policy/rules.txt
 "$PROGRAM" export policy app moved > out
 { cat body; printf '\n#include "../docs/notes"\r\n'; cat body; } | cmp - moved/src/data
 

@@ -9,6 +9,9 @@ share src/util src/net
 search include
 public stdio.h stddef.h
 
+# This one is in Windows-1252, so a person has read it.
+checked src/util/AUTHORS
+
 # The client's logger stays behind, and this one goes in its place.
 stand-in include/acme/log.h  stand-ins/log.h
 
