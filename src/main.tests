@@ -216,6 +216,40 @@ test "a rule that has no effect is warned of" with scenarios {
   })
 }
 
+test "a slip in a private owner's rule stops a preview or an export" with scenarios {
+  (owners, slip) = each(
+    ("owner us src\nowner client src/secert", "line 2: src/secert matches no file"),
+    (
+      "owner client src/secret\nowner us src",
+      "line 1: src/secret is overridden by a later owner rule",
+    ),
+  )
+  all_rules = "{owners}\npermit us\nterm Acme\nshare src\n"
+  files: List<(Str, [u8])> = [
+    ("pol/rules.txt", all_rules),
+    ("app/src/a.c", "int a;\n"),
+    ("app/src/secret/k.c", "int k;\n"),
+  ]
+  warning = "shareable: warning: rules.txt: {slip}\n"
+  error = "shareable: rules.txt: {slip}, so files of client could leave by mistake\n"
+  with_files(files, () => {
+    for command in ["export pol app out", "preview pol app"] {
+      expect run_command(command) == CommandResult { exit_code: 1, stderr: warning + error }
+    }
+
+    expect read_file("out/src/a.c") is none and read_file("out/src/secret/k.c") is none
+    expect run_command("status pol app") == CommandResult {
+      stdout: "ready  src/a.c\nready  src/secret/k.c\n2 of 2 wanted files can leave.\n",
+      stderr: warning,
+    }
+
+    for command in ["blockers pol app", "why pol app src/a.c"] {
+      result = run_command(command)
+      expect result.exit_code == 0 and result.stdout != "" and result.stderr == warning
+    }
+  })
+}
+
 test "a note with no space after its # doesn't permit the owner that it names" with scenarios {
   with_project("permit us #not client", () => {
     expect run_command("export policy app out") == failed(
