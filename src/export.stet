@@ -3,6 +3,7 @@ import ./includes { Include }
 import ./items { Item }
 import ./layout { Tree }
 import ./places
+import ./policy
 import ./survey { Survey }
 
 pub type Export {
@@ -14,6 +15,11 @@ pub type Export {
   claim every at in @files { at < @survey.leaves.size and @survey.leaves[at] }
   claim every at in 0..@survey.leaves.size {
     if @survey.leaves[at] { @files.has(at) }
+  }
+  // Each pattern of a private owner has the last word on some file of the project.
+  claim every at, rule in @survey.policy.ownerships {
+    @survey.policy.permitted.has(rule.owner)
+      or any path in @survey.project_files { policy.decides(@survey.policy, at, path) }
   }
   claim has_just(@tree.files, @survey, @files) and are_apart(@survey, @files)
   claim every at in @files {

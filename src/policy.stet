@@ -25,6 +25,15 @@ pub fn Policy.deciding_rule(self, path: Str) -> Int? {
   @ownerships.find_last_where(rule => rule.pattern.covers(path))
 }
 
+// The owner rule at this position covers the file, and no later one does.
+pub spec fn decides(policy: Policy, at: Int, path: Str) -> Bool {
+  0 <= at < policy.ownerships.size
+    and policy.ownerships[at].pattern.covers(path)
+    and every later in at + 1..policy.ownerships.size {
+      not policy.ownerships[later].pattern.covers(path)
+    }
+}
+
 pub fn Policy.owner_of(self, path: Str) -> Text? {
   // A file gets an owner only from a rule that covers it, and that no later rule overrides.
   claim (result is none) == not @ownerships.any(rule => rule.pattern.covers(path))

@@ -7,6 +7,7 @@ import ./terms { is_free_of }
 
 pub type Survey {
   pub readonly policy: Policy,
+  pub readonly project_files: ProofOnly<Set<Text>>,
   pub readonly items: List<Item>,
   pub readonly leaves: List<Bool>,  // a flag for each item
 }
@@ -67,7 +68,10 @@ pub fn Survey.of<E>(
   symlinks: Set<Text>,
   read: fn(Origin) -> Contents? fails E,
 ) -> Survey {
-  claim if succeeds { identical(result.policy, old policy) }
+  claim if succeeds {
+    identical(result.policy, old policy) and result.project_files == files
+  }
+
   claim if succeeds and items.with_stand_ins(result.policy, files) returns paths {
     items.has_the_wanted(result.policy, paths, result.items)
       and items.has_true_links(result.policy, paths, result.items)
@@ -81,7 +85,7 @@ pub fn Survey.of<E>(
   }
 
   all = inspect_all(items.gather(policy, files, symlinks, read), policy)
-  Survey { leaves: choose(all), policy, items: all }
+  Survey { leaves: choose(all), policy, project_files: proof_only(files), items: all }
 }
 
 fn inspect_all(take gathered: List<Item>, policy: Policy) -> List<Item> {
