@@ -12,8 +12,6 @@
   between its words. These leave unmarked unless they're listed too: `BlueHeron`, capitals that drop
   their accents (`SOCIETE` for Société, `ΑΘΗΝΑ` for Αθήνα), escapes such as `M\u00fcller`, and a word
   that's broken across lines.
-- **Should a rule with no effect stop an export?** It only draws a warning. So after `owner us src`, a
-  misspelled `owner client src/secert` lets src/secret out.
 - **Which file does a missing include stand for?** We can't tell, so we rank it by its name as it's
   written. Two folders that each lack their own `"config.h"` share a row, and `"../a/config.h"` has
   another. So rule 5 may not hold for a single stand-in that supplies such a file.
@@ -31,6 +29,7 @@
 6. The export is what the preview shows. It appears whole or not at all, and overwrites nothing.
 7. A file that isn't UTF-8 text leaves only if a `checked` rule covers it, and `checked` frees nothing
    that's held back for another reason.
+8. Nothing is exported while a private owner's pattern decides no file.
 
 ## Other rules
 - An include in quotes is looked up beside its file and then in the search folders, and one in angle
@@ -69,6 +68,9 @@
   a folder that the export may lack. Only its name changes.
 - Links and special files are never followed or exported. `.git`, `.hg` and `.svn` are ignored.
 - An export keeps whether a file is executable, and no other permission, owner or time.
+- An owner's pattern decides a file if it's the last to cover it, even among one owner's patterns. Any
+  file of the project counts, wanted or not, but not an empty folder or a path that only a stand-in
+  supplies. A private pattern that decides none is named before any other reason to refuse.
 - A preview or an export is refused if nothing can leave, if two files' new paths clash, or if an
   exported file would be found in place of a public include.
 - An export is also refused if OUT exists, is inside the project, or has a term in its own name. The

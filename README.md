@@ -20,7 +20,7 @@ The ranking says how many wanted files replacing each blocker `releases` by itse
            0      1  generated/region.h     private: no known owner
     4 of 7 wanted files can leave.
 
-The exit code is 0 even if some files stay behind, 1 if an export is refused, 2 for bad rules or
+The exit code is 0 even if some files stay behind, 1 if a preview or an export is refused, 2 for bad rules or
 input that can't be read, and 3 if the export or the report couldn't be written.
 
 ## The rules
@@ -42,7 +42,9 @@ rule. Each goes on one line, a word with spaces goes in double quotes, and `# ` 
 Patterns are as in .gitignore, without `!`. So `util` and `*.h` match at any depth, and `/util` and
 `src/util` start at the top. A phrase is found with any spaces, line breaks or ASCII punctuation
 between its words, as in `BLUE_HERON`, but not with none, so list `BlueHeron` too. Read the
-warnings: they name the rules that have no effect, which are usually slips.
+warnings: they name the rules that have no effect, which are usually slips. If a pattern of an owner
+who isn't permitted matches no file, or is overridden for all of its files, `preview` and `export`
+are refused.
 [NOTES.md](NOTES.md) has the finer points.
 
 ## How sure it is
@@ -66,6 +68,7 @@ warnings: they name the rules that have no effect, which are usually slips.
 - Each include that's recognized in the final bytes finds, in the final tree, a file that its line led
   to in the project. Or it finds none, and is declared public.
 - No two files have one path.
+- Each pattern of an owner who isn't permitted is the last to cover some file in the project's listing.
 
 **Only tested**
 - Recognizing includes, which both the proof and the check rely on. A C compiler is the judge of

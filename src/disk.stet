@@ -40,7 +40,6 @@ pub fn read_survey(policy_path: Path, project_path: Path) -> (Survey, List<Text>
   rules = policy.parse(policy_folder.read_text(rules_name))
   project = io.Folder.open_to_read(project_path)
   (files, symlinks) = list_files(project)
-  doubts = warnings.find(rules, files)
   survey = Survey.of(rules, files, symlinks, origin => match origin {
     :project(path) => read_contents(project, path)
     :stand_in(file) => read_contents(policy_folder, file)
@@ -56,6 +55,7 @@ pub fn read_survey(policy_path: Path, project_path: Path) -> (Survey, List<Text>
     }
   }
 
+  doubts = warnings.find(survey.policy, files, survey.idle_rules)
   (survey, doubts)
 }
 

@@ -3,7 +3,7 @@ import ./includes { Include }
 import ./items { Item }
 import ./layout { Tree }
 import ./places
-import ./policy
+import ./policy { IdleRule }
 import ./survey { Survey }
 
 pub type Export {
@@ -64,12 +64,18 @@ spec fn is_supplied(include: Include, item: Item, survey: Survey, tree: Tree) ->
 
 // Why no tree can be made of the files that could leave.
 pub type Refusal =
+  | idle_private_rule(IdleRule)
   | nothing_leaves
   | same_destination(first: Text, second: Text, destination: Text)
   | file_is_folder(file: Text, inside: Text, destination: Text)
   | hidden_public(includer: Text, line: Int, by: Text)
 
 pub fn Export.of(take survey: Survey) -> Export {
+  // Such a rule is likely a slip, which leaves the files that it meant to some other owner.
+  for idle in survey.idle_rules {
+    if not survey.policy.permitted.has(idle.rule.owner) { fail Refusal.idle_private_rule(idle) }
+  }
+
   files = leaving_files(survey)
   if files.is_empty() { fail Refusal.nothing_leaves }
 

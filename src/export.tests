@@ -91,3 +91,42 @@ fn check_odd_text(pieces: [Piece]) {
 }
 
 expect export_of("owner client **") fails Refusal.nothing_leaves
+
+// A pattern for an owner rule, and which of the files a/x.c, a/y.h and b/x.c it covers.
+table Scope | pattern: Str | files: Str {
+  all       | "*"          | "123"
+  folder    | "a"          | "12"
+  other     | "b"          | "3"
+  sources   | "*.c"        | "13"
+  header    | "a/y.h"      | "2"
+  misspelt  | "a/z.h"      | ""
+}
+
+type Owner = us | partner | client | vendor
+
+test "an export is refused for the first private pattern that decides no file, and for no other" (
+  drawn: List<(Owner, Scope)>,
+) {
+  lines = drawn.map(((owner, scope)) => "owner {owner.name} {scope.pattern}\n").join("")
+  rules = "{lines}owner us ours.c\npermit us partner\nshare ours.c"
+  survey = survey_of(rules, [("a/x.c", ""), ("a/y.h", ""), ("b/x.c", ""), ("ours.c", "")])
+  for at, (owner, scope) in drawn {
+    later = drawn[at + 1..].map(rule => rule.1.files).join("")
+    if owner is :us | :partner or scope.files.bytes.any(file => not later.bytes.has(file)) {
+      continue
+    }
+
+    _ = Export.of(survey) catch Refusal.idle_private_rule(idle) {
+      expect idle.rule.pattern.line == at + 1 and idle.is_overridden == (scope is not :misspelt)
+      return
+    }
+
+    panic("line {at + 1} didn't stop the export")
+  }
+
+  expect Export.of(survey).files.size == 1
+}
+
+test "each pattern on a line counts, and a slip is named even if nothing could leave" {
+  expect export_of("owner client a b gone") fails Refusal.idle_private_rule(_)
+}

@@ -209,7 +209,7 @@ test "status says when it's a stand-in that's ready, and not the file itself" wi
 }
 
 test "a rule that has no effect is warned of" with scenarios {
-  with_project("owner client src/secert", () => {
+  with_project("owner us src/secert", () => {
     result = run_command("{each("status", "preview")} policy app")
     expect result.exit_code == 0
     expect result.stderr == "shareable: warning: rules.txt: line 7: src/secert matches no file\n"

@@ -48,6 +48,34 @@ pub fn Policy.owner_of(self, path: Str) -> Text? {
   @ownerships[try @deciding_rule(path)].owner
 }
 
+// An owner rule that decides no file: it covers none, or later rules take all that it does.
+pub data IdleRule { rule: Ownership, is_overridden: Bool }
+
+pub spec fn lists_all_idle(policy: Policy, files: Set<Text>, idle: [IdleRule]) -> Bool {
+  every at, rule in policy.ownerships {
+    (any path in files { decides(policy, at, path) })
+      or any each in idle { identical(each.rule, rule) }
+  }
+}
+
+// Returns them in the order that they're written.
+pub fn Policy.idle_rules(self, files: Set<Text>) -> List<IdleRule> {
+  claim lists_all_idle(self, files, result)
+
+  var is_deciding = List.filled(@ownerships.size, false)
+  for path in files {
+    if @deciding_rule(path) is some(at) { is_deciding[at] = true }
+  }
+
+  var idle = List<IdleRule>()
+  for at, rule in @ownerships {
+    if is_deciding[at] { continue }
+    idle.push(IdleRule { rule, is_overridden: files.any(path => rule.pattern.covers(path)) })
+  }
+
+  idle
+}
+
 pub fn Policy.wants(self, path: Str) -> Bool { @wanted.any(pattern => pattern.covers(path)) }
 
 pub fn Policy.declares_checked(self, path: Str) -> Bool {

@@ -3,9 +3,11 @@
 import printf
 import unicode
 import ./blockers { Holdup }
+import ./disk
 import ./export { Export, Refusal }
 import ./items { Fault, Item }
 import ./survey { Survey }
+import ./warnings
 
 pub fn status(survey: Survey) -> Text {
   holdups = blockers.holdups(survey)
@@ -132,6 +134,10 @@ pub fn file_count(export: Export) -> Text { export.files.size.with_noun("file", 
 
 pub fn refusal(reason: Refusal) -> Text {
   match reason {
+    :idle_private_rule(idle) => {
+      slip = "{disk.rules_name}: {warnings.about_idle_rule(idle)}"
+      "{slip}, so files of {idle.rule.owner} could leave by mistake"
+    }
     :nothing_leaves => "no wanted file can leave (the status command says why)"
     :same_destination(first, second, path) => "{first} and {second} would both become {path}"
     :file_is_folder(file, inside, path) =>

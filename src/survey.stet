@@ -1,6 +1,6 @@
 // Finds each file's faults, and so which files leave.
 import ./items { Contents, Fault, Item, Origin, has_valid_links, is_admitted }
-import ./policy { Policy }
+import ./policy { IdleRule, Policy, lists_all_idle }
 import ./rewriting { Rewriter, is_faithful }
 import ./selection
 import ./terms { is_free_of }
@@ -8,9 +8,11 @@ import ./terms { is_free_of }
 pub type Survey {
   pub readonly policy: Policy,
   pub readonly project_files: ProofOnly<Set<Text>>,
+  pub readonly idle_rules: List<IdleRule>,
   pub readonly items: List<Item>,
   pub readonly leaves: List<Bool>,  // a flag for each item
 }
+  claim lists_all_idle(@policy, @project_files, @idle_rules)
   claim @leaves.size == @items.size and has_valid_links(@items)
   claim every at in 0..@items.size {
     if @leaves[at] { is_cleared(@policy, @items[at]) }
@@ -85,7 +87,8 @@ pub fn Survey.of<E>(
   }
 
   all = inspect_all(items.gather(policy, files, symlinks, read), policy)
-  Survey { leaves: choose(all), policy, project_files: proof_only(files), items: all }
+  idle_rules = policy.idle_rules(files)
+  Survey { leaves: choose(all), policy, project_files: proof_only(files), idle_rules, items: all }
 }
 
 fn inspect_all(take gathered: List<Item>, policy: Policy) -> List<Item> {

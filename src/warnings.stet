@@ -1,18 +1,16 @@
-// Finds the rules that have no effect on a project. One of those is usually a slip, and a slip in
-// the rule that marks a folder as the client's could let that folder out.
+// Finds the rules that have no effect on a project. One of those is usually a slip.
 import ./places
-import ./policy { Policy }
+import ./policy { IdleRule, Policy }
 
-pub fn find(policy: Policy, project_files: Set<Text>) -> List<Text> {
-  files = project_files.keys()
-  var warnings = about_owners(policy, files)
+pub fn find(policy: Policy, project_files: Set<Text>, idle_rules: [IdleRule]) -> List<Text> {
+  var warnings = about_owners(policy, idle_rules)
   if policy.terms.is_empty() { warnings.push("no confidential terms are listed") }
 
   for path, _ in policy.stand_ins {
     if not project_files.has(path) { warnings.push("the stand-in for {path} replaces no file") }
   }
 
-  paths = files + policy.stand_ins.keys()
+  paths = project_files.keys() + policy.stand_ins.keys()
   for pattern in policy.wanted + policy.checked {
     if not paths.any(path => pattern.covers(path)) {
       warnings.push("line {pattern.line}: {pattern.text} matches no file")
@@ -28,16 +26,18 @@ pub fn find(policy: Policy, project_files: Set<Text>) -> List<Text> {
   warnings
 }
 
-fn about_owners(policy: Policy, files: [Text]) -> List<Text> {
-  deciding = Set.of(files.filter_map(path => policy.deciding_rule(path)))
-  var warnings = List<Text>()
-  for at, rule in policy.ownerships {
-    if deciding.has(at) { continue }
-    is_overridden = files.any(path => rule.pattern.covers(path))
-    problem = if is_overridden { "is overridden by a later owner rule" } else { "matches no file" }
-    warnings.push("line {rule.pattern.line}: {rule.pattern.text} {problem}")
+pub fn about_idle_rule(idle: IdleRule) -> Text {
+  problem = if idle.is_overridden {
+    "is overridden by a later owner rule"
+  } else {
+    "matches no file"
   }
 
+  "line {idle.rule.pattern.line}: {idle.rule.pattern.text} {problem}"
+}
+
+fn about_owners(policy: Policy, idle_rules: [IdleRule]) -> List<Text> {
+  var warnings = idle_rules.map(about_idle_rule)
   for owner in policy.permitted {
     if not policy.ownerships.any(rule => rule.owner == owner) {
       warnings.push("{owner} is permitted, but is in no owner rule")
@@ -61,8 +61,8 @@ test "each rule that has no effect gets a warning" {
     ("search . include", "the project has no include"),
   )
   rules = policy.parse("owner us src\n{rule}\nterm acme\npermit us\nshare src")
-  files: List<Text> = ["src/a.c"]
-  expect find(rules, Set.of(files)).join("\n") == warning
+  files = Set.of([Text("src/a.c")])
+  expect find(rules, files, rules.idle_rules(files)).join("\n") == warning
 }
 
-expect find(Policy {}, Set()).join("\n") == "no confidential terms are listed"
+expect find(Policy {}, Set(), []).join("\n") == "no confidential terms are listed"
