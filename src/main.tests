@@ -189,6 +189,36 @@ test "a phrase that's wrapped in a comment keeps its file from leaving" with sce
   })
 }
 
+test "a term is found with its words run together, and with or without its accents" with scenarios {
+  files: List<(Str, [u8])> = [
+    (
+      "pol/rules.txt",
+      "owner us *\npermit us\nterm \"Red Hat\" \"Blue Heron Bank\" Société Αθήνα Muller\nshare *\n",
+    ),
+    ("app/a.c", "int a;\n// name@redhat.com\n"),
+    ("app/b.c", "class BlueHeron_Bank;\n"),
+    ("app/c.c", "// SOCIETE\n"),
+    ("app/d.c", "\n\n// ΑΘΗΝΑ\n"),
+    ("app/e.c", "// Müller\n"),
+    ("app/f.c", "// red chat, blue heron, society, Mueller\n"),
+    ("app/redhat.c", "int r;\n"),
+  ]
+  with_files(files, () => {
+    expect run_command("status pol app") == printed("""
+      blocked  a.c       "Red Hat" is on line 2
+      blocked  b.c       "Blue Heron Bank" is on line 1
+      blocked  c.c       "Société" is on line 1
+      blocked  d.c       "Αθήνα" is on line 3
+      blocked  e.c       "Muller" is on line 1
+      ready    f.c
+      blocked  redhat.c  "Red Hat" is in its exported path
+      1 of 7 wanted files can leave.
+      """)
+    expect run_command("export pol app societe")
+      == failed(1, `the name societe holds the term "Société"`)
+  })
+}
+
 test "a stand-in is read from the policy's folder" with scenarios {
   with_project("stand-in src/billing/log.h log.h", () => {
     expect run_command("status policy app") == failed(2, "policy/log.h: no such file or folder")
