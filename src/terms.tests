@@ -72,6 +72,9 @@ table Filler | text: Str {
   space      | " "
   tab        | "\t"
   no_break   | "\u{a0}"
+  ogham      | "\u{1680}"
+  next_line  | "\u{85}"
+  separator  | "\u{2028}"
   unix_end   | "\n"
   dos_end    | "\r\n"
   slashes    | "//"
@@ -92,17 +95,95 @@ table Part    | text: Str {
   dotted      | "Inc."
 }
 
-test "a phrase is found however its words are spaced or wrapped" (
+test "a phrase is found however its words are spaced, wrapped or run together" (
   first: Part,
-  rest: List<(Filler, List<Filler>, Part)>,
+  rest: List<(List<Filler>, Part)>,
 ) {
   var phrase = Text(first.text), written = Text(first.text)
-  for (filler, more, part) in rest {
+  for (gap, part) in rest {
     phrase.add(" {part.text}")
-    written.add("{filler.text}{more.map(each => each.text).join("")}{part.text}")
+    written.add("{gap.map(filler => filler.text).join("")}{part.text}")
   }
 
   text = "{first.text}x {unicode.upper(written)}"
   wide = text.chars.map(char => copy u16(Int(char)).le_bytes()[..]).join([])
   expect holds(text, phrase) and holds(wide, phrase)
+}
+
+test "any of Unicode's spaces parts two words, in the term or in the text" {
+  spaces = every_char().filter(char => char.is_space())
+  for listed in spaces {
+    expect holds("BlueHeron", "Blue{listed}Heron")
+    for written in spaces { expect holds("Blue{written}Heron", "Blue{listed}Heron") }
+  }
+}
+
+fn every_char() -> List<Char> {
+  List.filled_by(0x110000, code => u32(code)).filter_map(Char.of)
+}
+
+fn check_spellings(accented: Str, plain: Str) {
+  for listed in [accented, plain] {
+    for written in [Text(accented), Text(plain), unicode.upper(plain), unicode.upper(listed)] {
+      expect holds(written, listed)
+    }
+  }
+}
+
+test "no accent counts when it's part of its letter" {
+  for char in every_char() {
+    parts = unicode.nfd("{char}").char_list()
+    if parts.size > 1 and parts[1..].all(part => 0x300 <= Int(part) <= 0x36f) {
+      check_spellings("x{char}y", "x{parts[0]}y")
+    }
+  }
+}
+
+type Accent = u32 where 0x300 <= it <= 0x36f
+
+test "no accent counts when it's stored apart" {
+  for code in 0x300..=0x36f { check_spellings("Ac{try Char.of(u32(code))}me", "Acme") }
+}
+
+table Letter | text: Str {
+  latin      | "a"
+  sharp      | "ß"
+  dotless    | "ı"
+  greek      | "η"
+  cyrillic   | "и"
+  hangul     | "한"
+  space      | " "
+  hyphen     | "-"
+}
+
+test "a name is found whichever accents it has in the term, and whichever in the text" (
+  letters: List<(Letter, List<Accent>, List<Accent>)>,
+) {
+  var listed = "x", written = "X"
+  for (letter, in_term, in_text) in letters {
+    listed.add(with_accents(letter.text, in_term))
+    written.add(with_accents(unicode.upper(letter.text), in_text))
+  }
+
+  text = unicode.nfc("{written}Y")
+  expect holds(text, "{listed}y") and not find_in_path(text, [term("{listed}y")]).is_empty()
+}
+
+fn with_accents(letter: Str, accents: [Accent]) -> Text {
+  letter + accents.filter_map(Char.of).map(char => "{char}").join("")
+}
+
+test "an iota that's written below its letter is also found where it's spelled out" {
+  expect holds(each("ΘΡΑΚΗ", "ΘΡΑΙΚΗ", "ΘΡΆΙΚΗ"), "Θρᾴκη")
+  expect holds("Θρᾴκη", each("ΘΡΑΚΗ", "ΘΡΑΙΚΗ"))
+}
+
+test "a term of nothing but an accent is found just where that accent is" {
+  expect holds("é", "\u{301}") and holds("a \u{301}", "´")
+  expect not holds("a e ü", each("\u{301}", "´"))
+}
+
+test "spaces around a single word are part of the term" {
+  expect holds("an ÄCME b", " Acme ") and not holds("acmes", " Acme ")
+  expect holds("acme-\u{301}", "Acme \u{301}")
 }
