@@ -8,10 +8,6 @@
 - **Which lines are "simple include lines"?** We take C's: `#include "name"` and `#include <name>`.
   Other languages' imports aren't followed, and nor are C++'s `import "name";` and an assembler's
   `.include`. A file that uses a private one in those ways leaves without it.
-- **Which other spellings count as a term?** We find a phrase with any spacing or ASCII punctuation
-  between its words. These leave unmarked unless they're listed too: `BlueHeron`, capitals that drop
-  their accents (`SOCIETE` for Société, `ΑΘΗΝΑ` for Αθήνα), escapes such as `M\u00fcller`, and a word
-  that's broken across lines.
 - **Which file does a missing include stand for?** We can't tell, so we rank it by its name as it's
   written. Two folders that each lack their own `"config.h"` share a row, and `"../a/config.h"` has
   another. So rule 5 may not hold for a single stand-in that supplies such a file.
@@ -21,7 +17,8 @@
   or has a zero byte passes, and the export then exits with 3 and leaves nothing.
 
 ## Rules that must always hold
-1. No exported path or file contains a confidential term, whatever its letter case.
+1. No exported path or text file holds a confidential term, whatever its letter case, accents or
+   spacing between words. A `checked` file is searched too, as far as it can be read.
 2. Every exported file's includes are exported too, or declared public.
 3. A project file leaves only if its owner is known and permitted. One with no known owner is private.
 4. A wanted file that nothing blocks does leave, and nothing leaves that no wanted file needs.
@@ -58,6 +55,10 @@
 - The status names up to three blockers of a file, and `why` names them all.
 - Terms are looked for in the paths and bytes as they would be exported, so a move can remove one. A
   term in a header's path counts against that header, and not the files that include it.
+- An accent is a mark from U+0300 to U+036F, stored apart or as part of its letter. So `ø` isn't `o`.
+  The iota in `ᾳ` is an accent, and is found as the letter too. A term that's nothing but accents is
+  found where they are.
+- A term's line is the first that has it as it's listed, in any case, or else in another spelling.
 - A term with punctuation at either end, or a comma or semicolon in it, has to be in double quotes.
 - So does any word of a rule that begins with `#`, since it would look like a comment.
 - A stand-in is checked for terms and includes like any file, and its includes are looked up from the

@@ -31,7 +31,7 @@ rule. Each goes on one line, a word with spaces goes in double quotes, and `# ` 
 |-|-|
 | `owner NAME PATTERN...` | NAME owns these files. The last rule that covers a file wins. |
 | `permit NAME...` | These owners' files may leave. All other files are private. |
-| `term TERM...` | Confidential terms. One is found in any letter case, even inside a longer word. |
+| `term TERM...` | Confidential terms. One is found in any letter case and with any accents, even inside a longer word. |
 | `share PATTERN...` | The files that you hope to share. What they include goes with them. |
 | `checked PATTERN...` | A person has looked at these files. One that isn't UTF-8, or has a zero byte, is blocked until then. |
 | `search FOLDER...` | Where includes are looked up, like a compiler's `-I`. The top is `.` |
@@ -41,7 +41,7 @@ rule. Each goes on one line, a word with spaces goes in double quotes, and `# ` 
 
 Patterns are as in .gitignore, without `!`. So `util` and `*.h` match at any depth, and `/util` and
 `src/util` start at the top. A phrase is found with any spaces, line breaks or ASCII punctuation
-between its words, as in `BLUE_HERON`, but not with none, so list `BlueHeron` too. Read the
+between its words, or none, as in `BLUE_HERON` and `BlueHeron`. Read the
 warnings: they name the rules that have no effect, which are usually slips. If a pattern of an owner
 who isn't permitted matches no file, or is overridden for all of its files, `preview` and `export`
 are refused.
@@ -75,8 +75,8 @@ are refused.
   thousands of odd spellings, and UTF-16 and UTF-32 have examples. One kind is knowingly missed:
   `# import MACRO` or the like in C code that's named as a script is, such as `table.py`.
 - Reading the rules, matching patterns, listing the project, and what the reports say.
-- Finding terms in Latin-1 and UTF-16, past invisible characters or another way to store an accent,
-  and with other spacing between a phrase's words.
+- Finding terms in Latin-1 and UTF-16, past invisible characters, with other accents or none, and with
+  other spacing or none between a phrase's words. Every accented letter and kind of space is tried.
 - Looking includes up, the faults, the new paths and names, the refusals and the ranking's numbers.
   These are compared with a slow model, on generated projects in generated layouts. A C compiler
   judges the lookups that meet links.

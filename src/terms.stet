@@ -2,22 +2,43 @@
 import system
 import unicode
 
-// A confidential term, with the forms that are searched for. `words` are those of `loose`.
-pub type Term { pub readonly text: Text, folded: Text, loose: Text, words: List<Text> }
+// A confidential term, with the forms that are searched for.
+pub type Term { pub readonly text: Text, folded: Text, spellings: List<Spelling> }
   claim @folded.bytes == case_folded(@text.bytes)
+
+// What loosening does with accents. The iota below a Greek letter, as in ᾳ, is an accent, but in
+// upper case it's the letter Ι. So a term with an iota is looked for both ways.
+type Accents = dropped | dropped_but_iota | kept
+
+// A term's loosened words, to be looked for in text that's loosened the same way.
+data Spelling { accents: Accents, words: List<Text> }
 
 // Returns none if the text has nothing visible in it.
 pub fn Term.of(text: Str) -> Term? {
   claim if result is some(term) { term.text == text }
 
-  loose = loosen(text)
-  if loose.is_blank() { return none }
-  Term {
-    text,
-    folded: unicode.fold_full(text),
-    loose,
-    words: loose.words().map(word => Text(word)),
+  var spellings = List<Spelling>()
+  for accents in Accents.all {
+    loose = loosen(text, accents)
+    is_needed = match accents {
+      :dropped => true
+      :dropped_but_iota => loose.contains("ι")
+      :kept => spellings.is_empty()  // The term has nothing but accents.
+    }
+
+    if is_needed and not loose.is_blank() {
+      spellings.push(Spelling { accents, words: words_of(loose, text) })
+    }
   }
+
+  if spellings.is_empty() { return none }
+  Term { text, folded: unicode.fold_full(text), spellings }
+}
+
+// A term that's written as one word keeps any spaces around it.
+fn words_of(loose: Str, written: Str) -> List<Text> {
+  words = loose.words().map(word => Text(word))
+  if words.size == 1 and loosen(written, :kept).words().count() == 1 { [loose] } else { words }
 }
 
 // The first place where a term was found.
@@ -38,10 +59,9 @@ pub fn find(bytes: [u8], terms: [Term]) -> List<Sighting> {
   claim if result.is_empty() { is_free_of(bytes, terms) }
 
   folded = unicode.fold_full(bytes.utf8_lossy())
-  others = other_readings(bytes)
-  var sightings = List<Sighting>()
+  var readings = Readings { bytes, folded }, sightings = List<Sighting>()
   for term in terms {
-    if (line_of(folded, term.folded) else loose_line_of(folded, others, term)) is some(line) {
+    if (line_of(folded, term.folded) else readings.line_of(term)) is some(line) {
       sightings.push(Sighting { term: term.text, line })
     }
   }
@@ -70,19 +90,26 @@ fn line_at(text: Str, at: Int) -> Int {
   1 + earlier.count("\n") + earlier.count("\r") - earlier.count("\r\n")
 }
 
-fn loose_line_of(folded: Str, others: [Text], term: Term) -> Int? {
-  is_exact = term.loose == term.folded and term.words.size == 1
-  if not is_exact and term.find_loosely(folded) is some(at) { return line_at(folded, at) }
-  for reading in others {
-    if term.find_loosely(reading) is some(at) { return line_at(reading, at) }
+// What some bytes could say. `others` has an entry for each way with accents, which is filled in
+// when a term first needs it.
+data Readings { bytes: [u8], folded: Str, others: [List<Text>?; 3] = [none, none, none] }
+
+fn Readings.line_of(edit self, term: Term) -> Int? {
+  for spelling in term.spellings {
+    is_exact = spelling.words.size == 1 and spelling.words[0] == term.folded
+    if not is_exact and spelling.find(@folded) is some(at) { return line_at(@folded, at) }
+
+    edit others = @others[Int(spelling.accents)]
+    if others is none { others = other_readings(@bytes, spelling.accents) }
+    for reading in others else panic("it was just filled in") {
+      if spelling.find(reading) is some(at) { return line_at(reading, at) }
+    }
   }
 
   none
 }
 
-fn Term.find_loosely(self, text: [u8]) -> Int? {
-  if @words.size == 1 { return text.find_bytes(@loose) }
-
+fn Spelling.find(self, text: [u8]) -> Int? {
   var from = 0
   loop {
     at = from + try text[from..].find_bytes(@words[0])
@@ -92,18 +119,17 @@ fn Term.find_loosely(self, text: [u8]) -> Int? {
 }
 
 // A phrase that's wrapped has a line's end and a comment's marks between its words, and one in a
-// name has underscores or hyphens.
+// name has underscores, hyphens or nothing.
 const gap_bytes = ascii_set_where(byte => byte is not 'a'..='z' | 'A'..='Z' | '0'..='9')
 
-// Returns true if the words come next, with a gap before each. A word may begin with punctuation,
+// Returns true if the words come next, with any gap before each. A word may begin with punctuation,
 // so a gap ends as soon as its word fits.
 fn starts_with_gapped(text: [u8], words: [Text]) -> Bool {
   var at = 0
   for word in words {
-    loop {
+    while not text[at..].starts_with(word) {
       if not (text.get(at) is some(byte) and gap_bytes.has(byte)) { return false }
       at += 1
-      if text[at..].starts_with(word) { break }
     }
 
     at += word.size
@@ -117,30 +143,39 @@ pub fn is_text(bytes: [u8]) -> Bool { bytes.utf8() is not none and not bytes.has
 
 // The loosened texts that the bytes could stand for. Nothing says what a file's encoding is, so
 // this tries each likely one, and UTF-16 from both an even and an odd offset.
-fn other_readings(bytes: [u8]) -> List<Text> {
+fn other_readings(bytes: [u8], accents: Accents) -> List<Text> {
   var readings = List<Text>()
-  if not bytes.is_ascii() { readings.push(loosen(bytes.utf8_lossy())) }
+  if not bytes.is_ascii() { readings.push(loosen(bytes.utf8_lossy(), accents)) }
   if is_text(bytes) { return readings }
 
-  readings.push(loosen(from_latin1(bytes)))
+  readings.push(loosen(from_latin1(bytes), accents))
   for offset in 0..2 {
-    readings.push(loosen(from_utf16(bytes, offset, is_big_endian: false)))
-    readings.push(loosen(from_utf16(bytes, offset, is_big_endian: true)))
+    readings.push(loosen(from_utf16(bytes, offset, is_big_endian: false), accents))
+    readings.push(loosen(from_utf16(bytes, offset, is_big_endian: true), accents))
   }
 
   readings
 }
 
-// Drops what a reader wouldn't count as a different spelling: case, the way that an accent is
-// stored, full-width forms and invisible characters. Turkish pairs I with ı and İ with i, so all
-// four become i.
-fn loosen(text: Str) -> Text {
-  var visible = ""
-  for char in unicode.fold_full(unicode.nfkd(text)).chars {
-    if not unicode.is_default_ignorable(char) { visible.push_char(char) }
+const iota_below = "\u{345}"
+
+// Drops what a reader wouldn't count as a different spelling: case, accents, full-width forms,
+// kinds of space and invisible characters. Turkish pairs I with ı and İ with i, so all four become
+// i.
+fn loosen(text: Str, accents: Accents) -> Text {
+  var decomposed = unicode.nfkd(text), visible = ""
+  if accents is :dropped { decomposed = decomposed.replace(iota_below, "") }
+  for char in unicode.fold_full(decomposed).chars {
+    match char {
+      '\u{300}'..='\u{36f}' if accents is not :kept => {}
+      '\u{b}' | '\u{85}' | '\u{1680}' | '\u{2028}' | '\u{2029}' if accents is not :kept =>
+        visible.push(' ')
+      'ı' => visible.push('i')
+      else => if not unicode.is_default_ignorable(char) { visible.push_char(char) }
+    }
   }
 
-  visible.replace("ı", "i").replace("i\u{307}", "i")
+  visible
 }
 
 // Leaves out zero bytes, so that this also reads Western text in UTF-32.

@@ -13,16 +13,17 @@ test "a term is found in any letter case, and inside a word" {
 }
 
 test "other words aren't taken for a term" {
-  expect not holds(each("", "acm", "ac me", "ac\nme", "äcme"), "Acme")
-  expect not holds("market", "Mär")
+  expect not holds(each("", "acm", "ac me", "ac\nme", "aecme"), "Acme")
+  expect not holds("Mueller", "Müller")
   expect not holds(
     each("blue", "blue ", "heron blue", "blue or heron", "blue é heron"),
     "Blue Heron",
   )
-  expect not holds("blueheron", "Blue Heron") and not holds("c now", "C++ Now")
+  expect not holds("bluesheron", "Blue Heron") and not holds("c now", "C++ Now")
 }
 
 test "a term is found however its letters are stored" {
+  expect holds("äcme", "Acme") and holds("market", "Mär")
   expect holds("Mu\u{308}ller", "MÜLLER") and holds("Müller", "MU\u{308}LLER")
   expect holds(each("ＡＣＭＥ", "ac\u{ad}me", "ac\u{200b}me"), "acme")
   expect holds("acme", "ac\u{200b}me")
