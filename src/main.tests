@@ -155,6 +155,27 @@ test "an indented include of a macro isn't taken for a script's comment" with sc
   })
 }
 
+test "an include with a backslash blocks its file, whatever is declared public" with scenarios {
+  files: List<(Str, [u8])> = [
+    (
+      "pol/rules.txt",
+      "owner us src\nowner client private\npermit us\nterm Acme\nshare src\npublic *.h\n",
+    ),
+    ("app/private/x.h", "int x;\n"),
+    ("app/src/a.c", `#include "..\private\x.h"`),
+    ("app/src/b.c", "#include <stdio.h>\n#include <sys\\types.h>\n"),
+    ("app/src/c.c", `#include <stdio.h> // not C:\x.h`),
+  ]
+  with_files(files, () => {
+    expect run_command("status pol app") == printed("""
+      blocked  src/a.c  the include on line 1 can't be followed
+      blocked  src/b.c  the include on line 2 can't be followed
+      ready    src/c.c
+      1 of 3 wanted files can leave.
+      """)
+  })
+}
+
 test "a script leaves with its comments, even under a new name" with scenarios {
   with_project("share src/make.py\nmove src/make.py make", () => {
     write_file("app/src/make.py", "# import os\n")
