@@ -52,6 +52,27 @@ test "a private file with a public name is still private" {
   expect survey_of(rules, files).leaving() == "src/a.c"
 }
 
+// What some compiler takes to part a folder from what's in it. The trigraph is a backslash.
+table Separator | text: Str {
+  slash         | "/"
+  backslash     | `\`
+  doubled       | `\\`
+  trigraph      | "??/"
+}
+
+test "no way to write the path to a private header lets its includer leave" (
+  detour: List<Separator>,
+  last: Separator,
+  is_angled: Bool,
+) {
+  name = "{detour.map(separator => ".{separator.text}").join("")}private{last.text}x.h"
+  written = if is_angled { "<{name}>" } else { "\"{name}\"" }
+  text = "#{each("include", "import", "embed")} {written}"
+  more_rules = "search src\npublic {each("*.h", "**")}"
+  survey = survey_of("{rules}\n{more_rules}", [("src/a.c", text[..]), ("src/private/x.h", "")])
+  expect survey.leaving() == ""
+}
+
 test "with no owners or no permission, nothing leaves" {
   expect survey_of(each("share **", "share **\nowner us **"), [("a.c", "")]).leaving() == ""
 }
