@@ -11,8 +11,6 @@
 - **Which file does a missing include stand for?** We can't tell, so we rank it by its name as it's
   written. Two folders that each lack their own `"config.h"` share a row, and `"../a/config.h"` has
   another. So rule 5 may not hold for a single stand-in that supplies such a file.
-- **Are includes written for Windows?** We say no: letter case counts, and `\` is part of a name. So
-  `"..\billing\rates.h"` finds no file, and a broad rule such as `public *.h` passes it.
 - **Should a preview foresee what the disk will refuse?** It doesn't. A move to a name that's too long
   or has a zero byte passes, and the export then exits with 3 and leaves nothing.
 
@@ -37,9 +35,9 @@
 - `#import` and `#embed` count as includes, and so does one under `#if 0`, in a block comment or after
   any `*/`. The `#` may be spelled `%:` or `??=`.
 - An include that can't be followed blocks its file: a macro, `#include_next`, one that a backslash or
-  a comment carries onto another line, one with `*/` in its name, or any in UTF-16 or UTF-32, with a
-  byte-order mark or without.
-- So does one whose new name an include line couldn't hold, such as one with a `"` or a `*/` in it.
+  a comment carries onto another line, or any in UTF-16 or UTF-32, with a byte-order mark or without.
+- So does one with `*/`, a backslash or its trigraph `??/` in its name, whatever is declared public.
+- So does one whose new name an include line couldn't hold, such as one with a `"` or any of those.
 - So does one that a compiler would look for through a link before it found a file, even if its name
   is public, and one such as `a/../b.h` where `a` holds no file. Name the real folder in `search`.
 - In a script, `# import os`, `# embed it` and `# include two words` are comments. In any other file

@@ -77,7 +77,9 @@ fn check_odd_text(pieces: [Piece]) {
     rules = "owner us **\npermit us\nshare a.c\npublic time.h\nsearch i\nmove i/b.h \"{to}\""
     survey = survey_of("{rules}\nchecked a.c", [("a.c", text[..]), ("i/b.h", "")])
     if survey.items[0].faults.any(fault => fault is :unclear_include(_)) {
-      expect to.contains("*/") or not includes.scan("a.c", text).unclear_lines.is_empty()
+      expect to.contains("*/")
+        or to.has('\\')
+        or not includes.scan("a.c", text).unclear_lines.is_empty()
       continue
     }
 

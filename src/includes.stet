@@ -162,11 +162,16 @@ fn read_directive(source: Source, hash: Size, is_script: Bool) -> Directive {
   if is_comment { :other } else { :unclear }
 }
 
-// Returns what's inside the quotes or brackets. A */ in there may end a comment, and then to
-// rewrite the name would change what the code around it means.
+// Returns what's inside the quotes or brackets, if that can be followed.
 fn name_at_start(rest: [u8], form: Form) -> [u8]? {
   text = rest[1..][..try rest[1..].find_bytes(form.close)]
-  if text.is_empty() or text.contains("*/") { none } else { text }
+  if is_plain_name(text) { text } else { none }
+}
+
+// A */ may end a comment, and then to rewrite the name would change what the code around it means.
+// A backslash, or its trigraph, parts folders on Windows and nowhere else.
+pub fn is_plain_name(text: [u8]) -> Bool {
+  not text.is_empty() and not ["*/", `\`, "??/"].any(part => text.contains(part))
 }
 
 // Returns true if the text begins with two words.

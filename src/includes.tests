@@ -70,6 +70,8 @@ test "an include that doesn't plainly name a file is unclear" {
     "# /* *??/\n/ x */ include \"a.h\"",
     "#/**/import HEADER",
     `#include "a*/b.h"`,
+    `#include "a\b.h"`,
+    "#include <a??/b.h>",
   )
   expect scan("a.c", "\n{line}") == Scan { unclear_lines: [2] }
 }

@@ -79,7 +79,7 @@ fn has_detour(name: Str) -> Bool {
 // Returns true if an include line with this name would be read back the same. The name is empty
 // when a file has moved to the very path of a search folder.
 fn can_be_written(name: Name) -> Bool {
-  name.text != ""
-    and not [name.form.close, "\n", "\r", "\0", "*/"].any(part => name.text.contains(part))
+  includes.is_plain_name(name.text)
+    and not [name.form.close, "\n", "\r", "\0"].any(part => name.text.contains(part))
     and system.decode_file_name(system.raw_name_bytes(name.text)) == name.text
 }

@@ -118,7 +118,7 @@ test "why takes the shortest way through a cycle, and says when a file isn't nee
 }
 
 test "a file is blocked if no include line could name its header's new path" with scenarios {
-  with_project("move src/list.h odd*/", () => {
+  with_project("move src/list.h {each("odd*/", `odd\list.h`, "odd??/")}", () => {
     expect run_command("why policy app src/list.c")
       == printed("src/list.c is blocked (the include on line 2 can't be followed).")
   })
