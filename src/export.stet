@@ -71,6 +71,8 @@ pub type Refusal =
   | hidden_public(includer: Text, line: Int, by: Text)
 
 pub fn Export.of(take survey: Survey) -> Export {
+  claim if succeeds { identical(result.survey, old survey) }
+
   // Such a rule is likely a slip, which leaves the files that it meant to some other owner.
   for idle in survey.idle_rules {
     if not survey.policy.permitted.has(idle.rule.owner) { fail Refusal.idle_private_rule(idle) }

@@ -64,11 +64,21 @@ pub fn Policy.idle_rules(self, files: Set<Text>) -> List<IdleRule> {
 
   var is_deciding = List.filled(@ownerships.size, false)
   for path in files {
+    invariant is_deciding.size == @ownerships.size and every at in 0..is_deciding.size {
+      if is_deciding[at] {
+        any file in files { decides(self, at, file) }
+      }
+    }
+
     if @deciding_rule(path) is some(at) { is_deciding[at] = true }
   }
 
   var idle = List<IdleRule>()
   for at, rule in @ownerships {
+    invariant every done in 0..at {
+      is_deciding[done] or any each in idle { identical(each.rule, @ownerships[done]) }
+    }
+
     if is_deciding[at] { continue }
     idle.push(IdleRule { rule, is_overridden: files.any(path => rule.pattern.covers(path)) })
   }
