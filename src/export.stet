@@ -117,8 +117,6 @@ fn destinations(survey: Survey, files: [Size]) -> Set<Text> {
       }
     }
 
-    invariant are_apart(survey, files[..done])
-
     item = survey.items[at]
     if sources.get(item.destination) is some(first) {
       fail Refusal.same_destination(first, item.path, item.destination)

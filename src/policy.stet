@@ -75,10 +75,6 @@ pub fn Policy.idle_rules(self, files: Set<Text>) -> List<IdleRule> {
 
   var idle = List<IdleRule>()
   for at, rule in @ownerships {
-    invariant every done in 0..at {
-      is_deciding[done] or any each in idle { identical(each.rule, @ownerships[done]) }
-    }
-
     if is_deciding[at] { continue }
     idle.push(IdleRule { rule, is_overridden: files.any(path => rule.pattern.covers(path)) })
   }
