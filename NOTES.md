@@ -1,18 +1,7 @@
 # Notes
 
 ## Open questions about the spec
-- **May a file leave that wasn't asked for?** We say yes, if a wanted file that leaves includes it and
-  its owner is permitted. The preview marks each such file.
-- **What does "how much replacing each would release" count?** We count the other wanted files that
-  could leave if that blocker alone gave way to a stand-in with a clean name and no includes.
-- **Which lines are "simple include lines"?** We take C's: `#include "name"` and `#include <name>`.
-  Other languages' imports aren't followed, and nor are C++'s `import "name";` and an assembler's
-  `.include`. A file that uses a private one in those ways leaves without it.
-- **Which file does a missing include stand for?** We can't tell, so we rank it by its name as it's
-  written. Two folders that each lack their own `"config.h"` share a row, and `"../a/config.h"` has
-  another. So rule 5 may not hold for a single stand-in that supplies such a file.
-- **Should a preview foresee what the disk will refuse?** It doesn't. A move to a name that's too long
-  or has a zero byte passes, and the export then exits with 3 and leaves nothing.
+None.
 
 ## Rules that must always hold
 1. No exported path or text file holds a confidential term, whatever its letter case, accents or
@@ -20,13 +9,19 @@
 2. Every exported file's includes are exported too, or declared public.
 3. A project file leaves only if its owner is known and permitted. One with no known owner is private.
 4. A wanted file that nothing blocks does leave, and nothing leaves that no wanted file needs.
-5. Replacing a blocker releases just as many files as the ranking says.
+5. Replacing a blocker releases just as many files as the ranking says. This is exact for files that
+   exist, and may not be for a missing include.
 6. The export is what the preview shows. It appears whole or not at all, and overwrites nothing.
 7. A file that isn't UTF-8 text leaves only if a `checked` rule covers it, and `checked` frees nothing
    that's held back for another reason.
 8. Nothing is exported while a private owner's pattern decides no file.
 
 ## Other rules
+- A file that wasn't asked for leaves if a wanted file that leaves includes it, and its owner is
+  permitted. The preview marks each such file.
+- `releases` counts the other wanted files that could leave if that blocker alone gave way to a
+  stand-in with a clean name and no includes.
+- The include lines are C's: `#include "name"` and `#include <name>`.
 - An include in quotes is looked up beside its file and then in the search folders, and one in angle
   brackets only in the search folders. No folder is searched unless it's listed, and nothing outside
   the project is looked at.
@@ -47,7 +42,7 @@
   That it isn't comes last among its own reasons.
 - `checked` goes by a file's path in the project, and a stand-in's is the path that it replaces. It
   doesn't record what was looked at, so it also covers a file that's changed or added later.
-- An include that's neither found nor public is ranked as a blocker, under its name.
+- An include that's neither found nor public is ranked as a blocker, under its name as it's written.
 - A private file is never opened. What lies behind a blocker isn't counted against the files before it.
 - The ranking leaves out a blocked file that holds back no other. Ties go by `holds`, then by path.
 - The status names up to three blockers of a file, and `why` names them all.

@@ -20,8 +20,8 @@ The ranking says how many wanted files replacing each blocker `releases` by itse
            0      1  generated/region.h     private: no known owner
     4 of 7 wanted files can leave.
 
-The exit code is 0 even if some files stay behind, 1 if a preview or an export is refused, 2 for bad rules or
-input that can't be read, and 3 if the export or the report couldn't be written.
+The exit code is 0 even if some files stay behind, 1 if a preview or an export is refused, 2 for bad
+rules or input that can't be read, and 3 if the export or the report couldn't be written.
 
 ## The rules
 The policy folder holds `rules.txt` and the stand-ins. [The demo's](demo/policy/rules.txt) uses every
@@ -41,18 +41,36 @@ rule. Each goes on one line, a word with spaces goes in double quotes, and `# ` 
 
 Patterns are as in .gitignore, without `!`. So `util` and `*.h` match at any depth, and `/util` and
 `src/util` start at the top. A phrase is found with any spaces, line breaks or ASCII punctuation
-between its words, or none, as in `BLUE_HERON` and `BlueHeron`. Read the
-warnings: they name the rules that have no effect, which are usually slips. If a pattern of an owner
-who isn't permitted matches no file, or is overridden for all of its files, `preview` and `export`
-are refused.
-[NOTES.md](NOTES.md) has the finer points.
+between its words, or none, as in `BLUE_HERON` and `BlueHeron`.
+
+Read the warnings: they name the rules that have no effect, which are usually slips. If a pattern of
+an owner who isn't permitted matches no file, or is overridden for all of its files, `preview` and
+`export` are refused. [NOTES.md](NOTES.md) has the finer points.
+
+## Limits
+- **A term can still hide in a `checked` file,** if it's compressed or in another encoding. So look
+  inside each one before you list it. The preview marks them.
+- A term isn't found in an escape such as `M\u00fcller`, or in a word that's broken across lines. Nor
+  is `Mueller` for Müller, or a phrase with a dash that isn't ASCII between its words. List those too.
+- Only C's include lines are followed. Other languages' imports aren't, and nor are C++'s
+  `import "name";` and an assembler's `.include`. A file that uses a private one in those ways leaves
+  without it.
+- In a script, `# import MACRO` and the like are comments. So they're missed in C code that's named as
+  a script is, such as `table.py`.
+- Letter case counts in an include's name, so `"Rates.h"` doesn't find rates.h, and `public *.h` would
+  pass it.
+- A file that wasn't asked for leaves if a wanted one that leaves includes it, and it's permitted.
+- `releases` supposes a stand-in with a clean name and no includes, and is exact for files that exist.
+  A missing include is ranked by its spelling. So two folders that each lack their own `"config.h"`
+  share a row, and `"../a/config.h"` has another.
+- A preview doesn't foresee what the disk will refuse. A move to a name that's too long or has a zero
+  byte passes, and the export then exits with 3 and leaves nothing.
 
 ## How sure it is
 **Proved**
 - No exported path or file, read as UTF-8, contains a term under Unicode's case folding.
 - A file that isn't UTF-8, or has a zero byte, leaves only if a `checked` rule covers it. All else in
-  this list holds for a checked file too. **But a term can still hide in one,** if it's compressed or
-  in another encoding, so look inside it before you list it. The preview marks each such file.
+  this list holds for a checked file too.
 - Each exported file was read from the stand-in that's approved for its path. If there's none, it was
   read from that path in the project, and the last owner rule that covers it names a permitted owner.
   So a file with no known owner never leaves. The proof runs from the library call that reads the
@@ -60,7 +78,7 @@ are refused.
 - An exported file's bytes are those that were read, except for the names of its includes.
 - Each include that's recognized in the original of an exported file finds a file that's exported too,
   or else finds none and is declared public. Recognizing it and looking it up are only tested, and so
-  is holding back one that goes through a link.
+  is holding back one that goes through a link or has a backslash.
 - Each wanted file in the project's listing leaves, unless it or something that it needs was given a
   fault, and no file leaves that those could do without. That each fault is deserved is only tested.
 
@@ -72,8 +90,7 @@ are refused.
 
 **Only tested**
 - Recognizing includes, which both the proof and the check rely on. A C compiler is the judge of
-  thousands of odd spellings, and UTF-16 and UTF-32 have examples. One kind is knowingly missed:
-  `# import MACRO` or the like in C code that's named as a script is, such as `table.py`.
+  thousands of odd spellings, and UTF-16 and UTF-32 have examples.
 - Reading the rules, matching patterns, listing the project, and what the reports say.
 - Finding terms in Latin-1 and UTF-16, past invisible characters, with other accents or none, and with
   other spacing or none between a phrase's words. Every accented letter and kind of space is tried.
