@@ -100,5 +100,7 @@ an owner who isn't permitted matches no file, or is overridden for all of its fi
 - That the export on disk is what the preview shows, overwrites nothing, and is whole or absent after
   a kill, a power cut or a failing disk.
 
-The permitted files that it examines are held in memory. With 50,000 files (250 MB) and 200 terms,
-each command took about 10 seconds and 720 MB.
+The permitted files that it examines are held in memory. With 50,000 files (264 MB) and 200 terms,
+half of them phrases, each command took about 7 seconds and 325 MB. If every file had a letter outside
+ASCII, it took about 11 seconds. One file of 50 MB that isn't text took up to 25 seconds and 870 MB,
+since it's searched in several encodings.
