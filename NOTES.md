@@ -15,6 +15,9 @@ None.
 7. A file that isn't UTF-8 text leaves only if a `checked` rule covers it, and `checked` frees nothing
    that's held back for another reason.
 8. Nothing is exported while a private owner's pattern decides no file.
+9. An exported file differs from its original only by approved rewordings and the names of its
+   includes, and the preview shows every line that differs.
+10. Rewording never lets out a term or a private file, and never changes which file an include leads to.
 
 ## Other rules
 - A file that wasn't asked for leaves if a wanted file that leaves includes it, and its owner is
@@ -38,16 +41,17 @@ None.
 - In a script, `# import os`, `# embed it` and `# include two words` are comments. In any other file
   they're includes of a macro. A script begins with `#!`, or has a name that src/scripts.stet lists,
   such as `*.py` or `Makefile`.
-- A file is text if it's UTF-8 with no zero byte, both as it's read and with its includes rewritten.
-  That it isn't comes last among its own reasons.
+- A file is text if it's UTF-8 with no zero byte, both as it's read and as it would leave. That it
+  isn't comes last among its own reasons.
 - `checked` goes by a file's path in the project, and a stand-in's is the path that it replaces. It
   doesn't record what was looked at, so it also covers a file that's changed or added later.
 - An include that's neither found nor public is ranked as a blocker, under its name as it's written.
 - A private file is never opened. What lies behind a blocker isn't counted against the files before it.
 - The ranking leaves out a blocked file that holds back no other. Ties go by `holds`, then by path.
 - The status names up to three blockers of a file, and `why` names them all.
-- Terms are looked for in the paths and bytes as they would be exported, so a move can remove one. A
-  term in a header's path counts against that header, and not the files that include it.
+- Terms are looked for in the paths and bytes as they would be exported, so a move or a rewording can
+  remove one, or bring one together. A term in a header's path counts against that header, and not the
+  files that include it.
 - An accent is a mark from U+0300 to U+036F, stored apart or as part of its letter. So `ø` isn't `o`.
   The iota in `ᾳ` is an accent, and is found as the letter too. A term that's nothing but accents is
   found where they are.
@@ -60,6 +64,24 @@ None.
   ends in a slash or is `.`. Search folders move too.
 - An include line changes only if it would no longer find its file the same way, or if it goes through
   a folder that the export may lack. Only its name changes.
+- A `reword` rule is bad if its OLD is empty or was given before, or if its NEW holds a term in any
+  spelling, wherever that term is listed.
+- A file's contents are reworded if it's text as it's read. A `checked` one that isn't keeps its bytes.
+- After the moves, each name in a path or a search folder is reworded by itself, for any kind of file.
+  One that would become empty, `.` or `..`, or gain a `/`, stays as it is. The other rules, `status`,
+  `blockers` and `why` go by the project's paths.
+- Includes are read from the original text. No OLD is matched in or across an include's name, with its
+  quotes or brackets, even if it's public or missing. The name follows its file, as after a move.
+- A file is blocked if rewording would add or remove an include, even one that can't be followed. The
+  reason names the first such line. It comes after the includes that can't be followed, and before terms.
+- A `reword` rule draws a warning if its OLD is nowhere that rewording looks in the files that are read:
+  in text outside the includes' names, or in a name of a path after the moves. One that's there, and
+  always loses to another rule, draws none.
+- The preview has a note for each line that rewording changed, with the line as it's exported. Each run
+  of spaces and tabs is shown as one space, and none at either end. The notes on lines are in line
+  order, and one on a rewording comes after any on that line's includes.
+- Reports number lines as the original does. The export's numbers differ only after a line between a
+  lone CR and an LF is reworded to nothing, since those two then make one line ending.
 - Links and special files are never followed or exported. `.git`, `.hg` and `.svn` are ignored.
 - An export keeps whether a file is executable, and no other permission, owner or time.
 - An owner's pattern decides a file if it's the last to cover it, even among one owner's patterns. Any
