@@ -509,3 +509,18 @@ test "a file has to be text both before and after its includes are rewritten" wi
     expect run_command("preview pol app").stdout.contains("not UTF-8 text, checked by hand")
   })
 }
+
+// Runs a test's commands beside a project that's all ours and all wanted. The rules go from line 3.
+fn with_own_files(more_rules: Str, texts: [(Str, Str)], scene: fn()) {
+  all_rules = "owner us *\npermit us\n{more_rules}\nshare *\n"
+  var files: List<(Str, [u8])> = [("pol/rules.txt", all_rules)]
+  for (path, text) in texts { files.push((path, text.bytes)) }
+  with_files(files, scene)
+}
+
+test "a rewording that would put in a term is a bad rule" with scenarios {
+  with_own_files("reword Globex ACME_ltd\nterm Acme Globex", [("app/a.c", "// Globex\n")], () => {
+    expect run_command("status pol app")
+      == failed(2, `rules.txt:3: 'ACME_ltd' holds the term "Acme"`)
+  })
+}

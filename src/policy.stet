@@ -3,6 +3,7 @@ import unicode
 import ./layout { Move, Moves }
 import ./patterns { Pattern }
 import ./places
+import ./rewording { Rewording, Rewordings }
 import ./terms { Term }
 import ./words { Word }
 
@@ -18,6 +19,7 @@ pub data Policy {
   search_folders: List<Text> = [],
   stand_ins: Map<Text, Text> = Map(),  // for a project path, a file in the policy's folder
   moves: Moves = Map(),
+  rewordings: Rewordings = Rewordings(),
 }
 
 // Returns the position of the rule that says who owns a file, which is the last one to cover it.
@@ -104,6 +106,7 @@ table Keyword | word: Str  | operands: Str     | least: Int | takes_more: Bool {
   search      | "search"   | "FOLDER..."       | 1          | true
   stand_in    | "stand-in" | "PATH FILE"       | 2          | false
   move        | "move"     | "FROM TO"         | 2          | false
+  reword      | "reword"   | "OLD NEW"         | 2          | false
 }
 
 pub fn parse(text: Str) -> Policy {
@@ -136,6 +139,13 @@ pub fn parse(text: Str) -> Policy {
     }
 
     policy.add(keyword, operands, line)
+  }
+
+  // This comes last, since a term may be listed after the rule.
+  for rule in policy.rewordings.rules {
+    if terms.find(rule.to, policy.terms).first() is some(sighting) {
+      fail BadRule { line: rule.line, message: "'{rule.to}' holds the term \"{sighting.term}\"" }
+    }
   }
 
   policy
@@ -182,6 +192,18 @@ fn Policy.add(edit self, keyword: Keyword, operands: [Word], line: Int) {
       }
 
       @moves[from] = Move { to, is_folder: to == "" or operands[1].text.ends_with("/") }
+    }
+    :reword => {
+      from = operands[0].text
+      if from == "" {
+        fail BadRule { line, message: "the text to reword can't be empty" }
+      }
+
+      if @rewordings.rules.any(rule => rule.from == from) {
+        fail BadRule { line, message: "'{from}' is already reworded" }
+      }
+
+      @rewordings.add(Rewording { from, to: operands[1].text, line })
     }
   }
 }

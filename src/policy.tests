@@ -54,6 +54,20 @@ test "a move stays inside the tree, and a path has only one" {
   expect parse("move a b\nmove {each("a/ c", "c ../d", "c /d", "c")}") fails BadRule { line: 2, .. }
 }
 
+test "a rewording needs an OLD of its own, and may have an empty NEW" {
+  policy = parse("reword a \"\"\nreword A \" b\"\nreword ab a")
+  expect policy.rewordings.rules.map(rule => "{rule.from}>{rule.to}").join("|") == "a>|A> b|ab>a"
+  mistake = each("a c", "a b", `"a" c`, `"" c`, "c", "c d e")
+  expect parse("reword a b\nreword {mistake}") fails BadRule { line: 2, .. }
+}
+
+test "a rewording can't put in a term, however it's spelled and wherever it's listed" {
+  rule = "reword x {each("my_ACME_ltd", "Acmé", "BlueHeron")}"
+  listed = `term Acme "Blue Heron"`
+  expect parse("{listed}\n{rule}") fails BadRule { line: 2, .. }
+  expect parse("{rule}\n{listed}") fails BadRule { line: 1, .. }
+}
+
 test "a term that probably isn't what was meant is refused" {
   term = each(
     "Acme, Globex",
@@ -91,4 +105,5 @@ fn meaning_of(policy: Policy) -> List<Text> {
     + policy.search_folders
     + policy.stand_ins.keys()
     + policy.moves.keys()
+    + policy.rewordings.rules.flat_map(rule => [rule.from, rule.to])
 }
