@@ -81,7 +81,7 @@ pub fn Export.of(take survey: Survey) -> Export {
   files = leaving_files(survey)
   if files.is_empty() { fail Refusal.nothing_leaves }
 
-  search_folders = layout.move_folders(survey.policy.moves, survey.policy.search_folders)
+  search_folders = survey.policy.new_search_folders()
   tree = Tree { files: destinations(survey, files), search_folders }
   for at in files { check_includes(survey, survey.items[at], tree) }
   Export { survey, files, tree }

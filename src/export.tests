@@ -24,6 +24,23 @@ test "a file can't move in front of a public include" {
   expect export_of("move b/time.h a/") fails Refusal.hidden_public("a/x.c", 1, "a/time.h")
 }
 
+test "a rewording is refused where a move to the same path would be" {
+  expect export_of("reword b a") fails Refusal.same_destination("a/x.c", "b/x.c", "a/x.c")
+  expect export_of("move b/x.c y\nreword y a") fails Refusal.file_is_folder("b/x.c", "a/x.c", "a")
+  expect export_of("move b/time.h a/my_time.h\nreword my_ \"\"") fails Refusal.hidden_public(
+    "a/x.c",
+    1,
+    "a/time.h",
+  )
+}
+
+test "an include keeps to its own file when another is reworded to its name" {
+  rules = "owner us **\npermit us\nshare a.c\nsearch one two\nreword my_ \"\""
+  files = [("a.c", "#include <my_x.h>\n#include <x.h>"), ("one/my_x.h", ""), ("two/x.h", "")]
+  export = Export.of(survey_of(rules, files))
+  expect export.survey.items[0].contents.bytes == "#include <x.h>\n#include \"two/x.h\"".bytes
+}
+
 test "a file that takes a search folder's own path is named from its includer" {
   rules = "owner us **\npermit us\nshare a.c\nsearch include vendor\nmove vendor/ring.h include"
   export = Export.of(survey_of(rules, [("a.c", "#include <ring.h>"), ("vendor/ring.h", "")]))

@@ -1,6 +1,5 @@
 // Gathers the wanted files, and all that their include lines lead to.
 import ./includes { Include, Name }
-import ./layout
 import ./policy { Policy }
 import ./routes { Routes }
 import ./terms { Sighting }
@@ -291,7 +290,7 @@ fn load<E>(policy: Policy, path: Str, read: fn(Origin) -> Contents? fails E) -> 
     :project(path)
   }
 
-  destination = layout.move_file(policy.moves, path)
+  destination = policy.destination_of(path)
   var item = Item { path, destination, origin, is_wanted: policy.wants(path) }
   if origin is :project(_) and ownership_fault(policy, path) is some(fault) {
     item.faults.push(fault)

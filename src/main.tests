@@ -524,3 +524,37 @@ test "a rewording that would put in a term is a bad rule" with scenarios {
       == failed(2, `rules.txt:3: 'ACME_ltd' holds the term "Acme"`)
   })
 }
+
+test "paths and search folders are reworded after the moves, and includes follow" with scenarios {
+  more_rules = "term Acme\nsearch acme_inc\nchecked acme.png\nmove src acme_lib\nreword acme box"
+  files = [
+    ("app/src/a.c", "#include <acme.h>\n#include \"../acme_inc/v.h\"\n"),
+    ("app/acme_inc/acme.h", ""),
+    ("app/acme_inc/v.h", ""),
+    ("app/acme.png", "\0"),
+  ]
+  with_own_files(more_rules, files, () => {
+    expect run_command("preview pol app") == printed("""
+      path           from
+      box.png        acme.png
+                       not UTF-8 text, checked by hand
+      box_inc/box.h  acme_inc/acme.h
+      box_inc/v.h    acme_inc/v.h
+      box_lib/a.c    src/a.c
+                       line 1: <acme.h> becomes <box.h>
+                       line 2: "../acme_inc/v.h" becomes "../box_inc/v.h"
+      Search folders: box_inc
+      4 of 4 wanted files can leave.
+      Would export 4 files.
+      """)
+  })
+}
+
+test "an export is refused if rewording gives two files one path" with scenarios {
+  files = [("app/acme_log.h", "int a;\n"), ("app/log.h", "int b;\n")]
+  with_own_files("term Acme\nreword acme_ \"\"", files, () => {
+    expect run_command("export pol app out")
+      == failed(1, "acme_log.h and log.h would both become log.h")
+    expect read_file("out/log.h") is none
+  })
+}

@@ -94,6 +94,15 @@ pub fn Policy.declares_public(self, include: Str) -> Bool {
   not places.has_parent_step(include) and @public.any(pattern => pattern.matches(include))
 }
 
+// Returns a file's path in the export.
+pub fn Policy.destination_of(self, path: Str) -> Text {
+  @rewordings.apply_to_path(layout.move_file(@moves, path))
+}
+
+pub fn Policy.new_search_folders(self) -> List<Text> {
+  layout.move_folders(@moves, @search_folders).map(folder => @rewordings.apply_to_path(folder))
+}
+
 pub data BadRule { line: Int, message: Text }
 
 table Keyword | word: Str  | operands: Str     | least: Int | takes_more: Bool {

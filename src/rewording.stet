@@ -1,8 +1,12 @@
-// The replacements that a policy approves.
+// The replacements that a policy approves, and what they make of a text or a path.
+import system
 
 pub data Rewording { from: Text, to: Text, line: Int }
 
-pub type Rewordings { pub readonly rules: List<Rewording> = [] }
+pub type Rewordings {
+  pub readonly rules: List<Rewording> = [],
+  by_first_byte: List<List<Rewording>> = List.filled(256, []),
+}
 
 pub fn Rewordings.new() -> Rewordings { Rewordings {} }
 
@@ -10,4 +14,46 @@ pub fn Rewordings.add(edit self, rule: Rewording) {
   require rule.from != ""
 
   @rules.push(rule)
+  @by_first_byte[rule.from[0]].push(rule)
+}
+
+// Reads the text once, from left to right, so what a rule puts in isn't reworded again.
+pub fn Rewordings.apply(self, text: [u8]) -> List<u8> {
+  var output = List<u8>(), at = 0
+  while at < text.size {
+    candidates = @by_first_byte[text[at]]
+    if find_longest(candidates, text[at..]) is some(found) {
+      output.extend(candidates[found].to)
+      at += candidates[found].from.size
+    } else {
+      output.push(text[at])
+      at += 1
+    }
+  }
+
+  output
+}
+
+// Returns the position of the longest rule that matches at the start of the text.
+fn find_longest(rules: [Rewording], text: [u8]) -> Size? {
+  var best: Size? = none, best_size = 0
+  for at, rule in rules {
+    if rule.from.size > best_size and text.starts_with(rule.from) {
+      best = at
+      best_size = rule.from.size
+    }
+  }
+
+  best
+}
+
+pub fn Rewordings.apply_to_path(self, path: Str) -> Text {
+  if @rules.is_empty() { return path }
+  path.split('/').map(name => @apply_to_name(name)).join("/")
+}
+
+// This works on the name as it's stored, since bytes that aren't UTF-8 may meet and make a letter.
+fn Rewordings.apply_to_name(self, name: Str) -> Text {
+  new_name = system.decode_file_name(@apply(system.raw_name_bytes(name)))
+  if new_name is "" | "." | ".." or new_name.has('/') { name } else { new_name }
 }

@@ -20,7 +20,7 @@ pub fn Rewriter.of(policy: Policy, all: [Item]) -> Rewriter {
   })
 
   files = Set.of(targets.filter_map(target => target.destination))
-  search_folders = layout.move_folders(policy.moves, policy.search_folders)
+  search_folders = policy.new_search_folders()
   Rewriter { tree: Tree { files, search_folders }, targets }
 }
 
