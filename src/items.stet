@@ -12,6 +12,7 @@ pub type Fault =
   | missing
   | unclear_include(line: Int)
   | unclear_route(line: Int, through: Text)
+  | altered_include(line: Int)
   | term_in_path(term: Text)
   | term_in_file(Sighting)
   | unchecked

@@ -558,3 +558,76 @@ test "an export is refused if rewording gives two files one path" with scenarios
     expect read_file("out/log.h") is none
   })
 }
+
+test "terms are looked for after the rewording, and reports keep the project's paths"
+    with scenarios {
+  more_rules = """
+    owner client acme_key.h
+    term Acme "Blue Heron"
+    public acme_sdk.h
+    checked acme_*.bin
+    reword acme_ ""
+    reword acme ""
+    reword "Great " ""
+    """
+  files = [
+    ("app/a.c", "#include \"acme_key.h\"\nint acme_a;\nint ACME_A;\n"),
+    ("app/b.c", "// Blue Great Heron\n"),
+    ("app/c.c", "#include <acme_sdk.h>\n"),
+    ("app/d.c", "#include \"acme_key.h\"\nint acme_d;\n"),
+    ("app/acme_key.h", "int acme_key;\n"),
+    ("app/acme_e.bin", "\0acme_e"),
+    ("app/acme_f.bin", "\0f"),
+    ("app/acme/g.c", "int g;\n"),
+    ("app/h.c", "#include \"acme_i.h\"\n"),
+    ("app/acme_i.h", "int acme_i;\n"),
+  ]
+  with_own_files(more_rules, files, () => {
+    expect run_command("status pol app") == printed("""
+      blocked  a.c         "Acme" is on line 3; relies on acme_key.h
+      blocked  acme/g.c    "Acme" is in its exported path
+      blocked  acme_e.bin  "Acme" is on line 1
+      ready    acme_f.bin
+      ready    acme_i.h
+      blocked  acme_key.h  private: owned by client
+      blocked  b.c         "Blue Heron" is on line 1
+      blocked  c.c         "Acme" is on line 1
+      waiting  d.c         relies on acme_key.h
+      ready    h.c
+      3 of 10 wanted files can leave.
+      """)
+    expect run_command("blockers pol app") == printed("""
+      releases  holds  blocker     why
+             1      2  acme_key.h  private: owned by client
+      3 of 10 wanted files can leave.
+      """)
+  })
+}
+
+test "a file is blocked if rewording would add or remove an include" with scenarios {
+  more_rules = """
+    term Acme
+    reword "// Acme: " ""
+    reword import use
+    reword ACME_CONFIG BOX_CONFIG
+    """
+  files = [
+    ("app/a.c", "int a;\n// Acme: #include \"x.h\"\n"),
+    ("app/b.c", "#import \"x.h\"\n"),
+    ("app/c.c", "#include ACME_CONFIG\n"),
+    ("app/d.c", "#include \"x.h\" // import it\n"),
+    ("app/e.c", "// Acme: #include CONFIG\n// ACME\n"),
+    ("app/x.h", "int x;\n"),
+  ]
+  with_own_files(more_rules, files, () => {
+    expect run_command("status pol app") == printed("""
+      blocked  a.c  rewording alters an include on line 2
+      blocked  b.c  rewording alters an include on line 1
+      blocked  c.c  the include on line 1 can't be followed
+      ready    d.c
+      blocked  e.c  rewording alters an include on line 1; "Acme" is on line 2
+      ready    x.h
+      2 of 6 wanted files can leave.
+      """)
+  })
+}

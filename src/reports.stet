@@ -164,6 +164,7 @@ fn describe(fault: Fault) -> Text {
     :missing => "not found, and not declared public"
     :unclear_include(line) => "the include on line {line} can't be followed"
     :unclear_route(line, place) => "the include on line {line} can't be followed through {place}"
+    :altered_include(line) => "rewording alters an include on line {line}"
     :term_in_path(term) => "\"{term}\" is in its exported path"
     :term_in_file(sighting) => "\"{sighting.term}\" is on line {sighting.line}"
     :unchecked => "not UTF-8 text, and not checked by hand"

@@ -17,8 +17,34 @@ pub fn Rewordings.add(edit self, rule: Rewording) {
   @by_first_byte[rule.from[0]].push(rule)
 }
 
-// Reads the text once, from left to right, so what a rule puts in isn't reworded again.
+// The text is read once, from left to right, so what a rule puts in isn't reworded again.
+pub spec fn reworded(rules: [Rewording], text: [u8]) -> [u8] {
+  first = text.first() else return []
+  rule = winner(rules, text) else return [first] + reworded(rules, text[1..])
+  rule.to.bytes + reworded(rules, text[rule.from.size..])
+}
+
+// Of the rules that match at the start of the text, the one with the longest OLD.
+spec fn winner(rules: [Rewording], text: [u8]) -> Rewording? {
+  claim if result is some(rule) {
+    rules.has(rule) and rule.from.size > 0 and rule.from.bytes.is_prefix_of(text)
+  }
+
+  claim every rule in rules {
+    if rule.from.bytes.is_prefix_of(text) { rule.from.size <= (result?.from.size else 0) }
+  }
+
+  last = rules.last() else return none
+  earlier = winner(rules[..rules.size - 1], text)
+  is_longer = last.from.size > (earlier?.from.size else 0)
+  if is_longer and last.from.bytes.is_prefix_of(text) { last } else { earlier }
+}
+
 pub fn Rewordings.apply(self, text: [u8]) -> List<u8> {
+  claim result == reworded(@rules, text)
+
+  if @rules.is_empty() { return copy text }
+
   var output = List<u8>(), at = 0
   while at < text.size {
     candidates = @by_first_byte[text[at]]

@@ -1,9 +1,11 @@
-// Rewrites a file's include lines so that they still work in the open project's layout.
-import ./includes { Name }
+// Rewords a file, and rewrites its include lines so that they still work in the open project's
+// layout.
+import ./includes { Include, Name, Scan }
 import ./items { Item, Link }
 import ./layout { Tree }
 import ./places
 import ./policy { Policy }
+import ./rewording { Rewording, Rewordings, reworded }
 import ./terms
 
 // Where an item is, and where it goes. It has no destination if it's missing, or if a term is in
@@ -24,29 +26,46 @@ pub fn Rewriter.of(policy: Policy, all: [Item]) -> Rewriter {
   Rewriter { tree: Tree { files, search_folders }, targets }
 }
 
-// The file is as it was read, but for the names of the includes whose links have new ones.
-pub spec fn is_faithful(item: Item) -> Bool {
+// The file is as it was read, but for the names of the includes whose links have new ones. If it's
+// text, then all that lies outside its includes' names is reworded too.
+pub spec fn is_faithful(rules: [Rewording], item: Item) -> Bool {
+  bytes = item.original.bytes
+  applied = if is_utf8(bytes) and not bytes.has(0) { rules } else { [] }
   item.contents.is_executable == item.original.is_executable
-    and item.contents.bytes == renamed(item.original.bytes, item.links, item.original.bytes.size)
+    and if includes.scan(item.path, bytes) returns found {
+      item.contents.bytes == rewritten(applied, bytes, found.includes, item.links, bytes.size)
+    }
 }
 
-// The bytes before `end`, with each of the links' new names in place of its old one.
-spec fn renamed(bytes: [u8], links: [Link], end: Int) -> [u8] {
-  last = links.last() else return bytes.slice(0, end) else []
-  earlier = links[..links.size - 1]
-  name = last.new_name else return renamed(bytes, earlier, end)
-  renamed(bytes, earlier, last.include.start)
-    + includes.spelling(name)
-    + (bytes.slice(last.include.end, end) else [])
+// The bytes before `end`, with each include under its exported name, and the rest reworded.
+spec fn rewritten(
+  rules: [Rewording],
+  bytes: [u8],
+  all: [Include],
+  links: [Link],
+  end: Int,
+) -> [u8] {
+  last = all.last() else return reworded(rules, bytes.slice(0, end) else [])
+  rewritten(rules, bytes, all[..all.size - 1], links, last.start)
+    + includes.spelling(exported_name(last, links))
+    + reworded(rules, bytes.slice(last.end, end) else [])
 }
 
-// A file whose preview shows no changed line is copied byte for byte.
-pub proof fn unchanged_without_new_names(bytes: [u8], links: [Link]) {
+// A public include has no link, and so keeps its name.
+spec fn exported_name(include: Include, links: [Link]) -> Name {
+  last = links.last() else return include.name
+  if last.include == include and last.new_name is some(name) { return name }
+  exported_name(include, links[..links.size - 1])
+}
+
+// With no rewording and no new name, a file is copied byte for byte.
+pub proof fn unchanged_without_new_names(bytes: [u8], all: [Include], links: [Link], end: Int) {
+  require includes.are_placed(bytes, all) and (all.last()?.end else 0) <= end <= bytes.size
   require every link in links { link.new_name is none }
-  claim renamed(bytes, links, bytes.size) == bytes
+  claim rewritten([], bytes, all, links, end) == bytes[..end]
 }
 
-pub fn Rewriter.rewrite(self, take item: Item) -> Item {
+pub fn Rewriter.rewrite(self, take item: Item, rewordings: Rewordings) -> Item {
   claim result.path == old item.path and result.origin == old item.origin
   claim result.faults.size >= old item.faults.size
   claim result.links.size == old item.links.size
@@ -56,7 +75,7 @@ pub fn Rewriter.rewrite(self, take item: Item) -> Item {
   }
 
   claim result.original == old item.original and result.is_wanted == old item.is_wanted
-  claim if old item.contents == old item.original { is_faithful(result) }
+  claim if old item.contents == old item.original { is_faithful(rewordings.rules, result) }
 
   for at in 0..item.links.size {
     include = item.links[at].include
@@ -67,13 +86,44 @@ pub fn Rewriter.rewrite(self, take item: Item) -> Item {
     }
   }
 
-  if item.links.any(link => link.new_name is not none) {
-    item.contents.bytes = with_new_names(item.contents.bytes, item.links)
-  } else {
-    proof unchanged_without_new_names(item.contents.bytes, item.links)
+  has_new_names = item.links.any(link => link.new_name is not none)
+  if not rewordings.rules.is_empty() and terms.is_text(item.contents.bytes) {
+    reword(edit item, rewordings, has_new_names)
+  } else if has_new_names {
+    found = includes.scan(item.path, item.contents.bytes)
+    item.contents.bytes =
+      splice(Rewordings(), item.contents.bytes, found.includes, item.links).bytes
   }
 
   item
+}
+
+// The draft keeps the includes' old names, so that it shows what the rewording does by itself.
+fn reword(edit item: Item, rewordings: Rewordings, has_new_names: Bool) {
+  original = item.contents.bytes
+  found = includes.scan(item.path, original)
+  draft = splice(rewordings, original, found.includes, [])
+  if draft.bytes == original and not has_new_names { return }
+
+  expected = Scan { includes: draft.includes, unclear_lines: found.unclear_lines }
+  if first_difference(expected, includes.scan(item.path, draft.bytes)) is some(line) {
+    item.faults.push(:altered_include(line))
+  }
+
+  item.contents.bytes = splice(rewordings, original, found.includes, item.links).bytes
+}
+
+// Returns the first line with an include that only one of the scans has. Where an include is
+// counts, since a line could lose one and gain another of the same name.
+fn first_difference(one: Scan, other: Scan) -> Int? {
+  plain = in_just_one(one.includes, other.includes).map(include => include.line)
+  (plain + in_just_one(one.unclear_lines, other.unclear_lines)).min()
+}
+
+fn in_just_one<T: Key + Copy>(one: [T], other: [T]) -> List<T> {
+  first = Set.of(one)
+  second = Set.of(other)
+  first.difference(second).keys() + second.difference(first).keys()
 }
 
 // A target with no destination holds the file back, so its name is simply left out. That way a term
@@ -87,21 +137,27 @@ fn Rewriter.name_for(self, link: Link, path: Str, destination: Str) -> Name? {
   @tree.respell(name, was_beside, destination, new_place)
 }
 
-fn with_new_names(bytes: [u8], links: [Link]) -> List<u8> {
-  claim result == renamed(bytes, links, bytes.size)
+// A file's new bytes, and where its includes are in them.
+data Spliced { bytes: List<u8> = [], includes: List<Include> = [] }
 
-  var rewritten = List<u8>(), copied = 0
-  for done, link in links {
-    invariant every end in copied..=bytes.size {
-      renamed(bytes, links[..done], end) == rewritten + bytes[copied..end]
-    }
+fn splice(rewordings: Rewordings, bytes: [u8], all: [Include], links: [Link]) -> Spliced {
+  claim result.bytes == rewritten(rewordings.rules, bytes, all, links, bytes.size)
 
-    name = link.new_name else continue
-    rewritten.extend(bytes[copied..link.include.start])
-    rewritten.extend(name.stored())
-    copied = link.include.end
+  var new_names = Map<Include, Name>()
+  for link in links {
+    if link.new_name is some(name) { new_names[link.include] = name }
   }
 
-  rewritten.extend(bytes[copied..])
-  rewritten
+  var spliced = Spliced {}, copied = 0
+  for include in all {
+    name = new_names.get(include) else include.name
+    spliced.bytes.extend(rewordings.apply(bytes[copied..include.start]))
+    start = spliced.bytes.size
+    spliced.bytes.extend(name.stored())
+    spliced.includes.push(Include { name, line: include.line, start, end: spliced.bytes.size })
+    copied = include.end
+  }
+
+  spliced.bytes.extend(rewordings.apply(bytes[copied..]))
+  spliced
 }

@@ -51,11 +51,12 @@ spec fn has_wanted_of(all: [Item], set: [Bool], other: [Bool]) -> Bool {
 }
 
 // The file is an approved stand-in or its owner is permitted, and each of its includes is a link or
-// public. Only their names have changed, and neither its new path nor its bytes hold a term. It's
-// text, both as it was read and as it leaves, or else a person has looked at it.
+// public. Only their names have changed, and what the rules reword. Neither its new path nor its
+// bytes hold a term. It's text, both as it was read and as it leaves, or else a person has looked
+// at it.
 pub spec fn is_cleared(policy: Policy, item: Item) -> Bool {
   is_admitted(policy, item)
-    and is_faithful(item)
+    and is_faithful(policy.rewordings.rules, item)
     and is_free_of(item.destination.bytes, policy.terms)
     and is_free_of(item.contents.bytes, policy.terms)
     and ((is_legible(item.original.bytes) and is_legible(item.contents.bytes))
@@ -110,7 +111,7 @@ fn inspect_all(take gathered: List<Item>, policy: Policy) -> List<Item> {
     invariant every done in 0..at { comes_from(all[done], (old gathered)[done]) }
 
     was_text = terms.is_text(item.contents.bytes)
-    all.push(inspect(rewriter.rewrite(item), was_text, policy))
+    all.push(inspect(rewriter.rewrite(item, policy.rewordings), was_text, policy))
   }
 
   all
@@ -130,10 +131,13 @@ spec fn comes_from(item: Item, gathered: Item) -> Bool {
 }
 
 // Adds a fault for each term that the item holds, and one if it could hide a term from the search.
-// `was_text` is about the file before its includes were rewritten, since a name needn't be UTF-8.
+// `was_text` is about the file before it was rewritten, since a name needn't be UTF-8.
 fn inspect(take item: Item, was_text: Bool, policy: Policy) -> Item {
   proved require if item.faults.is_empty() and was_text { is_legible(item.original.bytes) }
-  proved require if item.faults.is_empty() { is_admitted(policy, item) and is_faithful(item) }
+  proved require if item.faults.is_empty() {
+    is_admitted(policy, item) and is_faithful(policy.rewordings.rules, item)
+  }
+
   claim if result.faults.is_empty() { is_cleared(policy, result) }
   claim result.links == old item.links and comes_from(result, old item)
 

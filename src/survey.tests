@@ -146,3 +146,43 @@ test "a term that only the rewriting makes is found" {
 test "a term in the name of a public include is found" {
   expect survey_of("{rules}\npublic acme.h", [("src/a.c", "#include <acme.h>")]).leaving() == ""
 }
+
+test "no rule matches in an include's name, or across either end of it" {
+  more_rules = """
+    reword stdio x
+    reword "e <" "e  <"
+    reword ">//" x
+    reword // /*
+    reword b.h c.h
+    """
+  text = "#include <stdio.h>// stdio\n#include \"b.h\" // b.h <b.h>"
+  survey = survey_of("{rules}\n{more_rules}", [("src/a.c", text), ("src/b.h", "")])
+  expect survey.leaving() == "src/a.c src/b.h"
+  expect survey.items[0].contents.bytes.utf8()
+    == "#include <stdio.h>/* x\n#include \"c.h\" /* c.h <c.h>"
+}
+
+test "each way for rewording to add or remove an include is found" {
+  (text, rule, faults): (Str, Str, List<Fault>) = each(
+    ("\n#include <stdio.h>\n#include <stdio.h>", `"#" //`, [:altered_include(2)]),
+    ("x #include <stdio.h>", "x */", [:altered_include(1)]),
+    ("#include <stdio.h>", "include include_next", [:altered_include(1)]),
+    ("#include A", "A <stdio.h>", [:unclear_include(1), :altered_include(1)]),
+    ("#include A", "include define", [:unclear_include(1), :altered_include(1)]),
+    ("#incx\nlude <stdio.h>", `x \`, [:altered_include(1)]),
+    ("#!/bin/sh\n# import os", `! ""`, [:altered_include(2)]),
+    ("#import <stdio.h> */ #x <stdio.h>", "import y\nreword x import", [:altered_include(1)]),
+    ("#import <stdio.h>", "import include", []),
+    ("/* x */ #include <stdio.h>", `"/* x */ " ""`, []),
+  )
+  expect survey_of("{rules}\nreword {rule}", [("src/a.c", text)]).faults_of("src/a.c") == faults
+}
+
+test "an include that's held back by its file isn't taken for an altered one" {
+  files = [("src/a.c", "#include <gone.h> // x\n#include \"ACME.h\""), ("src/ACME.h", "")]
+  expect survey_of("{rules}\nreword x y", files).faults_of("src/a.c").is_empty()
+}
+
+test "a rewording that puts in a zero byte makes a file that isn't text" {
+  expect survey_of("{rules}\nreword x \0", [("src/a.c", "x")]).faults_of("src/a.c") == [:unchecked]
+}
