@@ -1,5 +1,6 @@
 // Gathers the wanted files, and all that their include lines lead to.
 import ./includes { Include, Name }
+import ./lines { Line }
 import ./policy { Policy }
 import ./routes { Routes }
 import ./terms { Sighting }
@@ -45,6 +46,7 @@ pub data Item {
   original: ProofOnly<Contents> = proof_only(Contents {}),  // as it was read, before any rewriting
   is_text: Bool = true,  // both as it was read and as it would leave
   links: List<Link> = [],
+  reworded_lines: List<Line> = [],
 }
 
 // The origin is the path's approved stand-in, or else that very file, whose owner is permitted.

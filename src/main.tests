@@ -631,3 +631,115 @@ test "a file is blocked if rewording would add or remove an include" with scenar
       """)
   })
 }
+
+test "an export is reworded, stand-ins too, and its listing has each changed line" with scenarios {
+  more_rules = """
+    owner client include/acme/acme_log.h
+    term Acme
+    search include
+    public stdio.h
+    stand-in include/acme/acme_log.h log.h
+    move src lib
+    reword acme box
+    reword ACME BOX
+    """
+  all_rules = "owner us *\npermit us\nshare src\n{more_rules}"
+  source = """
+    #include <stdio.h>
+    #include <acme/acme_log.h> // for acme_log
+    #include "acme_pool.h"
+    int acme_open(void) \{ return acme_log(ACME_MAX); }
+
+    """
+  files: List<(Str, [u8])> = [
+    ("pol/rules.txt", all_rules),
+    ("pol/log.h", "int acme_log(int);\n"),
+    (
+      "audit/rules.txt",
+      "owner us *\npermit us\nterm Acme BOX_MAX\nshare *\nsearch include\npublic stdio.h\n",
+    ),
+    ("app/include/acme/acme_log.h", "int acme_log(int secret);\n"),
+    ("app/src/acme_pool.c", source),
+    ("app/src/acme_pool.h", "#define ACME_MAX\t8\n"),
+  ]
+  with_files(files, () => {
+    expect run_command("export pol app out") == printed("""
+      path                   from
+      include/box/box_log.h  log.h, standing in for include/acme/acme_log.h
+                               not asked for, but included by another file
+                               line 1 now reads: int box_log(int);
+      lib/box_pool.c         src/acme_pool.c
+                               line 2: <acme/acme_log.h> becomes <box/box_log.h>
+                               line 2 now reads: #include <box/box_log.h> // for box_log
+                               line 3: "acme_pool.h" becomes "box_pool.h"
+                               line 4 now reads: int box_open(void) \{ return box_log(BOX_MAX); }
+      lib/box_pool.h         src/acme_pool.h
+                               line 1 now reads: #define BOX_MAX 8
+      Search folders: include
+      2 of 2 wanted files can leave.
+      Exported 3 files.
+      """)
+    expect read_file("out/include/box/box_log.h") == "int box_log(int);\n"
+    expect read_file("out/lib/box_pool.c") == source.replace("acme", "box").replace("ACME", "BOX")
+    expect read_file("out/lib/box_pool.h") == "#define BOX_MAX\t8\n"
+    expect read_file("app/src/acme_pool.c") == source
+    expect run_command("status audit out") == printed("""
+      ready    include/box/box_log.h
+      blocked  lib/box_pool.c         "BOX_MAX" is on line 4; relies on lib/box_pool.h
+      blocked  lib/box_pool.h         "BOX_MAX" is on line 1
+      1 of 3 wanted files can leave.
+      """)
+  })
+}
+
+test "a preview shows a reworded line with single spaces, or says that it's blank" with scenarios {
+  more_rules = """
+    term Cisco "Blue Heron"
+    search cisco_inc
+    reword cisco vendor
+    reword "San Francisco" "the Bay Area"
+    reword "Blue Heron" client
+    reword "Blue Heron Bank" "the bank"
+    reword "// Blue Heron only" ""
+    reword left right
+    reword right left
+    reword Globex other
+    """
+  source = """
+    // Blue Heron Bank, San Francisco, for Blue Heron
+      // Blue Heron only
+    \tint left =  right;
+    int Left;
+    #include <v.h>
+
+    """
+  with_own_files(more_rules, [("app/a.c", source), ("app/cisco_inc/v.h", "int v;\n")], () => {
+    result = run_command("preview pol app")
+    expect result.exit_code == 0
+    expect result.stdout
+      == printed("""
+        path            from
+        a.c             a.c
+                          line 1 now reads: // the bank, the Bay Area, for client
+                          line 2 is now blank
+                          line 3 now reads: int right = left;
+        vendor_inc/v.h  cisco_inc/v.h
+        Search folders: vendor_inc
+        2 of 2 wanted files can leave.
+        Would export 2 files.
+        """).stdout
+  })
+}
+
+test "a line that reads as before has no note, and a note has no control character" with scenarios {
+  files = [("app/a.h", "abc\r\nab\u{1b}[2J\r\nsame\r\n")]
+  with_own_files("term Acme\nreword ab a\nreword c bc\nreword same same", files, () => {
+    expect run_command("preview pol app") == printed("""
+      path  from
+      a.h   a.h
+              line 2 now reads: a\u{fffd}[2J
+      1 of 1 wanted file can leave.
+      Would export 1 file.
+      """)
+  })
+}

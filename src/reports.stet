@@ -6,6 +6,7 @@ import ./blockers { Holdup }
 import ./disk
 import ./export { Export, Refusal }
 import ./items { Fault, Item }
+import ./lines { Line }
 import ./survey { Survey }
 import ./warnings
 
@@ -122,12 +123,29 @@ fn notes_on(item: Item) -> List<Text> {
   var notes = List<Text>()
   if not item.is_wanted { notes.push("not asked for, but included by another file") }
   if not item.is_text { notes.push("not UTF-8 text, checked by hand") }
+
+  var on_lines = List<(Int, Text)>()
   for link in item.links {
     name = link.new_name else continue
-    notes.push("line {link.include.line}: {link.include.name.written()} becomes {name.written()}")
+    line = link.include.line
+    on_lines.push((line, "line {line}: {link.include.name.written()} becomes {name.written()}"))
   }
 
-  notes
+  // The sort is stable, so these come after the notes on the same line's includes.
+  for line in item.reworded_lines { on_lines.push((line.number, note_on(line))) }
+  on_lines.sort_by_int(note => note.0)
+  notes + on_lines.map(note => note.1)
+}
+
+const spaces = ascii_set(" \t")
+
+fn note_on(line: Line) -> Text {
+  text = line.text.split_in(spaces).filter(word => word != "").join(" ")
+  if text == "" {
+    "line {line.number} is now blank"
+  } else {
+    "line {line.number} now reads: {text}"
+  }
 }
 
 pub fn file_count(export: Export) -> Text { export.files.size.with_noun("file", "files") }

@@ -3,6 +3,7 @@
 import ./includes { Include, Name, Scan }
 import ./items { Item, Link }
 import ./layout { Tree }
+import ./lines
 import ./places
 import ./policy { Policy }
 import ./rewording { Rewording, Rewordings, reworded }
@@ -110,7 +111,9 @@ fn reword(edit item: Item, rewordings: Rewordings, has_new_names: Bool) {
     item.faults.push(:altered_include(line))
   }
 
-  item.contents.bytes = splice(rewordings, original, found.includes, item.links).bytes
+  exported = splice(rewordings, original, found.includes, item.links).bytes
+  item.reworded_lines = lines.changed(original, draft.bytes, exported)
+  item.contents.bytes = exported
 }
 
 // Returns the first line with an include that only one of the scans has. Where an include is
