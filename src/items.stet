@@ -1,6 +1,6 @@
 // Gathers the wanted files, and all that their include lines lead to.
 import ./includes { Include, Name }
-import ./lines { Line }
+import ./lines { Changes }
 import ./policy { Policy }
 import ./routes { Routes }
 import ./terms { Sighting }
@@ -31,8 +31,9 @@ pub data Link {
 }
 
 // Returns true if this is what the link's include looks like in the export.
-pub fn Link.became(self, include: Include) -> Bool {
-  include.line == @include.line and include.name == (@new_name else @include.name)
+pub fn Link.became(self, include: Include, reworded: Changes) -> Bool {
+  reworded.original_line(include.line) == @include.line
+    and include.name == (@new_name else @include.name)
 }
 
 // A file, or an include that names no file. Then its path is the name, and its fault is `missing`.
@@ -46,7 +47,7 @@ pub data Item {
   original: ProofOnly<Contents> = proof_only(Contents {}),  // as it was read, before any rewriting
   is_text: Bool = true,  // both as it was read and as it would leave
   links: List<Link> = [],
-  reworded_lines: List<Line> = [],
+  reworded: Changes = Changes {},
 }
 
 // The origin is the path's approved stand-in, or else that very file, whose owner is permitted.

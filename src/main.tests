@@ -743,3 +743,28 @@ test "a line that reads as before has no note, and a note has no control charact
       """)
   })
 }
+
+test "a line that's lost between a CR and an LF doesn't disturb those after it" with scenarios {
+  files = [
+    ("app/a.c", "a\racme_\n#include \"acme_x.h\" // acme_x\n"),
+    ("app/acme_x.h", ""),
+    ("app/b.c", "b\racme_\nACME"),
+    ("app/c.c", "c\racme_\n#inc\\\racme_\nlude <a>"),
+  ]
+  with_own_files("term Acme\nreword acme_ \"\"", files, () => {
+    expect run_command("export pol app out") == printed("""
+      path  from
+      a.c   a.c
+              line 2 is now blank
+              line 3: "acme_x.h" becomes "x.h"
+              line 3 now reads: #include "x.h" // x
+      x.h   acme_x.h
+      2 of 4 wanted files can leave.
+      Exported 2 files.
+      """)
+    expect read_file("out/a.c") == "a\r\n#include \"x.h\" // x\n"
+    expect run_command("why pol app b.c") == printed(`b.c is blocked ("Acme" is on line 3).`)
+    expect run_command("why pol app c.c")
+      == printed("c.c is blocked (rewording alters an include on line 3).")
+  })
+}

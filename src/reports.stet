@@ -132,7 +132,7 @@ fn notes_on(item: Item) -> List<Text> {
   }
 
   // The sort is stable, so these come after the notes on the same line's includes.
-  for line in item.reworded_lines { on_lines.push((line.number, note_on(line))) }
+  for line in item.reworded.lines { on_lines.push((line.number, note_on(line))) }
   on_lines.sort_by_int(note => note.0)
   notes + on_lines.map(note => note.1)
 }

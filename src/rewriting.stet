@@ -3,7 +3,7 @@
 import ./includes { Include, Name, Scan }
 import ./items { Item, Link }
 import ./layout { Tree }
-import ./lines
+import ./lines { Changes }
 import ./places
 import ./policy { Policy }
 import ./rewording { Rewording, Rewordings, reworded }
@@ -106,14 +106,18 @@ fn reword(edit item: Item, rewordings: Rewordings, has_new_names: Bool) {
   draft = splice(rewordings, original, found.includes, [])
   if draft.bytes == original and not has_new_names { return }
 
-  expected = Scan { includes: draft.includes, unclear_lines: found.unclear_lines }
-  if first_difference(expected, includes.scan(item.path, draft.bytes)) is some(line) {
-    item.faults.push(:altered_include(line))
-  }
-
   exported = splice(rewordings, original, found.includes, item.links).bytes
-  item.reworded_lines = lines.changed(original, draft.bytes, exported)
+  item.reworded = Changes.of(original, draft.bytes, exported)
+  expected = Scan { includes: draft.includes, unclear_lines: found.unclear_lines }
+  actual = renumbered(includes.scan(item.path, draft.bytes), item.reworded)
+  if first_difference(expected, actual) is some(line) { item.faults.push(:altered_include(line)) }
   item.contents.bytes = exported
+}
+
+fn renumbered(take scan: Scan, changes: Changes) -> Scan {
+  for edit include in scan.includes { include.line = changes.original_line(include.line) }
+  for edit line in scan.unclear_lines { line = changes.original_line(line) }
+  scan
 }
 
 // Returns the first line with an include that only one of the scans has. Where an include is

@@ -3,7 +3,7 @@ import ./items { Contents, Fault, Item, Origin, has_valid_links, is_admitted }
 import ./policy { IdleRule, Policy, lists_all_idle }
 import ./rewriting { Rewriter, is_faithful }
 import ./selection
-import ./terms { is_free_of }
+import ./terms { Sighting, is_free_of }
 
 pub type Survey {
   pub readonly policy: Policy,
@@ -144,7 +144,10 @@ fn inspect(take item: Item, was_text: Bool, policy: Policy) -> Item {
   in_path = terms.find_in_path(item.destination, policy.terms)
   in_file = terms.find(item.contents.bytes, policy.terms)
   item.faults.append(in_path.map(sighting => Fault.term_in_path(sighting.term)))
-  item.faults.append(in_file.map(sighting => Fault.term_in_file(sighting)))
+  item.faults.append(in_file.map(sighting => {
+    Fault.term_in_file(Sighting { ..sighting, line: item.reworded.original_line(sighting.line) })
+  }))
+
   item.is_text = was_text and terms.is_text(item.contents.bytes)
   if not item.is_text and not policy.declares_checked(item.path) { item.faults.push(:unchecked) }
   item
