@@ -56,6 +56,7 @@ pub fn read_survey(policy_path: Path, project_path: Path) -> (Survey, List<Text>
   }
 
   doubts = warnings.find(survey.policy, files, survey.idle_rules)
+    + survey.idle_rewordings.map(warnings.about_idle_rewording)
   (survey, doubts)
 }
 

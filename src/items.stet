@@ -50,6 +50,10 @@ pub data Item {
   reworded: Changes = Changes {},
 }
 
+pub fn Item.is_read(self) -> Bool {
+  not @faults.any(fault => fault is :no_owner | :private_owner(_) | :not_a_file | :missing)
+}
+
 // The origin is the path's approved stand-in, or else that very file, whose owner is permitted.
 pub spec fn is_permitted(policy: Policy, path: Str, origin: Origin) -> Bool {
   match origin {

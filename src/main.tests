@@ -716,6 +716,8 @@ test "a preview shows a reworded line with single spaces, or says that it's blan
   with_own_files(more_rules, [("app/a.c", source), ("app/cisco_inc/v.h", "int v;\n")], () => {
     result = run_command("preview pol app")
     expect result.exit_code == 0
+    expect result.stderr
+      == "shareable: warning: rules.txt: line 12: 'Globex' matches nothing that can be reworded\n"
     expect result.stdout
       == printed("""
         path            from

@@ -1,6 +1,7 @@
 // Finds each file's faults, and so which files leave.
 import ./items { Contents, Fault, Item, Origin, has_valid_links, is_admitted }
 import ./policy { IdleRule, Policy, lists_all_idle }
+import ./rewording { Rewording }
 import ./rewriting { Rewriter, is_faithful }
 import ./selection
 import ./terms { Sighting, is_free_of }
@@ -9,6 +10,7 @@ pub type Survey {
   pub readonly policy: Policy,
   pub readonly project_files: ProofOnly<Set<Text>>,
   pub readonly idle_rules: List<IdleRule>,
+  pub readonly idle_rewordings: List<Rewording>,
   pub readonly items: List<Item>,
   pub readonly leaves: List<Bool>,  // a flag for each item
 }
@@ -87,9 +89,18 @@ pub fn Survey.of<E>(
     }
   }
 
-  all = inspect_all(items.gather(policy, files, symlinks, read), policy)
+  gathered = items.gather(policy, files, symlinks, read)
+  idle_rewordings = rewriting.idle_rewordings(policy, gathered)
+  all = inspect_all(gathered, policy)
   idle_rules = policy.idle_rules(files)
-  Survey { leaves: choose(all), policy, project_files: proof_only(files), idle_rules, items: all }
+  Survey {
+    leaves: choose(all),
+    policy,
+    project_files: proof_only(files),
+    idle_rules,
+    idle_rewordings,
+    items: all,
+  }
 }
 
 fn inspect_all(take gathered: List<Item>, policy: Policy) -> List<Item> {

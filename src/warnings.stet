@@ -1,6 +1,7 @@
 // Finds the rules that have no effect on a project. One of those is usually a slip.
 import ./places
 import ./policy { IdleRule, Policy }
+import ./rewording { Rewording }
 
 pub fn find(policy: Policy, project_files: Set<Text>, idle_rules: [IdleRule]) -> List<Text> {
   var warnings = about_owners(policy, idle_rules)
@@ -34,6 +35,10 @@ pub fn about_idle_rule(idle: IdleRule) -> Text {
   }
 
   "line {idle.rule.pattern.line}: {idle.rule.pattern.text} {problem}"
+}
+
+pub fn about_idle_rewording(rule: Rewording) -> Text {
+  "line {rule.line}: '{rule.from}' matches nothing that can be reworded"
 }
 
 fn about_owners(policy: Policy, idle_rules: [IdleRule]) -> List<Text> {
