@@ -1,7 +1,7 @@
 // Compares whole runs with a slow model of the spec, on small generated projects.
 import ./blockers
 import ./export { Export, Refusal }
-import ./fixtures { survey_of }
+import ./fixtures { reword_lines, slowly_reworded, survey_of }
 import ./survey { Survey }
 
 // Two files have one name, and the usual layout puts the second where it could hide the first.
@@ -31,8 +31,30 @@ table Place | path: Str {
   public    | "inc/stdio.h"
 }
 
+// What a rewording can replace, and what it can put in. No OLD is a part of the word "include".
+table Old | text: Str {
+  folder  | "Acme"
+  mention | "aCME"
+  b       | "b"
+  lib     | "lib"
+  x       | "x"
+  header  | "x.h"
+  z       | "z"
+  public  | "stdio"
+}
+
+table New | text: Str {
+  nothing | ""
+  up      | ".."
+  path    | "a/b"
+  a       | "a"
+  inc     | "inc"
+  x       | "x"
+  public  | "stdio"
+}
+
 // `move_into` is a move whose TO ends in a slash.
-type Rule = move(Place, Place) | move_into(Place, Place) | search(Place)
+type Rule = move(Place, Place) | move_into(Place, Place) | search(Place) | reword(Old, New)
 
 const usual_layout: List<Rule> = [
   :move(:inc, :api),
@@ -67,7 +89,12 @@ data File {
   needs: List<Need> = [],
 }
 
-data World { files: List<File>, moves: Map<Text, Text> = Map(), searches: List<Text> = [] }
+data World {
+  files: List<File>,
+  moves: Map<Text, Text> = Map(),
+  searches: List<Text> = [],
+  rewordings: Map<Text, Text> = Map(),
+}
 
 fn World.of(changes: [Change], layout: [Rule]) -> World {
   var files = List.filled(Slot.all.size, File {})
@@ -91,6 +118,7 @@ fn World.of(changes: [Change], layout: [Rule]) -> World {
       :move(from, to) => world.moves[from.path] = to.path
       :move_into(from, to) => world.moves[from.path] = "{to.path}/"
       :search(folder) => world.searches.push(folder.path)
+      :reword(from, to) => world.rewordings[from.text] = to.text
     }
   }
 
@@ -102,7 +130,24 @@ fn replacement(file: File) -> File {
   File { ..file, is_replaced: true, has_term: false, is_text: true, needs: [] }
 }
 
-fn World.destination(self, slot: Slot) -> Text {
+fn World.destination(self, slot: Slot) -> Text { @reworded_path(@moved_file(slot)) }
+
+fn World.reworded_path(self, path: Str) -> Text {
+  names = path.split('/').map(name => {
+    changed = slowly_reworded(@rewordings, name)
+    if changed is "" | "." | ".." or changed.contains("/") { Text(name) } else { changed }
+  })
+
+  names.join("/")
+}
+
+fn World.exported_first_line(self, slot: Slot) -> Text {
+  text = @text_of(slot)
+  line = text.lines()[0]
+  if @files[Int(slot)].is_text { slowly_reworded(@rewordings, line) } else { line }
+}
+
+fn World.moved_file(self, slot: Slot) -> Text {
   if @files[Int(slot)].is_renamed { return "new/{Int(slot)}.h" }
   if @moves.get(slot.path) is some(to) and (to == "." or to.ends_with("/")) {
     return tidy("{to}/{slot.path.cut_last('/').1 else slot.path}")
@@ -156,7 +201,7 @@ fn World.is_fit(self, slot: Slot) -> Bool {
   file = @files[Int(slot)]
   file.is_permitted()
     and (file.is_text or file.is_checked)
-    and not file.has_term
+    and (not file.has_term or (file.is_text and @rewordings.has("aCME")))
     and not @destination(slot).contains("Acme")
 }
 
@@ -200,7 +245,7 @@ fn World.survey(self) -> Survey {
     if file.owner is some(owner) { rules.add("owner {owner} {slot.path}\n") }
     if file.is_wanted { rules.add("share {slot.path}\n") }
     if file.is_checked { rules.add("checked {slot.path}\n") }
-    if file.is_renamed { moves[slot.path] = @destination(slot) }
+    if file.is_renamed { moves[slot.path] = @moved_file(slot) }
     if file.is_replaced {
       rules.add("stand-in {slot.path} {Int(slot)}\n")
       texts.push((slot.path, "the original"))
@@ -211,6 +256,7 @@ fn World.survey(self) -> Survey {
   }
 
   for from, to in moves { rules.add("move {from} {to}\n") }
+  rules.add(reword_lines(@rewordings))
   survey_of(rules, texts.map(pair => (pair.0[..], pair.1[..])))
 }
 
@@ -241,7 +287,7 @@ fn World.name_for(self, need: Need, includer: Slot) -> Text {
 fn check_export(world: World) {
   expected = world.closure(world.ready())
   paths = expected.map(slot => world.destination(slot)).sorted()
-  searches = world.searches.map(folder => world.moved(folder))
+  searches = world.searches.map(folder => world.reworded_path(world.moved(folder)))
   uses_public = expected.any(slot => world.files[Int(slot)].needs.has(:public))
   survey = world.survey()
   if expected.is_empty() {
@@ -268,7 +314,7 @@ fn check_file(world: World, slot: Slot, tree: Map<Text, Text>, searches: [Text])
   lines = tree[path].lines()
   needs = world.files[Int(slot)].needs
   expect not "{path} {tree[path]}".lower_ascii().contains("acme")
-  expect lines[0] == world.text_of(slot).lines()[0] and lines.size == 1 + needs.size
+  expect lines[0] == world.exported_first_line(slot) and lines.size == 1 + needs.size
   for at, need in needs {
     name = lines[1 + at].strip_prefix("#include ") else panic("more than the name has changed")
     if target_of(need) is some(target) {
@@ -351,5 +397,13 @@ test "every kind of include survives each single move" {
   from = each(Place.all)
   for to in Place.all {
     check_export(World.of(all_includes(), [:search(searched), :move(from, to)]))
+  }
+}
+
+test "every kind of include survives each single rewording" {
+  layout: List<Rule> = if each(false, true) { usual_layout } else { [] }
+  from = each(Old.all)
+  for to in New.all {
+    check_export(World.of(all_includes(), layout + [Rule.reword(from, to)]))
   }
 }
