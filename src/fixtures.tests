@@ -19,14 +19,19 @@ pub fn survey_of(rules: Str, files: [(Str, Str)]) -> Survey {
 
 // `rules` has the NEW for each OLD.
 pub fn slowly_reworded(rules: Map<Text, Text>, text: Str) -> Text {
-  for size in reverse 1..=text.size {
-    if text.bytes[..size].utf8() is some(start) and rules.get(start) is some(to) {
-      return to + slowly_reworded(rules, text[size..])
+  longest_first = rules.keys().sorted_by(from => -from.size)
+  var output = "", rest = text
+  while rest.bytes.decode_char(0) is some((char, size)) {
+    if longest_first.first_where(from => rest.starts_with(from)) is some(from) {
+      output.add(rules[from])
+      rest = rest[from.size..]
+    } else {
+      output.push_char(char)
+      rest = rest[size..]
     }
   }
 
-  first = text.char_list().first() else return ""
-  "{first}{slowly_reworded(rules, text[first.utf8_size()..])}"
+  output
 }
 
 pub fn reword_lines(rules: Map<Text, Text>) -> Text {
