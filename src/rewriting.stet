@@ -87,30 +87,28 @@ pub fn Rewriter.rewrite(self, take item: Item, rewordings: Rewordings) -> Item {
     }
   }
 
-  has_new_names = item.links.any(link => link.new_name is not none)
   if not rewordings.rules.is_empty() and terms.is_text(item.contents.bytes) {
-    reword(edit item, rewordings, has_new_names)
-  } else if has_new_names {
+    reword(edit item, rewordings)
+  } else if item.links.any(link => link.new_name is not none) {
     found = includes.scan(item.path, item.contents.bytes)
     item.contents.bytes =
-      splice(Rewordings(), item.contents.bytes, found.includes, item.links).bytes
+      splice(Rewordings(), item.contents.bytes, found.includes, item.links).exported
   }
 
   item
 }
 
-// The draft keeps the includes' old names, so that it shows what the rewording does by itself.
-fn reword(edit item: Item, rewordings: Rewordings, has_new_names: Bool) {
+fn reword(edit item: Item, rewordings: Rewordings) {
   original = item.contents.bytes
   found = includes.scan(item.path, original)
-  draft = splice(rewordings, original, found.includes, [])
-  if draft.bytes == original and not has_new_names { return }
+  Spliced { exported, draft, in_draft } = splice(rewordings, original, found.includes, item.links)
+  if draft != original {
+    item.reworded = Changes.of(original, draft, exported)
+    expected = Scan { includes: in_draft, unclear_lines: found.unclear_lines }
+    actual = renumbered(includes.scan(item.path, draft), item.reworded)
+    if first_difference(expected, actual) is some(line) { item.faults.push(:altered_include(line)) }
+  }
 
-  exported = splice(rewordings, original, found.includes, item.links).bytes
-  item.reworded = Changes.of(original, draft.bytes, exported)
-  expected = Scan { includes: draft.includes, unclear_lines: found.unclear_lines }
-  actual = renumbered(includes.scan(item.path, draft.bytes), item.reworded)
-  if first_difference(expected, actual) is some(line) { item.faults.push(:altered_include(line)) }
   item.contents.bytes = exported
 }
 
@@ -144,29 +142,33 @@ fn Rewriter.name_for(self, link: Link, path: Str, destination: Str) -> Name? {
   @tree.respell(name, was_beside, destination, new_place)
 }
 
-// A file's new bytes, and where its includes are in them.
-data Spliced { bytes: List<u8> = [], includes: List<Include> = [] }
+// The draft keeps the includes' old names, so that it shows what the rewording does by itself.
+data Spliced { exported: List<u8>, draft: List<u8>, in_draft: List<Include> }
 
 fn splice(rewordings: Rewordings, bytes: [u8], all: [Include], links: [Link]) -> Spliced {
-  claim result.bytes == rewritten(rewordings.rules, bytes, all, links, bytes.size)
+  claim result.exported == rewritten(rewordings.rules, bytes, all, links, bytes.size)
 
   var new_names = Map<Include, Name>()
   for link in links {
     if link.new_name is some(name) { new_names[link.include] = name }
   }
 
-  var spliced = Spliced {}, copied = 0
+  var exported = List<u8>(), draft = List<u8>(), in_draft = List<Include>(), copied = 0
   for include in all {
-    name = new_names.get(include) else include.name
-    spliced.bytes.extend(rewordings.apply(bytes[copied..include.start]))
-    start = spliced.bytes.size
-    spliced.bytes.extend(name.stored())
-    spliced.includes.push(Include { name, line: include.line, start, end: spliced.bytes.size })
+    gap = rewordings.apply(bytes[copied..include.start])
+    exported.extend(gap)
+    exported.extend((new_names.get(include) else include.name).stored())
+    draft.extend(gap)
+    start = draft.size
+    draft.extend(bytes[include.start..include.end])
+    in_draft.push(Include { ..include, start, end: draft.size })
     copied = include.end
   }
 
-  spliced.bytes.extend(rewordings.apply(bytes[copied..]))
-  spliced
+  rest = rewordings.apply(bytes[copied..])
+  exported.extend(rest)
+  draft.extend(rest)
+  Spliced { exported, draft, in_draft }
 }
 
 // Returns the rules that match nothing where rewording looks in the files that were read. A rule
