@@ -7,8 +7,18 @@ pub type Rewordings {
   pub readonly rules: List<Rewording> = [],
   by_first_byte: List<List<Rewording>> = List.filled(256, []),
 }
+  claim @by_first_byte.size == 256
+    and every byte in 0..256 { @by_first_byte[byte] == beginning_with(@rules, byte) }
 
-pub fn Rewordings.new() -> Rewordings { Rewordings {} }
+spec fn beginning_with(rules: [Rewording], byte: Int) -> [Rewording] {
+  rules.filter(rule => rule.from.size > 0 and rule.from.bytes[0] == byte)
+}
+
+pub fn Rewordings.new() -> Rewordings {
+  claim result.rules.is_empty()
+
+  Rewordings {}
+}
 
 pub fn Rewordings.add(edit self, rule: Rewording) {
   require rule.from != ""
@@ -40,13 +50,26 @@ spec fn winner(rules: [Rewording], text: [u8]) -> Rewording? {
   if is_longer and last.from.bytes.is_prefix_of(text) { last } else { earlier }
 }
 
+pub proof fn unchanged_without_rules(text: [u8]) { claim reworded([], text) == text }
+
+proof fn winner_begins_with_first_byte(rules: [Rewording], text: [u8]) {
+  require text.size > 0
+  claim winner(beginning_with(rules, text[0]), text) == winner(rules, text)
+}
+
 pub fn Rewordings.apply(self, text: [u8]) -> List<u8> {
   claim result == reworded(@rules, text)
 
-  if @rules.is_empty() { return copy text }
+  if @rules.is_empty() {
+    proof unchanged_without_rules(text)
+    return copy text
+  }
 
   var output = List<u8>(), at = 0
   while at < text.size {
+    invariant output + reworded(@rules, text[at..]) == reworded(@rules, text)
+
+    proof winner_begins_with_first_byte(@rules, text[at..])
     candidates = @by_first_byte[text[at]]
     if find_longest(candidates, text[at..]) is some(found) {
       output.extend(candidates[found].to)
@@ -62,8 +85,21 @@ pub fn Rewordings.apply(self, text: [u8]) -> List<u8> {
 
 // Returns the position of the longest rule that matches at the start of the text.
 fn find_longest(rules: [Rewording], text: [u8]) -> Size? {
+  claim if result is some(at) {
+    at < rules.size and winner(rules, text) == rules[at]
+  } else {
+    winner(rules, text) is none
+  }
+
   var best: Size? = none, best_size = 0
   for at, rule in rules {
+    invariant match best {
+      some(found) => found < at
+        and winner(rules[..at], text) == rules[found]
+        and best_size == rules[found].from.size
+      none => winner(rules[..at], text) is none and best_size == 0
+    }
+
     if rule.from.size > best_size and text.starts_with(rule.from) {
       best = at
       best_size = rule.from.size

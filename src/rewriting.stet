@@ -64,6 +64,14 @@ pub proof fn unchanged_without_new_names(bytes: [u8], all: [Include], links: [Li
   require includes.are_placed(bytes, all) and (all.last()?.end else 0) <= end <= bytes.size
   require every link in links { link.new_name is none }
   claim rewritten([], bytes, all, links, end) == bytes[..end]
+
+  if all.last() is some(last) {
+    unchanged_without_new_names(bytes, all[..all.size - 1], links, last.start)
+    prove exported_name(last, links) == last.name
+    rewording.unchanged_without_rules(bytes[last.end..end])
+  } else {
+    rewording.unchanged_without_rules(bytes[..end])
+  }
 }
 
 pub fn Rewriter.rewrite(self, take item: Item, rewordings: Rewordings) -> Item {
@@ -93,6 +101,18 @@ pub fn Rewriter.rewrite(self, take item: Item, rewordings: Rewordings) -> Item {
     found = includes.scan(item.path, item.contents.bytes)
     item.contents.bytes =
       splice(Rewordings(), item.contents.bytes, found.includes, item.links).exported
+  } else {
+    spec bytes = item.contents.bytes
+    prove if includes.scan(item.path, bytes) returns found {
+      rewritten([], bytes, found.includes, item.links, bytes.size) == bytes
+    } by {
+      unchanged_without_new_names(
+        bytes,
+        includes.scan(item.path, bytes).includes,
+        item.links,
+        bytes.size,
+      )
+    }
   }
 
   item
@@ -149,12 +169,21 @@ fn splice(rewordings: Rewordings, bytes: [u8], all: [Include], links: [Link]) ->
   claim result.exported == rewritten(rewordings.rules, bytes, all, links, bytes.size)
 
   var new_names = Map<Include, Name>()
-  for link in links {
+  for done, link in links {
+    invariant every include in all {
+      (new_names.get(include) else include.name) == exported_name(include, links[..done])
+    }
+
     if link.new_name is some(name) { new_names[link.include] = name }
   }
 
   var exported = List<u8>(), draft = List<u8>(), in_draft = List<Include>(), copied = 0
-  for include in all {
+  for done, include in all {
+    invariant every end in copied..=bytes.size {
+      rewritten(rewordings.rules, bytes, all[..done], links, end)
+        == exported + reworded(rewordings.rules, bytes[copied..end])
+    }
+
     gap = rewordings.apply(bytes[copied..include.start])
     exported.extend(gap)
     exported.extend((new_names.get(include) else include.name).stored())
