@@ -60,10 +60,7 @@ proof fn winner_begins_with_first_byte(rules: [Rewording], text: [u8]) {
 pub fn Rewordings.apply(self, text: [u8]) -> List<u8> {
   claim result == reworded(@rules, text)
 
-  if @rules.is_empty() {
-    proof unchanged_without_rules(text)
-    return copy text
-  }
+  if @rules.is_empty() { return copy text }
 
   var output = List<u8>(), at = 0
   while at < text.size {

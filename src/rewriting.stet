@@ -69,8 +69,6 @@ pub proof fn unchanged_without_new_names(bytes: [u8], all: [Include], links: [Li
     unchanged_without_new_names(bytes, all[..all.size - 1], links, last.start)
     prove exported_name(last, links) == last.name
     rewording.unchanged_without_rules(bytes[last.end..end])
-  } else {
-    rewording.unchanged_without_rules(bytes[..end])
   }
 }
 
