@@ -17,6 +17,7 @@ clean/lib/ring.c
 END
 
 if grep -rqiE 'acme|blue heron' clean; then echo 'a term was exported'; exit 1; fi
+grep -q toolbox_ring_next clean/lib/ring.c
 
 if ! command -v cc > /dev/null; then echo 'there is no C compiler' > "$SKIP_FILE"; exit 0; fi
 cc -fsyntax-only -Werror -Iclean/include clean/lib/*.c clean/lib/net/*.c

@@ -38,3 +38,15 @@ yes '*/ #x' | head -n 400000 | tr '\n' ' ' > odd/a/closed.c
 yes '\' | head -n 400000 > odd/b/spliced.c
 timeout 20 "$PROGRAM" preview policy odd > out
 grep -q '^Would export 3 files.$' out
+
+# Rewording keeps up with every path and include, and with a file of many changed or lost lines.
+printf 'reword .h .hpp\nreword acme_ ""\n' >> policy/rules.txt
+yes '#include "0.h" // acme_x' | head -n 200000 > app/b/includes.c
+yes '#include "0.h"Racme_' | head -n 200000 | tr R '\r' > app/b/lost.c
+yes 'acme_x' | head -n 400000 | tr '\n' ' ' > app/b/long.c
+timeout 60 "$PROGRAM" export policy app reworded > out
+grep -q '^Exported 10,004 files.$' out
+[ "$(grep -c 'now reads: #include "0.hpp" // x$' out)" -eq 200000 ]
+grep -q 'line 400000 is now blank$' out
+[ "$(find reworded -name '*.hpp' | wc -l)" -eq 10001 ]
+if grep -rq acme reworded; then echo 'a term was exported'; exit 1; fi

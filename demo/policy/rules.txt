@@ -19,3 +19,6 @@ stand-in include/acme/log.h  stand-ins/log.h
 move include/acme  include/toolbox
 move src/util      lib
 move src/net       lib/net
+
+# The client's prefix gives way to the open project's.
+reword acme_  toolbox_

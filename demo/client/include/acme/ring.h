@@ -1,2 +1,2 @@
 #include <stddef.h>
-size_t ring_next(size_t at, size_t size);
+size_t acme_ring_next(size_t at, size_t size);

@@ -1,2 +1,2 @@
 #include <acme/ring.h>
-size_t ring_next(size_t at, size_t size) { return (at + 1) % size; }
+size_t acme_ring_next(size_t at, size_t size) { return (at + 1) % size; }
