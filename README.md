@@ -38,10 +38,19 @@ rule. Each goes on one line, a word with spaces goes in double quotes, and `# ` 
 | `public INCLUDE...` | Includes that the open project supplies, such as `stdio.h` or `boost/**`. |
 | `stand-in PATH FILE` | FILE, in the policy folder, is approved to replace the project's PATH. |
 | `move FROM TO` | Where a file or folder goes in the export. Include lines are rewritten to match. |
+| `reword OLD NEW` | OLD is replaced by NEW in the export's text files and paths. NEW may be `""`. |
 
 Patterns are as in .gitignore, without `!`. So `util` and `*.h` match at any depth, and `/util` and
 `src/util` start at the top. A phrase is found with any spaces, line breaks or ASCII punctuation
 between its words, or none, as in `BLUE_HERON` and `BlueHeron`.
+
+OLD is matched exactly, letter case included, even inside a longer word, so `acme` and `ACME` need a
+rule each. Text is read once from left to right, the longest OLD at a place wins, and what's put in
+isn't reworded again. An include's name follows its file, and a public one stays. Terms are looked for
+afterwards, so a spelling that no rule covers still blocks its file. The project never changes.
+
+**Rewording doesn't understand code.** It can make two names one, or change a string or a copyright
+notice. So read the preview, which shows each line that changes, and build the export.
 
 Read the warnings: they name the rules that have no effect, which are usually slips. If a pattern of
 an owner who isn't permitted matches no file, or is overridden for all of its files, `preview` and
@@ -63,8 +72,9 @@ an owner who isn't permitted matches no file, or is overridden for all of its fi
 - `releases` supposes a stand-in with a clean name and no includes, and is exact for files that exist.
   A missing include is ranked by its spelling. So two folders that each lack their own `"config.h"`
   share a row, and `"../a/config.h"` has another.
-- A preview doesn't foresee what the disk will refuse. A move to a name that's too long or has a zero
-  byte passes, and the export then exits with 3 and leaves nothing.
+- A preview doesn't foresee what the disk will refuse. A move or a rewording to a name that's too long
+  or has a zero byte passes, and the export then exits with 3 and leaves nothing.
+- An OLD or a NEW can't hold a double quote or a line break.
 
 ## How sure it is
 **Proved**
@@ -75,7 +85,9 @@ an owner who isn't permitted matches no file, or is overridden for all of its fi
   read from that path in the project, and the last owner rule that covers it names a permitted owner.
   So a file with no known owner never leaves. The proof runs from the library call that reads the
   bytes to the one that's handed them for writing, and only `export` gets that far.
-- An exported file's bytes are those that were read, except for the names of its includes.
+- An exported file's bytes are those that were read, except for the names of its includes and, in a
+  text file, the rewordings. Those are just what the rules give, from left to right with the longest
+  first, and none touches a recognized include's name.
 - Each include that's recognized in the original of an exported file finds a file that's exported too,
   or else finds none and is declared public. Recognizing it and looking it up are only tested, and so
   is holding back one that goes through a link or has a backslash.
@@ -84,7 +96,8 @@ an owner who isn't permitted matches no file, or is overridden for all of its fi
 
 **Checked on every preview and export,** and it's proved that none is made without these checks
 - Each include that's recognized in the final bytes finds, in the final tree, a file that its line led
-  to in the project. Or it finds none, and is declared public.
+  to in the project. Or it finds none, and is declared public. Matching up the lines is only tested
+  where rewording joins two line endings into one.
 - No two files have one path.
 - Each pattern of an owner who isn't permitted is the last to cover some file in the project's listing.
 
@@ -92,6 +105,8 @@ an owner who isn't permitted matches no file, or is overridden for all of its fi
 - Recognizing includes, which both the proof and the check rely on. A C compiler is the judge of
   thousands of odd spellings, and UTF-16 and UTF-32 have examples.
 - Reading the rules, matching patterns, listing the project, and what the reports say.
+- Rewording paths, blocking a file whose includes would be altered, and that the preview shows every
+  line that differs. These are compared with slow models, on generated rules and texts.
 - Finding terms in Latin-1 and UTF-16, past invisible characters, with other accents or none, and with
   other spacing or none between a phrase's words. Every accented letter and kind of space is tried.
 - Looking includes up, the faults, the new paths and names, the refusals and the ranking's numbers.
@@ -104,3 +119,6 @@ The permitted files that it examines are held in memory. With 50,000 files (264 
 half of them phrases, each command took about 7 seconds and 325 MB. If every file had a letter outside
 ASCII, it took about 11 seconds. One file of 50 MB that isn't text took up to 25 seconds and 870 MB,
 since it's searched in several encodings.
+
+With two rewordings that changed every path and a third of the lines, `status` took about 8 seconds
+and 530 MB, and `export` 14 seconds and 960 MB. With 200 rewordings, `preview` took 19 seconds and 1.2 GB.
