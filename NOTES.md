@@ -1,7 +1,9 @@
 # Notes
 
 ## Open questions about the spec
-None.
+- May a notice include one of the project's files? It goes in as it's written, so the name couldn't
+  follow a move. For now a notice's includes have to be declared public, and any other blocks each file
+  that would gain it, even if the file that it names is exported.
 
 ## Rules that must always hold
 1. No exported path or text file holds a confidential term, whatever its letter case, accents or
@@ -15,15 +17,18 @@ None.
 7. A file that isn't UTF-8 text leaves only if a `checked` rule covers it, and `checked` frees nothing
    that's held back for another reason.
 8. Nothing is exported while a private owner's pattern decides no file.
-9. An exported file differs from its original only by approved rewordings and the names of its
-   includes, and the preview shows every line that differs.
+9. An exported file differs from its original only by approved rewordings, the names of its
+   includes and its notice, and the preview shows every one of its own lines that differs.
 10. Rewording never lets out a term or a private file, and never changes which file an include leads to.
+11. Each exported text file that a `notice` rule covers has that notice at its top, and the preview
+    names each file that gained one.
+12. Adding a notice changes nothing else in a file, but for ending a `#!` line that had no ending.
 
 ## Other rules
 - A file that wasn't asked for leaves if a wanted file that leaves includes it, and its owner is
   permitted. The preview marks each such file.
 - `releases` counts the other wanted files that could leave if that blocker alone gave way to a
-  stand-in with a clean name and no includes.
+  stand-in with a clean name and no includes. It's 0 if that path's notice would block the stand-in.
 - The include lines are C's: `#include "name"` and `#include <name>`.
 - An include in quotes is looked up beside its file and then in the search folders, and one in angle
   brackets only in the search folders. No folder is searched unless it's listed, and nothing outside
@@ -80,8 +85,18 @@ None.
 - The preview has a note for each line that rewording changed, with the line as it's exported. Each run
   of spaces and tabs is shown as one space, and none at either end. The notes on lines are in line
   order, and one on a rewording comes after any on that line's includes.
-- Reports number lines as the original does. The export's numbers differ only after a line between a
-  lone CR and an LF is reworded to nothing, since those two then make one line ending.
+- Reports number lines as the original does. The export's numbers differ only after a notice, or after a
+  line between a lone CR and an LF is reworded to nothing, since those two then make one line ending.
+- Every `notice` rule's FILE is read, even if it covers no file, and can't be a link. A byte-order mark
+  at its start isn't part of the notice, so a FILE with nothing else is empty.
+- A notice's place is found after rewording. A `#!` line stays first after a byte-order mark too, and
+  ends at an LF, a CR LF or a lone CR.
+- A file already has its notice only if every byte is there, the last line feed included. So one that
+  has it with other line endings gains it again.
+- A file is blocked if the notice that it would gain holds a term, or makes one with the text beside it.
+- So is one whose notice has an include that isn't declared public, or would add or remove any other
+  include. That reason comes after rewording's, and before terms. A notice's includes aren't looked up
+  in the project.
 - Links and special files are never followed or exported. `.git`, `.hg` and `.svn` are ignored.
 - An export keeps whether a file is executable, and no other permission, owner or time.
 - An owner's pattern decides a file if it's the last to cover it, even among one owner's patterns. Any
