@@ -37,7 +37,10 @@ pub fn read_survey(policy_path: Path, project_path: Path) -> (Survey, List<Text>
   }
 
   policy_folder = io.Folder.open_to_read(policy_path)
-  rules = policy.parse(policy_folder.read_text(rules_name))
+  rules = policy.parse(
+    policy_folder.read_text(rules_name),
+    file => read_contents(policy_folder, file)?.bytes,
+  )
   project = io.Folder.open_to_read(project_path)
   (files, symlinks) = list_files(project)
   survey = Survey.of(rules, files, symlinks, origin => match origin {

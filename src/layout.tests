@@ -1,13 +1,16 @@
 import ./policy
 
 test "the nearest move applies, and only to whole names" {
-  moves = policy.parse("""
-    move src/net lib
-    move src .
-    move src/net/a.c b.c
-    move src/net/b.c tools/
-    move lib old
-    """).moves
+  moves = policy.parse(
+    """
+      move src/net lib
+      move src .
+      move src/net/a.c b.c
+      move src/net/b.c tools/
+      move lib old
+      """,
+    _ => none,
+  ).moves
   for (from, to) in [
     ("src/net/x/y.c", "lib/x/y.c"),
     ("src/network.c", "network.c"),
@@ -22,7 +25,7 @@ test "the nearest move applies, and only to whole names" {
 }
 
 test "the top can move, and a file can move to the top" {
-  moves = policy.parse("move . contrib\nmove a/b.c .").moves
+  moves = policy.parse("move . contrib\nmove a/b.c .", _ => none).moves
   expect move_file(moves, "a/a.c") == "contrib/a/a.c" and move_file(moves, "a/b.c") == "b.c"
 }
 

@@ -770,3 +770,23 @@ test "a line that's lost between a CR and an LF doesn't disturb those after it" 
       == printed("c.c is blocked (rewording alters an include on line 3).")
   })
 }
+
+test "a notice that can't be used stops any command, even if it covers no file" with scenarios {
+  (file, message) = each(
+    ("gone.txt", "pol/gone.txt: no such file or folder"),
+    ("gone/a.txt", "pol/gone/a.txt: no such file or folder"),
+    ("empty.txt", "rules.txt:4: the notice empty.txt is empty"),
+    ("more/wide.txt", "rules.txt:4: the notice more/wide.txt isn't UTF-8 text"),
+    ("more", "rules.txt:4: the notice more is a link, a folder or a special file"),
+  )
+  files = [("pol/empty.txt", ""), ("pol/more/wide.txt", "a\0"), ("app/a.c", "int a;\n")]
+  with_own_files("term Acme\nnotice {file} {each("*.c", "*.cpp")}", files, () => {
+    for command in ["status", "blockers", "preview"] {
+      expect run_command("{command} pol app") == failed(2, message)
+    }
+
+    expect run_command("why pol app a.c") == failed(2, message)
+    expect run_command("export pol app out") == failed(2, message)
+    expect read_file("out/a.c") is none
+  })
+}

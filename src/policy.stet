@@ -1,6 +1,7 @@
 // What the consultancy supplies in its rules file, and the questions that those rules answer.
 import unicode
 import ./layout { Move, Moves }
+import ./notices { Notice }
 import ./patterns { Pattern }
 import ./places
 import ./rewording { Rewording, Rewordings }
@@ -8,6 +9,7 @@ import ./terms { Term }
 import ./words { Word }
 
 pub data Ownership { owner: Text, pattern: Pattern }
+pub data NoticeRule { notice: Notice, patterns: List<Pattern> }
 
 pub data Policy {
   ownerships: List<Ownership> = [],
@@ -20,6 +22,7 @@ pub data Policy {
   stand_ins: Map<Text, Text> = Map(),  // for a project path, a file in the policy's folder
   moves: Moves = Map(),
   rewordings: Rewordings = Rewordings(),
+  notices: List<NoticeRule> = [],
 }
 
 // Returns the position of the rule that says who owns a file, which is the last one to cover it.
@@ -94,6 +97,12 @@ pub fn Policy.declares_public(self, include: Str) -> Bool {
   not places.has_parent_step(include) and @public.any(pattern => pattern.matches(include))
 }
 
+fn NoticeRule.covers(self, path: Str) -> Bool { @patterns.any(pattern => pattern.covers(path)) }
+
+pub fn Policy.notice_for(self, path: Str) -> read Notice? {
+  @notices[try @notices.find_last_where(rule => rule.covers(path))].notice
+}
+
 // Returns a file's path in the export.
 pub fn Policy.destination_of(self, path: Str) -> Text {
   @rewordings.apply_to_path(layout.move_file(@moves, path))
@@ -116,9 +125,11 @@ table Keyword | word: Str  | operands: Str     | least: Int | takes_more: Bool {
   stand_in    | "stand-in" | "PATH FILE"       | 2          | false
   move        | "move"     | "FROM TO"         | 2          | false
   reword      | "reword"   | "OLD NEW"         | 2          | false
+  notice      | "notice"   | "FILE PATTERN..." | 2          | true
 }
 
-pub fn parse(text: Str) -> Policy {
+// `read` returns a file in the policy's folder, or none for a link, a folder or a special file.
+pub fn parse<E>(text: Str, read: fn(Str) -> List<u8>? fails E) -> Policy {
   var policy = Policy {}
   for index, source in text.trim_prefix("\u{feff}")
       .replace("\r\n", "\n")
@@ -147,7 +158,7 @@ pub fn parse(text: Str) -> Policy {
       fail BadRule { line, message: "expected {keyword.word} {keyword.operands}" }
     }
 
-    policy.add(keyword, operands, line)
+    policy.add(keyword, operands, line, read)
   }
 
   // This comes last, since a term may be listed after the rule.
@@ -162,7 +173,13 @@ pub fn parse(text: Str) -> Policy {
 
 const line_ends = ascii_set("\r\n")
 
-fn Policy.add(edit self, keyword: Keyword, operands: [Word], line: Int) {
+fn Policy.add<E>(
+  edit self,
+  keyword: Keyword,
+  operands: [Word],
+  line: Int,
+  read: fn(Str) -> List<u8>? fails E,
+) {
   match keyword {
     :owner => for word in operands[1..] {
       pattern = Pattern.of(word.text, line) else fail bad_pattern(word, line)
@@ -214,7 +231,23 @@ fn Policy.add(edit self, keyword: Keyword, operands: [Word], line: Int) {
 
       @rewordings.add(Rewording { from, to: operands[1].text, line })
     }
+    :notice => {
+      patterns =
+        operands[1..].map(word => Pattern.of(word.text, line) else fail bad_pattern(word, line))
+      @notices.push(NoticeRule { notice: read_notice(operands[0], line, read), patterns })
+    }
   }
+}
+
+fn read_notice<E>(word: Word, line: Int, read: fn(Str) -> List<u8>? fails E) -> Notice {
+  file = parse_place(word, line)
+  if file != "" and read(file) is some(bytes) {
+    return Notice.of(file, bytes) catch flaw {
+      fail BadRule { line, message: "the notice {word.text} {flaw.message}" }
+    }
+  }
+
+  fail BadRule { line, message: "the notice {word.text} is a link, a folder or a special file" }
 }
 
 fn bad_pattern(word: Word, line: Int) -> BadRule {

@@ -1,18 +1,22 @@
+// Each file in this policy's folder holds its own name.
+fn policy_of(rules: Str) -> Policy { parse(rules, file => copy file.bytes) }
+
 test "the last rule that covers a file says who owns it" {
-  policy = parse("owner us src docs\nowner client src/billing *.pem\nowner us src/billing/money.h")
+  policy =
+    policy_of("owner us src docs\nowner client src/billing *.pem\nowner us src/billing/money.h")
   expect policy.owner_of(each("src/a.c", "docs/x/y.md", "src/billing/money.h")) == "us"
   expect policy.owner_of(each("src/billing/a.c", "src/x/key.pem")) == "client"
   expect policy.owner_of("tools/a.c") is none
 }
 
 test "a checked pattern covers what a shared one does" {
-  policy = parse("checked img *.jpg\nchecked /logo.png")
+  policy = policy_of("checked img *.jpg\nchecked /logo.png")
   expect policy.declares_checked(each("img/a.png", "src/img/x/a.png", "src/a.jpg", "logo.png"))
   expect not policy.declares_checked(each("imgs/a.png", "src/logo.png", "a.JPG"))
 }
 
 test "a public name is matched whole" {
-  policy = parse("public stdio.h sys/*.h boost/**")
+  policy = policy_of("public stdio.h sys/*.h boost/**")
   expect policy.declares_public(each("stdio.h", "sys/types.h", "boost/a/b.hpp"))
   expect not policy.declares_public(
     each("client/stdio.h", "sys/a/b.h", "boost/../x.h", "stdio.h/x")
@@ -21,7 +25,7 @@ test "a public name is matched whole" {
 
 test "rules are read with any line ending, comments and quotes" {
   text = ["\u{feff}# note", "term Acme \"Blue Heron\" # names", "", "share a", "search . ./inc/"]
-  policy = parse(text.join(each("\n", "\r\n", "\r")))
+  policy = policy_of(text.join(each("\n", "\r\n", "\r")))
   expect policy.terms.map(term => term.text).join("|") == "Acme|Blue Heron"
   expect policy.wants("a/b.c") and not policy.wants("b.c")
   expect policy.search_folders.join("|") == "|inc"
@@ -39,33 +43,47 @@ test "a mistake is refused with its line" {
     "checked",
     "checked !a",
     "search ../a",
+    "notice a",
+    "notice a [",
+    "notice ../a b",
+    "notice . b",
     "term \"a",
   )
-  expect parse("share a\r\n\r\n{mistake}") fails BadRule { line: 3, .. }
+  expect policy_of("share a\r\n\r\n{mistake}") fails BadRule { line: 3, .. }
 }
 
 test "a stand-in names two files, and a path has only one" {
-  expect parse("stand-in ./a.h quiet/a.h").stand_ins.get("a.h") == "quiet/a.h"
+  expect policy_of("stand-in ./a.h quiet/a.h").stand_ins.get("a.h") == "quiet/a.h"
   mistake = each("b.h", "b.h c.h d.h", "b.h ../c.h", ". c.h", "./a.h c.h")
-  expect parse("stand-in a.h b.h\nstand-in {mistake}") fails BadRule { line: 2, .. }
+  expect policy_of("stand-in a.h b.h\nstand-in {mistake}") fails BadRule { line: 2, .. }
 }
 
 test "a move stays inside the tree, and a path has only one" {
-  expect parse("move a b\nmove {each("a/ c", "c ../d", "c /d", "c")}") fails BadRule { line: 2, .. }
+  expect policy_of("move a b\nmove {each("a/ c", "c ../d", "c /d", "c")}") fails BadRule {
+    line: 2,
+    ..,
+  }
 }
 
 test "a rewording needs an OLD of its own, and may have an empty NEW" {
-  policy = parse("reword a \"\"\nreword A \" b\"\nreword ab a")
+  policy = policy_of("reword a \"\"\nreword A \" b\"\nreword ab a")
   expect policy.rewordings.rules.map(rule => "{rule.from}>{rule.to}").join("|") == "a>|A> b|ab>a"
   mistake = each("a c", "a b", `"a" c`, `"" c`, "c", "c d e")
-  expect parse("reword a b\nreword {mistake}") fails BadRule { line: 2, .. }
+  expect policy_of("reword a b\nreword {mistake}") fails BadRule { line: 2, .. }
 }
 
 test "a rewording can't put in a term, however it's spelled and wherever it's listed" {
   rule = "reword x {each("my_ACME_ltd", "Acmé", "BlueHeron")}"
   listed = `term Acme "Blue Heron"`
-  expect parse("{listed}\n{rule}") fails BadRule { line: 2, .. }
-  expect parse("{rule}\n{listed}") fails BadRule { line: 1, .. }
+  expect policy_of("{listed}\n{rule}") fails BadRule { line: 2, .. }
+  expect policy_of("{rule}\n{listed}") fails BadRule { line: 1, .. }
+}
+
+test "the last rule that covers a file gives its notice" {
+  policy = policy_of("notice mit src *.h\nnotice ./more/bsd src/net")
+  expect policy.notice_for(each("src/a.c", "inc/a.h"))?.text == "mit\n"
+  expect policy.notice_for("src/net/a.h")?.file == "more/bsd"
+  expect policy.notice_for("a.c") is none
 }
 
 test "a term that probably isn't what was meant is refused" {
@@ -79,20 +97,23 @@ test "a term that probably isn't what was meant is refused" {
     "a #b",
     `""`,
   )
-  expect parse("term {term}") fails BadRule { line: 1, .. }
-  expect parse(`term O'Brien acme.example "C++Now!"`).terms.size == 3
+  expect policy_of("term {term}") fails BadRule { line: 1, .. }
+  expect policy_of(`term O'Brien acme.example "C++Now!"`).terms.size == 3
 }
 
 test "any text is read or refused" (text: Text) {
-  _ = parse(text) catch BadRule(_) { return }
+  _ = policy_of(text) catch BadRule(_) { return }
 }
 
-expect parse(`share "#a#"`).wants("#a#")
+expect policy_of(`share "#a#"`).wants("#a#")
 
 test "a note after any rule changes nothing, or is refused" (note: Text) {
   rule = "{each(Keyword.all).word} a b"
-  plain = parse(rule)
-  noted = parse("{rule} #{note.replace("\n", " ").replace("\r", " ")}") catch BadRule(_) { return }
+  plain = policy_of(rule)
+  noted = policy_of("{rule} #{note.replace("\n", " ").replace("\r", " ")}") catch BadRule(_) {
+    return
+  }
+
   expect meaning_of(noted) == meaning_of(plain)
 }
 
@@ -106,4 +127,7 @@ fn meaning_of(policy: Policy) -> List<Text> {
     + policy.stand_ins.keys()
     + policy.moves.keys()
     + policy.rewordings.rules.flat_map(rule => [rule.from, rule.to])
+    + policy.notices.flat_map(
+      rule => [rule.notice.file] + rule.patterns.map(pattern => pattern.text)
+    )
 }

@@ -1,7 +1,7 @@
 import ./policy
 
 fn rewordings_of(pairs: [Str]) -> Rewordings {
-  policy.parse(pairs.map(pair => "reword {pair}").join("\n")).rewordings
+  policy.parse(pairs.map(pair => "reword {pair}").join("\n"), _ => none).rewordings
 }
 
 test "the first match wins, then the longest, and what's put in stays" {

@@ -12,7 +12,7 @@ pub fn find(policy: Policy, project_files: Set<Text>, idle_rules: [IdleRule]) ->
   }
 
   paths = project_files.keys() + policy.stand_ins.keys()
-  for pattern in policy.wanted + policy.checked {
+  for pattern in policy.wanted + policy.checked + policy.notices.flat_map(rule => rule.patterns) {
     if not paths.any(path => pattern.covers(path)) {
       warnings.push("line {pattern.line}: {pattern.text} matches no file")
     }
@@ -62,10 +62,12 @@ test "each rule that has no effect gets a warning" {
     ("checked src *.png", "line 2: *.png matches no file"),
     ("checked b.png\nstand-in b.png c.png", "the stand-in for b.png replaces no file"),
     ("stand-in src/b.c b.c", "the stand-in for src/b.c replaces no file"),
+    ("notice n.txt *.c *.cpp", "line 2: *.cpp matches no file"),
     ("move sr lib", "the project has no sr"),
     ("search . include", "the project has no include"),
   )
-  rules = policy.parse("owner us src\n{rule}\nterm acme\npermit us\nshare src")
+  rules =
+    policy.parse("owner us src\n{rule}\nterm acme\npermit us\nshare src", _ => copy "text".bytes)
   files = Set.of([Text("src/a.c")])
   expect find(rules, files, rules.idle_rules(files)).join("\n") == warning
 }
