@@ -54,7 +54,7 @@ spec fn are_apart(survey: Survey, files: [Size]) -> Bool {
 spec fn is_supplied(include: Include, item: Item, survey: Survey, tree: Tree) -> Bool {
   match includes.resolve(include.name, item.destination, tree.search_folders, tree.files) {
     some(path) => tree.files.has(path) and any link in item.links {
-      link.include.line == item.reworded.original_line(include.line)
+      item.original_line(include.line) == link.include.line
         and link.target < survey.items.size
         and survey.items[link.target].destination == path
     }
@@ -68,7 +68,7 @@ pub type Refusal =
   | nothing_leaves
   | same_destination(first: Text, second: Text, destination: Text)
   | file_is_folder(file: Text, inside: Text, destination: Text)
-  | hidden_public(includer: Text, line: Int, by: Text)
+  | hidden_public(includer: Text, line: Int?, by: Text)  // An include in a notice has no line.
 
 pub fn Export.of(take survey: Survey) -> Export {
   claim if succeeds { identical(result.survey, old survey) }
@@ -151,14 +151,14 @@ fn check_includes(survey: Survey, item: Item, tree: Tree) {
   var links_done = 0
   for include in scan.includes {
     found = includes.resolve(include.name, item.destination, tree.search_folders, tree.files)
-    if item.links.get(links_done) is some(link) and link.became(include, item.reworded) {
+    if item.links.get(links_done) is some(link) and link.became(include, item) {
       if found != survey.items[link.target].destination {
         panic("an include doesn't find its file")
       }
 
       links_done += 1
     } else if found is some(path) {
-      fail Refusal.hidden_public(item.path, item.reworded.original_line(include.line), path)
+      fail Refusal.hidden_public(item.path, item.original_line(include.line), path)
     } else if not survey.policy.declares_public(include.name.text) {
       panic("an include is neither exported nor public")
     }

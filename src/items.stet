@@ -1,6 +1,7 @@
 // Gathers the wanted files, and all that their include lines lead to.
 import ./includes { Include, Name }
 import ./lines { Changes }
+import ./notices { Added }
 import ./policy { Policy }
 import ./routes { Routes }
 import ./terms { Sighting }
@@ -16,6 +17,7 @@ pub type Fault =
   | altered_include(line: Int)
   | term_in_path(term: Text)
   | term_in_file(Sighting)
+  | term_in_notice(term: Text)
   | unchecked
 
 // Where a file's bytes are read from: a path in the project, or in the policy's folder.
@@ -31,8 +33,8 @@ pub data Link {
 }
 
 // Returns true if this is what the link's include looks like in the export.
-pub fn Link.became(self, include: Include, reworded: Changes) -> Bool {
-  reworded.original_line(include.line) == @include.line
+pub fn Link.became(self, include: Include, item: Item) -> Bool {
+  item.original_line(include.line) == @include.line
     and include.name == (@new_name else @include.name)
 }
 
@@ -48,6 +50,13 @@ pub data Item {
   is_text: Bool = true,  // both as it was read and as it would leave
   links: List<Link> = [],
   reworded: Changes = Changes {},
+  notice: Added? = none,
+}
+
+// Returns the original's number for a line of the export, or none for a line of an added notice.
+pub fn Item.original_line(self, line: Int) -> Int? {
+  before = if @notice is some(added) { try added.line_before(line) } else { line }
+  @reworded.original_line(before)
 }
 
 pub fn Item.is_read(self) -> Bool {

@@ -123,6 +123,7 @@ fn notes_on(item: Item) -> List<Text> {
   var notes = List<Text>()
   if not item.is_wanted { notes.push("not asked for, but included by another file") }
   if not item.is_text { notes.push("not UTF-8 text, checked by hand") }
+  if item.notice is some(added) { notes.push("notice added from {added.file}") }
 
   var on_lines = List<(Int, Text)>()
   for link in item.links {
@@ -160,8 +161,10 @@ pub fn refusal(reason: Refusal) -> Text {
     :same_destination(first, second, path) => "{first} and {second} would both become {path}"
     :file_is_folder(file, inside, path) =>
       "{file} would become {path}, which is a folder for {inside}"
-    :hidden_public(includer, line, path) =>
+    :hidden_public(includer, some(line), path) =>
       "the public include at {includer}:{line} would find {path}"
+    :hidden_public(includer, none, path) =>
+      "the public include in the notice of {includer} would find {path}"
   }
 }
 
@@ -185,6 +188,7 @@ fn describe(fault: Fault) -> Text {
     :altered_include(line) => "rewording alters an include on line {line}"
     :term_in_path(term) => "\"{term}\" is in its exported path"
     :term_in_file(sighting) => "\"{sighting.term}\" is on line {sighting.line}"
+    :term_in_notice(term) => "its notice brings in \"{term}\""
     :unchecked => "not UTF-8 text, and not checked by hand"
   }
 }

@@ -1,5 +1,5 @@
-// Rewords a file, and rewrites its include lines so that they still work in the open project's
-// layout.
+// Rewords a file, rewrites its include lines so that they still work in the open project's layout,
+// and adds its notice.
 import ./includes { Include, Name, Scan }
 import ./items { Item, Link }
 import ./layout { Tree }
@@ -128,6 +128,14 @@ fn reword(edit item: Item, rewordings: Rewordings) {
   }
 
   item.contents.bytes = exported
+}
+
+// This comes after the rewriting, so that the notice goes in as it's written.
+pub fn add_notice(edit item: Item, policy: Policy) {
+  notice = policy.notice_for(item.path) else return
+  if not item.is_read() or not terms.is_text(item.contents.bytes) { return }
+
+  item.notice = notice.add_to(edit item.contents.bytes)
 }
 
 fn renumbered(take scan: Scan, changes: Changes) -> Scan {

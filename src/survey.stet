@@ -122,7 +122,9 @@ fn inspect_all(take gathered: List<Item>, policy: Policy) -> List<Item> {
     invariant every done in 0..at { comes_from(all[done], (old gathered)[done]) }
 
     was_text = terms.is_text(item.contents.bytes)
-    all.push(inspect(rewriter.rewrite(item, policy.rewordings), was_text, policy))
+    var rewritten = rewriter.rewrite(item, policy.rewordings)
+    if was_text { rewriting.add_notice(edit rewritten, policy) }
+    all.push(inspect(rewritten, was_text, policy))
   }
 
   all
@@ -156,7 +158,8 @@ fn inspect(take item: Item, was_text: Bool, policy: Policy) -> Item {
   in_file = terms.find(item.contents.bytes, policy.terms)
   item.faults.append(in_path.map(sighting => Fault.term_in_path(sighting.term)))
   item.faults.append(in_file.map(sighting => {
-    Fault.term_in_file(Sighting { ..sighting, line: item.reworded.original_line(sighting.line) })
+    line = item.original_line(sighting.line) else return Fault.term_in_notice(sighting.term)
+    Fault.term_in_file(Sighting { ..sighting, line })
   }))
 
   item.is_text = was_text and terms.is_text(item.contents.bytes)
