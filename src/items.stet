@@ -15,6 +15,8 @@ pub type Fault =
   | unclear_include(line: Int)
   | unclear_route(line: Int, through: Text)
   | altered_include(line: Int)
+  | include_in_notice(Name)
+  | unclear_notice
   | term_in_path(term: Text)
   | term_in_file(Sighting)
   | term_in_notice(term: Text)

@@ -993,3 +993,42 @@ test "a notice can't let a term out, by itself or with the text beside it" with 
       """)
   })
 }
+
+test "a notice's includes have to be public, and stay so" with scenarios {
+  more_rules = """
+    owner client key.h
+    term Acme
+    public time.h
+    notice private.txt a.c
+    notice public.txt b.c
+    notice prose.txt c.*
+    """
+  files = [
+    ("pol/private.txt", `#include "key.h"`),
+    ("pol/public.txt", `#include "time.h"`),
+    ("pol/prose.txt", "# Copies have to\n# include this text.\n"),
+    ("app/a.c", ""),
+    ("app/b.c", `#include "b.h"`),
+    ("app/b.h", ""),
+    ("app/c.c", ""),
+    ("app/c.py", ""),
+    ("app/key.h", ""),
+  ]
+  with_own_files(more_rules, files, () => {
+    expect run_command("status pol app") == printed("""
+      blocked  a.c    its notice includes "key.h", which isn't declared public
+      ready    b.c
+      ready    b.h
+      blocked  c.c    its notice has an include that can't be followed, or alters one
+      ready    c.py
+      blocked  key.h  private: owned by client
+      3 of 6 wanted files can leave.
+      """)
+    expect run_command("export pol app out").exit_code == 0
+    expect read_file("out/b.c") == "#include \"time.h\"\n#include \"b.h\""
+
+    write_file("app/time.h", "")
+    expect run_command("preview pol app")
+      == failed(1, "the public include in the notice of b.c would find time.h")
+  })
+}

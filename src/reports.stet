@@ -186,6 +186,8 @@ fn describe(fault: Fault) -> Text {
     :unclear_include(line) => "the include on line {line} can't be followed"
     :unclear_route(line, place) => "the include on line {line} can't be followed through {place}"
     :altered_include(line) => "rewording alters an include on line {line}"
+    :include_in_notice(name) => "its notice includes {name.written()}, which isn't declared public"
+    :unclear_notice => "its notice has an include that can't be followed, or alters one"
     :term_in_path(term) => "\"{term}\" is in its exported path"
     :term_in_file(sighting) => "\"{sighting.term}\" is on line {sighting.line}"
     :term_in_notice(term) => "its notice brings in \"{term}\""

@@ -204,3 +204,20 @@ test "a rewording is idle unless it matches where rewording looks in a file that
   survey = survey_of("{rules}\n{more_rules}\n{lines}", files)
   expect survey.idle_rewordings.map(rule => rule.from).join(" ") == idle.join(" ")
 }
+
+test "each way for a notice to add or remove an include is found" {
+  (notice, text, faults): (Str, Str, List<Fault>) = each(
+    ("#include A", "", [:unclear_notice]),
+    ("# include this text", "", [:unclear_notice]),
+    ("# include this text", "#!/bin/sh", []),
+    (`#inc\`, "lude <stdio.h>", [:unclear_notice]),
+    ("# /*", "*/ include <stdio.h>", [:unclear_notice]),
+    (`/* *\`, "/ #include <x.h>", [:unclear_notice]),
+    ("// MIT", "#! *\\\n/ #include <stdio.h>", [:unclear_notice]),
+    ("// MIT", "#! */ #include <stdio.h>\n#include <stdio.h>", []),
+    ("\n// MIT", "#!\r#include <stdio.h>\n#include A", [:unclear_include(3)]),
+    ("#include <stdio.h>", "\n#include <stdio.h>", []),
+  )
+  files = [("src/a.c", text), ("policy/n", notice)]
+  expect survey_of("{rules}\nnotice n *", files).faults_of("src/a.c") == faults
+}
