@@ -28,7 +28,7 @@
 - A file that wasn't asked for leaves if a wanted file that leaves includes it, and its owner is
   permitted. The preview marks each such file.
 - `releases` counts the other wanted files that could leave if that blocker alone gave way to a
-  stand-in with a clean name and no includes. It's 0 if that path's notice would block the stand-in.
+  stand-in with a clean name and no includes. It's 0 if that path's notice would block an empty one.
 - The include lines are C's: `#include "name"` and `#include <name>`.
 - An include in quotes is looked up beside its file and then in the search folders, and one in angle
   brackets only in the search folders. No folder is searched unless it's listed, and nothing outside

@@ -37,6 +37,12 @@ pub fn ranking(survey: Survey) -> List<Rank> {
     if found[held].count == 1 and survey.items[held].faults.is_empty() { rank.releases += 1 }
   })
 
+  for blocker, edit rank in ranks {
+    if rank.releases > 0 and survey.has_blocking_notice(survey.items[blocker].path) {
+      rank.releases = 0
+    }
+  }
+
   ranks.values()
     .sorted_by(rank => (-rank.releases, -rank.holds, survey.items[rank.blocker].path[..]))
 }

@@ -31,3 +31,10 @@ test "releasing one file ranks above sharing in holding two" {
   files = [("a", both), ("b", both), ("c", "#include <p3>"), ("p1", ""), ("p2", ""), ("p3", "")]
   expect ranked(files) == "p3 1/1, p1 0/2, p2 0/2"
 }
+
+test "replacing a blocker releases nothing if its notice would block the stand-in" {
+  (notice, releases) = each(("// MIT", 1), ("// acme", 0), ("#include <gone.h>", 0))
+  files = [("a", `#include "p"`), ("p", ""), ("policy/n", notice)]
+  survey = survey_of("owner us a\npermit us\nterm acme\nshare a\nnotice n p", files)
+  expect ranking(survey) == [Rank { blocker: 1, releases, holds: 1 }]
+}

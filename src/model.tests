@@ -64,6 +64,14 @@ const usual_layout: List<Rule> = [
   :move(:acme, :api),
 ]
 
+// The plain notice has words that a rewording could change.
+table Licence | text: Str              | is_harmless: Bool {
+  plain       | "// lib x\n\n"         | true
+  public      | "#include <stdio.h>\n" | true
+  branded     | "// by aCME\n"         | false
+  dependent   | "#include <x.h>\n"     | false
+}
+
 type Need = relative(Slot) | searched(Slot) | searched_in_quotes(Slot) | public | missing
 
 // A project starts with five clean, wanted files of ours, and each change is applied in turn.
@@ -76,6 +84,7 @@ type Change =
   | not_text(Slot)
   | checked(Slot)
   | unwanted(Slot)
+  | licensed(Slot, Licence)
   | replaced(Slot)  // later changes to its contents are the stand-in's
 
 data File {
@@ -87,6 +96,7 @@ data File {
   is_checked: Bool = false,
   is_renamed: Bool = false,
   needs: List<Need> = [],
+  licence: Licence? = none,
 }
 
 data World {
@@ -108,6 +118,7 @@ fn World.of(changes: [Change], layout: [Rule]) -> World {
       :not_text(slot) => files[Int(slot)].is_text = false
       :checked(slot) => files[Int(slot)].is_checked = true
       :unwanted(slot) => files[Int(slot)].is_wanted = false
+      :licensed(slot, licence) => files[Int(slot)].licence = licence
       :replaced(slot) => files[Int(slot)] = replacement(files[Int(slot)])
     }
   }
@@ -203,6 +214,11 @@ fn World.is_fit(self, slot: Slot) -> Bool {
     and (file.is_text or file.is_checked)
     and (not file.has_term or (file.is_text and @rewordings.has("aCME")))
     and not @destination(slot).contains("Acme")
+    and (file.notice()?.is_harmless else true)
+}
+
+fn File.notice(self) -> Licence? {
+  if @is_text { @licence } else { none }
 }
 
 fn File.is_permitted(self) -> Bool { @is_replaced or @owner == "us" }
@@ -245,6 +261,11 @@ fn World.survey(self) -> Survey {
     if file.owner is some(owner) { rules.add("owner {owner} {slot.path}\n") }
     if file.is_wanted { rules.add("share {slot.path}\n") }
     if file.is_checked { rules.add("checked {slot.path}\n") }
+    if file.licence is some(licence) {
+      rules.add("notice notice{Int(slot)} {slot.path}\n")
+      texts.push(("policy/notice{Int(slot)}", licence.text))
+    }
+
     if file.is_renamed { moves[slot.path] = @moved_file(slot) }
     if file.is_replaced {
       rules.add("stand-in {slot.path} {Int(slot)}\n")
@@ -288,7 +309,11 @@ fn check_export(world: World) {
   expected = world.closure(world.ready())
   paths = expected.map(slot => world.destination(slot)).sorted()
   searches = world.searches.map(folder => world.reworded_path(world.moved(folder)))
-  uses_public = expected.any(slot => world.files[Int(slot)].needs.has(:public))
+  uses_public = expected.any(slot => {
+    file = world.files[Int(slot)]
+    file.needs.has(:public) or file.notice() is some(:public)
+  })
+
   survey = world.survey()
   if expected.is_empty() {
     expect Export.of(survey) fails Refusal.nothing_leaves
@@ -311,7 +336,10 @@ fn check_export(world: World) {
 
 fn check_file(world: World, slot: Slot, tree: Map<Text, Text>, searches: [Text]) {
   path = world.destination(slot)
-  lines = tree[path].lines()
+  notice = world.files[Int(slot)].notice()?.text else ""
+  expect tree[path].starts_with(notice)
+
+  lines = tree[path][notice.size..].lines()
   needs = world.files[Int(slot)].needs
   expect not "{path} {tree[path]}".lower_ascii().contains("acme")
   expect lines[0] == world.exported_first_line(slot) and lines.size == 1 + needs.size
@@ -406,4 +434,11 @@ test "every kind of include survives each single rewording" {
   for to in New.all {
     check_export(World.of(all_includes(), layout + [Rule.reword(from, to)]))
   }
+}
+
+test "every kind of include survives each notice" {
+  changes = all_includes() + [Change.licensed(each(Slot.all), each(Licence.all))]
+  world = World.of(changes, usual_layout + [Rule.reword(:lib, :a)])
+  check_export(world)
+  check_ranking(world)
 }

@@ -206,3 +206,10 @@ pub fn Survey.by_path(self) -> List<Size> {
 pub fn Survey.find_file(self, path: Str) -> Size? {
   @items.find_where(item => item.path == path and not item.faults.has(:missing))
 }
+
+// Returns true if even an empty stand-in for this path would be blocked, by the notice it gained.
+pub fn Survey.has_blocking_notice(self, path: Str) -> Bool {
+  var stand_in = Item { path, destination: path, origin: :stand_in(path) }
+  rewriting.add_notice(edit stand_in, @policy)
+  not (stand_in.faults.is_empty() and terms.find(stand_in.contents.bytes, @policy.terms).is_empty())
+}
