@@ -12,7 +12,7 @@ pub const rules_name = "rules.txt"
 const history_names = [".git", ".hg", ".svn"]
 
 pub spec fn was_parsed(rules: Policy) -> Bool {
-  any policy.parse(_) returned parsed { identical(parsed, rules) }
+  any policy.parse(_, _) returned parsed { identical(parsed, rules) }
 }
 
 // The item's original bytes were read from the file that its origin names, in the right folder.
@@ -48,6 +48,14 @@ pub fn read_survey(policy_path: Path, project_path: Path) -> (Survey, List<Text>
     :stand_in(file) => read_contents(policy_folder, file)
   })
 
+  prove any io.Folder.open_to_read(top) returned opened {
+    top == policy_path and identical(opened, policy_folder)
+  }
+
+  prove any io.Folder.open_to_read(top) returned opened {
+    top == project_path and identical(opened, project)
+  }
+
   // The survey only knows what each fetch returned, so this says where that came from.
   prove every items.fetch(origin, _) returned fetched {
     if fetched is some(contents) {
@@ -56,6 +64,10 @@ pub fn read_survey(policy_path: Path, project_path: Path) -> (Survey, List<Text>
         :stand_in(file) => came_from(policy_folder, file, contents)
       }
     }
+  }
+
+  prove every at in 0..survey.items.size {
+    if survey.leaves[at] { was_read(survey.items[at], policy_path, project_path) }
   }
 
   doubts = warnings.find(survey.policy, files, survey.idle_rules)

@@ -65,6 +65,8 @@ pub fn Item.is_read(self) -> Bool {
   not @faults.any(fault => fault is :no_owner | :private_owner(_) | :not_a_file | :missing)
 }
 
+pub spec fn Item.is_as_read(self) -> Bool { @contents == @original and @notice is none }
+
 // The origin is the path's approved stand-in, or else that very file, whose owner is permitted.
 pub spec fn is_permitted(policy: Policy, path: Str, origin: Origin) -> Bool {
   match origin {
@@ -238,7 +240,7 @@ pub fn gather<E>(
 
   claim if succeeds {
     every item in result {
-      item.contents == item.original and if item.faults.is_empty() { is_admitted(policy, item) }
+      item.is_as_read() and if item.faults.is_empty() { is_admitted(policy, item) }
     }
   }
 
@@ -299,9 +301,7 @@ fn load<E>(policy: Policy, path: Str, read: fn(Origin) -> Contents? fails E) -> 
     result.path == path and result.is_wanted == policy.wants(path)
   }
 
-  claim if succeeds {
-    result.links.is_empty() and result.contents == result.original
-  }
+  claim if succeeds { result.links.is_empty() and result.is_as_read() }
 
   origin: Origin = if policy.stand_ins.get(path) is some(file) {
     :stand_in(file)

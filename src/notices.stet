@@ -5,6 +5,7 @@ const utf8_mark = "\u{feff}"
 
 // `file` is where it was read from, in the policy's folder.
 pub type Notice { pub readonly file: Text, pub readonly text: Text }
+  claim @text.bytes.last() == '\n'
 
 pub table Flaw | message: Str {
   empty        | "is empty"
@@ -13,6 +14,13 @@ pub table Flaw | message: Str {
 
 // The file's own byte-order mark is left out, since it would land in the middle of other files.
 pub fn Notice.of(file: Str, bytes: [u8]) -> Notice {
+  spec written = bytes[mark_size(bytes)..]
+  claim succeeds == (is_utf8(bytes) and not bytes.has(0) and not written.is_empty())
+  claim if succeeds {
+    result.file == file
+      and result.text.bytes == if written.last() == '\n' { written } else { written + ['\n'] }
+  }
+
   text = (bytes.utf8() else fail Flaw.not_text).trim_prefix(utf8_mark)
   if text.has(0) { fail Flaw.not_text }
   if text == "" { fail Flaw.empty }
@@ -28,8 +36,44 @@ pub fn Added.line_before(self, line: Int) -> Int? {
   if line < @first_line + @line_count { none } else { line - @line_count }
 }
 
+// The file with the notice at its top. It's as it was if the notice is there already.
+pub spec fn noticed(notice: [u8], bytes: [u8]) -> [u8] {
+  at = top_of(bytes) else return bytes + ['\n'] + notice
+  if notice.is_prefix_of(bytes[at..]) { bytes } else { bytes[..at] + notice + bytes[at..] }
+}
+
+// The place after any byte-order mark and any #! line, or none if that line has no ending.
+spec fn top_of(bytes: [u8]) -> Int? {
+  if not "#!".bytes.is_prefix_of(bytes[mark_size(bytes)..]) { return mark_size(bytes) }
+  end = try bytes.find_where(byte => byte is '\r' | '\n')
+  if bytes[end] == '\r' and bytes.get(end + 1) == '\n' { end + 2 } else { end + 1 }
+}
+
+spec fn mark_size(bytes: [u8]) -> Int {
+  if bytes is [0xef, 0xbb, 0xbf, ..] { 3 } else { 0 }
+}
+
+// No file goes without its notice, or loses what tells other programs how to read it.
+pub proof fn does_no_harm(notice: [u8], bytes: [u8]) {
+  spec after = noticed(notice, bytes)
+  claim after.contains(notice)
+  claim if utf8_mark.bytes.is_prefix_of(bytes) { utf8_mark.bytes.is_prefix_of(after) }
+  claim if "#!".bytes.is_prefix_of(bytes) { first_line(after) == first_line(bytes) }
+}
+
+spec fn first_line(bytes: [u8]) -> [u8] {
+  bytes[..bytes.find_where(byte => byte is '\r' | '\n') else bytes.size]
+}
+
 // Returns none if the file has the notice already.
 pub fn Notice.add_to(self, edit bytes: List<u8>) -> Added? {
+  claim bytes == noticed(@text.bytes, old bytes)
+  claim if result is some(added) {
+    added.file == @file and bytes != old bytes
+  } else {
+    bytes == old bytes
+  }
+
   top = find_top(bytes)
   if bytes[top.at..].starts_with(@text) { return none }
 

@@ -100,6 +100,16 @@ pub fn Policy.declares_public(self, include: Str) -> Bool {
 fn NoticeRule.covers(self, path: Str) -> Bool { @patterns.any(pattern => pattern.covers(path)) }
 
 pub fn Policy.notice_for(self, path: Str) -> read Notice? {
+  // The last rule that covers the file wins.
+  claim (result is none) == not @notices.any(rule => rule.covers(path))
+  claim if result is some(notice) {
+    any at in 0..@notices.size {
+      @notices[at].notice == notice
+        and @notices[at].covers(path)
+        and every later in at + 1..@notices.size { not @notices[later].covers(path) }
+    }
+  }
+
   @notices[try @notices.find_last_where(rule => rule.covers(path))].notice
 }
 

@@ -4,11 +4,11 @@ import ./includes { Include, Name, Scan }
 import ./items { Fault, Item, Link }
 import ./layout { Tree }
 import ./lines { Changes }
-import ./notices { Added }
+import ./notices { Added, noticed }
 import ./places
 import ./policy { Policy }
 import ./rewording { Rewording, Rewordings, reworded }
-import ./terms
+import ./terms { is_legible }
 
 // Where an item is, and where it goes. It has no destination if it's missing, or if a term is in
 // the one that it was given.
@@ -29,14 +29,42 @@ pub fn Rewriter.of(policy: Policy, all: [Item]) -> Rewriter {
 }
 
 // The file is as it was read, but for the names of the includes whose links have new ones. If it's
-// text, then all that lies outside its includes' names is reworded too.
-pub spec fn is_faithful(rules: [Rewording], item: Item) -> Bool {
-  bytes = item.original.bytes
-  applied = if is_utf8(bytes) and not bytes.has(0) { rules } else { [] }
+// text, then all that lies outside its includes' names is reworded too, and it has its notice.
+pub spec fn is_faithful(policy: Policy, item: Item) -> Bool {
   item.contents.is_executable == item.original.is_executable
-    and if includes.scan(item.path, bytes) returns found {
-      item.contents.bytes == rewritten(applied, bytes, found.includes, item.links, bytes.size)
+    and if includes.scan(item.path, item.original.bytes) returns found {
+      has_its_notice(policy, item, body_of(policy.rewordings.rules, item, found))
     }
+}
+
+// The same, before any notice is added.
+spec fn is_rewritten(rules: [Rewording], item: Item) -> Bool {
+  item.contents.is_executable == item.original.is_executable
+    and if includes.scan(item.path, item.original.bytes) returns found {
+      item.contents.bytes == body_of(rules, item, found)
+    }
+}
+
+spec fn body_of(rules: [Rewording], item: Item, found: Scan) -> [u8] {
+  bytes = item.original.bytes
+  applied = if is_legible(bytes) { rules } else { [] }
+  rewritten(applied, bytes, found.includes, item.links, bytes.size)
+}
+
+// The file is `body`, with the notice for its path if it's text. The item names that notice just if
+// it made a difference.
+spec fn has_its_notice(policy: Policy, item: Item, body: [u8]) -> Bool {
+  is_text = is_legible(item.original.bytes) and is_legible(body)
+  if is_text and policy.notice_for(item.path) is some(notice) {
+    item.contents.bytes == noticed(notice.text.bytes, body)
+      and if item.contents.bytes == body {
+        item.notice is none
+      } else {
+        item.notice?.file == notice.file
+      }
+  } else {
+    item.contents.bytes == body and item.notice is none
+  }
 }
 
 // The bytes before `end`, with each include under its exported name, and the rest reworded.
@@ -83,7 +111,7 @@ pub fn Rewriter.rewrite(self, take item: Item, rewordings: Rewordings) -> Item {
   }
 
   claim result.original == old item.original and result.is_wanted == old item.is_wanted
-  claim if old item.contents == old item.original { is_faithful(rewordings.rules, result) }
+  claim if old item.contents == old item.original { is_rewritten(rewordings.rules, result) }
 
   for at in 0..item.links.size {
     include = item.links[at].include
@@ -132,9 +160,18 @@ fn reword(edit item: Item, rewordings: Rewordings) {
 }
 
 // This comes after the rewriting, so that the notice goes in as it's written.
-pub fn add_notice(edit item: Item, policy: Policy) {
+// `was_text` is about the file before that.
+pub fn add_notice(edit item: Item, was_text: Bool, policy: Policy) {
+  claim item.faults.size >= old item.faults.size
+  claim item.contents.is_executable == old item.contents.is_executable
+  claim if item.faults.is_empty()
+      and old item.notice is none
+      and was_text == is_legible(item.original.bytes) {
+    has_its_notice(policy, item, old item.contents.bytes)
+  }
+
   notice = policy.notice_for(item.path) else return
-  if not item.is_read() or not terms.is_text(item.contents.bytes) { return }
+  if not (item.is_read() and was_text and terms.is_text(item.contents.bytes)) { return }
 
   before = includes.scan(item.path, item.contents.bytes)
   added = notice.add_to(edit item.contents.bytes) else return

@@ -4,7 +4,7 @@ import ./policy { IdleRule, Policy, lists_all_idle }
 import ./rewording { Rewording }
 import ./rewriting { Rewriter, is_faithful }
 import ./selection
-import ./terms { Sighting, is_free_of }
+import ./terms { Sighting, is_free_of, is_legible }
 
 pub type Survey {
   pub readonly policy: Policy,
@@ -53,19 +53,17 @@ spec fn has_wanted_of(all: [Item], set: [Bool], other: [Bool]) -> Bool {
 }
 
 // The file is an approved stand-in or its owner is permitted, and each of its includes is a link or
-// public. Only their names have changed, and what the rules reword. Neither its new path nor its
-// bytes hold a term. It's text, both as it was read and as it leaves, or else a person has looked
-// at it.
+// public. Only their names have changed, and what the rules reword, and it has its notice. Neither
+// its new path nor its bytes hold a term. It's text, both as it was read and as it leaves, or else
+// a person has looked at it.
 pub spec fn is_cleared(policy: Policy, item: Item) -> Bool {
   is_admitted(policy, item)
-    and is_faithful(policy.rewordings.rules, item)
+    and is_faithful(policy, item)
     and is_free_of(item.destination.bytes, policy.terms)
     and is_free_of(item.contents.bytes, policy.terms)
     and ((is_legible(item.original.bytes) and is_legible(item.contents.bytes))
       or any pattern in policy.checked { pattern.covers(item.path) })
 }
-
-spec fn is_legible(bytes: [u8]) -> Bool { is_utf8(bytes) and not bytes.has(0) }
 
 pub fn Survey.of<E>(
   take policy: Policy,
@@ -106,7 +104,7 @@ pub fn Survey.of<E>(
 fn inspect_all(take gathered: List<Item>, policy: Policy) -> List<Item> {
   proved require has_valid_links(gathered)
   proved require every item in gathered {
-    item.contents == item.original and if item.faults.is_empty() { is_admitted(policy, item) }
+    item.is_as_read() and if item.faults.is_empty() { is_admitted(policy, item) }
   }
 
   claim has_valid_links(result)
@@ -123,7 +121,7 @@ fn inspect_all(take gathered: List<Item>, policy: Policy) -> List<Item> {
 
     was_text = terms.is_text(item.contents.bytes)
     var rewritten = rewriter.rewrite(item, policy.rewordings)
-    if was_text { rewriting.add_notice(edit rewritten, policy) }
+    rewriting.add_notice(edit rewritten, was_text, policy)
     all.push(inspect(rewritten, was_text, policy))
   }
 
@@ -148,7 +146,7 @@ spec fn comes_from(item: Item, gathered: Item) -> Bool {
 fn inspect(take item: Item, was_text: Bool, policy: Policy) -> Item {
   proved require if item.faults.is_empty() and was_text { is_legible(item.original.bytes) }
   proved require if item.faults.is_empty() {
-    is_admitted(policy, item) and is_faithful(policy.rewordings.rules, item)
+    is_admitted(policy, item) and is_faithful(policy, item)
   }
 
   claim if result.faults.is_empty() { is_cleared(policy, result) }
@@ -210,6 +208,6 @@ pub fn Survey.find_file(self, path: Str) -> Size? {
 // Returns true if even an empty stand-in for this path would be blocked, by the notice it gained.
 pub fn Survey.has_blocking_notice(self, path: Str) -> Bool {
   var stand_in = Item { path, destination: path, origin: :stand_in(path) }
-  rewriting.add_notice(edit stand_in, @policy)
+  rewriting.add_notice(edit stand_in, was_text: true, policy: @policy)
   not (stand_in.faults.is_empty() and terms.find(stand_in.contents.bytes, @policy.terms).is_empty())
 }

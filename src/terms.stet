@@ -138,6 +138,8 @@ fn starts_with_gapped(text: [u8], words: [Text]) -> Bool {
   true
 }
 
+pub spec fn is_legible(bytes: [u8]) -> Bool { is_utf8(bytes) and not bytes.has(0) }
+
 // Returns true for UTF-8 with no zero bytes. Anything else may hide a term from the search.
 pub fn is_text(bytes: [u8]) -> Bool { bytes.utf8() is not none and not bytes.has(0) }
 
