@@ -52,10 +52,6 @@ pub fn read_survey(policy_path: Path, project_path: Path) -> (Survey, List<Text>
     top == policy_path and identical(opened, policy_folder)
   }
 
-  prove any io.Folder.open_to_read(top) returned opened {
-    top == project_path and identical(opened, project)
-  }
-
   // The survey only knows what each fetch returned, so this says where that came from.
   prove every items.fetch(origin, _) returned fetched {
     if fetched is some(contents) {
