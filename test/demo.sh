@@ -18,6 +18,7 @@ END
 
 if grep -rqiE 'acme|blue heron' clean; then echo 'a term was exported'; exit 1; fi
 grep -q toolbox_ring_next clean/lib/ring.c
+for file in $(grep '\.[ch]$' files); do head -n 3 "$file" | cmp - "$demo/policy/notice.txt"; done
 
 if ! command -v cc > /dev/null; then echo 'there is no C compiler' > "$SKIP_FILE"; exit 0; fi
 cc -fsyntax-only -Werror -Iclean/include clean/lib/*.c clean/lib/net/*.c

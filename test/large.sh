@@ -50,3 +50,12 @@ grep -q '^Exported 10,004 files.$' out
 grep -q 'line 400000 is now blank$' out
 [ "$(find reworded -name '*.hpp' | wc -l)" -eq 10001 ]
 if grep -rq acme reworded; then echo 'a term was exported'; exit 1; fi
+
+# So do notices, even one of 200,000 includes on a file with as many of its own.
+echo '// MIT' > policy/short.txt
+yes '#include <time.h>' | head -n 200000 > policy/long.txt
+printf 'public time.h\nnotice short.txt *\nnotice long.txt lost.c\n' >> policy/rules.txt
+timeout 60 "$PROGRAM" export policy app licensed > out
+[ "$(grep -c 'notice added from short.txt$' out)" -eq 10003 ]
+cat policy/short.txt reworded/lib/includes.c | cmp - licensed/lib/includes.c
+cat policy/long.txt reworded/lib/lost.c | cmp - licensed/lib/lost.c

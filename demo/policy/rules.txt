@@ -22,3 +22,6 @@ move src/net       lib/net
 
 # The client's prefix gives way to the open project's.
 reword acme_  toolbox_
+
+# The open project's licence notice goes at the top of each source file.
+notice notice.txt  *.c *.h
