@@ -57,6 +57,8 @@ pub data Item {
 
 // Returns the original's number for a line of the export, or none for a line of an added notice.
 pub fn Item.original_line(self, line: Int) -> Int? {
+  claim if @notice is none and @reworded.lost_before.is_empty() { result == line }
+
   before = if @notice is some(added) { try added.line_before(line) } else { line }
   @reworded.original_line(before)
 }
