@@ -24,8 +24,9 @@ The exit code is 0 even if some files stay behind, 1 if a preview or an export i
 rules or input that can't be read, and 3 if the export or the report couldn't be written.
 
 ## The rules
-The policy folder holds `rules.txt` and the stand-ins. [The demo's](demo/policy/rules.txt) uses every
-rule. Each goes on one line, a word with spaces goes in double quotes, and `# ` begins a comment.
+The policy folder holds `rules.txt` and the stand-ins and notices.
+[The demo's](demo/policy/rules.txt) uses every rule. Each goes on one line, a word with spaces goes in
+double quotes, and `# ` begins a comment.
 
 | Rule | Meaning |
 |-|-|
@@ -39,6 +40,7 @@ rule. Each goes on one line, a word with spaces goes in double quotes, and `# ` 
 | `stand-in PATH FILE` | FILE, in the policy folder, is approved to replace the project's PATH. |
 | `move FROM TO` | Where a file or folder goes in the export. Include lines are rewritten to match. |
 | `reword OLD NEW` | OLD is replaced by NEW in the export's text files and paths. NEW may be `""`. |
+| `notice FILE PATTERN...` | The text of FILE, in the policy folder, goes at the top of these files in the export. The last rule that covers a file wins. |
 
 Patterns are as in .gitignore, without `!`. So `util` and `*.h` match at any depth, and `/util` and
 `src/util` start at the top. A phrase is found with any spaces, line breaks or ASCII punctuation
@@ -51,6 +53,13 @@ afterwards, so a spelling that no rule covers still blocks its file. The project
 
 **Rewording doesn't understand code.** It can make two names one, or change a string or a copyright
 notice. So read the preview, which shows each line that changes, and build the export.
+
+A notice goes in as it's written, comment marks included, with a line feed added if it ends without
+one. It isn't reworded. A byte-order mark and a `#!` line stay first. A file gains none if it has just
+that notice there already, after rewording, or isn't UTF-8 text. Patterns go by the project's paths,
+for stand-ins too. The preview names each file that gains one, and reports keep the original's line
+numbers. A FILE that's missing, empty or not text stops any command. A notice that would bring in a
+term, or an include that isn't public, blocks the file.
 
 Read the warnings: they name the rules that have no effect, which are usually slips. If a pattern of
 an owner who isn't permitted matches no file, or is overridden for all of its files, `preview` and
@@ -75,6 +84,9 @@ an owner who isn't permitted matches no file, or is overridden for all of its fi
 - A preview doesn't foresee what the disk will refuse. A move or a rewording to a name that's too long
   or has a zero byte passes, and the export then exits with 3 and leaves nothing.
 - An OLD or a NEW can't hold a double quote or a line break.
+- Nothing checks that a notice is a comment in its file's language, and it goes above any other line
+  that has to be first, such as `<?xml`. Outside a script, a line of it such as `# include this text`
+  is an include that can't be followed.
 
 ## How sure it is
 **Proved**
@@ -86,8 +98,12 @@ an owner who isn't permitted matches no file, or is overridden for all of its fi
   So a file with no known owner never leaves. The proof runs from the library call that reads the
   bytes to the one that's handed them for writing, and only `export` gets that far.
 - An exported file's bytes are those that were read, except for the names of its includes and, in a
-  text file, the rewordings. Those are just what the rules give, from left to right with the longest
-  first, and none touches a recognized include's name.
+  text file, the rewordings and its notice. The rewordings are just what the rules give, from left to
+  right with the longest first, and none touches a recognized include's name.
+- Each exported text file that a `notice` rule covers has the last such rule's notice at its top, after
+  any byte-order mark and `#!` line. It's added only if it wasn't there, and nothing else is, but a
+  line feed to end that line. No other file gains one. Reading the notice from the right FILE, and the
+  preview's note on it, are only tested.
 - Each include that's recognized in the original of an exported file finds a file that's exported too,
   or else finds none and is declared public. Recognizing it and looking it up are only tested, and so
   is holding back one that goes through a link or has a backslash.
@@ -97,7 +113,7 @@ an owner who isn't permitted matches no file, or is overridden for all of its fi
 **Checked on every preview and export,** and it's proved that none is made without these checks
 - Each include that's recognized in the final bytes finds, in the final tree, a file that its line led
   to in the project. Or it finds none, and is declared public. Matching up the lines is only tested
-  where rewording joins two line endings into one.
+  where rewording joins two line endings into one, or a notice is added.
 - No two files have one path.
 - Each pattern of an owner who isn't permitted is the last to cover some file in the project's listing.
 
@@ -107,6 +123,8 @@ an owner who isn't permitted matches no file, or is overridden for all of its fi
 - Reading the rules, matching patterns, listing the project, and what the reports say.
 - Rewording paths, blocking a file whose includes would be altered, and that the preview shows every
   line that differs. These are compared with slow models, on generated rules and texts.
+- Blocking a file for its notice's includes, and that reports don't count a notice's lines. Generated
+  files are run with a notice and without.
 - Finding terms in Latin-1 and UTF-16, past invisible characters, with other accents or none, and with
   other spacing or none between a phrase's words. Every accented letter and kind of space is tried.
 - Looking includes up, the faults, the new paths and names, the refusals and the ranking's numbers.
@@ -122,3 +140,5 @@ since it's searched in several encodings.
 
 With two rewordings that changed every path and a third of the lines, `status` took about 8 seconds
 and 530 MB, and `export` 14 seconds and 960 MB. With 200 rewordings, `preview` took 19 seconds and 1.2 GB.
+
+A notice on every file added under a second to `preview` and `export`, and no memory.
