@@ -89,47 +89,51 @@ an owner who isn't permitted matches no file, or is overridden for all of its fi
   is an include that can't be followed.
 
 ## How sure it is
+The proofs and checks rest on four jobs that are only tested: reading the rules and their notices,
+matching patterns, listing the project's files, and recognizing includes and looking them up. So a
+term that's misread, or an include that's missed, is outside them.
+
 **Proved**
-- No exported path or file, read as UTF-8, contains a term under Unicode's case folding.
-- A file that isn't UTF-8, or has a zero byte, leaves only if a `checked` rule covers it. All else in
-  this list holds for a checked file too.
-- Each exported file was read from the stand-in that's approved for its path. If there's none, it was
-  read from that path in the project, and the last owner rule that covers it names a permitted owner.
-  So a file with no known owner never leaves. The proof runs from the library call that reads the
-  bytes to the one that's handed them for writing, and only `export` gets that far.
-- An exported file's bytes are those that were read, except for the names of its includes and, in a
-  text file, the rewordings and its notice. The rewordings are just what the rules give, from left to
-  right with the longest first, and none touches a recognized include's name.
+- No exported path or file, read as UTF-8, holds a term as it's listed, in any letter case. Other
+  spellings and encodings are only tested, as below, and so are Turkish `ı` and `İ`.
+- A project file leaves only if the last `owner` rule that covers it names a permitted owner. So one
+  with no known owner never leaves. Where a path has a stand-in, only the stand-in can leave.
+- A file that isn't UTF-8, or has a zero byte, leaves only if a `checked` rule covers it. That rule
+  lifts nothing else in this list.
+- An exported file is a copy of its original or its stand-in. Only the names in its includes can
+  differ and, in a text file, the rewordings and the notice.
+- A file's text is reworded just as the rules say: from left to right, with the longest OLD first, and
+  never inside an include's name.
 - Each exported text file that a `notice` rule covers has the last such rule's notice at its top, after
-  any byte-order mark and `#!` line. It's added only if it wasn't there, and nothing else is, but a
-  line feed to end that line. No other file gains one. Reading the notice from the right FILE, and the
-  preview's note on it, are only tested.
-- Each include that's recognized in the original of an exported file finds a file that's exported too,
-  or else finds none and is declared public. Recognizing it and looking it up are only tested, and so
-  is holding back one that goes through a link or has a backslash.
-- Each wanted file in the project's listing leaves, unless it or something that it needs was given a
-  fault, and no file leaves that those could do without. That each fault is deserved is only tested.
+  any byte-order mark and `#!` line. It isn't added if those very bytes are there already, and no other
+  file gains one. Adding it changes nothing else, except to end a `#!` line that had no ending.
+- Each project file that an exported file's original includes is exported too, or its stand-in is. An
+  include that finds no project file is declared public.
+- Each wanted file is chosen for the export, unless it's blocked or needs something that is. No other
+  file is chosen unless one of those needs it. That no file is blocked without cause is only tested.
+- Only `export` writes files.
 
 **Checked on every preview and export,** and it's proved that none is made without these checks
-- Each include that's recognized in the final bytes finds, in the final tree, a file that its line led
-  to in the project. Or it finds none, and is declared public. Matching up the lines is only tested
-  where rewording joins two line endings into one, or a notice is added.
+- Each include, as it's exported, finds the file that its line led to in the project. Or it finds
+  nothing in the export, and is declared public. If a notice or a rewording shifts a file's lines,
+  matching them to the original's is only tested.
 - No two files have one path.
-- Each pattern of an owner who isn't permitted is the last to cover some file in the project's listing.
+- Each pattern of an owner who isn't permitted has the last word on at least one of the project's files.
 
 **Only tested**
-- Recognizing includes, which both the proof and the check rely on. A C compiler is the judge of
-  thousands of odd spellings, and UTF-16 and UTF-32 have examples.
-- Reading the rules, matching patterns, listing the project, and what the reports say.
+- The four jobs above. A C compiler is the judge of thousands of odd spellings of includes, and UTF-16
+  and UTF-32 have examples.
+- Blocking a file whose include goes through a link or has a backslash.
+- What the reports say, including the preview's note on each notice.
 - Rewording paths, blocking a file whose includes would be altered, and that the preview shows every
   line that differs. These are compared with slow models, on generated rules and texts.
 - Blocking a file for its notice's includes, and that reports don't count a notice's lines. Generated
   files are run with a notice and without.
 - Finding terms in Latin-1 and UTF-16, past invisible characters, with other accents or none, and with
   other spacing or none between a phrase's words. Every accented letter and kind of space is tried.
-- Looking includes up, the faults, the new paths and names, the refusals and the ranking's numbers.
-  These are compared with a slow model, on generated projects in generated layouts. A C compiler
-  judges the lookups that meet links.
+- Looking includes up, the reasons for blocking, the new paths and names, the refusals and the
+  ranking's numbers. These are compared with a slow model, on generated projects in generated layouts.
+  A C compiler judges the lookups that meet links.
 - That the export on disk is what the preview shows, overwrites nothing, and is whole or absent after
   a kill, a power cut or a failing disk.
 
