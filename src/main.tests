@@ -240,6 +240,50 @@ test "a term is found with its words run together, and with or without its accen
   })
 }
 
+test "a name that's listed with its punctuation is found with any other, or none" with scenarios {
+  files = [
+    ("app/a.h", "#define COCA_COLA_COMPANY_H\n"),
+    ("app/b.c", "int b;\n// Globex Inc\n"),
+    ("app/c.c", "// a@rollsroyce.com\n"),
+    ("app/d.c", "// O’Brien\n"),
+    ("app/e.c", "// coca cola, Globex, rolls of Royce, Brien\n"),
+    ("app/rolls_royce.c", "int r;\n"),
+  ]
+  with_own_files(`term "Coca-Cola Company" "Globex, Inc." Rolls-Royce O'Brien`, files, () => {
+    expect run_command("status pol app") == printed("""
+      blocked  a.h            "Coca-Cola Company" is on line 1
+      blocked  b.c            "Globex, Inc." is on line 2
+      blocked  c.c            "Rolls-Royce" is on line 1
+      blocked  d.c            "O'Brien" is on line 1
+      ready    e.c
+      blocked  rolls_royce.c  "Rolls-Royce" is in its exported path
+      1 of 6 wanted files can leave.
+      """)
+  })
+}
+
+test "only a short term needs its own punctuation" with scenarios {
+  files = [
+    ("app/a.c", "// at the attribute, c now\n"),
+    ("app/b.c", "// at&t\n"),
+    ("app/c.c", "// yahoo.example\n"),
+    ("app/d.c", "// Blue–Heron\n"),
+    ("app/e.c", "// D'ARCY\n"),
+    ("app/f.c", "// C++Now\n"),
+  ]
+  with_own_files(`term AT&T "C++ Now" "Yahoo!" "Blue Heron" D’Arcy`, files, () => {
+    expect run_command("status pol app") == printed("""
+      ready    a.c
+      blocked  b.c  "AT&T" is on line 1
+      blocked  c.c  "Yahoo!" is on line 1
+      blocked  d.c  "Blue Heron" is on line 1
+      blocked  e.c  "D’Arcy" is on line 1
+      blocked  f.c  "C++ Now" is on line 1
+      1 of 6 wanted files can leave.
+      """)
+  })
+}
+
 test "a stand-in is read from the policy's folder" with scenarios {
   with_project("stand-in src/billing/log.h log.h", () => {
     expect run_command("status policy app") == failed(2, "policy/log.h: no such file or folder")
