@@ -54,7 +54,7 @@ test "each term is reported once, with its first line" {
 expect find("a\rb\racme", [term("Acme")]) == [Sighting { term: "Acme", line: 3 }]
 
 test "a term is on the same line as the include that holds it" (before: List<Filler>) {
-  gap = before.map(filler => filler.text).join("")
+  gap = joined(before)
   text = "{gap}{each("\n", "\r", "\r\n", "\n\r")}#include <{each("ACME", "ＡＣＭＥ")}>"
   expect find(text, [term("acme")])[0].line == includes.scan("a.c", text).includes[0].line
 }
@@ -85,7 +85,13 @@ table Filler | text: Str {
   backslash  | `\`
   underscore | "_"
   hyphen     | "-"
+  plus       | "+"
+  apostrophe | "’"
+  dash       | "–"
+  wide_comma | "，"
 }
+
+fn joined(fillers: [Filler]) -> Text { fillers.map(filler => filler.text).join("") }
 
 table Part    | text: Str {
   plain       | "Blue"
@@ -103,12 +109,54 @@ test "a phrase is found however its words are spaced, wrapped or run together" (
   var phrase = Text(first.text), written = Text(first.text)
   for (gap, part) in rest {
     phrase.add(" {part.text}")
-    written.add("{gap.map(filler => filler.text).join("")}{part.text}")
+    written.add("{joined(gap)}{part.text}")
   }
 
   text = "{first.text}x {unicode.upper(written)}"
   wide = text.chars.map(char => copy u16(Int(char)).le_bytes()[..]).join([])
   expect holds(text, phrase) and holds(wide, phrase)
+}
+
+test "a name is found whatever parts its words in the term, and whatever in the text" (
+  before: List<Filler>,
+  gaps: List<(Filler, List<Filler>, List<Filler>)>,
+  after: List<Filler>,
+) {
+  var listed = "{joined(before)}O'Bri", written = "xOBRI"
+  for at, (first, more, in_text) in gaps {
+    word = ["é", "Co", "3", "华为"][at % 4]
+    listed.add("{first.text}{joined(more)}{word}")
+    written.add("{joined(in_text)}{unicode.upper(word)}")
+  }
+
+  listed.add(" n{joined(after)}")
+  expect holds("{written}Nx", listed)
+    and not find_in_path("{written}N.c", [term(listed)]).is_empty()
+  expect not holds("{written}xN", listed)
+}
+
+test "punctuation, and no other visible character, may differ between a term and its text" {
+  ranges = try unicode.category_ranges("P")
+  for char in every_char().filter(unicode.is_punctuation_or_symbol) {
+    code = Int(char)
+    if code < 0x80 or ranges.chunks(2).any(range => range[0] <= code <= range[1]) {
+      expect holds("Blue{char}Heron", "Blue Heron") and holds("C++{char}Now", "C++ Now")
+      expect holds("Blue_Heron", "Blue{char}Heron") and holds("Yahoo", "{char}Yahoo{char}")
+    } else if unicode.nfkd("{char}") == "{char}" {
+      expect not holds("Blue{char}Heron", "Blue Heron")
+      expect not holds("BlueHeron", "Blue{char}Heron")
+    }
+  }
+}
+
+test "a term needs its own punctuation just if it has fewer than five letters and digits" {
+  letter = each("a", "7", "é", "e\u{301}", "한", "华", "Ｚ")
+  count = each(2..=6)
+  rest = letter.repeat(count - 1)
+  expect holds("x-{rest}!", "X-{rest}!")
+  for written in ["x{rest}!", "x_{rest}!", "x-{rest}"] {
+    expect holds(written, "X-{rest}!") == (count >= 5)
+  }
 }
 
 test "any of Unicode's spaces parts two words, in the term or in the text" {
@@ -187,4 +235,10 @@ test "a term of nothing but an accent is found just where that accent is" {
 test "spaces around a single word are part of the term" {
   expect holds("an ÄCME b", " Acme ") and not holds("acmes", " Acme ")
   expect holds("acme-\u{301}", "Acme \u{301}")
+}
+
+test "spaces around a long word count too, with or without the punctuation at its ends" {
+  expect holds(each("a Yahoo b", "a (Yahoo!) b"), " (Yahoo!) ")
+  expect not holds(each("yahoos ", " yahoos", "myyahoo "), each(" Yahoo ", " (Yahoo!) "))
+  expect holds("myRollsRoyces", " Rolls-Royce ")
 }
