@@ -7,7 +7,8 @@
 
 ## Rules that must always hold
 1. No exported path or text file holds a confidential term, whatever its letter case, accents or
-   spacing between words. A `checked` file is searched too, as far as it can be read.
+   spacing between words. Nor does one hold a term of five or more letters and digits, however it's
+   punctuated between its words. A `checked` file is searched too, as far as it can be read.
 2. Every exported file's includes are exported too, or declared public.
 3. A project file leaves only if its owner is known and permitted. One with no known owner is private.
 4. A wanted file that nothing blocks does leave, and nothing leaves that no wanted file needs.
@@ -60,6 +61,10 @@
 - An accent is a mark from U+0300 to U+036F, stored apart or as part of its letter. So `ø` isn't `o`.
   The iota in `ᾳ` is an accent, and is found as the letter too. A term that's nothing but accents is
   found where they are.
+- A term's letters and digits are counted in Unicode's form NFKC, so `é`, `한` and `ß` are one each, and
+  `ﬁ` is two. A symbol outside ASCII, such as `®`, isn't punctuation, and has to be found.
+- Spaces around a single word have to be found too, so `" Yahoo! "` finds ` Yahoo ` and not `Yahoos`.
+  Those around several words, as in `" Rolls-Royce "`, needn't be.
 - A term's line is the first that has it as it's listed, in any case, or else in another spelling.
 - A term with punctuation at either end, or a comma or semicolon in it, has to be in double quotes.
 - So does any word of a rule that begins with `#`, since it would look like a comment.

@@ -43,8 +43,12 @@ double quotes, and `# ` begins a comment.
 | `notice FILE PATTERN...` | The text of FILE, in the policy folder, goes at the top of these files in the export. The last rule that covers a file wins. |
 
 Patterns are as in .gitignore, without `!`. So `util` and `*.h` match at any depth, and `/util` and
-`src/util` start at the top. A phrase is found with any spaces, line breaks or ASCII punctuation
-between its words, or none, as in `BLUE_HERON` and `BlueHeron`.
+`src/util` start at the top.
+
+A term is found with any spaces, line breaks or punctuation between its words, or none, as in
+`BLUE_HERON` and `BlueHeron`. Punctuation is ASCII's, and whatever Unicode calls punctuation. Inside a
+term it parts words as a space does, and at either end it needn't be found. So `Rolls-Royce` finds
+`rollsroyce`, and `"Globex, Inc."` finds `Globex Inc`.
 
 OLD is matched exactly, letter case included, even inside a longer word, so `acme` and `ACME` need a
 rule each. Text is read once from left to right, the longest OLD at a place wins, and what's put in
@@ -69,7 +73,9 @@ an owner who isn't permitted matches no file, or is overridden for all of its fi
 - **A term can still hide in a `checked` file,** if it's compressed or in another encoding. So look
   inside each one before you list it. The preview marks them.
 - A term isn't found in an escape such as `M\u00fcller`, or in a word that's broken across lines. Nor
-  is `Mueller` for Müller, or a phrase with a dash that isn't ASCII between its words. List those too.
+  is `Mueller` for Müller, or `RED_FOX` for RedFox, which is one word. List those too.
+- A term with fewer than five letters and digits, such as `AT&T` or `"C++ Now"`, needs its own
+  punctuation, or it would block half of a project. List its other spellings too.
 - Only C's include lines are followed. Other languages' imports aren't, and nor are C++'s
   `import "name";` and an assembler's `.include`. A file that uses a private one in those ways leaves
   without it.
@@ -130,7 +136,8 @@ term that's misread, or an include that's missed, is outside them.
 - Blocking a file for its notice's includes, and that reports don't count a notice's lines. Generated
   files are run with a notice and without.
 - Finding terms in Latin-1 and UTF-16, past invisible characters, with other accents or none, and with
-  other spacing or none between a phrase's words. Every accented letter and kind of space is tried.
+  other spacing or punctuation, or none, between their words. Every accented letter, kind of space and
+  punctuation mark is tried.
 - Looking includes up, the reasons for blocking, the new paths and names, the refusals and the
   ranking's numbers. These are compared with a slow model, on generated projects in generated layouts.
   A C compiler judges the lookups that meet links.

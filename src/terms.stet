@@ -27,12 +27,30 @@ pub fn Term.of(text: Str) -> Term? {
     }
 
     if is_needed and not loose.is_blank() {
-      spellings.push(Spelling { accents, words: words_of(loose, text) })
+      for words in word_lists(loose, text) { spellings.push_unique(Spelling { accents, words }) }
     }
   }
 
   if spellings.is_empty() { return none }
   Term { text, folded: unicode.fold_full(text), spellings }
+}
+
+// Returns each way to read the term as words. Punctuation parts them, unless the term is short.
+fn word_lists(loose: Str, written: Str) -> List<List<Text>> {
+  bare = unicode.split_where(loose, is_gap).filter(word => word != "").map(word => Text(word))
+  if bare.is_empty() or is_short(written) { return [words_of(loose, written)] }
+  if bare.size > 1 { return [bare] }
+
+  // The spaces around a single word count, and its own punctuation may come between.
+  before = unicode.split_prefix_where(written, char => char.is_space()).0
+  after = unicode.split_suffix_where(written, char => char.is_space()).1
+  [[loosen(before, :dropped) + bare[0] + loosen(after, :dropped)], words_of(loose, written)]
+}
+
+// Without its punctuation, a term such as AT&T would be found in half of a project.
+fn is_short(term: Str) -> Bool {
+  unicode.nfkc(term).char_list().count(char => unicode.is_letter(char) or unicode.is_digit(char))
+    < 5
 }
 
 // A term that's written as one word keeps any spaces around it.
@@ -110,6 +128,10 @@ fn Readings.line_of(edit self, term: Term) -> Int? {
 }
 
 fn Spelling.find(self, text: [u8]) -> Int? {
+  // A first word such as the O of O'Brien is everywhere, so the longest rules out most texts first.
+  longest = @words.max_by(word => word.size) else panic("a spelling has a word")
+  if longest.size > @words[0].size and not text.contains(longest) { return none }
+
   var from = 0
   loop {
     at = from + try text[from..].find_bytes(@words[0])
@@ -120,7 +142,10 @@ fn Spelling.find(self, text: [u8]) -> Int? {
 
 // A phrase that's wrapped has a line's end and a comment's marks between its words, and one in a
 // name has underscores, hyphens or nothing.
-const gap_bytes = ascii_set_where(byte => byte is not 'a'..='z' | 'A'..='Z' | '0'..='9')
+fn is_gap(char: Char) -> Bool {
+  if Int(char) < 0x80 { return char is not 'a'..='z' | 'A'..='Z' | '0'..='9' }
+  unicode.category(char).label.starts_with("P")
+}
 
 // Returns true if the words come next, with any gap before each. A word may begin with punctuation,
 // so a gap ends as soon as its word fits.
@@ -128,8 +153,9 @@ fn starts_with_gapped(text: [u8], words: [Text]) -> Bool {
   var at = 0
   for word in words {
     while not text[at..].starts_with(word) {
-      if not (text.get(at) is some(byte) and gap_bytes.has(byte)) { return false }
-      at += 1
+      (char, size) = text.decode_char(at) else return false
+      if not is_gap(char) { return false }
+      at += size
     }
 
     at += word.size
