@@ -355,6 +355,34 @@ test "a note with no space after its # doesn't permit the owner that it names" w
   })
 }
 
+test "a note after // neither permits an owner nor gives one files" with scenarios {
+  with_project(each("permit us // not client", "owner us src/*.c // not src/billing"), () => {
+    for command in ["status policy app", "export policy app out"] {
+      expect run_command(command)
+        == failed(2, "rules.txt:7: begin a comment with # and a space, or put // in double quotes")
+    }
+
+    expect read_file("out/src/billing/log.h") is none
+  })
+}
+
+test "a permitted name that's in no owner rule stops a preview or an export" with scenarios {
+  slips = ["(not", "the", "yet)"].map(name => "{name} is permitted, but is in no owner rule")
+  warnings = slips.map(slip => "shareable: warning: rules.txt: {slip}\n").join("")
+  error = "shareable: rules.txt: {slips[0]}, so files could leave by mistake\n"
+  with_project("permit us (not the client yet)", () => {
+    for command in ["export policy app out", "preview policy app"] {
+      expect run_command(command) == CommandResult { exit_code: 1, stderr: warnings + error }
+    }
+
+    expect read_file("out/src/billing/log.h") is none and read_file("out/src/list.c") is none
+    for command in ["status policy app", "blockers policy app", "why policy app src/list.c"] {
+      result = run_command(command)
+      expect result.exit_code == 0 and result.stdout != "" and result.stderr == warnings
+    }
+  })
+}
+
 test "a project's history is never looked at" with scenarios {
   with_project("owner us **\nshare **", () => {
     write_file("app/.git/config", "")
