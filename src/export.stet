@@ -21,6 +21,10 @@ pub type Export {
     @survey.policy.permitted.has(rule.owner)
       or any path in @survey.project_files { policy.decides(@survey.policy, at, path) }
   }
+  // Each permitted name is an owner's, and so isn't a stray word of a note.
+  claim every name in @survey.policy.permitted {
+    any rule in @survey.policy.ownerships { rule.owner == name }
+  }
   claim has_just(@tree.files, @survey, @files) and are_apart(@survey, @files)
   claim every at in @files {
     if includes.scan(@survey.items[at].path, @survey.items[at].contents.bytes) returns found {

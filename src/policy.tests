@@ -117,6 +117,15 @@ test "a note after any rule changes nothing, or is refused" (note: Text) {
   expect meaning_of(noted) == meaning_of(plain)
 }
 
+test "a note after // on an owner or a permit rule changes nothing, or is refused" (note: Text) {
+  rule = each("owner a b", "permit a")
+  noted = policy_of("{rule} //{note.replace("\n", " ").replace("\r", " ")}") catch BadRule(_) {
+    return
+  }
+
+  expect meaning_of(noted) == meaning_of(policy_of(rule))
+}
+
 fn meaning_of(policy: Policy) -> List<Text> {
   patterns =
     policy.ownerships.map(rule => rule.pattern) + policy.wanted + policy.checked + policy.public
