@@ -4,6 +4,9 @@
 - May a notice include one of the project's files? It goes in as it's written, so the name couldn't
   follow a move. For now a notice's includes have to be declared public, and any other blocks each file
   that would gain it, even if the file that it names is exported.
+- Should other notes on a rule be refused too? Their words are still read as patterns or names, so
+  `owner us lib (not src yet)` gives us src, and `checked a.png // not b.png` covers b.png. Each draws
+  warnings about its stray words.
 
 ## Rules that must always hold
 1. No exported path or text file holds a confidential term, whatever its letter case, accents or
@@ -17,7 +20,8 @@
 6. The export is what the preview shows. It appears whole or not at all, and overwrites nothing.
 7. A file that isn't UTF-8 text leaves only if a `checked` rule covers it, and `checked` frees nothing
    that's held back for another reason.
-8. Nothing is exported while a private owner's pattern decides no file.
+8. Nothing is exported while a private owner's pattern decides no file, or while a permitted name is
+   in no `owner` rule.
 9. An exported file differs from its original only by approved rewordings, the names of its
    includes and its notice, and the preview shows every one of its own lines that differs.
 10. Rewording never lets out a term or a private file, and never changes which file an include leads to.
@@ -67,7 +71,8 @@
   Those around several words, as in `" Rolls-Royce "`, needn't be.
 - A term's line is the first that has it as it's listed, in any case, or else in another spelling.
 - A term with punctuation at either end, or a comma or semicolon in it, has to be in double quotes.
-- So does any word of a rule that begins with `#`, since it would look like a comment.
+- So does any word of a rule that begins with `#`, since it would look like a comment. So does one
+  that begins with `//`, in an `owner` or `permit` rule.
 - A stand-in is checked for terms and includes like any file, and its includes are looked up from the
   path that it replaces. It may supply a file that the project lacks, which draws a warning.
 - The move that starts nearest to a file applies, and moves aren't chained. A file keeps its name if TO
@@ -106,7 +111,8 @@
 - An export keeps whether a file is executable, and no other permission, owner or time.
 - An owner's pattern decides a file if it's the last to cover it, even among one owner's patterns. Any
   file of the project counts, wanted or not, but not an empty folder or a path that only a stand-in
-  supplies. A private pattern that decides none is named before any other reason to refuse.
+  supplies. A private pattern that decides none is named before any other reason to refuse. Next comes
+  the first permitted name that's in no `owner` rule.
 - A preview or an export is refused if nothing can leave, if two files' new paths clash, or if an
   exported file would be found in place of a public include.
 - An export is also refused if OUT exists, is inside the project, or has a term in its own name. The

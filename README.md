@@ -67,7 +67,8 @@ term, or an include that isn't public, blocks the file.
 
 Read the warnings: they name the rules that have no effect, which are usually slips. If a pattern of
 an owner who isn't permitted matches no file, or is overridden for all of its files, `preview` and
-`export` are refused. [NOTES.md](NOTES.md) has the finer points.
+`export` are refused. So they are if a permitted name is in no `owner` rule.
+[NOTES.md](NOTES.md) has the finer points.
 
 ## Limits
 - **A term can still hide in a `checked` file,** if it's compressed or in another encoding. So look
@@ -125,6 +126,7 @@ term that's misread, or an include that's missed, is outside them.
   matching them to the original's is only tested.
 - No two files have one path.
 - Each pattern of an owner who isn't permitted has the last word on at least one of the project's files.
+- Each permitted name is in an `owner` rule.
 
 **Only tested**
 - The four jobs above. A C compiler is the judge of thousands of odd spellings of includes, and UTF-16

@@ -69,6 +69,7 @@ spec fn is_supplied(include: Include, item: Item, survey: Survey, tree: Tree) ->
 // Why no tree can be made of the files that could leave.
 pub type Refusal =
   | idle_private_rule(IdleRule)
+  | unknown_permitted(name: Text)
   | nothing_leaves
   | same_destination(first: Text, second: Text, destination: Text)
   | file_is_folder(file: Text, inside: Text, destination: Text)
@@ -80,6 +81,11 @@ pub fn Export.of(take survey: Survey) -> Export {
   // Such a rule is likely a slip, which leaves the files that it meant to some other owner.
   for idle in survey.idle_rules {
     if not survey.policy.permitted.has(idle.rule.owner) { fail Refusal.idle_private_rule(idle) }
+  }
+
+  // Such a name is likely a word of a note, as in `permit us (not the client yet)`.
+  if survey.policy.unknown_permitted().first() is some(name) {
+    fail Refusal.unknown_permitted(name)
   }
 
   files = leaving_files(survey)

@@ -127,7 +127,7 @@ test "an export is refused for the first private pattern that decides no file, a
   drawn: List<(Owner, Scope)>,
 ) {
   lines = drawn.map(((owner, scope)) => "owner {owner.name} {scope.pattern}\n").join("")
-  rules = "{lines}owner us ours.c\npermit us partner\nshare ours.c"
+  rules = "{lines}owner partner ours.c\nowner us ours.c\npermit us partner\nshare ours.c"
   survey = survey_of(rules, [("a/x.c", ""), ("a/y.h", ""), ("b/x.c", ""), ("ours.c", "")])
   for at, (owner, scope) in drawn {
     later = drawn[at + 1..].map(rule => rule.1.files).join("")
@@ -149,3 +149,12 @@ test "an export is refused for the first private pattern that decides no file, a
 test "each pattern on a line counts, and a slip is named even if nothing could leave" {
   expect export_of("owner client a b gone") fails Refusal.idle_private_rule(_)
 }
+
+test "only an idle private pattern is named before a permitted name that's in no owner rule" {
+  stray = "permit nobody else"
+  expect export_of("{stray}\nowner client gone") fails Refusal.idle_private_rule(_)
+  other = each("", "owner client **", "move b/x.c a/", "move b/x.c a", "move b/time.h a/")
+  expect export_of("{stray}\n{other}") fails Refusal.unknown_permitted("nobody")
+}
+
+expect export_of("permit partner\nowner partner gone").files.size == 3

@@ -315,7 +315,9 @@ fn check_export(world: World) {
   })
 
   survey = world.survey()
-  if expected.is_empty() {
+  if not world.files.any(file => file.owner == "us") {
+    expect Export.of(survey) fails Refusal.unknown_permitted("us")
+  } else if expected.is_empty() {
     expect Export.of(survey) fails Refusal.nothing_leaves
   } else if Set.of(paths).size < paths.size {
     expect Export.of(survey) fails Refusal.same_destination(_, _, _)

@@ -87,6 +87,11 @@ pub fn Policy.idle_rules(self, files: Set<Text>) -> List<IdleRule> {
   idle
 }
 
+// Returns the permitted names that are in no owner rule.
+pub fn Policy.unknown_permitted(self) -> List<Text> {
+  @permitted.filter(name => not @ownerships.any(rule => rule.owner == name))
+}
+
 pub fn Policy.wants(self, path: Str) -> Bool { @wanted.any(pattern => pattern.covers(path)) }
 
 pub fn Policy.declares_checked(self, path: Str) -> Bool {
@@ -151,8 +156,7 @@ pub fn parse<E>(text: Str, read: fn(Str) -> List<u8>? fails E) -> Policy {
     }
 
     // In `permit us #not client`, the words of the note would be permitted too.
-    if all_words.first_where(word => not word.is_quoted and word.text.starts_with("#"))
-        is some(word) {
+    if find_bare(all_words, "#") is some(word) {
       message = "put a space after the # of a comment, or put {word.text} in double quotes"
       fail BadRule { line, message }
     }
@@ -164,6 +168,11 @@ pub fn parse<E>(text: Str, read: fn(Str) -> List<u8>? fails E) -> Policy {
     }
 
     operands = all_words[1..]
+    if keyword is :owner | :permit and find_bare(operands, "//") is some(word) {
+      message = "begin a comment with # and a space, or put {word.text} in double quotes"
+      fail BadRule { line, message }
+    }
+
     if operands.size < keyword.least or (operands.size > keyword.least and not keyword.takes_more) {
       fail BadRule { line, message: "expected {keyword.word} {keyword.operands}" }
     }
@@ -182,6 +191,11 @@ pub fn parse<E>(text: Str, read: fn(Str) -> List<u8>? fails E) -> Policy {
 }
 
 const line_ends = ascii_set("\r\n")
+
+// Returns the first word outside double quotes that begins with the mark.
+fn find_bare(all: [Word], mark: Str) -> Word? {
+  all.first_where(word => not word.is_quoted and word.text.starts_with(mark))
+}
 
 fn Policy.add<E>(
   edit self,

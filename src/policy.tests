@@ -117,13 +117,15 @@ test "a note after any rule changes nothing, or is refused" (note: Text) {
   expect meaning_of(noted) == meaning_of(plain)
 }
 
-test "a note after // on an owner or a permit rule changes nothing, or is refused" (note: Text) {
-  rule = each("owner a b", "permit a")
-  noted = policy_of("{rule} //{note.replace("\n", " ").replace("\r", " ")}") catch BadRule(_) {
-    return
-  }
+test "any note after // on an owner or a permit rule is refused" (note: Text) {
+  rule = "{each("owner a b", "permit a")} //{note}"
+  expect policy_of(rule) fails BadRule { line: 1, .. }
+}
 
-  expect meaning_of(noted) == meaning_of(policy_of(rule))
+test "// may be in double quotes, inside a word, or in another kind of rule" {
+  expect policy_of(`permit "//" a//b`).permitted.join(" ") == "// a//b"
+  expect policy_of("reword // /*").rewordings.rules[0].from == "//"
+  expect policy_of(each("owner //us a", "owner us //", "permit //")) fails BadRule { line: 1, .. }
 }
 
 fn meaning_of(policy: Policy) -> List<Text> {

@@ -157,6 +157,8 @@ pub fn refusal(reason: Refusal) -> Text {
       slip = "{disk.rules_name}: {warnings.about_idle_rule(idle)}"
       "{slip}, so files of {idle.rule.owner} could leave by mistake"
     }
+    :unknown_permitted(name) =>
+      "{disk.rules_name}: {warnings.about_unknown_name(name)}, so files could leave by mistake"
     :nothing_leaves => "no wanted file can leave (the status command says why)"
     :same_destination(first, second, path) => "{first} and {second} would both become {path}"
     :file_is_folder(file, inside, path) =>

@@ -4,7 +4,8 @@ import ./policy { IdleRule, Policy }
 import ./rewording { Rewording }
 
 pub fn find(policy: Policy, project_files: Set<Text>, idle_rules: [IdleRule]) -> List<Text> {
-  var warnings = about_owners(policy, idle_rules)
+  var warnings =
+    idle_rules.map(about_idle_rule) + policy.unknown_permitted().map(about_unknown_name)
   if policy.terms.is_empty() { warnings.push("no confidential terms are listed") }
 
   for path, _ in policy.stand_ins {
@@ -41,16 +42,7 @@ pub fn about_idle_rewording(rule: Rewording) -> Text {
   "line {rule.line}: '{rule.from}' matches nothing that can be reworded"
 }
 
-fn about_owners(policy: Policy, idle_rules: [IdleRule]) -> List<Text> {
-  var warnings = idle_rules.map(about_idle_rule)
-  for owner in policy.permitted {
-    if not policy.ownerships.any(rule => rule.owner == owner) {
-      warnings.push("{owner} is permitted, but is in no owner rule")
-    }
-  }
-
-  warnings
-}
+pub fn about_unknown_name(name: Text) -> Text { "{name} is permitted, but is in no owner rule" }
 
 test "each rule that has no effect gets a warning" {
   (rule, warning) = each(
