@@ -383,6 +383,16 @@ test "a permitted name that's in no owner rule stops a preview or an export" wit
   })
 }
 
+test "two terms with a mark between them are a bad rule" with scenarios {
+  pair = each("华为，中兴", "华为、中兴", "华为；中兴", "Acme/Globex", "Initech|Hooli")
+  with_own_files("term {pair}", [("app/a.c", "// 华为\n"), ("app/b.c", "// 中兴\n")], () => {
+    result = run_command("export pol app out")
+    expect result.exit_code == 2 and result.stdout == ""
+    expect result.stderr.starts_with("shareable: rules.txt:3: remove the punctuation from {pair}")
+    expect read_file("out/a.c") is none
+  })
+}
+
 test "a project's history is never looked at" with scenarios {
   with_project("owner us **\nshare **", () => {
     write_file("app/.git/config", "")
