@@ -101,6 +101,22 @@ test "a term that probably isn't what was meant is refused" {
   expect policy_of(`term O'Brien acme.example "C++Now!"`).terms.size == 3
 }
 
+test "outside double quotes, a term may hold only the marks that names have, and none at an end" {
+  marks = List
+    .filled_by(0x110000, code => u32(code))
+    .filter_map(Char.of)
+    .filter(char => char != '"' and unicode.is_punctuation_or_symbol(char))
+  expect marks.filter(mark => is_one_term("Acme{mark}Globex")).map(mark => "{mark}").join(" ")
+    == "& ' - . @ _ ’"
+  expect not marks.any(mark => is_one_term("{mark}Acme") or is_one_term("Acme{mark}"))
+  expect marks.all(mark => is_one_term("\"Acme{mark}Globex\""))
+}
+
+fn is_one_term(written: Str) -> Bool {
+  policy = policy_of("term {written}") catch BadRule(_) { return false }
+  policy.terms.size == 1
+}
+
 test "any text is read or refused" (text: Text) {
   _ = policy_of(text) catch BadRule(_) { return }
 }
