@@ -70,7 +70,8 @@
 - Spaces around a single word have to be found too, so `" Yahoo! "` finds ` Yahoo ` and not `Yahoos`.
   Those around several words, as in `" Rolls-Royce "`, needn't be.
 - A term's line is the first that has it as it's listed, in any case, or else in another spelling.
-- A term with punctuation at either end, or a comma or semicolon in it, has to be in double quotes.
+- A term has to be in double quotes if it has punctuation or a symbol at either end, or any inside it
+  but `-`, `_`, `.`, `&`, `@`, `'` and `’`.
 - So does any word of a rule that begins with `#`, since it would look like a comment. So does one
   that begins with `//`, in an `owner` or `permit` rule.
 - A stand-in is checked for terms and includes like any file, and its includes are looked up from the

@@ -278,16 +278,20 @@ fn bad_pattern(word: Word, line: Int) -> BadRule {
   BadRule { line, message: "'{word.text}' isn't a valid pattern" }
 }
 
-// Stray punctuation, as in `term Acme, 'Globex'`, would become part of a term and let the real name
-// through. So it's only accepted in quotes.
+// Stray punctuation, as in `term Acme/Globex` or `term 'AT&T'`, would become part of a term and let
+// the real name through. So it's only accepted in quotes.
 fn parse_term(word: Word, line: Int) -> Term {
   bare = unicode.trim_where(word.text, unicode.is_punctuation_or_symbol)
-  if not word.is_quoted and (bare != word.text or word.text.has(',') or word.text.has(';')) {
-    message = "remove the punctuation from {word.text}, or put the term in double quotes"
-    fail BadRule { line, message }
+  if not word.is_quoted and (bare != word.text or bare.char_list().any(is_stray_mark)) {
+    advice = "remove the punctuation from {word.text}, or put the term in double quotes"
+    fail BadRule { line, message: "{advice} (a space goes between two terms)" }
   }
 
   Term.of(word.text) else fail BadRule { line, message: "a term can't be blank" }
+}
+
+fn is_stray_mark(char: Char) -> Bool {
+  unicode.is_punctuation_or_symbol(char) and char is not '-' | '_' | '.' | '&' | '@' | '\'' | '’'
 }
 
 fn parse_place(word: Word, line: Int) -> Text {
