@@ -518,6 +518,26 @@ test "a term doesn't leave in a file that can't be read as text" with scenarios 
   })
 }
 
+// Газпром in Windows-1251, 東芝 in Shift JIS and Škoda in Windows-1252.
+const old_names: List<List<u8>> = [
+  [0xc3, 0xe0, 0xe7, 0xef, 0xf0, 0xee, 0xec],
+  [0x93, 0x8c, 0x8e, 0xc5],
+  [0x8a, 'k', 'o', 'd', 'a'],
+]
+
+test "a term doesn't leave in a name that's in an older encoding" with scenarios {
+  name = system.decode_file_name(each(old_names))
+  path = "app/{name}.c"
+  files = [(path[..], "int a;\n"), ("app/\u{fffd}.h", "int b;\n")]
+  with_own_files("term Газпром 東芝 Škoda{each("", "\nchecked *")}", files, () => {
+    expect run_command("export pol app out").exit_code == 0
+    expect read_file("out/{name}.c") is none and read_file("out/\u{fffd}.h") == "int b;\n"
+    expect run_command("status pol app").stdout.contains(".c  its exported path isn't UTF-8\n")
+    expect run_command("export pol app {name}").exit_code == 1
+    expect read_file("{name}/\u{fffd}.h") is none
+  })
+}
+
 test "a file that isn't text is ranked like any blocker" with scenarios {
   with_pictures("", () => {
     expect run_command("blockers pol app") == printed("""

@@ -64,6 +64,22 @@ blocked  src/b.c  the include on line 1 can't be followed through inc
 0 of 2 wanted files can leave.
 END
 
+# No name in an older encoding leaves, and none names the export. These are Газпром in Windows-1251,
+# 東芝 in Shift JIS and Škoda in Windows-1252. A name that really holds U+FFFD is fine.
+mkdir older older-policy
+printf 'owner us *\npermit us\nterm Газпром 東芝 Škoda\nshare *\nchecked *\n' > older-policy/rules.txt
+for name in '\303\340\347\357\360\356\354' '\223\214\216\305' '\212koda' '\357\277\275'; do
+  echo 'int a;' > "older/$(printf "$name").c"
+done
+"$PROGRAM" export older-policy older newer > out
+[ "$(echo newer/*)" = "$(printf 'newer/\357\277\275.c')" ]
+"$PROGRAM" status older-policy older > out
+[ "$(grep -c "^blocked .* its exported path isn't UTF-8$" out)" -eq 3 ]
+code=0
+"$PROGRAM" export older-policy older "$(printf '\212koda')" 2> err || code=$?
+[ "$code" = 1 ]
+[ ! -e "$(printf '\212koda')" ]
+
 # A report that can't be written isn't a success.
 code=0
 "$PROGRAM" status policy app > /dev/full 2> err || code=$?
