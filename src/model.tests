@@ -24,6 +24,7 @@ table Place | path: Str {
   api       | "api"
   lib       | "lib"
   tools     | "tools"
+  latin1    | "\u{10fee9}"  // the one byte 0xe9, as `system.decode_file_name` spells it
   header    | "inc/x.h"
   twin      | "b/x.h"
   source    | "a/y.c"
@@ -214,6 +215,7 @@ fn World.is_fit(self, slot: Slot) -> Bool {
     and (file.is_text or file.is_checked)
     and (not file.has_term or (file.is_text and @rewordings.has("aCME")))
     and not @destination(slot).contains("Acme")
+    and not @destination(slot).contains(Place.latin1.path)
     and (file.notice()?.is_harmless else true)
 }
 

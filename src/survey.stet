@@ -1,4 +1,5 @@
 // Finds each file's faults, and so which files leave.
+import system
 import ./items { Contents, Fault, Item, Origin, has_valid_links, is_admitted }
 import ./policy { IdleRule, Policy, lists_all_idle }
 import ./rewording { Rewording }
@@ -54,11 +55,12 @@ spec fn has_wanted_of(all: [Item], set: [Bool], other: [Bool]) -> Bool {
 
 // The file is an approved stand-in or its owner is permitted, and each of its includes is a link or
 // public. Only their names have changed, and what the rules reword, and it has its notice. Neither
-// its new path nor its bytes hold a term. It's text, both as it was read and as it leaves, or else
-// a person has looked at it.
+// its new path nor its bytes hold a term, and that path is UTF-8. It's text, both as it was read
+// and as it leaves, or else a person has looked at it.
 pub spec fn is_cleared(policy: Policy, item: Item) -> Bool {
   is_admitted(policy, item)
     and is_faithful(policy, item)
+    and is_utf8(system.raw_name_bytes(item.destination))
     and is_free_of(item.destination.bytes, policy.terms)
     and is_free_of(item.contents.bytes, policy.terms)
     and ((is_legible(item.original.bytes) and is_legible(item.contents.bytes))
