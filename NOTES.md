@@ -28,6 +28,7 @@
 11. Each exported text file that a `notice` rule covers has that notice at its top, and the preview
     names each file that gained one.
 12. Adding a notice changes nothing else in a file, but for ending a `#!` line that had no ending.
+13. Every exported path is UTF-8.
 
 ## Other rules
 - A file that wasn't asked for leaves if a wanted file that leaves includes it, and its owner is
@@ -62,6 +63,8 @@
 - Terms are looked for in the paths and bytes as they would be exported, so a move or a rewording can
   remove one, or bring one together. A term in a header's path counts against that header, and not the
   files that include it.
+- A path that isn't UTF-8, after the moves and rewordings, counts against its own file in the same way.
+  That reason comes just before any on terms. A name that really holds U+FFFD is fine.
 - An accent is a mark from U+0300 to U+036F, stored apart or as part of its letter. So `ø` isn't `o`.
   The iota in `ᾳ` is an accent, and is found as the letter too. A term that's nothing but accents is
   found where they are.
@@ -116,6 +119,6 @@
   the first permitted name that's in no `owner` rule.
 - A preview or an export is refused if nothing can leave, if two files' new paths clash, or if an
   exported file would be found in place of a public include.
-- An export is also refused if OUT exists, is inside the project, or has a term in its own name. The
-  folder above OUT has to exist.
+- An export is also refused if OUT exists, is inside the project, or has a term in its own name,
+  or if that name isn't UTF-8. The folder above OUT has to exist.
 - Reports name private files and terms. They're printed, and never put in the export.

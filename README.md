@@ -73,6 +73,10 @@ an owner who isn't permitted matches no file, or is overridden for all of its fi
 ## Limits
 - **A term can still hide in a `checked` file,** if it's compressed or in another encoding. So look
   inside each one before you list it. The preview marks them.
+- **A term can also hide in text whose encoding passes for UTF-8,** such as ISO-2022-JP. That needs no `checked`
+  rule, and isn't marked.
+- A name's encoding isn't guessed. A file whose exported path isn't UTF-8 is blocked, whatever
+  `checked` says, so rename it.
 - A term isn't found in an escape such as `M\u00fcller`, or in a word that's broken across lines. Nor
   is `Mueller` for Müller, or `RED_FOX` for RedFox, which is one word. List those too.
 - A term with fewer than five letters and digits, such as `AT&T` or `"C++ Now"`, needs its own
@@ -103,6 +107,7 @@ term that's misread, or an include that's missed, is outside them.
 **Proved**
 - No exported path or file, read as UTF-8, holds a term as it's listed, in any letter case. Other
   spellings and encodings are only tested, as below, and so are Turkish `ı` and `İ`.
+- Every exported path is UTF-8.
 - A project file leaves only if the last `owner` rule that covers it names a permitted owner. So one
   with no known owner never leaves. Where a path has a stand-in, only the stand-in can leave.
 - A file that isn't UTF-8, or has a zero byte, leaves only if a `checked` rule covers it. That rule

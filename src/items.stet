@@ -17,6 +17,7 @@ pub type Fault =
   | altered_include(line: Int)
   | include_in_notice(Name)
   | unclear_notice
+  | path_not_utf8
   | term_in_path(term: Text)
   | term_in_file(Sighting)
   | term_in_notice(term: Text)

@@ -89,6 +89,10 @@ fn save(export: Export, project: cli.File, out: cli.File) {
     }
   }
 
+  if not terms.is_utf8_path(name) {
+    fail Failure { problem: :refused, message: "the name {name} isn't UTF-8" }
+  }
+
   is_inside = io.is_within(out.path(), project.path()) catch e {
     fail Failure { problem: :lost_output, message: e.unquoted() }
   }

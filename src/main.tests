@@ -538,6 +538,19 @@ test "a term doesn't leave in a name that's in an older encoding" with scenarios
   })
 }
 
+test "a checked file waits on a header whose name isn't UTF-8, found or missing" with scenarios {
+  with_own_files("term Acme\nchecked *", [("app/\u{10fee9}.h", "")], () => {
+    write_file("app/a.c", concat(["#include \"", [0xe9], ".h\"\n#include <", [0xe9], ">\n"]))
+    expect run_command("why pol app a.c") == printed("""
+      a.c is waiting.
+      It relies on \u{fffd}.h (its exported path isn't UTF-8):
+        a.c:1 includes \u{fffd}.h
+      It relies on \u{fffd} (not found, and not declared public):
+        a.c:2 includes \u{fffd}
+      """)
+  })
+}
+
 test "a file that isn't text is ranked like any blocker" with scenarios {
   with_pictures("", () => {
     expect run_command("blockers pol app") == printed("""
@@ -599,11 +612,12 @@ test "checked lifts no other reason, and a stand-in needs it under the path that
   })
 }
 
-test "a file has to be text both before and after its includes are rewritten" with scenarios {
+test "a file has to be text both before and after it's rewritten" with scenarios {
   latin1_name = system.decode_file_name([0xe9, '.', 'h'])
-  (header, moved) = each((copy latin1_name, Text("e.h")), (Text("e.h"), copy latin1_name))
-  all_rules = "{open_rules}stand-in {header} new.h\nmove {header} {moved}\n"
-  source = system.raw_name_bytes("#include \"{header}\"\n")
+  (header, rule) =
+    each((copy latin1_name, "move {latin1_name} e.h"), (Text("e.h"), Text("reword ; \0")))
+  all_rules = "{open_rules}stand-in {header} new.h\n{rule}\n"
+  source = system.raw_name_bytes("#include \"{header}\"\n;")
   with_files([("pol/rules.txt", all_rules), ("pol/new.h", ""), ("app/a.c", source)], () => {
     expect run_command("why pol app a.c").stdout
       == "a.c is blocked (not UTF-8 text, and not checked by hand).\n"

@@ -190,6 +190,7 @@ fn describe(fault: Fault) -> Text {
     :altered_include(line) => "rewording alters an include on line {line}"
     :include_in_notice(name) => "its notice includes {name.written()}, which isn't declared public"
     :unclear_notice => "its notice has an include that can't be followed, or alters one"
+    :path_not_utf8 => "its exported path isn't UTF-8"
     :term_in_path(term) => "\"{term}\" is in its exported path"
     :term_in_file(sighting) => "\"{sighting.term}\" is on line {sighting.line}"
     :term_in_notice(term) => "its notice brings in \"{term}\""

@@ -10,8 +10,8 @@ import ./policy { Policy }
 import ./rewording { Rewording, Rewordings, reworded }
 import ./terms { is_legible }
 
-// Where an item is, and where it goes. It has no destination if it's missing, or if a term is in
-// the one that it was given.
+// Where an item is, and where it goes. It has no destination if it's missing, or if the one that it
+// was given isn't UTF-8 or holds a term.
 data Target { path: Text, destination: Text? }
 
 pub type Rewriter { tree: Tree, targets: List<Target> }
@@ -19,6 +19,7 @@ pub type Rewriter { tree: Tree, targets: List<Target> }
 pub fn Rewriter.of(policy: Policy, all: [Item]) -> Rewriter {
   targets = all.map(item => {
     is_usable = not item.faults.has(:missing)
+      and terms.is_utf8_path(item.destination)
       and terms.find_in_path(item.destination, policy.terms).is_empty()
     Target { path: item.path, destination: if is_usable { item.destination } else { none } }
   })

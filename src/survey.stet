@@ -143,7 +143,7 @@ spec fn comes_from(item: Item, gathered: Item) -> Bool {
     }
 }
 
-// Adds a fault for each term that the item holds, and one if it could hide a term from the search.
+// Adds a fault for each term that the item holds, and for each way that it could hide one.
 // `was_text` is about the file before it was rewritten, since a name needn't be UTF-8.
 fn inspect(take item: Item, was_text: Bool, policy: Policy) -> Item {
   proved require if item.faults.is_empty() and was_text { is_legible(item.original.bytes) }
@@ -153,6 +153,10 @@ fn inspect(take item: Item, was_text: Bool, policy: Policy) -> Item {
 
   claim if result.faults.is_empty() { is_cleared(policy, result) }
   claim result.links == old item.links and comes_from(result, old item)
+
+  if not terms.is_utf8_path(item.destination) and not item.faults.has(:missing) {
+    item.faults.push(:path_not_utf8)
+  }
 
   in_path = terms.find_in_path(item.destination, policy.terms)
   in_file = terms.find(item.contents.bytes, policy.terms)

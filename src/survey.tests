@@ -133,6 +133,30 @@ test "a term in a header's path is that header's fault, and a move can mend it" 
   expect survey_of("{rules}\nmove src/acme lib", files).leaving() == "src/a.c src/acme/b.h"
 }
 
+test "a path that isn't UTF-8 is that header's fault, and a move can mend it" {
+  folder = system.decode_file_name([0xe9])
+  moved =
+    survey_of("{rules}\nmove src/b.h {folder}/", [("src/a.c", `#include "b.h"`), ("src/b.h", "")])
+  expect moved.leaving() == "" and moved.faults_of("src/a.c").is_empty()
+  expect moved.faults_of("src/b.h") == [:path_not_utf8]
+
+  path = "src/{folder}/b.c"
+  mending = each("move src/{folder} lib", "move src/{folder}/b.c .")
+  expect survey_of("{rules}\nshare src\n{mending}", [(path[..], "")]).leaving() == path
+}
+
+test "that a path isn't UTF-8 comes just before the reasons on terms" {
+  path = system.decode_file_name(concat(["src/acme", [0xe9]]))
+  files = [(path[..], "#include A"), ("policy/n", "#include <x.h>")]
+  expect survey_of("{rules}\nshare src\nnotice n *", files).faults_of(path)
+    is [:unclear_include(1), :include_in_notice(_), :path_not_utf8, :term_in_path(_)]
+}
+
+test "a name that is UTF-8 leaves, even with a character that could stand for a stray byte" {
+  path = system.decode_file_name("src/{each("\u{fffd}", "\u{10fee9}", "東芝")}.c")
+  expect survey_of("{rules}\nshare src", [(path[..], "")]).leaving() == path
+}
+
 test "a move can't bring a term in" {
   survey = survey_of("{rules}\nmove src for-ACME", [("src/a.c", "")])
   expect survey.leaving() == "" and survey.faults_of("src/a.c") == [:term_in_path("Acme")]

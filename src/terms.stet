@@ -169,6 +169,9 @@ pub spec fn is_legible(bytes: [u8]) -> Bool { is_utf8(bytes) and not bytes.has(0
 // Returns true for UTF-8 with no zero bytes. Anything else may hide a term from the search.
 pub fn is_text(bytes: [u8]) -> Bool { bytes.utf8() is not none and not bytes.has(0) }
 
+// A path in any other encoding may hide a term too. This goes by the bytes that it's stored as.
+pub fn is_utf8_path(path: Str) -> Bool { system.raw_name_bytes(path).utf8() is not none }
+
 // The loosened texts that the bytes could stand for. Nothing says what a file's encoding is, so
 // this tries each likely one, and UTF-16 from both an even and an odd offset.
 fn other_readings(bytes: [u8], accents: Accents) -> List<Text> {
