@@ -907,6 +907,25 @@ test "a notice that can't be used stops any command, even if it covers no file" 
   })
 }
 
+test "a notice that would comment out the code below it stops any command" with scenarios {
+  (notice, flaw) = each(
+    ("// MIT \\\n", "ends in a backslash, which would join it to the line below"),
+    ("/* MIT\n * The Box authors\n", "begins with /* and has no */ after that"),
+  )
+  files = [
+    ("pol/mit.txt", notice),
+    ("app/a.c", "#include \"b.h\"\n/* one */\nint a;\n"),
+    ("app/b.h", "int b;\n"),
+  ]
+  with_own_files("term Acme\nnotice mit.txt *.c", files, () => {
+    for command in ["status pol app", "why pol app a.c", "export pol app out"] {
+      expect run_command(command) == failed(2, "rules.txt:4: the notice mit.txt {flaw}")
+    }
+
+    expect read_file("out/a.c") is none
+  })
+}
+
 test "an export gains its notices, stand-ins too, and its listing names each" with scenarios {
   all_rules = """
     owner us *
