@@ -1,9 +1,6 @@
 # Notes
 
 ## Open questions about the spec
-- May a notice include one of the project's files? It goes in as it's written, so the name couldn't
-  follow a move. For now a notice's includes have to be declared public, and any other blocks each file
-  that would gain it, even if the file that it names is exported.
 - Should other notes on a rule be refused too? Their words are still read as patterns or names, so
   `owner us lib (not src yet)` gives us src, and `checked a.png // not b.png` covers b.png. Each draws
   warnings about its stray words.
@@ -103,6 +100,8 @@
   line between a lone CR and an LF is reworded to nothing, since those two then make one line ending.
 - Every `notice` rule's FILE is read, even if it covers no file, and can't be a link. A byte-order mark
   at its start isn't part of the notice, so a FILE with nothing else is empty.
+- The backslash that a notice's last line can't end in may have blanks after it, and may be spelled
+  `??/`. Blanks are spaces, tabs, form feeds and vertical tabs. An empty line after it makes it harmless.
 - A notice's place is found after rewording. A `#!` line stays first after a byte-order mark too, and
   ends at an LF, a CR LF or a lone CR.
 - A file already has its notice only if every byte is there, the last line feed included. So one that
@@ -110,7 +109,7 @@
 - A file is blocked if the notice that it would gain holds a term, or makes one with the text beside it.
 - So is one whose notice has an include that isn't declared public, or would add or remove any other
   include. That reason comes after rewording's, and before terms. A notice's includes aren't looked up
-  in the project.
+  in the project, so it can't include one of the project's files, even one that's exported.
 - Links and special files are never followed or exported. `.git`, `.hg` and `.svn` are ignored.
 - An export keeps whether a file is executable, and no other permission, owner or time.
 - An owner's pattern decides a file if it's the last to cover it, even among one owner's patterns. Any

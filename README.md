@@ -62,8 +62,9 @@ A notice goes in as it's written, comment marks included, with a line feed added
 one. It isn't reworded. A byte-order mark and a `#!` line stay first. A file gains none if it has just
 that notice there already, after rewording, or isn't UTF-8 text. Patterns go by the project's paths,
 for stand-ins too. The preview names each file that gains one, and reports keep the original's line
-numbers. A FILE that's missing, empty or not text stops any command. A notice that would bring in a
-term, or an include that isn't public, blocks the file.
+numbers. A FILE that's missing, empty or not text stops any command. So does one whose last line ends
+in a backslash, or that begins with `/*` and has no `*/` after that, since it would comment out code.
+A notice that would bring in a term, or an include that isn't public, blocks the file.
 
 Read the warnings: they name the rules that have no effect, which are usually slips. If a pattern of
 an owner who isn't permitted matches no file, or is overridden for all of its files, `preview` and
@@ -98,6 +99,7 @@ an owner who isn't permitted matches no file, or is overridden for all of its fi
 - Nothing checks that a notice is a comment in its file's language, and it goes above any other line
   that has to be first, such as `<?xml`. Outside a script, a line of it such as `# include this text`
   is an include that can't be followed.
+- No other open comment in a notice is caught, such as a `/*` that isn't at its very start, or `<!--`.
 
 ## How sure it is
 The proofs and checks rest on four jobs that are only tested: reading the rules and their notices,
@@ -142,6 +144,7 @@ term that's misread, or an include that's missed, is outside them.
   line that differs. These are compared with slow models, on generated rules and texts.
 - Blocking a file for its notice's includes, and that reports don't count a notice's lines. Generated
   files are run with a notice and without.
+- Refusing a notice that would comment out the line below it. A C compiler is the judge.
 - Finding terms in Latin-1 and UTF-16, past invisible characters, with other accents or none, and with
   other spacing or punctuation, or none, between their words. Every accented letter, kind of space and
   punctuation mark is tried.

@@ -1,5 +1,5 @@
 // A licence notice, and where it goes in a file.
-import ./source { line_ends }
+import ./source { ends_in_splice, line_ends }
 
 const utf8_mark = "\u{feff}"
 
@@ -10,12 +10,19 @@ pub type Notice { pub readonly file: Text, pub readonly text: Text }
 pub table Flaw | message: Str {
   empty        | "is empty"
   not_text     | "isn't UTF-8 text"
+  spliced      | "ends in a backslash, which would join it to the line below"
+  unclosed     | "begins with /* and has no */ after that"
 }
 
 // The file's own byte-order mark is left out, since it would land in the middle of other files.
 pub fn Notice.of(file: Str, bytes: [u8]) -> Notice {
   spec written = bytes[mark_size(bytes)..]
-  claim succeeds == (is_utf8(bytes) and not bytes.has(0) and not written.is_empty())
+  claim succeeds
+    == (is_utf8(bytes)
+      and not bytes.has(0)
+      and not written.is_empty()
+      and not ends_in_splice(written)
+      and not is_unclosed(written))
   claim if succeeds {
     result.file == file
       and result.text.bytes == if written.last() == '\n' { written } else { written + ['\n'] }
@@ -24,8 +31,12 @@ pub fn Notice.of(file: Str, bytes: [u8]) -> Notice {
   text = (bytes.utf8() else fail Flaw.not_text).trim_prefix(utf8_mark)
   if text.has(0) { fail Flaw.not_text }
   if text == "" { fail Flaw.empty }
+  if ends_in_splice(text) { fail Flaw.spliced }
+  if is_unclosed(text) { fail Flaw.unclosed }
   Notice { file, text: if text.ends_with("\n") { text } else { "{text}\n" } }
 }
+
+fn is_unclosed(text: [u8]) -> Bool { text.starts_with("/*") and not text[2..].contains("*/") }
 
 // The notice that a file gained, and the lines of the export that it takes up.
 pub data Added { file: Text, first_line: Int, line_count: Int }

@@ -1,6 +1,7 @@
 import ./export { Export }
 import ./fixtures { survey_of }
 import ./includes
+import ./policy { BadRule }
 import ./reports
 
 test "a notice is its file's text, with a line feed at its end" {
@@ -11,6 +12,13 @@ test "a notice is its file's text, with a line feed at its end" {
 
 expect Notice.of("n", each("", "\u{feff}")) fails Flaw.empty
 expect Notice.of("n", ['a', each(0, 0xe9)]) fails Flaw.not_text
+expect Notice.of("n", each(`# a \`, "a\n\\ \t\r\n", "\\\r", "// ??/")) fails Flaw.spliced
+expect Notice.of("n", each("/*", "/*/\n", "\u{feff}/* a * /")) fails Flaw.unclosed
+
+test "no other backslash or open comment is refused" {
+  text = each("// a \\\n b\n", "// a \\\n\n", "/**/\n", " /* a\n", "/* a */ /* b\n", "<!-- a\n")
+  expect Notice.of("n", text).text == text
+}
 
 test "a notice goes after a byte-order mark and a #! line, unless it's there already" {
   (before, after) = each(
@@ -89,6 +97,13 @@ fn check(in_notice: [Piece], in_file: [Piece]) {
   text = in_file.map(piece => piece.text).join("")
   stored = "\u{feff}{notice}"
   files = [("a.c", text[..]), ("b.h", ""), ("policy/n", stored[..])]
+  unended = notice.replace("\r\n", "\n").replace("\r", "\n").trim_suffix("\n")
+  is_open = notice.strip_prefix("/*") is some(rest) and not rest.contains("*/")
+  if unended.ends_with(`\`) or is_open {
+    expect survey_of("{rules}\nnotice n a.c", files) fails BadRule { .. }
+    return
+  }
+
   plain = survey_of(rules, files).items[0]
   survey = survey_of("{rules}\nnotice n a.c", files)
   body = plain.contents.bytes.utf8_lossy()

@@ -181,8 +181,8 @@ pub fn add_notice(edit item: Item, was_text: Bool, policy: Policy) {
   item.notice = added
 }
 
-// A notice may add public includes, and no others. Whole files are compared, since a splice or a
-// comment can run from a notice into the file, and "# include this" is only a comment in a script.
+// A notice may add public includes, and no others. Whole files are compared, since a comment can
+// run from a notice into the file, and "# include this" is only a comment in a script.
 fn notice_fault(policy: Policy, before: Scan, after: Scan, added: Added) -> Fault? {
   var own = List<(Int, Name)>()
   for include in after.includes {

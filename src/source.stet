@@ -80,6 +80,13 @@ pub fn Source.after_line_end(self, at: Size) -> Size? {
   if line_ends.has(try @bytes.get(at)) { at + 1 } else { none }
 }
 
+// Returns true if the last line ends in a splice, or would once it had an ending.
+pub fn ends_in_splice(bytes: [u8]) -> Bool {
+  unended = bytes.strip_suffix("\n") else bytes
+  line = (unended.strip_suffix("\r") else unended).trim_end_chars(blanks)
+  line.ends_with(`\`) or line.ends_with("??/")
+}
+
 // This runs at each step, and splices are rare, so it looks at one byte first.
 inline fn Source.skip_splices(self, from: Size) -> Size {
   var at = from

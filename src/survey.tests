@@ -234,9 +234,8 @@ test "each way for a notice to add or remove an include is found" {
     ("#include A", "", [:unclear_notice]),
     ("# include this text", "", [:unclear_notice]),
     ("# include this text", "#!/bin/sh", []),
-    (`#inc\`, "lude <stdio.h>", [:unclear_notice]),
+    ("#inc\\\nlude <stdio.h>", "", [:unclear_notice]),
     ("# /*", "*/ include <stdio.h>", [:unclear_notice]),
-    (`/* *\`, "/ #include <x.h>", [:unclear_notice]),
     ("// MIT", "#! *\\\n/ #include <stdio.h>", [:unclear_notice]),
     ("// MIT", "#! */ #include <stdio.h>\n#include <stdio.h>", []),
     ("\n// MIT", "#!\r#include <stdio.h>\n#include A", [:unclear_include(3)]),
@@ -244,4 +243,10 @@ test "each way for a notice to add or remove an include is found" {
   )
   files = [("src/a.c", text), ("policy/n", notice)]
   expect survey_of("{rules}\nnotice n *", files).faults_of("src/a.c") == faults
+}
+
+test "a notice that a splice would carry into its file's include is refused" {
+  (notice, text) = each((`#inc\`, "lude <stdio.h>"), (`/* *\`, "/ #include <x.h>"))
+  files = [("src/a.c", text), ("policy/n", notice)]
+  expect survey_of("{rules}\nnotice n *", files) fails policy.BadRule { line: 7, .. }
 }
