@@ -59,3 +59,12 @@ timeout 60 "$PROGRAM" export policy app licensed > out
 [ "$(grep -c 'notice added from short.txt$' out)" -eq 10003 ]
 cat policy/short.txt reworded/lib/includes.c | cmp - licensed/lib/includes.c
 cat policy/long.txt reworded/lib/lost.c | cmp - licensed/lib/lost.c
+
+# The search for a punctuated term keeps up, however long a gap is or often its first word comes.
+mkdir gaps gaps-policy
+printf 'owner us *\npermit us\nshare *\nterm "(O-Brien)" " Yahoo! "\n' > gaps-policy/rules.txt
+{ echo brien o; yes '–  ' | head -n 2000000; echo brien; } > gaps/wide.c
+{ echo brien; yes 'o’o ( ' | head -n 2000000; } > gaps/many.c
+timeout 20 "$PROGRAM" status gaps-policy gaps > out
+grep -q '^ready    many.c$' out
+grep -q '^blocked  wide.c  "(O-Brien)" is on line 1$' out
