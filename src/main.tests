@@ -158,7 +158,7 @@ test "an indented include of a macro isn't taken for a script's comment" with sc
 test "an include with a backslash blocks its file, whatever is declared public" with scenarios {
   files: List<(Str, [u8])> = [
     (
-      "pol/rules.txt",
+      "policy/rules.txt",
       "owner us src\nowner client private\npermit us\nterm Acme\nshare src\npublic *.h\n",
     ),
     ("app/private/x.h", "int x;\n"),
@@ -167,7 +167,7 @@ test "an include with a backslash blocks its file, whatever is declared public" 
     ("app/src/c.c", `#include <stdio.h> // not C:\x.h`),
   ]
   with_files(files, () => {
-    expect run_command("status pol app") == printed("""
+    expect run_command("status policy app") == printed("""
       blocked  src/a.c  the include on line 1 can't be followed
       blocked  src/b.c  the include on line 2 can't be followed
       ready    src/c.c
@@ -213,7 +213,7 @@ test "a phrase that's wrapped in a comment keeps its file from leaving" with sce
 test "a term is found with its words run together, and with or without its accents" with scenarios {
   files: List<(Str, [u8])> = [
     (
-      "pol/rules.txt",
+      "policy/rules.txt",
       "owner us *\npermit us\nterm \"Red Hat\" \"Blue Heron Bank\" Société Αθήνα Muller\nshare *\n",
     ),
     ("app/a.c", "int a;\n// name@redhat.com\n"),
@@ -225,7 +225,7 @@ test "a term is found with its words run together, and with or without its accen
     ("app/redhat.c", "int r;\n"),
   ]
   with_files(files, () => {
-    expect run_command("status pol app") == printed("""
+    expect run_command("status policy app") == printed("""
       blocked  a.c       "Red Hat" is on line 2
       blocked  b.c       "Blue Heron Bank" is on line 1
       blocked  c.c       "Société" is on line 1
@@ -235,7 +235,7 @@ test "a term is found with its words run together, and with or without its accen
       blocked  redhat.c  "Red Hat" is in its exported path
       1 of 7 wanted files can leave.
       """)
-    expect run_command("export pol app societe")
+    expect run_command("export policy app societe")
       == failed(1, `the name societe holds the term "Société"`)
   })
 }
@@ -250,7 +250,7 @@ test "a name that's listed with its punctuation is found with any other, or none
     ("app/rolls_royce.c", "int r;\n"),
   ]
   with_own_files(`term "Coca-Cola Company" "Globex, Inc." Rolls-Royce O'Brien`, files, () => {
-    expect run_command("status pol app") == printed("""
+    expect run_command("status policy app") == printed("""
       blocked  a.h            "Coca-Cola Company" is on line 1
       blocked  b.c            "Globex, Inc." is on line 2
       blocked  c.c            "Rolls-Royce" is on line 1
@@ -272,7 +272,7 @@ test "only a short term needs its own punctuation" with scenarios {
     ("app/f.c", "// C++Now\n"),
   ]
   with_own_files(`term AT&T "C++ Now" "Yahoo!" "Blue Heron" D’Arcy`, files, () => {
-    expect run_command("status pol app") == printed("""
+    expect run_command("status policy app") == printed("""
       ready    a.c
       blocked  b.c  "AT&T" is on line 1
       blocked  c.c  "Yahoo!" is on line 1
@@ -321,24 +321,24 @@ test "a slip in a private owner's rule stops a preview or an export" with scenar
   )
   all_rules = "{owners}\npermit us\nterm Acme\nshare src\n"
   files: List<(Str, [u8])> = [
-    ("pol/rules.txt", all_rules),
+    ("policy/rules.txt", all_rules),
     ("app/src/a.c", "int a;\n"),
     ("app/src/secret/k.c", "int k;\n"),
   ]
   warning = "shareable: warning: rules.txt: {slip}\n"
   error = "shareable: rules.txt: {slip}, so files of client could leave by mistake\n"
   with_files(files, () => {
-    for command in ["export pol app out", "preview pol app"] {
+    for command in ["export policy app out", "preview policy app"] {
       expect run_command(command) == CommandResult { exit_code: 1, stderr: warning + error }
     }
 
     expect read_file("out/src/a.c") is none and read_file("out/src/secret/k.c") is none
-    expect run_command("status pol app") == CommandResult {
+    expect run_command("status policy app") == CommandResult {
       stdout: "ready  src/a.c\nready  src/secret/k.c\n2 of 2 wanted files can leave.\n",
       stderr: warning,
     }
 
-    for command in ["blockers pol app", "why pol app src/a.c"] {
+    for command in ["blockers policy app", "why policy app src/a.c"] {
       result = run_command(command)
       expect result.exit_code == 0 and result.stdout != "" and result.stderr == warning
     }
@@ -386,7 +386,7 @@ test "a permitted name that's in no owner rule stops a preview or an export" wit
 test "two terms with a mark between them are a bad rule" with scenarios {
   pair = each("华为，中兴", "华为、中兴", "华为；中兴", "Acme/Globex", "Initech|Hooli")
   with_own_files("term {pair}", [("app/a.c", "// 华为\n"), ("app/b.c", "// 中兴\n")], () => {
-    result = run_command("export pol app out")
+    result = run_command("export policy app out")
     expect result.exit_code == 2 and result.stdout == ""
     expect result.stderr.starts_with("shareable: rules.txt:3: remove the punctuation from {pair}")
     expect read_file("out/a.c") is none
@@ -500,7 +500,7 @@ fn with_files(files: [(Str, [u8])], scene: fn()) {
 fn with_pictures(more_rules: Str, scene: fn()) {
   all_rules = "{open_rules}{more_rules}"
   files: List<(Str, [u8])> = [
-    ("pol/rules.txt", all_rules),
+    ("policy/rules.txt", all_rules),
     ("app/a.c", "#embed \"img/logo.png\"\n"),
     ("app/b.c", "int b;\n"),
     ("app/img/logo.png", "PNG\0\0\u{1}"),
@@ -512,7 +512,7 @@ fn with_pictures(more_rules: Str, scene: fn()) {
 test "a term doesn't leave in a file that can't be read as text" with scenarios {
   with_pictures("term Škoda", () => {
     write_file("app/car.c", concat(["// ", [0x8a], "koda\n"]))
-    expect run_command("export pol app out").exit_code == 0
+    expect run_command("export policy app out").exit_code == 0
     expect read_file_bytes("out/car.c") is none and read_file_bytes("out/plan.docx") is none
     expect read_file("out/b.c") == "int b;\n"
   })
@@ -530,10 +530,10 @@ test "a term doesn't leave in a name that's in an older encoding" with scenarios
   path = "app/{name}.c"
   files = [(path[..], "int a;\n"), ("app/\u{fffd}.h", "int b;\n")]
   with_own_files("term Газпром 東芝 Škoda{each("", "\nchecked *")}", files, () => {
-    expect run_command("export pol app out").exit_code == 0
+    expect run_command("export policy app out").exit_code == 0
     expect read_file("out/{name}.c") is none and read_file("out/\u{fffd}.h") == "int b;\n"
-    expect run_command("status pol app").stdout.contains(".c  its exported path isn't UTF-8\n")
-    expect run_command("export pol app {name}").exit_code == 1
+    expect run_command("status policy app").stdout.contains(".c  its exported path isn't UTF-8\n")
+    expect run_command("export policy app {name}").exit_code == 1
     expect read_file("{name}/\u{fffd}.h") is none
   })
 }
@@ -541,7 +541,7 @@ test "a term doesn't leave in a name that's in an older encoding" with scenarios
 test "a checked file waits on a header whose name isn't UTF-8, found or missing" with scenarios {
   with_own_files("term Acme\nchecked *", [("app/\u{10fee9}.h", "")], () => {
     write_file("app/a.c", concat(["#include \"", [0xe9], ".h\"\n#include <", [0xe9], ">\n"]))
-    expect run_command("why pol app a.c") == printed("""
+    expect run_command("why policy app a.c") == printed("""
       a.c is waiting.
       It relies on \u{fffd}.h (its exported path isn't UTF-8):
         a.c:1 includes \u{fffd}.h
@@ -553,7 +553,7 @@ test "a checked file waits on a header whose name isn't UTF-8, found or missing"
 
 test "a file that isn't text is ranked like any blocker" with scenarios {
   with_pictures("", () => {
-    expect run_command("blockers pol app") == printed("""
+    expect run_command("blockers policy app") == printed("""
       releases  holds  blocker       why
              1      1  img/logo.png  not UTF-8 text, and not checked by hand
       1 of 4 wanted files can leave.
@@ -563,7 +563,7 @@ test "a file that isn't text is ranked like any blocker" with scenarios {
 
 test "a file that isn't text leaves once it's checked, and the preview says so" with scenarios {
   with_pictures("owner us lib\nchecked img *.jpg\nmove img art\n", () => {
-    result = run_command("preview pol app")
+    result = run_command("preview policy app")
     expect result.exit_code == 0
     expect result.stderr.contains("warning: rules.txt: line 6: *.jpg matches no file\n")
     expect result.stdout
@@ -589,9 +589,9 @@ test "checked lifts no other reason, and a stand-in needs it under the path that
     stand-in f.png new.bin
     """
   files: List<(Str, [u8])> = [
-    ("pol/rules.txt", all_rules),
-    ("pol/new.png", "x\0"),
-    ("pol/new.bin", "y\0"),
+    ("policy/rules.txt", all_rules),
+    ("policy/new.png", "x\0"),
+    ("policy/new.bin", "y\0"),
     ("app/a.png", "\0Blue Heron"),
     ("app/b.bin", "\0Blue Heron"),
     ("app/c.png", "\0"),
@@ -600,7 +600,7 @@ test "checked lifts no other reason, and a stand-in needs it under the path that
     ("app/f.png", "\0"),
   ]
   with_files(files, () => {
-    expect run_command("status pol app") == printed("""
+    expect run_command("status policy app") == printed("""
       blocked  a.png  "Blue Heron" is on line 1
       blocked  b.bin  "Blue Heron" is on line 1; not UTF-8 text, and not checked by hand
       blocked  c.png  private: owned by client
@@ -618,25 +618,25 @@ test "a file has to be text both before and after it's rewritten" with scenarios
     each((copy latin1_name, "move {latin1_name} e.h"), (Text("e.h"), Text("reword ; \0")))
   all_rules = "{open_rules}stand-in {header} new.h\n{rule}\n"
   source = system.raw_name_bytes("#include \"{header}\"\n;")
-  with_files([("pol/rules.txt", all_rules), ("pol/new.h", ""), ("app/a.c", source)], () => {
-    expect run_command("why pol app a.c").stdout
+  with_files([("policy/rules.txt", all_rules), ("policy/new.h", ""), ("app/a.c", source)], () => {
+    expect run_command("why policy app a.c").stdout
       == "a.c is blocked (not UTF-8 text, and not checked by hand).\n"
-    write_file("pol/rules.txt", "{all_rules}checked a.c")
-    expect run_command("preview pol app").stdout.contains("not UTF-8 text, checked by hand")
+    write_file("policy/rules.txt", "{all_rules}checked a.c")
+    expect run_command("preview policy app").stdout.contains("not UTF-8 text, checked by hand")
   })
 }
 
 // Runs a test's commands beside a project that's all ours and all wanted. The rules go from line 3.
 fn with_own_files(more_rules: Str, texts: [(Str, Str)], scene: fn()) {
   all_rules = "owner us *\npermit us\n{more_rules}\nshare *\n"
-  var files: List<(Str, [u8])> = [("pol/rules.txt", all_rules)]
+  var files: List<(Str, [u8])> = [("policy/rules.txt", all_rules)]
   for (path, text) in texts { files.push((path, text.bytes)) }
   with_files(files, scene)
 }
 
 test "a rewording that would put in a term is a bad rule" with scenarios {
   with_own_files("reword Globex ACME_ltd\nterm Acme Globex", [("app/a.c", "// Globex\n")], () => {
-    expect run_command("status pol app")
+    expect run_command("status policy app")
       == failed(2, `rules.txt:3: 'ACME_ltd' holds the term "Acme"`)
   })
 }
@@ -650,7 +650,7 @@ test "paths and search folders are reworded after the moves, and includes follow
     ("app/acme.png", "\0"),
   ]
   with_own_files(more_rules, files, () => {
-    expect run_command("preview pol app") == printed("""
+    expect run_command("preview policy app") == printed("""
       path           from
       box.png        acme.png
                        not UTF-8 text, checked by hand
@@ -669,7 +669,7 @@ test "paths and search folders are reworded after the moves, and includes follow
 test "an export is refused if rewording gives two files one path" with scenarios {
   files = [("app/acme_log.h", "int a;\n"), ("app/log.h", "int b;\n")]
   with_own_files("term Acme\nreword acme_ \"\"", files, () => {
-    expect run_command("export pol app out")
+    expect run_command("export policy app out")
       == failed(1, "acme_log.h and log.h would both become log.h")
     expect read_file("out/log.h") is none
   })
@@ -699,7 +699,7 @@ test "terms are looked for after the rewording, and reports keep the project's p
     ("app/acme_i.h", "int acme_i;\n"),
   ]
   with_own_files(more_rules, files, () => {
-    expect run_command("status pol app") == printed("""
+    expect run_command("status policy app") == printed("""
       blocked  a.c         "Acme" is on line 3; relies on acme_key.h
       blocked  acme/g.c    "Acme" is in its exported path
       blocked  acme_e.bin  "Acme" is on line 1
@@ -712,7 +712,7 @@ test "terms are looked for after the rewording, and reports keep the project's p
       ready    h.c
       3 of 10 wanted files can leave.
       """)
-    expect run_command("blockers pol app") == printed("""
+    expect run_command("blockers policy app") == printed("""
       releases  holds  blocker     why
              1      2  acme_key.h  private: owned by client
       3 of 10 wanted files can leave.
@@ -736,7 +736,7 @@ test "a file is blocked if rewording would add or remove an include" with scenar
     ("app/x.h", "int x;\n"),
   ]
   with_own_files(more_rules, files, () => {
-    expect run_command("status pol app") == printed("""
+    expect run_command("status policy app") == printed("""
       blocked  a.c  rewording alters an include on line 2
       blocked  b.c  rewording alters an include on line 1
       blocked  c.c  the include on line 1 can't be followed
@@ -768,8 +768,8 @@ test "an export is reworded, stand-ins too, and its listing has each changed lin
 
     """
   files: List<(Str, [u8])> = [
-    ("pol/rules.txt", all_rules),
-    ("pol/log.h", "int acme_log(int);\n"),
+    ("policy/rules.txt", all_rules),
+    ("policy/log.h", "int acme_log(int);\n"),
     (
       "audit/rules.txt",
       "owner us *\npermit us\nterm Acme BOX_MAX\nshare *\nsearch include\npublic stdio.h\n",
@@ -779,7 +779,7 @@ test "an export is reworded, stand-ins too, and its listing has each changed lin
     ("app/src/acme_pool.h", "#define ACME_MAX\t8\n"),
   ]
   with_files(files, () => {
-    expect run_command("export pol app out") == printed("""
+    expect run_command("export policy app out") == printed("""
       path                   from
       include/box/box_log.h  log.h, standing in for include/acme/acme_log.h
                                not asked for, but included by another file
@@ -830,7 +830,7 @@ test "a preview shows a reworded line with single spaces, or says that it's blan
 
     """
   with_own_files(more_rules, [("app/a.c", source), ("app/cisco_inc/v.h", "int v;\n")], () => {
-    result = run_command("preview pol app")
+    result = run_command("preview policy app")
     expect result.exit_code == 0
     expect result.stderr
       == "shareable: warning: rules.txt: line 12: 'Globex' matches nothing that can be reworded\n"
@@ -852,7 +852,7 @@ test "a preview shows a reworded line with single spaces, or says that it's blan
 test "a line that reads as before has no note, and a note has no control character" with scenarios {
   files = [("app/a.h", "abc\r\nab\u{1b}[2J\r\nsame\r\n")]
   with_own_files("term Acme\nreword ab a\nreword c bc\nreword same same", files, () => {
-    expect run_command("preview pol app") == printed("""
+    expect run_command("preview policy app") == printed("""
       path  from
       a.h   a.h
               line 2 now reads: a\u{fffd}[2J
@@ -870,7 +870,7 @@ test "a line that's lost between a CR and an LF doesn't disturb those after it" 
     ("app/c.c", "c\racme_\n#inc\\\racme_\nlude <a>"),
   ]
   with_own_files("term Acme\nreword acme_ \"\"", files, () => {
-    expect run_command("export pol app out") == printed("""
+    expect run_command("export policy app out") == printed("""
       path  from
       a.c   a.c
               line 2 is now blank
@@ -881,28 +881,28 @@ test "a line that's lost between a CR and an LF doesn't disturb those after it" 
       Exported 2 files.
       """)
     expect read_file("out/a.c") == "a\r\n#include \"x.h\" // x\n"
-    expect run_command("why pol app b.c") == printed(`b.c is blocked ("Acme" is on line 3).`)
-    expect run_command("why pol app c.c")
+    expect run_command("why policy app b.c") == printed(`b.c is blocked ("Acme" is on line 3).`)
+    expect run_command("why policy app c.c")
       == printed("c.c is blocked (rewording alters an include on line 3).")
   })
 }
 
 test "a notice that can't be used stops any command, even if it covers no file" with scenarios {
   (file, message) = each(
-    ("gone.txt", "pol/gone.txt: no such file or folder"),
-    ("gone/a.txt", "pol/gone/a.txt: no such file or folder"),
+    ("gone.txt", "policy/gone.txt: no such file or folder"),
+    ("gone/a.txt", "policy/gone/a.txt: no such file or folder"),
     ("empty.txt", "rules.txt:4: the notice empty.txt is empty"),
     ("more/wide.txt", "rules.txt:4: the notice more/wide.txt isn't UTF-8 text"),
     ("more", "rules.txt:4: the notice more is a link, a folder or a special file"),
   )
-  files = [("pol/empty.txt", ""), ("pol/more/wide.txt", "a\0"), ("app/a.c", "int a;\n")]
+  files = [("policy/empty.txt", ""), ("policy/more/wide.txt", "a\0"), ("app/a.c", "int a;\n")]
   with_own_files("term Acme\nnotice {file} {each("*.c", "*.cpp")}", files, () => {
     for command in ["status", "blockers", "preview"] {
-      expect run_command("{command} pol app") == failed(2, message)
+      expect run_command("{command} policy app") == failed(2, message)
     }
 
-    expect run_command("why pol app a.c") == failed(2, message)
-    expect run_command("export pol app out") == failed(2, message)
+    expect run_command("why policy app a.c") == failed(2, message)
+    expect run_command("export policy app out") == failed(2, message)
     expect read_file("out/a.c") is none
   })
 }
@@ -913,12 +913,12 @@ test "a notice that would comment out the code below it stops any command" with 
     ("/* MIT\n * The Box authors\n", "begins with /* and has no */ after that"),
   )
   files = [
-    ("pol/mit.txt", notice),
+    ("policy/mit.txt", notice),
     ("app/a.c", "#include \"b.h\"\n/* one */\nint a;\n"),
     ("app/b.h", "int b;\n"),
   ]
   with_own_files("term Acme\nnotice mit.txt *.c", files, () => {
-    for command in ["status pol app", "why pol app a.c", "export pol app out"] {
+    for command in ["status policy app", "why policy app a.c", "export policy app out"] {
       expect run_command(command) == failed(2, "rules.txt:4: the notice mit.txt {flaw}")
     }
 
@@ -941,10 +941,10 @@ test "an export gains its notices, stand-ins too, and its listing names each" wi
     notice sh.txt *.sh
     """
   files: List<(Str, [u8])> = [
-    ("pol/rules.txt", all_rules),
-    ("pol/stub.txt", "int body(void);\n"),
-    ("pol/c.txt", "// SPDX: MIT\n// The Box authors\n\n"),
-    ("pol/sh.txt", "# SPDX: MIT\n"),
+    ("policy/rules.txt", all_rules),
+    ("policy/stub.txt", "int body(void);\n"),
+    ("policy/c.txt", "// SPDX: MIT\n// The Box authors\n\n"),
+    ("policy/sh.txt", "# SPDX: MIT\n"),
     ("audit/rules.txt", "owner us *\npermit us\nterm SPDX body\nshare *\npublic log.h\n"),
     ("app/src/a.c", "#include <log.h>\nint acme_body;\n"),
     ("app/inc/log.h", "int secret;\n"),
@@ -952,7 +952,7 @@ test "an export gains its notices, stand-ins too, and its listing names each" wi
     ("app/README.md", "body\n"),
   ]
   with_files(files, () => {
-    expect run_command("export pol app out") == printed("""
+    expect run_command("export policy app out") == printed("""
       path       from
       README.md  README.md
       inc/log.h  stub.txt, standing in for inc/log.h
@@ -991,9 +991,9 @@ test "a file gains no notice if it has it already, or isn't text" with scenarios
     notice more/bsd.txt f.c
     """
   files: List<(Str, [u8])> = [
-    ("pol/rules.txt", all_rules),
-    ("pol/mit.txt", "// SPDX: MIT\n"),
-    ("pol/more/bsd.txt", "// SPDX: BSD\n"),
+    ("policy/rules.txt", all_rules),
+    ("policy/mit.txt", "// SPDX: MIT\n"),
+    ("policy/more/bsd.txt", "// SPDX: BSD\n"),
     ("app/a.c", "// SPDX: MIT\nint a;\n"),
     ("app/b.c", "// SPDX: Proprietary\nint b;\n"),
     ("app/c.c", "int c;\n// SPDX: MIT\n"),
@@ -1022,7 +1022,7 @@ test "a file gains no notice if it has it already, or isn't text" with scenarios
       Would export 7 files.
       """)
     stderr = "shareable: warning: rules.txt: line 7: *.cpp matches no file\n"
-    expect run_command("preview pol app") == CommandResult { ..listing, stderr }
+    expect run_command("preview policy app") == CommandResult { ..listing, stderr }
   })
 }
 
@@ -1037,9 +1037,9 @@ test "a notice isn't reworded, and a byte-order mark or a #! line stays first" w
     notice sh.txt *.sh
     """
   files: List<(Str, [u8])> = [
-    ("pol/rules.txt", all_rules),
-    ("pol/c.txt", "// Part of libpool"),
-    ("pol/sh.txt", "# SPDX: MIT\n"),
+    ("policy/rules.txt", all_rules),
+    ("policy/c.txt", "// Part of libpool"),
+    ("policy/sh.txt", "# SPDX: MIT\n"),
     ("audit/rules.txt", "owner us *\npermit us\nterm libpool SPDX body\nshare *\n"),
     ("app/a.c", "#include \"pool.h\"\nint body;\n"),
     ("app/b.c", "\u{feff}int body;\n"),
@@ -1048,7 +1048,7 @@ test "a notice isn't reworded, and a byte-order mark or a #! line stays first" w
     ("app/pool.h", "int pool_body;\n"),
   ]
   with_files(files, () => {
-    expect run_command("export pol app out") == printed("""
+    expect run_command("export policy app out") == printed("""
       path    from
       a.c     a.c
                 notice added from c.txt
@@ -1086,13 +1086,13 @@ test "reports don't count a notice's lines" with scenarios {
     notice c.txt *
     """
   files: List<(Str, [u8])> = [
-    ("pol/rules.txt", all_rules),
-    ("pol/c.txt", "/*\n * SPDX: MIT\n */\n"),
+    ("policy/rules.txt", all_rules),
+    ("policy/c.txt", "/*\n * SPDX: MIT\n */\n"),
     ("app/a.c", "int a;\n#include \"b.h\"\n"),
     ("app/b.h", "#include CONFIG\nint b;\n// Acme\n"),
   ]
   with_files(files, () => {
-    expect run_command("why pol app a.c") == printed("""
+    expect run_command("why policy app a.c") == printed("""
       a.c is waiting.
       It relies on b.h (the include on line 1 can't be followed; "Acme" is on line 3):
         a.c:2 includes b.h
@@ -1109,8 +1109,8 @@ test "a notice can't let a term out, by itself or with the text beside it" with 
     notice split.txt b.c c.sh d.c
     """
   files = [
-    ("pol/named.txt", "// MIT\n// Given by Acme\n"),
-    ("pol/split.txt", "// Heron is blue\n"),
+    ("policy/named.txt", "// MIT\n// Given by Acme\n"),
+    ("policy/split.txt", "// Heron is blue\n"),
     ("app/a.c", "int Acme;\n"),
     ("app/b.c", "// Herons\n"),
     ("app/c.sh", "#!/bin/blue"),
@@ -1118,7 +1118,7 @@ test "a notice can't let a term out, by itself or with the text beside it" with 
     ("app/key.h", ""),
   ]
   with_own_files(more_rules, files, () => {
-    expect run_command("status pol app") == printed("""
+    expect run_command("status policy app") == printed("""
       blocked  a.c    its notice brings in "Acme"
       blocked  b.c    its notice brings in "Blue Heron"
       blocked  c.sh   "Blue Heron" is on line 1
@@ -1139,9 +1139,9 @@ test "a notice's includes have to be public, and stay so" with scenarios {
     notice prose.txt c.*
     """
   files = [
-    ("pol/private.txt", `#include "key.h"`),
-    ("pol/public.txt", `#include "time.h"`),
-    ("pol/prose.txt", "# Copies have to\n# include this text.\n"),
+    ("policy/private.txt", `#include "key.h"`),
+    ("policy/public.txt", `#include "time.h"`),
+    ("policy/prose.txt", "# Copies have to\n# include this text.\n"),
     ("app/a.c", ""),
     ("app/b.c", `#include "b.h"`),
     ("app/b.h", ""),
@@ -1150,7 +1150,7 @@ test "a notice's includes have to be public, and stay so" with scenarios {
     ("app/key.h", ""),
   ]
   with_own_files(more_rules, files, () => {
-    expect run_command("status pol app") == printed("""
+    expect run_command("status policy app") == printed("""
       blocked  a.c    its notice includes "key.h", which isn't declared public
       ready    b.c
       ready    b.h
@@ -1159,11 +1159,11 @@ test "a notice's includes have to be public, and stay so" with scenarios {
       blocked  key.h  private: owned by client
       3 of 6 wanted files can leave.
       """)
-    expect run_command("export pol app out").exit_code == 0
+    expect run_command("export policy app out").exit_code == 0
     expect read_file("out/b.c") == "#include \"time.h\"\n#include \"b.h\""
 
     write_file("app/time.h", "")
-    expect run_command("preview pol app")
+    expect run_command("preview policy app")
       == failed(1, "the public include in the notice of b.c would find time.h")
   })
 }
