@@ -4,7 +4,19 @@ import server/scenarios {
   write_file,
 }
 
-const rules = """
+// Runs a scene's commands beside policy/rules.txt and the other files. The project goes in app/,
+// and stand-ins and notices in policy/. Add a file that isn't UTF-8 with `write_file`.
+pub fn with_project(rules: Str, files: [(Str, Str)], scene: fn()) {
+  var stored: List<(Str, [u8])> = [("policy/rules.txt", rules)]
+  for (path, text) in files { stored.push((path, text.bytes)) }
+  scenarios.run(main, autostart: false, files: stored, scene)
+}
+
+// Every file is ours and is wanted. Rules that come after these begin on line 4.
+pub const all_ours = "owner us *\npermit us\nshare *"
+
+// A small project with a file in each state. Rules that come after these begin on line 7.
+pub const sample_rules = """
   owner us src
   owner client src/billing
   permit us
@@ -13,279 +25,26 @@ const rules = """
   share src/*.c
   """
 
-// Runs a test's commands beside a small project, whose rules end with `more_rules`.
-fn with_project(more_rules: Str, scene: fn()) {
-  all_rules = "{rules}\n{more_rules}"
-  files: List<(Str, [u8])> = [
-    ("policy/rules.txt", all_rules),
-    ("app/src/list.c", "#include <stdio.h>\n#include \"list.h\"\n"),
-    ("app/src/list.h", "struct list;\n"),
-    ("app/src/queue.c", "#include \"list.h\"\n#include \"billing/log.h\"\n"),
-    ("app/src/retry.c", "#include \"retry.h\"\n"),
-    ("app/src/retry.h", "#include \"billing/log.h\"\n#include \"../config.h\"\n"),
-    ("app/src/login.c", "#include <sso.h>\n// Logs in to ACME.\n"),
-    ("app/src/billing/log.h", "#include \"rates.h\"\n"),
-    ("app/src/billing/rates.h", ""),
-    ("app/config.h", ""),
-  ]
-  scenarios.run(main, autostart: false, files: files, scene)
-}
+pub const sample_files = [
+  ("app/src/list.c", "#include <stdio.h>\n#include \"list.h\"\n"),
+  ("app/src/list.h", "struct list;\n"),
+  ("app/src/queue.c", "#include \"list.h\"\n#include \"billing/log.h\"\n"),
+  ("app/src/retry.c", "#include \"retry.h\"\n"),
+  ("app/src/retry.h", "#include \"billing/log.h\"\n#include \"../config.h\"\n"),
+  ("app/src/login.c", "#include <sso.h>\n// Logs in to ACME.\n"),
+  ("app/src/billing/log.h", "#include \"rates.h\"\n"),
+  ("app/src/billing/rates.h", ""),
+  ("app/config.h", ""),
+]
 
-fn printed(text: Str) -> CommandResult { CommandResult { stdout: "{text}\n" } }
+pub fn printed(text: Str) -> CommandResult { CommandResult { stdout: "{text}\n" } }
 
-fn failed(exit_code: u8, message: Str) -> CommandResult {
+pub fn failed(exit_code: u8, message: Str) -> CommandResult {
   CommandResult { exit_code, stderr: "shareable: {message}\n" }
 }
 
-test "status marks each wanted file" with scenarios {
-  with_project("", () => {
-    expect run_command("status policy app") == printed("""
-      ready    src/list.c
-      blocked  src/login.c  "Acme" is on line 2; relies on sso.h
-      waiting  src/queue.c  relies on src/billing/log.h
-      waiting  src/retry.c  relies on config.h, src/billing/log.h
-      1 of 4 wanted files can leave.
-      """)
-  })
-}
-
-test "status names three blockers of a file, and counts the rest" with scenarios {
-  with_project("", () => {
-    write_file(
-      "app/src/list.h",
-      ["e", "d", "c", "b", "a", "a"].map(name => "#include <{name}>").join("\n"),
-    )
-    expect run_command("status policy app").stdout
-      .contains("list.c   relies on a, b, c and 2 more\n")
-  })
-}
-
-test "blockers are ranked by what each would release, and then by what it holds" with scenarios {
-  with_project("", () => {
-    expect run_command("blockers policy app") == printed("""
-      releases  holds  blocker            why
-             1      2  src/billing/log.h  private: owned by client
-             0      1  config.h           private: no known owner
-             0      1  sso.h              not found, and not declared public
-      1 of 4 wanted files can leave.
-      """)
-  })
-}
-
-test "there may be no blockers" with scenarios {
-  with_project("owner us config.h\npermit client\npublic sso.h", () => {
-    expect run_command("blockers policy app")
-      == printed("No file is held back by another.\n3 of 4 wanted files can leave.")
-  })
-}
-
-test "why traces a file to each of its blockers" with scenarios {
-  with_project("", () => {
-    expect run_command("why policy app ./src/retry.c") == printed("""
-      src/retry.c is waiting.
-      It relies on src/billing/log.h (private: owned by client):
-        src/retry.c:1 includes src/retry.h
-        src/retry.h:1 includes src/billing/log.h
-      It relies on config.h (private: no known owner):
-        src/retry.c:1 includes src/retry.h
-        src/retry.h:2 includes config.h
-      """)
-    expect run_command("why policy app src/list.h") == printed("src/list.h is ready.")
-    expect run_command("why policy app config.h")
-      == printed("config.h is blocked (private: no known owner).")
-    expect run_command("why policy app {each("sso.h", "../x", "src/billing/rates.h")}").exit_code
-      == 2
-  })
-}
-
-test "why takes the shortest way through a cycle, and says when a file isn't needed"
-    with scenarios {
-  with_project("", () => {
-    write_file("app/src/a.c", "#include \"a.h\"\n#include \"b.h\"\n#include \"spare.h\"")
-    write_file("app/src/a.h", "#include \"a.c\"\n#include \"b.h\"")
-    write_file("app/src/b.h", "#include \"a.h\"\n#include \"acme.h\"")
-    write_file("app/src/acme.h", "")
-    write_file("app/src/spare.h", "")
-    expect run_command("why policy app src/a.c") == printed("""
-      src/a.c is waiting.
-      It relies on src/acme.h ("Acme" is in its exported path):
-        src/a.c:2 includes src/b.h
-        src/b.h:2 includes src/acme.h
-      """)
-    expect run_command("why policy app src/spare.h")
-      == printed("src/spare.h could leave, but no file that leaves needs it.")
-  })
-}
-
-test "a file is blocked if no include line could name its header's new path" with scenarios {
-  with_project("move src/list.h {each("odd*/", `odd\list.h`, "odd??/")}", () => {
-    expect run_command("why policy app src/list.c")
-      == printed("src/list.c is blocked (the include on line 2 can't be followed).")
-  })
-}
-
-test "a name can't send control characters to the terminal" with scenarios {
-  with_project("", () => {
-    write_file("app/src/list.h", "#include <\u{1b}[2J>")
-    for command in ["status policy app", "blockers policy app", "why policy app src/list.c"] {
-      expect run_command(command).stdout.contains("\u{fffd}[2J")
-    }
-  })
-}
-
-test "an include that's split across lines keeps its file from leaving" with scenarios {
-  directive = each("#imp\\\nort", "#inc\\ \nlude", "# /* a\n b */ include")
-  with_project("", () => {
-    write_file("app/src/split.c", "{directive} \"billing/log.h\"\n")
-    expect run_command("why policy app src/split.c")
-      == printed("src/split.c is blocked (the include on line 1 can't be followed).")
-    expect run_command("export policy app out").exit_code == 0
-    expect read_file("out/src/split.c") is none
-  })
-}
-
-test "an indented include of a macro isn't taken for a script's comment" with scenarios {
-  directive = each("#  import LOG", "# embed LOG", "# include EXPORTED LOG")
-  with_project("", () => {
-    write_file("app/src/macro.c", "#define LOG \"billing/log.h\"\n{directive}\n")
-    expect run_command("why policy app src/macro.c")
-      == printed("src/macro.c is blocked (the include on line 2 can't be followed).")
-    expect run_command("export policy app out").exit_code == 0
-    expect read_file("out/src/macro.c") is none
-  })
-}
-
-test "an include with a backslash blocks its file, whatever is declared public" with scenarios {
-  files: List<(Str, [u8])> = [
-    (
-      "policy/rules.txt",
-      "owner us src\nowner client private\npermit us\nterm Acme\nshare src\npublic *.h\n",
-    ),
-    ("app/private/x.h", "int x;\n"),
-    ("app/src/a.c", `#include "..\private\x.h"`),
-    ("app/src/b.c", "#include <stdio.h>\n#include <sys\\types.h>\n"),
-    ("app/src/c.c", `#include <stdio.h> // not C:\x.h`),
-  ]
-  with_files(files, () => {
-    expect run_command("status policy app") == printed("""
-      blocked  src/a.c  the include on line 1 can't be followed
-      blocked  src/b.c  the include on line 2 can't be followed
-      ready    src/c.c
-      1 of 3 wanted files can leave.
-      """)
-  })
-}
-
-test "a script leaves with its comments, even under a new name" with scenarios {
-  with_project("share src/make.py\nmove src/make.py make", () => {
-    write_file("app/src/make.py", "# import os\n")
-    expect run_command("export policy app out").exit_code == 0
-    expect read_file("out/make") == "# import os\n"
-  })
-}
-
-test "an include in UTF-16 with no byte-order mark keeps its file from leaving" with scenarios {
-  with_project("checked wide.c", () => {
-    write_file("app/src/wide.c", `#include "billing/log.h"`.bytes.flat_map(byte => [byte, 0]))
-    expect run_command("export policy app out").exit_code == 0
-    expect read_file_bytes("out/src/wide.c") is none
-  })
-}
-
-test "an include with a zero byte in it blocks its file, even after its twin" with scenarios {
-  with_project("move src/list.h lib/\nchecked twins.c", () => {
-    write_file("app/src/twins.c", "#include \"list.h\" */ #inc\0lude \"list.h\"\n")
-    expect run_command("export policy app out").exit_code == 0
-    expect read_file_bytes("out/src/twins.c") is none
-  })
-}
-
-test "a phrase that's wrapped in a comment keeps its file from leaving" with scenarios {
-  with_project(`term "Blue Heron"`, () => {
-    write_file("app/src/bird.c", "/*\n * Written for Blue\n * Heron.\n */\n")
-    expect run_command("why policy app src/bird.c")
-      == printed(`src/bird.c is blocked ("Blue Heron" is on line 2).`)
-    expect run_command("export policy app out").exit_code == 0
-    expect read_file("out/src/bird.c") is none
-  })
-}
-
-test "a term is found with its words run together, and with or without its accents" with scenarios {
-  files: List<(Str, [u8])> = [
-    (
-      "policy/rules.txt",
-      "owner us *\npermit us\nterm \"Red Hat\" \"Blue Heron Bank\" Société Αθήνα Muller\nshare *\n",
-    ),
-    ("app/a.c", "int a;\n// name@redhat.com\n"),
-    ("app/b.c", "class BlueHeron_Bank;\n"),
-    ("app/c.c", "// SOCIETE\n"),
-    ("app/d.c", "\n\n// ΑΘΗΝΑ\n"),
-    ("app/e.c", "// Müller\n"),
-    ("app/f.c", "// red chat, blue heron, society, Mueller\n"),
-    ("app/redhat.c", "int r;\n"),
-  ]
-  with_files(files, () => {
-    expect run_command("status policy app") == printed("""
-      blocked  a.c       "Red Hat" is on line 2
-      blocked  b.c       "Blue Heron Bank" is on line 1
-      blocked  c.c       "Société" is on line 1
-      blocked  d.c       "Αθήνα" is on line 3
-      blocked  e.c       "Muller" is on line 1
-      ready    f.c
-      blocked  redhat.c  "Red Hat" is in its exported path
-      1 of 7 wanted files can leave.
-      """)
-    expect run_command("export policy app societe")
-      == failed(1, `the name societe holds the term "Société"`)
-  })
-}
-
-test "a name that's listed with its punctuation is found with any other, or none" with scenarios {
-  files = [
-    ("app/a.h", "#define COCA_COLA_COMPANY_H\n"),
-    ("app/b.c", "int b;\n// Globex Inc\n"),
-    ("app/c.c", "// a@rollsroyce.com\n"),
-    ("app/d.c", "// O’Brien\n"),
-    ("app/e.c", "// coca cola, Globex, rolls of Royce, Brien\n"),
-    ("app/rolls_royce.c", "int r;\n"),
-  ]
-  with_own_files(`term "Coca-Cola Company" "Globex, Inc." Rolls-Royce O'Brien`, files, () => {
-    expect run_command("status policy app") == printed("""
-      blocked  a.h            "Coca-Cola Company" is on line 1
-      blocked  b.c            "Globex, Inc." is on line 2
-      blocked  c.c            "Rolls-Royce" is on line 1
-      blocked  d.c            "O'Brien" is on line 1
-      ready    e.c
-      blocked  rolls_royce.c  "Rolls-Royce" is in its exported path
-      1 of 6 wanted files can leave.
-      """)
-  })
-}
-
-test "only a short term needs its own punctuation" with scenarios {
-  files = [
-    ("app/a.c", "// at the attribute, c now\n"),
-    ("app/b.c", "// at&t\n"),
-    ("app/c.c", "// yahoo.example\n"),
-    ("app/d.c", "// Blue–Heron\n"),
-    ("app/e.c", "// D'ARCY\n"),
-    ("app/f.c", "// C++Now\n"),
-  ]
-  with_own_files(`term AT&T "C++ Now" "Yahoo!" "Blue Heron" D’Arcy`, files, () => {
-    expect run_command("status policy app") == printed("""
-      ready    a.c
-      blocked  b.c  "AT&T" is on line 1
-      blocked  c.c  "Yahoo!" is on line 1
-      blocked  d.c  "Blue Heron" is on line 1
-      blocked  e.c  "D’Arcy" is on line 1
-      blocked  f.c  "C++ Now" is on line 1
-      1 of 6 wanted files can leave.
-      """)
-  })
-}
-
 test "a stand-in is read from the policy's folder" with scenarios {
-  with_project("stand-in src/billing/log.h log.h", () => {
+  with_project("{sample_rules}\nstand-in src/billing/log.h log.h", sample_files, () => {
     expect run_command("status policy app") == failed(2, "policy/log.h: no such file or folder")
     write_file("policy/log.h", "// Replaces Acme's log.")
     expect run_command("blockers policy app").stdout
@@ -296,105 +55,15 @@ test "a stand-in is read from the policy's folder" with scenarios {
 }
 
 test "status says when it's a stand-in that's ready, and not the file itself" with scenarios {
-  with_project("stand-in src/login.c login.c", () => {
+  with_project("{sample_rules}\nstand-in src/login.c login.c", sample_files, () => {
     write_file("policy/login.c", "")
     expect run_command("status policy app").stdout
       .contains("ready    src/login.c  replaced by login.c\n")
   })
 }
 
-test "a rule that has no effect is warned of" with scenarios {
-  with_project("owner us src/secert", () => {
-    result = run_command("{each("status", "preview")} policy app")
-    expect result.exit_code == 0
-    expect result.stderr == "shareable: warning: rules.txt: line 7: src/secert matches no file\n"
-  })
-}
-
-test "a slip in a private owner's rule stops a preview or an export" with scenarios {
-  (owners, slip) = each(
-    ("owner us src\nowner client src/secert", "line 2: src/secert matches no file"),
-    (
-      "owner client src/secret\nowner us src",
-      "line 1: src/secret is overridden by a later owner rule",
-    ),
-  )
-  all_rules = "{owners}\npermit us\nterm Acme\nshare src\n"
-  files: List<(Str, [u8])> = [
-    ("policy/rules.txt", all_rules),
-    ("app/src/a.c", "int a;\n"),
-    ("app/src/secret/k.c", "int k;\n"),
-  ]
-  warning = "shareable: warning: rules.txt: {slip}\n"
-  error = "shareable: rules.txt: {slip}, so files of client could leave by mistake\n"
-  with_files(files, () => {
-    for command in ["export policy app out", "preview policy app"] {
-      expect run_command(command) == CommandResult { exit_code: 1, stderr: warning + error }
-    }
-
-    expect read_file("out/src/a.c") is none and read_file("out/src/secret/k.c") is none
-    expect run_command("status policy app") == CommandResult {
-      stdout: "ready  src/a.c\nready  src/secret/k.c\n2 of 2 wanted files can leave.\n",
-      stderr: warning,
-    }
-
-    for command in ["blockers policy app", "why policy app src/a.c"] {
-      result = run_command(command)
-      expect result.exit_code == 0 and result.stdout != "" and result.stderr == warning
-    }
-  })
-}
-
-test "a note with no space after its # doesn't permit the owner that it names" with scenarios {
-  with_project("permit us #not client", () => {
-    expect run_command("export policy app out") == failed(
-      2,
-      "rules.txt:7: put a space after the # of a comment, or put #not in double quotes",
-    )
-    expect read_file("out/src/billing/log.h") is none
-  })
-}
-
-test "a note after // neither permits an owner nor gives one files" with scenarios {
-  with_project(each("permit us // not client", "owner us src/*.c // not src/billing"), () => {
-    for command in ["status policy app", "export policy app out"] {
-      expect run_command(command)
-        == failed(2, "rules.txt:7: begin a comment with # and a space, or put // in double quotes")
-    }
-
-    expect read_file("out/src/billing/log.h") is none
-  })
-}
-
-test "a permitted name that's in no owner rule stops a preview or an export" with scenarios {
-  slips = ["(not", "the", "yet)"].map(name => "{name} is permitted, but is in no owner rule")
-  warnings = slips.map(slip => "shareable: warning: rules.txt: {slip}\n").join("")
-  error = "shareable: rules.txt: {slips[0]}, so files could leave by mistake\n"
-  with_project("permit us (not the client yet)", () => {
-    for command in ["export policy app out", "preview policy app"] {
-      expect run_command(command) == CommandResult { exit_code: 1, stderr: warnings + error }
-    }
-
-    expect read_file("out/src/billing/log.h") is none and read_file("out/src/list.c") is none
-    for command in ["status policy app", "blockers policy app", "why policy app src/list.c"] {
-      result = run_command(command)
-      expect result.exit_code == 0 and result.stdout != "" and result.stderr == warnings
-    }
-  })
-}
-
-test "two terms with a mark between them are a bad rule" with scenarios {
-  pair = each("华为，中兴", "华为、中兴", "华为；中兴", "Acme/Globex", "Initech|Hooli")
-  with_own_files("term {pair}", [("app/a.c", "// 华为\n"), ("app/b.c", "// 中兴\n")], () => {
-    result = run_command("export policy app out")
-    expect result.exit_code == 2 and result.stdout == ""
-    expect result.stderr.starts_with("shareable: rules.txt:3: remove the punctuation from {pair}")
-    expect read_file("out/a.c") is none
-  })
-}
-
 test "a project's history is never looked at" with scenarios {
-  with_project("owner us **\nshare **", () => {
+  with_project("{sample_rules}\nowner us **\nshare **", sample_files, () => {
     write_file("app/.git/config", "")
     write_file("app/src/.git", "gitdir: ../.git")
     write_file("app/.hg/hgrc", "")
@@ -405,17 +74,16 @@ test "a project's history is never looked at" with scenarios {
   })
 }
 
-test "input that can't be read is an error" with scenarios {
-  with_project("term", () => {
-    expect run_command("status policy app") == failed(2, "rules.txt:7: expected term TERM...")
-    expect run_command("status app app") == failed(2, "app/rules.txt: no such file or folder")
-    write_file("policy/rules.txt", rules)
-    expect run_command("status policy x") == failed(2, "x: no such file or folder")
-    expect run_command("status policy").exit_code == 2
-  })
-}
+const open_rules = """
+  {sample_rules}
+  stand-in src/billing/log.h log.h
+  move src lib
+  move src/billing .
+  search src
+  checked src/billing/log.h
+  """
 
-const open_layout = "stand-in src/billing/log.h log.h\nmove src lib\nmove src/billing .\nsearch src"
+const open_files = sample_files[..] + [("policy/log.h", "// quiet\0")]
 
 const open_listing = """
   path         from
@@ -431,15 +99,8 @@ const open_listing = """
   2 of 4 wanted files can leave.
   """
 
-fn with_open_layout(scene: fn()) {
-  with_project("{open_layout}\nchecked src/billing/log.h", () => {
-    write_file("policy/log.h", "// quiet\0")
-    scene()
-  })
-}
-
 test "a preview shows the stand-ins, the layout and each changed line" with scenarios {
-  with_open_layout(() => {
+  with_project(open_rules, open_files, () => {
     expect run_command("preview policy app") == printed("{open_listing}\nWould export 4 files.")
   })
 }
@@ -451,13 +112,13 @@ test "a preview says why there can be no export" with scenarios {
     ("move src/list.h src", "src/list.h would become src, which is a folder for src/list.c"),
     ("move src/list.h stdio.h\nsearch .", "the public include at src/list.c:1 would find stdio.h"),
   )
-  with_project(rule, () => {
+  with_project("{sample_rules}\n{rule}", sample_files, () => {
     expect run_command("preview policy app") == failed(1, message)
   })
 }
 
 test "an export holds what the preview shows, and leaves the project as it was" with scenarios {
-  with_open_layout(() => {
+  with_project(open_rules, open_files, () => {
     expect run_command("export policy app out") == printed("{open_listing}\nExported 4 files.")
     expect read_file("out/lib/queue.c") == "#include \"list.h\"\n#include \"../log.h\"\n"
     expect read_file("out/lib/list.c") == read_file("app/src/list.c")
@@ -469,7 +130,7 @@ test "an export holds what the preview shows, and leaves the project as it was" 
 }
 
 test "an export needs a new folder, outside the project, with a clean name" with scenarios {
-  with_open_layout(() => {
+  with_project(open_rules, open_files, () => {
     write_file("taken/mine", "mine")
     expect run_command("export policy app taken") == failed(1, "taken: it already exists")
     expect read_file("taken/mine") == "mine" and read_file("taken/log.h") is none
@@ -481,36 +142,27 @@ test "an export needs a new folder, outside the project, with a clean name" with
 }
 
 test "whatever fails, the export is whole or absent" with scenarios {
-  with_open_layout(() => check_all_or_nothing("export policy app out"))
+  with_project(open_rules, open_files, () => check_all_or_nothing("export policy app out"))
 }
 
 test "two commands at once act as if one ran after the other" with scenarios {
-  with_open_layout(() => {
+  with_project(open_rules, open_files, () => {
     second = each("export policy app out", "preview policy app")
     check_concurrent("export policy app out", second, busy: ["busy"])
   })
 }
 
-const open_rules = "owner us *\npermit us\nterm \"Blue Heron\"\nshare *\n"
+const picture_rules = "{all_ours}\nterm \"Blue Heron\""
 
-fn with_files(files: [(Str, [u8])], scene: fn()) {
-  scenarios.run(main, autostart: false, files: files, scene)
-}
-
-fn with_pictures(more_rules: Str, scene: fn()) {
-  all_rules = "{open_rules}{more_rules}"
-  files: List<(Str, [u8])> = [
-    ("policy/rules.txt", all_rules),
-    ("app/a.c", "#embed \"img/logo.png\"\n"),
-    ("app/b.c", "int b;\n"),
-    ("app/img/logo.png", "PNG\0\0\u{1}"),
-    ("app/plan.docx", "PK\u{3}\u{4}\0\0x"),
-  ]
-  with_files(files, scene)
-}
+const picture_files = [
+  ("app/a.c", "#embed \"img/logo.png\"\n"),
+  ("app/b.c", "int b;\n"),
+  ("app/img/logo.png", "PNG\0\0\u{1}"),
+  ("app/plan.docx", "PK\u{3}\u{4}\0\0x"),
+]
 
 test "a term doesn't leave in a file that can't be read as text" with scenarios {
-  with_pictures("term Škoda", () => {
+  with_project("{picture_rules}\nterm Škoda", picture_files, () => {
     write_file("app/car.c", concat(["// ", [0x8a], "koda\n"]))
     expect run_command("export policy app out").exit_code == 0
     expect read_file_bytes("out/car.c") is none and read_file_bytes("out/plan.docx") is none
@@ -529,7 +181,7 @@ test "a term doesn't leave in a name that's in an older encoding" with scenarios
   name = system.decode_file_name(each(old_names))
   path = "app/{name}.c"
   files = [(path[..], "int a;\n"), ("app/\u{fffd}.h", "int b;\n")]
-  with_own_files("term Газпром 東芝 Škoda{each("", "\nchecked *")}", files, () => {
+  with_project("{all_ours}\nterm Газпром 東芝 Škoda\n{each("", "checked *")}", files, () => {
     expect run_command("export policy app out").exit_code == 0
     expect read_file("out/{name}.c") is none and read_file("out/\u{fffd}.h") == "int b;\n"
     expect run_command("status policy app").stdout.contains(".c  its exported path isn't UTF-8\n")
@@ -539,7 +191,7 @@ test "a term doesn't leave in a name that's in an older encoding" with scenarios
 }
 
 test "a checked file waits on a header whose name isn't UTF-8, found or missing" with scenarios {
-  with_own_files("term Acme\nchecked *", [("app/\u{10fee9}.h", "")], () => {
+  with_project("{all_ours}\nterm Acme\nchecked *", [("app/\u{10fee9}.h", "")], () => {
     write_file("app/a.c", concat(["#include \"", [0xe9], ".h\"\n#include <", [0xe9], ">\n"]))
     expect run_command("why policy app a.c") == printed("""
       a.c is waiting.
@@ -552,7 +204,7 @@ test "a checked file waits on a header whose name isn't UTF-8, found or missing"
 }
 
 test "a file that isn't text is ranked like any blocker" with scenarios {
-  with_pictures("", () => {
+  with_project(picture_rules, picture_files, () => {
     expect run_command("blockers policy app") == printed("""
       releases  holds  blocker       why
              1      1  img/logo.png  not UTF-8 text, and not checked by hand
@@ -562,7 +214,13 @@ test "a file that isn't text is ranked like any blocker" with scenarios {
 }
 
 test "a file that isn't text leaves once it's checked, and the preview says so" with scenarios {
-  with_pictures("owner us lib\nchecked img *.jpg\nmove img art\n", () => {
+  rules = """
+    {picture_rules}
+    owner us lib
+    checked img *.jpg
+    move img art
+    """
+  with_project(rules, picture_files, () => {
     result = run_command("preview policy app")
     expect result.exit_code == 0
     expect result.stderr.contains("warning: rules.txt: line 6: *.jpg matches no file\n")
@@ -582,14 +240,14 @@ test "a file that isn't text leaves once it's checked, and the preview says so" 
 
 test "checked lifts no other reason, and a stand-in needs it under the path that it replaces"
     with scenarios {
-  all_rules = """
-    {open_rules}owner client c.png e.bin f.png
+  rules = """
+    {picture_rules}
+    owner client c.png e.bin f.png
     checked *.png
     stand-in e.bin new.png
     stand-in f.png new.bin
     """
-  files: List<(Str, [u8])> = [
-    ("policy/rules.txt", all_rules),
+  files = [
     ("policy/new.png", "x\0"),
     ("policy/new.bin", "y\0"),
     ("app/a.png", "\0Blue Heron"),
@@ -599,7 +257,7 @@ test "checked lifts no other reason, and a stand-in needs it under the path that
     ("app/e.bin", "\0"),
     ("app/f.png", "\0"),
   ]
-  with_files(files, () => {
+  with_project(rules, files, () => {
     expect run_command("status policy app") == printed("""
       blocked  a.png  "Blue Heron" is on line 1
       blocked  b.bin  "Blue Heron" is on line 1; not UTF-8 text, and not checked by hand
@@ -616,40 +274,44 @@ test "a file has to be text both before and after it's rewritten" with scenarios
   latin1_name = system.decode_file_name([0xe9, '.', 'h'])
   (header, rule) =
     each((copy latin1_name, "move {latin1_name} e.h"), (Text("e.h"), Text("reword ; \0")))
-  all_rules = "{open_rules}stand-in {header} new.h\n{rule}\n"
-  source = system.raw_name_bytes("#include \"{header}\"\n;")
-  with_files([("policy/rules.txt", all_rules), ("policy/new.h", ""), ("app/a.c", source)], () => {
+  rules = "{picture_rules}\nstand-in {header} new.h\n{rule}\n"
+  with_project(rules, [("policy/new.h", "")], () => {
+    write_file("app/a.c", system.raw_name_bytes("#include \"{header}\"\n;"))
     expect run_command("why policy app a.c").stdout
       == "a.c is blocked (not UTF-8 text, and not checked by hand).\n"
-    write_file("policy/rules.txt", "{all_rules}checked a.c")
+    write_file("policy/rules.txt", "{rules}checked a.c")
     expect run_command("preview policy app").stdout.contains("not UTF-8 text, checked by hand")
   })
 }
 
-// Runs a test's commands beside a project that's all ours and all wanted. The rules go from line 3.
-fn with_own_files(more_rules: Str, texts: [(Str, Str)], scene: fn()) {
-  all_rules = "owner us *\npermit us\n{more_rules}\nshare *\n"
-  var files: List<(Str, [u8])> = [("policy/rules.txt", all_rules)]
-  for (path, text) in texts { files.push((path, text.bytes)) }
-  with_files(files, scene)
-}
-
 test "a rewording that would put in a term is a bad rule" with scenarios {
-  with_own_files("reword Globex ACME_ltd\nterm Acme Globex", [("app/a.c", "// Globex\n")], () => {
+  rules = """
+    {all_ours}
+    reword Globex ACME_ltd
+    term Acme Globex
+    """
+  with_project(rules, [("app/a.c", "// Globex\n")], () => {
     expect run_command("status policy app")
-      == failed(2, `rules.txt:3: 'ACME_ltd' holds the term "Acme"`)
+      == failed(2, `rules.txt:4: 'ACME_ltd' holds the term "Acme"`)
   })
 }
 
 test "paths and search folders are reworded after the moves, and includes follow" with scenarios {
-  more_rules = "term Acme\nsearch acme_inc\nchecked acme.png\nmove src acme_lib\nreword acme box"
+  rules = """
+    {all_ours}
+    term Acme
+    search acme_inc
+    checked acme.png
+    move src acme_lib
+    reword acme box
+    """
   files = [
     ("app/src/a.c", "#include <acme.h>\n#include \"../acme_inc/v.h\"\n"),
     ("app/acme_inc/acme.h", ""),
     ("app/acme_inc/v.h", ""),
     ("app/acme.png", "\0"),
   ]
-  with_own_files(more_rules, files, () => {
+  with_project(rules, files, () => {
     expect run_command("preview policy app") == printed("""
       path           from
       box.png        acme.png
@@ -667,8 +329,13 @@ test "paths and search folders are reworded after the moves, and includes follow
 }
 
 test "an export is refused if rewording gives two files one path" with scenarios {
+  rules = """
+    {all_ours}
+    term Acme
+    reword acme_ ""
+    """
   files = [("app/acme_log.h", "int a;\n"), ("app/log.h", "int b;\n")]
-  with_own_files("term Acme\nreword acme_ \"\"", files, () => {
+  with_project(rules, files, () => {
     expect run_command("export policy app out")
       == failed(1, "acme_log.h and log.h would both become log.h")
     expect read_file("out/log.h") is none
@@ -677,7 +344,8 @@ test "an export is refused if rewording gives two files one path" with scenarios
 
 test "terms are looked for after the rewording, and reports keep the project's paths"
     with scenarios {
-  more_rules = """
+  rules = """
+    {all_ours}
     owner client acme_key.h
     term Acme "Blue Heron"
     public acme_sdk.h
@@ -698,7 +366,7 @@ test "terms are looked for after the rewording, and reports keep the project's p
     ("app/h.c", "#include \"acme_i.h\"\n"),
     ("app/acme_i.h", "int acme_i;\n"),
   ]
-  with_own_files(more_rules, files, () => {
+  with_project(rules, files, () => {
     expect run_command("status policy app") == printed("""
       blocked  a.c         "Acme" is on line 3; relies on acme_key.h
       blocked  acme/g.c    "Acme" is in its exported path
@@ -721,7 +389,8 @@ test "terms are looked for after the rewording, and reports keep the project's p
 }
 
 test "a file is blocked if rewording would add or remove an include" with scenarios {
-  more_rules = """
+  rules = """
+    {all_ours}
     term Acme
     reword "// Acme: " ""
     reword import use
@@ -735,7 +404,7 @@ test "a file is blocked if rewording would add or remove an include" with scenar
     ("app/e.c", "// Acme: #include CONFIG\n// ACME\n"),
     ("app/x.h", "int x;\n"),
   ]
-  with_own_files(more_rules, files, () => {
+  with_project(rules, files, () => {
     expect run_command("status policy app") == printed("""
       blocked  a.c  rewording alters an include on line 2
       blocked  b.c  rewording alters an include on line 1
@@ -749,7 +418,10 @@ test "a file is blocked if rewording would add or remove an include" with scenar
 }
 
 test "an export is reworded, stand-ins too, and its listing has each changed line" with scenarios {
-  more_rules = """
+  rules = """
+    owner us *
+    permit us
+    share src
     owner client include/acme/acme_log.h
     term Acme
     search include
@@ -759,7 +431,6 @@ test "an export is reworded, stand-ins too, and its listing has each changed lin
     reword acme box
     reword ACME BOX
     """
-  all_rules = "owner us *\npermit us\nshare src\n{more_rules}"
   source = """
     #include <stdio.h>
     #include <acme/acme_log.h> // for acme_log
@@ -767,8 +438,7 @@ test "an export is reworded, stand-ins too, and its listing has each changed lin
     int acme_open(void) \{ return acme_log(ACME_MAX); }
 
     """
-  files: List<(Str, [u8])> = [
-    ("policy/rules.txt", all_rules),
+  files = [
     ("policy/log.h", "int acme_log(int);\n"),
     (
       "audit/rules.txt",
@@ -778,7 +448,7 @@ test "an export is reworded, stand-ins too, and its listing has each changed lin
     ("app/src/acme_pool.c", source),
     ("app/src/acme_pool.h", "#define ACME_MAX\t8\n"),
   ]
-  with_files(files, () => {
+  with_project(rules, files, () => {
     expect run_command("export policy app out") == printed("""
       path                   from
       include/box/box_log.h  log.h, standing in for include/acme/acme_log.h
@@ -809,7 +479,8 @@ test "an export is reworded, stand-ins too, and its listing has each changed lin
 }
 
 test "a preview shows a reworded line with single spaces, or says that it's blank" with scenarios {
-  more_rules = """
+  rules = """
+    {all_ours}
     term Cisco "Blue Heron"
     search cisco_inc
     reword cisco vendor
@@ -829,11 +500,11 @@ test "a preview shows a reworded line with single spaces, or says that it's blan
     #include <v.h>
 
     """
-  with_own_files(more_rules, [("app/a.c", source), ("app/cisco_inc/v.h", "int v;\n")], () => {
+  with_project(rules, [("app/a.c", source), ("app/cisco_inc/v.h", "int v;\n")], () => {
     result = run_command("preview policy app")
     expect result.exit_code == 0
     expect result.stderr
-      == "shareable: warning: rules.txt: line 12: 'Globex' matches nothing that can be reworded\n"
+      == "shareable: warning: rules.txt: line 13: 'Globex' matches nothing that can be reworded\n"
     expect result.stdout
       == printed("""
         path            from
@@ -850,8 +521,15 @@ test "a preview shows a reworded line with single spaces, or says that it's blan
 }
 
 test "a line that reads as before has no note, and a note has no control character" with scenarios {
+  rules = """
+    {all_ours}
+    term Acme
+    reword ab a
+    reword c bc
+    reword same same
+    """
   files = [("app/a.h", "abc\r\nab\u{1b}[2J\r\nsame\r\n")]
-  with_own_files("term Acme\nreword ab a\nreword c bc\nreword same same", files, () => {
+  with_project(rules, files, () => {
     expect run_command("preview policy app") == printed("""
       path  from
       a.h   a.h
@@ -863,13 +541,18 @@ test "a line that reads as before has no note, and a note has no control charact
 }
 
 test "a line that's lost between a CR and an LF doesn't disturb those after it" with scenarios {
+  rules = """
+    {all_ours}
+    term Acme
+    reword acme_ ""
+    """
   files = [
     ("app/a.c", "a\racme_\n#include \"acme_x.h\" // acme_x\n"),
     ("app/acme_x.h", ""),
     ("app/b.c", "b\racme_\nACME"),
     ("app/c.c", "c\racme_\n#inc\\\racme_\nlude <a>"),
   ]
-  with_own_files("term Acme\nreword acme_ \"\"", files, () => {
+  with_project(rules, files, () => {
     expect run_command("export policy app out") == printed("""
       path  from
       a.c   a.c
@@ -891,12 +574,12 @@ test "a notice that can't be used stops any command, even if it covers no file" 
   (file, message) = each(
     ("gone.txt", "policy/gone.txt: no such file or folder"),
     ("gone/a.txt", "policy/gone/a.txt: no such file or folder"),
-    ("empty.txt", "rules.txt:4: the notice empty.txt is empty"),
-    ("more/wide.txt", "rules.txt:4: the notice more/wide.txt isn't UTF-8 text"),
-    ("more", "rules.txt:4: the notice more is a link, a folder or a special file"),
+    ("empty.txt", "rules.txt:5: the notice empty.txt is empty"),
+    ("more/wide.txt", "rules.txt:5: the notice more/wide.txt isn't UTF-8 text"),
+    ("more", "rules.txt:5: the notice more is a link, a folder or a special file"),
   )
   files = [("policy/empty.txt", ""), ("policy/more/wide.txt", "a\0"), ("app/a.c", "int a;\n")]
-  with_own_files("term Acme\nnotice {file} {each("*.c", "*.cpp")}", files, () => {
+  with_project("{all_ours}\nterm Acme\nnotice {file} {each("*.c", "*.cpp")}", files, () => {
     for command in ["status", "blockers", "preview"] {
       expect run_command("{command} policy app") == failed(2, message)
     }
@@ -917,9 +600,9 @@ test "a notice that would comment out the code below it stops any command" with 
     ("app/a.c", "#include \"b.h\"\n/* one */\nint a;\n"),
     ("app/b.h", "int b;\n"),
   ]
-  with_own_files("term Acme\nnotice mit.txt *.c", files, () => {
+  with_project("{all_ours}\nterm Acme\nnotice mit.txt *.c", files, () => {
     for command in ["status policy app", "why policy app a.c", "export policy app out"] {
-      expect run_command(command) == failed(2, "rules.txt:4: the notice mit.txt {flaw}")
+      expect run_command(command) == failed(2, "rules.txt:5: the notice mit.txt {flaw}")
     }
 
     expect read_file("out/a.c") is none
@@ -927,7 +610,7 @@ test "a notice that would comment out the code below it stops any command" with 
 }
 
 test "an export gains its notices, stand-ins too, and its listing names each" with scenarios {
-  all_rules = """
+  rules = """
     owner us *
     owner client log.h
     permit us
@@ -940,8 +623,7 @@ test "an export gains its notices, stand-ins too, and its listing names each" wi
     notice c.txt src/*.c *.h
     notice sh.txt *.sh
     """
-  files: List<(Str, [u8])> = [
-    ("policy/rules.txt", all_rules),
+  files = [
     ("policy/stub.txt", "int body(void);\n"),
     ("policy/c.txt", "// SPDX: MIT\n// The Box authors\n\n"),
     ("policy/sh.txt", "# SPDX: MIT\n"),
@@ -951,7 +633,7 @@ test "an export gains its notices, stand-ins too, and its listing names each" wi
     ("app/run.sh", "#!/bin/sh\necho body\n"),
     ("app/README.md", "body\n"),
   ]
-  with_files(files, () => {
+  with_project(rules, files, () => {
     expect run_command("export policy app out") == printed("""
       path       from
       README.md  README.md
@@ -980,18 +662,15 @@ test "an export gains its notices, stand-ins too, and its listing names each" wi
 }
 
 test "a file gains no notice if it has it already, or isn't text" with scenarios {
-  all_rules = """
-    owner us *
-    permit us
+  rules = """
+    {all_ours}
     term Acme
-    share *
     checked *.bin
     reword Proprietary MIT
     notice mit.txt * *.cpp
     notice more/bsd.txt f.c
     """
-  files: List<(Str, [u8])> = [
-    ("policy/rules.txt", all_rules),
+  files = [
     ("policy/mit.txt", "// SPDX: MIT\n"),
     ("policy/more/bsd.txt", "// SPDX: BSD\n"),
     ("app/a.c", "// SPDX: MIT\nint a;\n"),
@@ -1002,7 +681,7 @@ test "a file gains no notice if it has it already, or isn't text" with scenarios
     ("app/f.c", "int f;\n"),
     ("app/g.c", "// SPDX: MIT-0\n"),
   ]
-  with_files(files, () => {
+  with_project(rules, files, () => {
     listing = printed("""
       path   from
       a.c    a.c
@@ -1027,17 +706,14 @@ test "a file gains no notice if it has it already, or isn't text" with scenarios
 }
 
 test "a notice isn't reworded, and a byte-order mark or a #! line stays first" with scenarios {
-  all_rules = """
-    owner us *
-    permit us
+  rules = """
+    {all_ours}
     term Acme
-    share *
     reword pool heap
     notice c.txt *.c *.h
     notice sh.txt *.sh
     """
-  files: List<(Str, [u8])> = [
-    ("policy/rules.txt", all_rules),
+  files = [
     ("policy/c.txt", "// Part of libpool"),
     ("policy/sh.txt", "# SPDX: MIT\n"),
     ("audit/rules.txt", "owner us *\npermit us\nterm libpool SPDX body\nshare *\n"),
@@ -1047,7 +723,7 @@ test "a notice isn't reworded, and a byte-order mark or a #! line stays first" w
     ("app/d.sh", "#!/bin/sh\n# SPDX: MIT\necho body\n"),
     ("app/pool.h", "int pool_body;\n"),
   ]
-  with_files(files, () => {
+  with_project(rules, files, () => {
     expect run_command("export policy app out") == printed("""
       path    from
       a.c     a.c
@@ -1078,20 +754,17 @@ test "a notice isn't reworded, and a byte-order mark or a #! line stays first" w
 }
 
 test "reports don't count a notice's lines" with scenarios {
-  all_rules = """
-    owner us *
-    permit us
+  rules = """
+    {all_ours}
     term Acme
-    share *
     notice c.txt *
     """
-  files: List<(Str, [u8])> = [
-    ("policy/rules.txt", all_rules),
+  files = [
     ("policy/c.txt", "/*\n * SPDX: MIT\n */\n"),
     ("app/a.c", "int a;\n#include \"b.h\"\n"),
     ("app/b.h", "#include CONFIG\nint b;\n// Acme\n"),
   ]
-  with_files(files, () => {
+  with_project(rules, files, () => {
     expect run_command("why policy app a.c") == printed("""
       a.c is waiting.
       It relies on b.h (the include on line 1 can't be followed; "Acme" is on line 3):
@@ -1101,7 +774,8 @@ test "reports don't count a notice's lines" with scenarios {
 }
 
 test "a notice can't let a term out, by itself or with the text beside it" with scenarios {
-  more_rules = """
+  rules = """
+    {all_ours}
     owner client key.h
     term Acme "Blue Heron"
     reword Acme Box
@@ -1117,7 +791,7 @@ test "a notice can't let a term out, by itself or with the text beside it" with 
     ("app/d.c", "int d;\n"),
     ("app/key.h", ""),
   ]
-  with_own_files(more_rules, files, () => {
+  with_project(rules, files, () => {
     expect run_command("status policy app") == printed("""
       blocked  a.c    its notice brings in "Acme"
       blocked  b.c    its notice brings in "Blue Heron"
@@ -1130,7 +804,8 @@ test "a notice can't let a term out, by itself or with the text beside it" with 
 }
 
 test "a notice's includes have to be public, and stay so" with scenarios {
-  more_rules = """
+  rules = """
+    {all_ours}
     owner client key.h
     term Acme
     public time.h
@@ -1149,7 +824,7 @@ test "a notice's includes have to be public, and stay so" with scenarios {
     ("app/c.py", ""),
     ("app/key.h", ""),
   ]
-  with_own_files(more_rules, files, () => {
+  with_project(rules, files, () => {
     expect run_command("status policy app") == printed("""
       blocked  a.c    its notice includes "key.h", which isn't declared public
       ready    b.c
