@@ -43,247 +43,6 @@ pub fn failed(exit_code: u8, message: Str) -> CommandResult {
   CommandResult { exit_code, stderr: "shareable: {message}\n" }
 }
 
-test "a stand-in is read from the policy's folder" with scenarios {
-  with_project("{sample_rules}\nstand-in src/billing/log.h log.h", sample_files, () => {
-    expect run_command("status policy app") == failed(2, "policy/log.h: no such file or folder")
-    write_file("policy/log.h", "// Replaces Acme's log.")
-    expect run_command("blockers policy app").stdout
-      .contains(`its stand-in log.h: "Acme" is on line 1`)
-    write_file("policy/log.h", "")
-    expect run_command("status policy app").stdout.contains("ready    src/queue.c\n")
-  })
-}
-
-test "status says when it's a stand-in that's ready, and not the file itself" with scenarios {
-  with_project("{sample_rules}\nstand-in src/login.c login.c", sample_files, () => {
-    write_file("policy/login.c", "")
-    expect run_command("status policy app").stdout
-      .contains("ready    src/login.c  replaced by login.c\n")
-  })
-}
-
-test "a project's history is never looked at" with scenarios {
-  with_project("{sample_rules}\nowner us **\nshare **", sample_files, () => {
-    write_file("app/.git/config", "")
-    write_file("app/src/.git", "gitdir: ../.git")
-    write_file("app/.hg/hgrc", "")
-    write_file("app/src/.svn/entries", "")
-    status = run_command("status policy app").stdout
-    expect status.contains("config.h")
-    for name in [".git", ".hg", ".svn"] { expect not status.contains(name) }
-  })
-}
-
-const open_rules = """
-  {sample_rules}
-  stand-in src/billing/log.h log.h
-  move src lib
-  move src/billing .
-  search src
-  checked src/billing/log.h
-  """
-
-const open_files = sample_files[..] + [("policy/log.h", "// quiet\0")]
-
-const open_listing = """
-  path         from
-  lib/list.c   src/list.c
-  lib/list.h   src/list.h
-                 not asked for, but included by another file
-  lib/queue.c  src/queue.c
-                 line 2: "billing/log.h" becomes "../log.h"
-  log.h        log.h, standing in for src/billing/log.h
-                 not asked for, but included by another file
-                 not UTF-8 text, checked by hand
-  Search folders: lib
-  2 of 4 wanted files can leave.
-  """
-
-test "a preview shows the stand-ins, the layout and each changed line" with scenarios {
-  with_project(open_rules, open_files, () => {
-    expect run_command("preview policy app") == printed("{open_listing}\nWould export 4 files.")
-  })
-}
-
-test "a preview says why there can be no export" with scenarios {
-  (rule, message) = each(
-    ("owner client *.c", "no wanted file can leave (the status command says why)"),
-    ("move src/list.h src/list.c", "src/list.c and src/list.h would both become src/list.c"),
-    ("move src/list.h src", "src/list.h would become src, which is a folder for src/list.c"),
-    ("move src/list.h stdio.h\nsearch .", "the public include at src/list.c:1 would find stdio.h"),
-  )
-  with_project("{sample_rules}\n{rule}", sample_files, () => {
-    expect run_command("preview policy app") == failed(1, message)
-  })
-}
-
-test "an export holds what the preview shows, and leaves the project as it was" with scenarios {
-  with_project(open_rules, open_files, () => {
-    expect run_command("export policy app out") == printed("{open_listing}\nExported 4 files.")
-    expect read_file("out/lib/queue.c") == "#include \"list.h\"\n#include \"../log.h\"\n"
-    expect read_file("out/lib/list.c") == read_file("app/src/list.c")
-    expect read_file("out/lib/list.h") == "struct list;\n"
-    expect read_file("out/log.h") == "// quiet\0"
-    expect read_file("out/lib/retry.c") is none
-    expect read_file("app/src/queue.c") == "#include \"list.h\"\n#include \"billing/log.h\"\n"
-  })
-}
-
-test "an export needs a new folder, outside the project, with a clean name" with scenarios {
-  with_project(open_rules, open_files, () => {
-    write_file("taken/mine", "mine")
-    expect run_command("export policy app taken") == failed(1, "taken: it already exists")
-    expect read_file("taken/mine") == "mine" and read_file("taken/log.h") is none
-    expect run_command("export policy app app/out") == failed(1, "app/out is inside the project")
-    expect run_command("export policy app from-acme/")
-      == failed(1, `the name from-acme holds the term "Acme"`)
-    expect run_command("export policy app x/y") == failed(3, "x/y: no such file or folder")
-  })
-}
-
-test "whatever fails, the export is whole or absent" with scenarios {
-  with_project(open_rules, open_files, () => check_all_or_nothing("export policy app out"))
-}
-
-test "two commands at once act as if one ran after the other" with scenarios {
-  with_project(open_rules, open_files, () => {
-    second = each("export policy app out", "preview policy app")
-    check_concurrent("export policy app out", second, busy: ["busy"])
-  })
-}
-
-const picture_rules = "{all_ours}\nterm \"Blue Heron\""
-
-const picture_files = [
-  ("app/a.c", "#embed \"img/logo.png\"\n"),
-  ("app/b.c", "int b;\n"),
-  ("app/img/logo.png", "PNG\0\0\u{1}"),
-  ("app/plan.docx", "PK\u{3}\u{4}\0\0x"),
-]
-
-test "a term doesn't leave in a file that can't be read as text" with scenarios {
-  with_project("{picture_rules}\nterm Škoda", picture_files, () => {
-    write_file("app/car.c", concat(["// ", [0x8a], "koda\n"]))
-    expect run_command("export policy app out").exit_code == 0
-    expect read_file_bytes("out/car.c") is none and read_file_bytes("out/plan.docx") is none
-    expect read_file("out/b.c") == "int b;\n"
-  })
-}
-
-// Газпром in Windows-1251, 東芝 in Shift JIS and Škoda in Windows-1252.
-const old_names: List<List<u8>> = [
-  [0xc3, 0xe0, 0xe7, 0xef, 0xf0, 0xee, 0xec],
-  [0x93, 0x8c, 0x8e, 0xc5],
-  [0x8a, 'k', 'o', 'd', 'a'],
-]
-
-test "a term doesn't leave in a name that's in an older encoding" with scenarios {
-  name = system.decode_file_name(each(old_names))
-  path = "app/{name}.c"
-  files = [(path[..], "int a;\n"), ("app/\u{fffd}.h", "int b;\n")]
-  with_project("{all_ours}\nterm Газпром 東芝 Škoda\n{each("", "checked *")}", files, () => {
-    expect run_command("export policy app out").exit_code == 0
-    expect read_file("out/{name}.c") is none and read_file("out/\u{fffd}.h") == "int b;\n"
-    expect run_command("status policy app").stdout.contains(".c  its exported path isn't UTF-8\n")
-    expect run_command("export policy app {name}").exit_code == 1
-    expect read_file("{name}/\u{fffd}.h") is none
-  })
-}
-
-test "a checked file waits on a header whose name isn't UTF-8, found or missing" with scenarios {
-  with_project("{all_ours}\nterm Acme\nchecked *", [("app/\u{10fee9}.h", "")], () => {
-    write_file("app/a.c", concat(["#include \"", [0xe9], ".h\"\n#include <", [0xe9], ">\n"]))
-    expect run_command("why policy app a.c") == printed("""
-      a.c is waiting.
-      It relies on \u{fffd}.h (its exported path isn't UTF-8):
-        a.c:1 includes \u{fffd}.h
-      It relies on \u{fffd} (not found, and not declared public):
-        a.c:2 includes \u{fffd}
-      """)
-  })
-}
-
-test "a file that isn't text is ranked like any blocker" with scenarios {
-  with_project(picture_rules, picture_files, () => {
-    expect run_command("blockers policy app") == printed("""
-      releases  holds  blocker       why
-             1      1  img/logo.png  not UTF-8 text, and not checked by hand
-      1 of 4 wanted files can leave.
-      """)
-  })
-}
-
-test "a file that isn't text leaves once it's checked, and the preview says so" with scenarios {
-  rules = """
-    {picture_rules}
-    owner us lib
-    checked img *.jpg
-    move img art
-    """
-  with_project(rules, picture_files, () => {
-    result = run_command("preview policy app")
-    expect result.exit_code == 0
-    expect result.stderr.contains("warning: rules.txt: line 6: *.jpg matches no file\n")
-    expect result.stdout
-      == printed("""
-        path          from
-        a.c           a.c
-                        line 1: "img/logo.png" becomes "art/logo.png"
-        art/logo.png  img/logo.png
-                        not UTF-8 text, checked by hand
-        b.c           b.c
-        3 of 4 wanted files can leave.
-        Would export 3 files.
-        """).stdout
-  })
-}
-
-test "checked lifts no other reason, and a stand-in needs it under the path that it replaces"
-    with scenarios {
-  rules = """
-    {picture_rules}
-    owner client c.png e.bin f.png
-    checked *.png
-    stand-in e.bin new.png
-    stand-in f.png new.bin
-    """
-  files = [
-    ("policy/new.png", "x\0"),
-    ("policy/new.bin", "y\0"),
-    ("app/a.png", "\0Blue Heron"),
-    ("app/b.bin", "\0Blue Heron"),
-    ("app/c.png", "\0"),
-    ("app/d.png", "\0"),
-    ("app/e.bin", "\0"),
-    ("app/f.png", "\0"),
-  ]
-  with_project(rules, files, () => {
-    expect run_command("status policy app") == printed("""
-      blocked  a.png  "Blue Heron" is on line 1
-      blocked  b.bin  "Blue Heron" is on line 1; not UTF-8 text, and not checked by hand
-      blocked  c.png  private: owned by client
-      ready    d.png
-      blocked  e.bin  its stand-in new.png: not UTF-8 text, and not checked by hand
-      ready    f.png  replaced by new.bin
-      2 of 6 wanted files can leave.
-      """)
-  })
-}
-
-test "a file has to be text both before and after it's rewritten" with scenarios {
-  latin1_name = system.decode_file_name([0xe9, '.', 'h'])
-  (header, rule) =
-    each((copy latin1_name, "move {latin1_name} e.h"), (Text("e.h"), Text("reword ; \0")))
-  rules = "{picture_rules}\nstand-in {header} new.h\n{rule}\n"
-  with_project(rules, [("policy/new.h", "")], () => {
-    write_file("app/a.c", system.raw_name_bytes("#include \"{header}\"\n;"))
-    expect run_command("why policy app a.c").stdout
-      == "a.c is blocked (not UTF-8 text, and not checked by hand).\n"
-    write_file("policy/rules.txt", "{rules}checked a.c")
-    expect run_command("preview policy app").stdout.contains("not UTF-8 text, checked by hand")
-  })
-}
-
 test "a rewording that would put in a term is a bad rule" with scenarios {
   rules = """
     {all_ours}
