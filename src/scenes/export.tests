@@ -2,7 +2,7 @@
 import server/scenarios {
   check_all_or_nothing, check_concurrent, read_file, run_command, write_file,
 }
-import ../main { failed, printed, sample_files, sample_rules, with_project }
+import ../main { all_ours, failed, printed, sample_files, sample_rules, with_project }
 
 with scenarios
 
@@ -46,6 +46,27 @@ test "a preview says why there can be no export" {
   )
   with_project("{sample_rules}\n{rule}", sample_files, () => {
     expect run_command("preview policy app") == failed(1, message)
+  })
+}
+
+test "a refusal names a hidden public include by its line in the original" {
+  rules = """
+    {all_ours}
+    term Acme
+    public time.h
+    move lib/acme_time.h src/
+    reword acme_ ""
+    notice n.txt *
+    """
+  files = [
+    ("policy/n.txt", "// MIT\n// Box\n"),
+    ("app/src/a.c", "int a;\n#include \"time.h\"\n"),
+    ("app/lib/acme_time.h", "int t;\n"),
+  ]
+  with_project(rules, files, () => {
+    expect run_command("export policy app out")
+      == failed(1, "the public include at src/a.c:2 would find src/time.h")
+    expect read_file("out/src/a.c") is none and read_file("out/src/time.h") is none
   })
 }
 

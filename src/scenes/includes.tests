@@ -1,6 +1,6 @@
 // Which includes can be followed, and which block their files.
 import server/scenarios { read_file, read_file_bytes, run_command, write_file }
-import ../main { printed, sample_files, sample_rules, with_project }
+import ../main { all_ours, failed, printed, sample_files, sample_rules, with_project }
 
 with scenarios
 
@@ -83,5 +83,26 @@ test "an include with a zero byte in it blocks its file, even after its twin" {
     write_file("app/src/twins.c", "#include \"list.h\" */ #inc\0lude \"list.h\"\n")
     expect run_command("export policy app out").exit_code == 0
     expect read_file_bytes("out/src/twins.c") is none
+  })
+}
+
+test "a missing include is ranked by its name, and isn't the file of that name" {
+  files = [
+    ("app/a.c", "#include <b.h>\n"),
+    ("app/b.h", "int b;\n"),
+    ("app/c.c", "#include \"b.h\"\n"),
+    ("app/d.c", "#include <acme.h>\n#include <b.h>\n"),
+  ]
+  with_project("{all_ours}\nterm Acme", files, () => {
+    expect run_command("blockers policy app") == printed("""
+      releases  holds  blocker  why
+             1      2  b.h      not found, and not declared public
+             0      1  acme.h   not found, and not declared public; "Acme" is in its exported path
+      2 of 4 wanted files can leave.
+      """)
+    expect run_command("why policy app b.h") == printed("b.h is ready.")
+    expect run_command("export policy app for-ACME")
+      == failed(1, `the name for-ACME holds the term "Acme"`)
+    expect read_file("for-ACME/b.h") is none
   })
 }

@@ -1,6 +1,6 @@
 // What `status`, `blockers` and `why` print.
-import server/scenarios { run_command, write_file }
-import ../main { printed, sample_files, sample_rules, with_project }
+import server/scenarios { CommandResult, run_command, write_file }
+import ../main { all_ours, printed, sample_files, sample_rules, with_project }
 
 with scenarios
 
@@ -95,5 +95,84 @@ test "a name can't send control characters to the terminal" {
     for command in ["status policy app", "blockers policy app", "why policy app src/list.c"] {
       expect run_command(command).stdout.contains("\u{fffd}[2J")
     }
+  })
+}
+
+test "status counts the blockers around a cycle, and none that's behind another" {
+  rules = """
+    owner us *.c ring.h
+    owner client p.h
+    permit us
+    term Acme
+    share *.c
+    reword gone here
+    """
+  files = [
+    ("app/a.c", "#include \"ring.h\"\n#include \"p.h\"\n"),
+    ("app/ring.h", "#include \"a.c\"\n#include \"x.h\"\n#include <gone.h>\n#include \"b.c\"\n"),
+    ("app/b.c", "// Acme\n#include \"y.h\"\n"),
+    ("app/p.h", ""),
+    ("app/x.h", ""),
+    ("app/y.h", ""),
+  ]
+  with_project(rules, files, () => {
+    status = printed("""
+      waiting  a.c  relies on b.c, gone.h, p.h and 1 more
+      blocked  b.c  "Acme" is on line 1; relies on y.h
+      0 of 2 wanted files can leave.
+      """)
+    stderr = "shareable: warning: rules.txt: line 6: 'gone' matches nothing that can be reworded\n"
+    expect run_command("status policy app") == CommandResult { ..status, stderr }
+  })
+}
+
+test "a file's reasons come in order: includes, rewording, its notice, and then terms" {
+  rules = """
+    {all_ours}
+    term Acme Globex
+    owner client p.h
+    public time.h
+    reword import use
+    notice n.txt *.c
+    """
+  files = [
+    ("policy/n.txt", "// Globex\n#include <box.h>\n"),
+    ("app/acme.c", "// Acme\n#import <time.h>\n#include CONFIG\n#include \"p.h\"\n"),
+    ("app/p.h", "int p;\n"),
+  ]
+  reasons = [
+    "the include on line 3 can't be followed",
+    "rewording alters an include on line 2",
+    "its notice includes <box.h>, which isn't declared public",
+    `"Acme" is in its exported path`,
+    `"Acme" is on line 1`,
+    `its notice brings in "Globex"`,
+  ]
+  with_project(rules, files, () => {
+    expect run_command("why policy app acme.c") == printed("""
+      acme.c is blocked ({reasons.join("; ")}).
+      It relies on p.h (private: owned by client):
+        acme.c:4 includes p.h
+      """)
+  })
+}
+
+test "lines are numbered as in the original, with any mix of endings and a byte-order mark" {
+  rules = "\u{feff}owner us *\rpermit us\r\nterm Acme\nshare *\rreword old \"\"\r\nnotice n.txt *\r"
+  files = [
+    ("policy/n.txt", "\u{feff}// MIT\r\n// Box\r// 2027"),
+    ("app/a.c", "int a;\rold\nint b;\r\n// ACME\n"),
+    ("app/b.c", "\u{feff}#include CONFIG\r\n\r\racme"),
+    ("app/c.sh", "#!/bin/sh\r\n\n\r# Acme\n"),
+    ("app/d.c", "int d;\r"),
+  ]
+  with_project(rules, files, () => {
+    expect run_command("status policy app") == printed("""
+      blocked  a.c   "Acme" is on line 4
+      blocked  b.c   the include on line 1 can't be followed; "Acme" is on line 4
+      blocked  c.sh  "Acme" is on line 4
+      ready    d.c
+      1 of 4 wanted files can leave.
+      """)
   })
 }

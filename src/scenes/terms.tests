@@ -100,6 +100,32 @@ test "only a short term needs its own punctuation" {
   })
 }
 
+test "spaces count around a single word, and not around several" {
+  rules = """
+    {all_ours}
+    term " Yahoo! " " Rolls-Royce " " Acme " E.ON
+    """
+  files = [
+    ("app/a.c", "// a Yahoo b\n"),
+    ("app/b.c", "// a YAHOO! b\n"),
+    ("app/c.c", "// yahoos, acmes and an eon\n"),
+    ("app/d.c", "int myRollsRoyces;\n"),
+    ("app/e.c", "// an ÄCME b\n"),
+    ("app/f.c", "phone.online();\n"),
+  ]
+  with_project(rules, files, () => {
+    expect run_command("status policy app") == printed("""
+      blocked  a.c  " Yahoo! " is on line 1
+      blocked  b.c  " Yahoo! " is on line 1
+      ready    c.c
+      blocked  d.c  " Rolls-Royce " is on line 1
+      blocked  e.c  " Acme " is on line 1
+      blocked  f.c  "E.ON" is on line 1
+      1 of 6 wanted files can leave.
+      """)
+  })
+}
+
 test "two terms with a mark between them are a bad rule" {
   pair = each("华为，中兴", "华为、中兴", "华为；中兴", "Acme/Globex", "Initech|Hooli")
   files = [("app/a.c", "// 华为\n"), ("app/b.c", "// 中兴\n")]
