@@ -4,7 +4,6 @@ import io
 import ./items { Contents, Item }
 import ./policy { Policy }
 import ./survey { Survey }
-import ./warnings
 
 pub const rules_name = "rules.txt"
 
@@ -27,12 +26,11 @@ pub spec fn was_read(item: Item, policy_path: Path, project_path: Path) -> Bool 
   }
 }
 
-// Also returns the warnings about the rules.
-pub fn read_survey(policy_path: Path, project_path: Path) -> (Survey, List<Text>) {
-  claim if succeeds { was_parsed(result.0.policy) }
+pub fn read_survey(policy_path: Path, project_path: Path) -> Survey {
+  claim if succeeds { was_parsed(result.policy) }
   claim if succeeds {
-    every at in 0..result.0.items.size {
-      if result.0.leaves[at] { was_read(result.0.items[at], policy_path, project_path) }
+    every at in 0..result.items.size {
+      if result.leaves[at] { was_read(result.items[at], policy_path, project_path) }
     }
   }
 
@@ -66,9 +64,7 @@ pub fn read_survey(policy_path: Path, project_path: Path) -> (Survey, List<Text>
     if survey.leaves[at] { was_read(survey.items[at], policy_path, project_path) }
   }
 
-  doubts = warnings.find(survey.policy, files, survey.idle_rules)
-    + survey.idle_rewordings.map(warnings.about_idle_rewording)
-  (survey, doubts)
+  survey
 }
 
 // Links and other special files are listed too, so that they show up as blockers. The second

@@ -111,7 +111,7 @@ fn save(export: Export, project: cli.File, out: cli.File) {
 }
 
 fn load(policy: cli.File, project: cli.File) -> Survey {
-  (survey, warnings) = disk.read_survey(policy.path(), project.path()) catch e {
+  survey = disk.read_survey(policy.path(), project.path()) catch e {
     message = match e {
       BadRule(rule) => "{disk.rules_name}:{rule.line}: {rule.message}"
       io.Error(error) => error.unquoted()
@@ -120,7 +120,7 @@ fn load(policy: cli.File, project: cli.File) -> Survey {
     fail Failure { problem: :bad_input, message }
   }
 
-  for warning in warnings {
+  for warning in survey.warnings {
     io.print_error("shareable: warning: {disk.rules_name}: {printf.replace_control_chars(warning)}")
   }
 

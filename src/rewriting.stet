@@ -266,34 +266,3 @@ fn splice(rewordings: Rewordings, bytes: [u8], all: [Include], links: [Link]) ->
   draft.extend(rest)
   Spliced { exported, draft, in_draft }
 }
-
-// Returns the rules that match nothing where rewording looks in the files that were read. A rule
-// matches even where another wins. The items can't have been rewritten yet.
-pub fn idle_rewordings(policy: Policy, gathered: [Item]) -> List<Rewording> {
-  var idle = copy policy.rewordings.rules
-  for item in gathered {
-    if idle.is_empty() { break }
-    if not item.is_read() { continue }
-
-    path = layout.move_file(policy.moves, item.path)
-    idle.retain(rule => rule.from.has('/') or not path.contains(rule.from))
-    bytes = item.contents.bytes
-    if idle.any(rule => bytes.contains(rule.from)) and terms.is_text(bytes) {
-      gaps = around_names(bytes, includes.scan(item.path, bytes).includes)
-      idle.retain(rule => not gaps.any(gap => gap.contains(rule.from)))
-    }
-  }
-
-  idle
-}
-
-fn around_names(bytes: [u8], all: [Include]) -> List<[u8]> {
-  var gaps = List<[u8]>(), start = 0
-  for include in all {
-    gaps.push(bytes[start..include.start])
-    start = include.end
-  }
-
-  gaps.push(bytes[start..])
-  gaps
-}

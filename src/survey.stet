@@ -2,16 +2,16 @@
 import system
 import ./items { Contents, Fault, Item, Origin, has_valid_links, is_admitted }
 import ./policy { IdleRule, Policy, lists_all_idle }
-import ./rewording { Rewording }
 import ./rewriting { Rewriter, is_faithful }
 import ./selection
 import ./terms { Sighting, is_free_of, is_legible }
+import ./warnings
 
 pub type Survey {
   pub readonly policy: Policy,
   pub readonly project_files: ProofOnly<Set<Text>>,
   pub readonly idle_rules: List<IdleRule>,
-  pub readonly idle_rewordings: List<Rewording>,
+  pub readonly warnings: List<Text>,  // about the rules that have no effect
   pub readonly items: List<Item>,
   pub readonly leaves: List<Bool>,  // a flag for each item
 }
@@ -90,15 +90,15 @@ pub fn Survey.of<E>(
   }
 
   gathered = items.gather(policy, files, symlinks, read)
-  idle_rewordings = rewriting.idle_rewordings(policy, gathered)
-  all = inspect_all(gathered, policy)
   idle_rules = policy.idle_rules(files)
+  doubts = warnings.find(policy, files, idle_rules, gathered)
+  all = inspect_all(gathered, policy)
   Survey {
     leaves: choose(all),
     policy,
     project_files: proof_only(files),
     idle_rules,
-    idle_rewordings,
+    warnings: doubts,
     items: all,
   }
 }

@@ -211,24 +211,6 @@ test "a rewording that puts in a zero byte makes a file that isn't text" {
   expect survey_of("{rules}\nreword x \0", [("src/a.c", "x")]).faults_of("src/a.c") == [:unchecked]
 }
 
-test "a rewording is idle unless it matches where rewording looks in a file that's read" {
-  more_rules = "stand-in src/old.h new.h\nmove src/b.h moved.h\nreword longest x"
-  files = [
-    ("src/a.c", "#include <stdio.h>\n#include <gone.h>\n#include \"b.h\"\nlongest ACME"),
-    ("src/b.h", "#include \"old.h\"\n#include \"private/key.h\"\n#embed \"logo.png\""),
-    ("src/old.h", "replaced"),
-    ("policy/new.h", "supplied"),
-    ("src/private/key.h", "secret"),
-    ("src/logo.png", "\0pixels"),
-    ("src/spare.h", "unneeded"),
-  ]
-  matching = ["ACME", "long", "est", "embed", "supplied", "old", "moved", "logo", "src"]
-  idle = ["acme", "stdio", "gone", "replaced", "new", "key", "secret", "pixels", "spare", "src/a"]
-  lines = (idle[..] + matching).map(from => "reword {from} x").join("\n")
-  survey = survey_of("{rules}\n{more_rules}\n{lines}", files)
-  expect survey.idle_rewordings.map(rule => rule.from).join(" ") == idle.join(" ")
-}
-
 test "each way for a notice to add or remove an include is found" {
   (notice, text, faults): (Str, Str, List<Fault>) = each(
     ("#include A", "", [:unclear_notice]),

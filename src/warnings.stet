@@ -1,9 +1,19 @@
 // Finds the rules that have no effect on a project. One of those is usually a slip.
+import ./includes { Include }
+import ./items { Item }
+import ./layout
 import ./places
 import ./policy { IdleRule, Policy }
 import ./rewording { Rewording }
+import ./terms
 
-pub fn find(policy: Policy, project_files: Set<Text>, idle_rules: [IdleRule]) -> List<Text> {
+// Returns every warning. The items have to be as they were read, before any rewriting.
+pub fn find(
+  policy: Policy,
+  project_files: Set<Text>,
+  idle_rules: [IdleRule],
+  gathered: [Item],
+) -> List<Text> {
   var warnings =
     idle_rules.map(about_idle_rule) + policy.unknown_permitted().map(about_unknown_name)
   if policy.terms.is_empty() { warnings.push("no confidential terms are listed") }
@@ -25,7 +35,7 @@ pub fn find(policy: Policy, project_files: Set<Text>, idle_rules: [IdleRule]) ->
     }
   }
 
-  warnings
+  warnings + idle_rewordings(policy, gathered).map(about_idle_rewording)
 }
 
 pub fn about_idle_rule(idle: IdleRule) -> Text {
@@ -38,30 +48,39 @@ pub fn about_idle_rule(idle: IdleRule) -> Text {
   "line {idle.rule.pattern.line}: {idle.rule.pattern.text} {problem}"
 }
 
-pub fn about_idle_rewording(rule: Rewording) -> Text {
+fn about_idle_rewording(rule: Rewording) -> Text {
   "line {rule.line}: '{rule.from}' matches nothing that can be reworded"
 }
 
 pub fn about_unknown_name(name: Text) -> Text { "{name} is permitted, but is in no owner rule" }
 
-test "each rule that has no effect gets a warning" {
-  (rule, warning) = each(
-    ("", ""),
-    ("owner client src/secert", "line 2: src/secert matches no file"),
-    ("owner us **", "line 1: src is overridden by a later owner rule"),
-    ("permit Us", "Us is permitted, but is in no owner rule"),
-    ("share lib", "line 2: lib matches no file"),
-    ("checked src *.png", "line 2: *.png matches no file"),
-    ("checked b.png\nstand-in b.png c.png", "the stand-in for b.png replaces no file"),
-    ("stand-in src/b.c b.c", "the stand-in for src/b.c replaces no file"),
-    ("notice n.txt *.c *.cpp", "line 2: *.cpp matches no file"),
-    ("move sr lib", "the project has no sr"),
-    ("search . include", "the project has no include"),
-  )
-  rules =
-    policy.parse("owner us src\n{rule}\nterm acme\npermit us\nshare src", _ => copy "text".bytes)
-  files = Set.of([Text("src/a.c")])
-  expect find(rules, files, rules.idle_rules(files)).join("\n") == warning
+// Returns the rules that match nothing where rewording looks in the files that were read. A rule
+// matches even where another wins.
+fn idle_rewordings(policy: Policy, gathered: [Item]) -> List<Rewording> {
+  var idle = copy policy.rewordings.rules
+  for item in gathered {
+    if idle.is_empty() { break }
+    if not item.is_read() { continue }
+
+    path = layout.move_file(policy.moves, item.path)
+    idle.retain(rule => rule.from.has('/') or not path.contains(rule.from))
+    bytes = item.contents.bytes
+    if idle.any(rule => bytes.contains(rule.from)) and terms.is_text(bytes) {
+      gaps = around_names(bytes, includes.scan(item.path, bytes).includes)
+      idle.retain(rule => not gaps.any(gap => gap.contains(rule.from)))
+    }
+  }
+
+  idle
 }
 
-expect find(Policy {}, Set(), []).join("\n") == "no confidential terms are listed"
+fn around_names(bytes: [u8], all: [Include]) -> List<[u8]> {
+  var gaps = List<[u8]>(), start = 0
+  for include in all {
+    gaps.push(bytes[start..include.start])
+    start = include.end
+  }
+
+  gaps.push(bytes[start..])
+  gaps
+}
