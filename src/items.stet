@@ -1,27 +1,10 @@
 // Gathers the wanted files, and all that their include lines lead to.
+import ./faults { Fault }
 import ./includes { Include, Name }
 import ./lines { Changes }
 import ./notices { Added }
 import ./policy { Policy }
 import ./routes { Routes }
-import ./terms { Sighting }
-
-// A reason why something can't leave, whatever it includes.
-pub type Fault =
-  | no_owner
-  | private_owner(Text)
-  | not_a_file
-  | missing
-  | unclear_include(line: Int)
-  | unclear_route(line: Int, through: Text)
-  | altered_include(line: Int)
-  | include_in_notice(Name)
-  | unclear_notice
-  | path_not_utf8
-  | term_in_path(term: Text)
-  | term_in_file(Sighting)
-  | term_in_notice(term: Text)
-  | unchecked
 
 // Where a file's bytes are read from: a path in the project, or in the policy's folder.
 pub type Origin = project(Text) | stand_in(Text)

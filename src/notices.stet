@@ -1,4 +1,6 @@
-// A licence notice, and where it goes in a file.
+// A licence notice: where it goes in a file, and what it may not do there.
+import ./faults { Fault }
+import ./includes { Name, Scan }
 import ./source { ends_in_splice, line_ends }
 
 const utf8_mark = "\u{feff}"
@@ -76,14 +78,50 @@ spec fn first_line(bytes: [u8]) -> [u8] {
   bytes[..bytes.find_where(byte => byte is '\r' | '\n') else bytes.size]
 }
 
-// Returns none if the file has the notice already.
-pub fn Notice.add_to(self, edit bytes: List<u8>) -> Added? {
-  claim bytes == noticed(@text.bytes, old bytes)
-  claim if result is some(added) {
-    added.file == @file and bytes != old bytes
-  } else {
-    bytes == old bytes
+// Adds the notice, and a fault if that harms the file's includes. Returns none if the file has the
+// notice already.
+pub fn Notice.add_to_file(
+  self,
+  path: Str,
+  edit bytes: List<u8>,
+  edit faults: List<Fault>,
+  is_public: fn(Str) -> Bool,
+) -> Added? {
+  claim faults.size >= old faults.size
+  claim was_added(self, old bytes, bytes, result)
+
+  before = includes.scan(path, bytes)
+  added = try @add_to(edit bytes)
+  after = includes.scan(path, bytes)
+  if include_fault(before, after, added, is_public) is some(fault) { faults.push(fault) }
+  added
+}
+
+spec fn was_added(notice: Notice, before: [u8], after: [u8], added: Added?) -> Bool {
+  after == noticed(notice.text.bytes, before)
+    and if after == before { added is none } else { added?.file == notice.file }
+}
+
+// A notice may add public includes, and no others. Whole files are compared, since a comment can
+// run from a notice into the file, and "# include this" is only a comment in a script.
+fn include_fault(before: Scan, after: Scan, added: Added, is_public: fn(Str) -> Bool) -> Fault? {
+  var own = List<(Int, Name)>()
+  for include in after.includes {
+    if added.line_before(include.line) is some(line) {
+      own.push((line, include.name))
+    } else if not is_public(include.name.text) {
+      return :include_in_notice(include.name)
+    }
   }
+
+  is_unaltered = own == before.includes.map(include => (include.line, include.name))
+    and after.unclear_lines.map(line => added.line_before(line))
+      == before.unclear_lines.map(line => some(line))
+  if is_unaltered { none } else { :unclear_notice }
+}
+
+fn Notice.add_to(self, edit bytes: List<u8>) -> Added? {
+  claim was_added(self, old bytes, bytes, result)
 
   top = find_top(bytes)
   if bytes[top.at..].starts_with(@text) { return none }

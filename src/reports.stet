@@ -5,7 +5,8 @@ import unicode
 import ./blockers { Holdup }
 import ./disk
 import ./export { Export, Refusal }
-import ./items { Fault, Item }
+import ./faults { Fault }
+import ./items { Item }
 import ./lines { Line }
 import ./survey { Survey }
 import ./warnings

@@ -1,10 +1,10 @@
 // Rewords a file, rewrites its include lines so that they still work in the open project's layout,
 // and adds its notice.
 import ./includes { Include, Name, Scan }
-import ./items { Fault, Item, Link }
+import ./items { Item, Link }
 import ./layout { Tree }
 import ./lines { Changes }
-import ./notices { Added, noticed }
+import ./notices { noticed }
 import ./places
 import ./policy { Policy }
 import ./rewording { Rewording, Rewordings, reworded }
@@ -174,29 +174,12 @@ pub fn add_notice(edit item: Item, was_text: Bool, policy: Policy) {
   notice = policy.notice_for(item.path) else return
   if not (item.is_read() and was_text and terms.is_text(item.contents.bytes)) { return }
 
-  before = includes.scan(item.path, item.contents.bytes)
-  added = notice.add_to(edit item.contents.bytes) else return
-  after = includes.scan(item.path, item.contents.bytes)
-  if notice_fault(policy, before, after, added) is some(fault) { item.faults.push(fault) }
-  item.notice = added
-}
-
-// A notice may add public includes, and no others. Whole files are compared, since a comment can
-// run from a notice into the file, and "# include this" is only a comment in a script.
-fn notice_fault(policy: Policy, before: Scan, after: Scan, added: Added) -> Fault? {
-  var own = List<(Int, Name)>()
-  for include in after.includes {
-    if added.line_before(include.line) is some(line) {
-      own.push((line, include.name))
-    } else if not policy.declares_public(include.name.text) {
-      return :include_in_notice(include.name)
-    }
-  }
-
-  is_unaltered = own == before.includes.map(include => (include.line, include.name))
-    and after.unclear_lines.map(line => added.line_before(line))
-      == before.unclear_lines.map(line => some(line))
-  if is_unaltered { none } else { :unclear_notice }
+  item.notice = notice.add_to_file(
+    item.path,
+    edit item.contents.bytes,
+    edit item.faults,
+    name => policy.declares_public(name),
+  )
 }
 
 fn renumbered(take scan: Scan, changes: Changes) -> Scan {

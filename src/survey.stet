@@ -1,6 +1,7 @@
 // Finds each file's faults, and so which files leave.
 import system
-import ./items { Contents, Fault, Item, Origin, has_valid_links, is_admitted }
+import ./faults { Fault }
+import ./items { Contents, Item, Origin, has_valid_links, is_admitted }
 import ./policy { IdleRule, Policy, lists_all_idle }
 import ./rewriting { Rewriter, is_faithful }
 import ./selection
@@ -213,7 +214,8 @@ pub fn Survey.find_file(self, path: Str) -> Size? {
 
 // Returns true if even an empty stand-in for this path would be blocked, by the notice it gained.
 pub fn Survey.has_blocking_notice(self, path: Str) -> Bool {
-  var stand_in = Item { path, destination: path, origin: :stand_in(path) }
-  rewriting.add_notice(edit stand_in, was_text: true, policy: @policy)
-  not (stand_in.faults.is_empty() and terms.find(stand_in.contents.bytes, @policy.terms).is_empty())
+  notice = @policy.notice_for(path) else return false
+  var bytes = List<u8>(), faults = List<Fault>()
+  _ = notice.add_to_file(path, edit bytes, edit faults, name => @policy.declares_public(name))
+  not (faults.is_empty() and terms.find(bytes, @policy.terms).is_empty())
 }

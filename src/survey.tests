@@ -1,5 +1,5 @@
 import ./fixtures { survey_of }
-import ./items { Fault }
+import ./faults { Fault }
 import ./terms { Sighting }
 
 const rules =
