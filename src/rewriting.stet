@@ -2,32 +2,12 @@
 // and adds its notice.
 import ./includes { Include, Name, Scan }
 import ./items { Item, Link }
-import ./layout { Tree }
 import ./lines { Changes }
 import ./notices { noticed }
-import ./places
 import ./policy { Policy }
+import ./renaming { Renamer }
 import ./rewording { Rewording, Rewordings, reworded }
 import ./terms { is_legible }
-
-// Where an item is, and where it goes. It has no destination if it's missing, or if the one that it
-// was given isn't UTF-8 or holds a term.
-data Target { path: Text, destination: Text? }
-
-pub type Rewriter { tree: Tree, targets: List<Target> }
-
-pub fn Rewriter.of(policy: Policy, all: [Item]) -> Rewriter {
-  targets = all.map(item => {
-    is_usable = not item.faults.has(:missing)
-      and terms.is_utf8_path(item.destination)
-      and terms.find_in_path(item.destination, policy.terms).is_empty()
-    Target { path: item.path, destination: if is_usable { item.destination } else { none } }
-  })
-
-  files = Set.of(targets.filter_map(target => target.destination))
-  search_folders = policy.new_search_folders()
-  Rewriter { tree: Tree { files, search_folders }, targets }
-}
 
 // The file is as it was read, but for the names of the includes whose links have new ones. If it's
 // text, then all that lies outside its includes' names is reworded too, and it has its notice.
@@ -102,7 +82,7 @@ pub proof fn unchanged_without_new_names(bytes: [u8], all: [Include], links: [Li
   }
 }
 
-pub fn Rewriter.rewrite(self, take item: Item, rewordings: Rewordings) -> Item {
+pub fn rewrite(take item: Item, renamer: Renamer, rewordings: Rewordings) -> Item {
   claim result.path == old item.path and result.origin == old item.origin
   claim result.faults.size >= old item.faults.size
   claim result.links.size == old item.links.size
@@ -114,15 +94,7 @@ pub fn Rewriter.rewrite(self, take item: Item, rewordings: Rewordings) -> Item {
   claim result.original == old item.original and result.is_wanted == old item.is_wanted
   claim if old item.contents == old item.original { is_rewritten(rewordings.rules, result) }
 
-  for at in 0..item.links.size {
-    include = item.links[at].include
-    if @name_for(item.links[at], item.path, item.destination) is some(name) {
-      if name != include.name { item.links[at].new_name = name }
-    } else {
-      item.faults.push(:unclear_include(include.line))
-    }
-  }
-
+  renamer.rename_includes(edit item)
   if not rewordings.rules.is_empty() and terms.is_text(item.contents.bytes) {
     reword(edit item, rewordings)
   } else if item.links.any(link => link.new_name is not none) {
@@ -199,17 +171,6 @@ fn in_just_one<T: Key + Copy>(one: [T], other: [T]) -> List<T> {
   first = Set.of(one)
   second = Set.of(other)
   first.difference(second).keys() + second.difference(first).keys()
-}
-
-// A target with no destination holds the file back, so its name is simply left out. That way a term
-// in a header's name counts against that one header, and not against each file that includes it.
-fn Rewriter.name_for(self, link: Link, path: Str, destination: Str) -> Name? {
-  name = link.include.name
-  target = @targets[link.target]
-  new_place = target.destination else return Name { form: name.form, text: "" }
-  was_beside =
-    name.form is :quoted and places.follow(places.folder_of(path), name.text) == target.path
-  @tree.respell(name, was_beside, destination, new_place)
 }
 
 // The draft keeps the includes' old names, so that it shows what the rewording does by itself.

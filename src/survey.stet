@@ -3,7 +3,8 @@ import system
 import ./faults { Fault }
 import ./items { Contents, Item, Origin, has_valid_links, is_admitted }
 import ./policy { IdleRule, Policy, lists_all_idle }
-import ./rewriting { Rewriter, is_faithful }
+import ./renaming { Renamer }
+import ./rewriting { is_faithful }
 import ./selection
 import ./terms { Sighting, is_free_of, is_legible }
 import ./warnings
@@ -117,13 +118,13 @@ fn inspect_all(take gathered: List<Item>, policy: Policy) -> List<Item> {
     if item.faults.is_empty() { is_cleared(policy, item) }
   }
 
-  rewriter = Rewriter.of(policy, gathered)
+  renamer = Renamer.of(policy, gathered)
   var all = List<Item>()
   for at, item in take gathered {
     invariant every done in 0..at { comes_from(all[done], (old gathered)[done]) }
 
     was_text = terms.is_text(item.contents.bytes)
-    var rewritten = rewriter.rewrite(item, policy.rewordings)
+    var rewritten = rewriting.rewrite(item, renamer, policy.rewordings)
     rewriting.add_notice(edit rewritten, was_text, policy)
     all.push(inspect(rewritten, was_text, policy))
   }
