@@ -42,6 +42,29 @@ pub spec fn are_placed(bytes: [u8], all: [Include]) -> Bool {
     and every at in 1..all.size { all[at - 1].end <= all[at].start }
 }
 
+// Returns the bytes that lie outside the includes' names: a gap before each, and one after the
+// last.
+pub fn gaps_around(bytes: [u8], all: [Include]) -> List<[u8]> {
+  claim result.size == all.size + 1
+  claim every at, gap in result { gap == gap_at(bytes, all, at) }
+
+  var gaps = List<[u8]>(), start = 0
+  for done, include in all {
+    invariant gaps.size == done and start == (all.get(done - 1)?.end else 0)
+    invariant every at, gap in gaps { gap == gap_at(bytes, all, at) }
+
+    gaps.push(bytes[start..include.start])
+    start = include.end
+  }
+
+  gaps.push(bytes[start..])
+  gaps
+}
+
+pub spec fn gap_at(bytes: [u8], all: [Include], at: Int) -> [u8] {
+  bytes.slice(all.get(at - 1)?.end else 0, all.get(at)?.start else bytes.size) else []
+}
+
 pub data Scan {
   includes: List<Include> = [],
   unclear_lines: List<Int> = [],  // includes that don't plainly name a file, such as by a macro

@@ -1,5 +1,5 @@
-// Chooses new names for a file's includes, so that they still work in the open project's layout.
-import ./includes { Name }
+// Gives a file's includes new names, so that they still work in the open project's layout.
+import ./includes { Include, Name }
 import ./items { Item, Link }
 import ./layout { Tree }
 import ./places
@@ -49,4 +49,42 @@ fn Renamer.name_for(self, link: Link, path: Str, destination: Str) -> Name? {
   was_beside =
     name.form is :quoted and places.follow(places.folder_of(path), name.text) == target.path
   @tree.respell(name, was_beside, destination, target.destination)
+}
+
+// A public include has no link, and so keeps its name.
+pub spec fn exported_name(include: Include, links: [Link]) -> Name {
+  last = links.last() else return include.name
+  if last.include == include and last.new_name is some(name) { return name }
+  exported_name(include, links[..links.size - 1])
+}
+
+pub spec fn joined(gaps: [List<u8>], all: [Include], links: [Link]) -> [u8] {
+  gap = gaps.get(all.size) else []
+  last = all.last() else return gap
+  joined(gaps, all[..all.size - 1], links) + includes.spelling(exported_name(last, links)) + gap
+}
+
+// Returns the gaps, with each include's exported name between one and the next.
+pub fn join(gaps: [List<u8>], all: [Include], links: [Link]) -> List<u8> {
+  require gaps.size == all.size + 1
+  claim result == joined(gaps, all, links)
+
+  var new_names = Map<Include, Name>()
+  for done, link in links {
+    invariant every include in all {
+      (new_names.get(include) else include.name) == exported_name(include, links[..done])
+    }
+
+    if link.new_name is some(name) { new_names[link.include] = name }
+  }
+
+  var bytes = copy gaps[0]
+  for done, include in all {
+    invariant bytes == joined(gaps, all[..done], links)
+
+    bytes.extend((new_names.get(include) else include.name).stored())
+    bytes.extend(gaps[done + 1])
+  }
+
+  bytes
 }

@@ -1,5 +1,8 @@
-// The replacements that a policy approves, and what they make of a text or a path.
+// The replacements that a policy approves, and what they make of a text, a path or a file.
 import system
+import ./faults { Fault }
+import ./includes { Include, Scan }
+import ./lines { Changes }
 
 pub data Rewording { from: Text, to: Text, line: Int }
 
@@ -115,4 +118,76 @@ pub fn Rewordings.apply_to_path(self, path: Str) -> Text {
 fn Rewordings.apply_to_name(self, name: Str) -> Text {
   new_name = system.decode_file_name(@apply(system.raw_name_bytes(name)))
   if new_name is "" | "." | ".." or new_name.has('/') { name } else { new_name }
+}
+
+pub spec fn are_reworded_gaps(
+  rules: [Rewording],
+  bytes: [u8],
+  all: [Include],
+  gaps: [List<u8>],
+) -> Bool {
+  gaps.size == all.size + 1
+    and every at, gap in gaps { gap == reworded(rules, includes.gap_at(bytes, all, at)) }
+}
+
+// Rewords each gap around the includes' names by itself, so that no rule matches in or across one.
+pub fn Rewordings.apply_around(self, bytes: [u8], all: [Include]) -> List<List<u8>> {
+  claim are_reworded_gaps(@rules, bytes, all, result)
+
+  includes.gaps_around(bytes, all).map(gap => @apply(gap))
+}
+
+// Returns the lines that the reworded `gaps` change, and adds a fault if they'd add or remove an
+// include. `found` is the original's scan.
+pub fn find_changes(
+  path: Str,
+  original: [u8],
+  found: Scan,
+  gaps: [List<u8>],
+  exported: [u8],
+  edit faults: List<Fault>,
+) -> Changes {
+  draft = Draft.of(original, found.includes, gaps)
+  if draft.bytes == original { return Changes {} }
+
+  changes = Changes.of(original, draft.bytes, exported)
+  actual = renumbered(includes.scan(path, draft.bytes), changes)
+  expected = Scan { includes: draft.includes, unclear_lines: found.unclear_lines }
+  if first_difference(expected, actual) is some(line) { faults.push(:altered_include(line)) }
+  changes
+}
+
+// A draft keeps the includes' old names, so that it shows what the rewording does by itself.
+// `includes` has the original's, at their places in the draft.
+data Draft { bytes: List<u8>, includes: List<Include> = [] }
+
+fn Draft.of(original: [u8], all: [Include], gaps: [List<u8>]) -> Draft {
+  var draft = Draft { bytes: gaps[0] }
+  for at, include in all {
+    start = draft.bytes.size
+    draft.bytes.extend(original[include.start..include.end])
+    draft.includes.push(Include { ..include, start, end: draft.bytes.size })
+    draft.bytes.extend(gaps[at + 1])
+  }
+
+  draft
+}
+
+fn renumbered(take scan: Scan, changes: Changes) -> Scan {
+  for edit include in scan.includes { include.line = changes.original_line(include.line) }
+  for edit line in scan.unclear_lines { line = changes.original_line(line) }
+  scan
+}
+
+// Returns the first line with an include that only one of the scans has. Where an include is
+// counts, since a line could lose one and gain another of the same name.
+fn first_difference(one: Scan, other: Scan) -> Int? {
+  plain = in_just_one(one.includes, other.includes).map(include => include.line)
+  (plain + in_just_one(one.unclear_lines, other.unclear_lines)).min()
+}
+
+fn in_just_one<T: Key + Copy>(one: [T], other: [T]) -> List<T> {
+  first = Set.of(one)
+  second = Set.of(other)
+  first.difference(second).keys() + second.difference(first).keys()
 }

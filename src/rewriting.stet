@@ -1,12 +1,10 @@
-// Rewords a file, rewrites its include lines so that they still work in the open project's layout,
-// and adds its notice.
-import ./includes { Include, Name, Scan }
+// Takes a file through renaming, rewording and its notice, and says what that may change.
+import ./includes { Include, Scan }
 import ./items { Item, Link }
-import ./lines { Changes }
 import ./notices { noticed }
 import ./policy { Policy }
-import ./renaming { Renamer }
-import ./rewording { Rewording, Rewordings, reworded }
+import ./renaming { Renamer, exported_name, joined }
+import ./rewording { Rewording, Rewordings, are_reworded_gaps, reworded }
 import ./terms { is_legible }
 
 // The file is as it was read, but for the names of the includes whose links have new ones. If it's
@@ -62,13 +60,6 @@ spec fn rewritten(
     + reworded(rules, bytes.slice(last.end, end) else [])
 }
 
-// A public include has no link, and so keeps its name.
-spec fn exported_name(include: Include, links: [Link]) -> Name {
-  last = links.last() else return include.name
-  if last.include == include and last.new_name is some(name) { return name }
-  exported_name(include, links[..links.size - 1])
-}
-
 // With no rewording and no new name, a file is copied byte for byte.
 pub proof fn unchanged_without_new_names(bytes: [u8], all: [Include], links: [Link], end: Int) {
   require includes.are_placed(bytes, all) and (all.last()?.end else 0) <= end <= bytes.size
@@ -80,6 +71,22 @@ pub proof fn unchanged_without_new_names(bytes: [u8], all: [Include], links: [Li
     prove exported_name(last, links) == last.name
     rewording.unchanged_without_rules(bytes[last.end..end])
   }
+}
+
+// Rewording each gap and then joining them gives the rewritten text, up to any include.
+proof fn joins_up(
+  rules: [Rewording],
+  bytes: [u8],
+  all: [Include],
+  links: [Link],
+  gaps: [List<u8>],
+  count: Int,
+) {
+  require are_reworded_gaps(rules, bytes, all, gaps) and 0 <= count <= all.size
+  claim joined(gaps, all[..count], links)
+    == rewritten(rules, bytes, all[..count], links, all.get(count)?.start else bytes.size)
+
+  if count > 0 { joins_up(rules, bytes, all, links, gaps, count - 1) }
 }
 
 pub fn rewrite(take item: Item, renamer: Renamer, rewordings: Rewordings) -> Item {
@@ -96,11 +103,9 @@ pub fn rewrite(take item: Item, renamer: Renamer, rewordings: Rewordings) -> Ite
 
   renamer.rename_includes(edit item)
   if not rewordings.rules.is_empty() and terms.is_text(item.contents.bytes) {
-    reword(edit item, rewordings)
+    rewrite_body(edit item, rewordings)
   } else if item.links.any(link => link.new_name is not none) {
-    found = includes.scan(item.path, item.contents.bytes)
-    item.contents.bytes =
-      splice(Rewordings(), item.contents.bytes, found.includes, item.links).exported
+    rewrite_body(edit item, Rewordings())
   } else {
     spec bytes = item.contents.bytes
     prove if includes.scan(item.path, bytes) returns found {
@@ -118,17 +123,15 @@ pub fn rewrite(take item: Item, renamer: Renamer, rewordings: Rewordings) -> Ite
   item
 }
 
-fn reword(edit item: Item, rewordings: Rewordings) {
+// Rewords what lies around the includes' names, and puts their exported names in between.
+fn rewrite_body(edit item: Item, rewordings: Rewordings) {
   original = item.contents.bytes
   found = includes.scan(item.path, original)
-  Spliced { exported, draft, in_draft } = splice(rewordings, original, found.includes, item.links)
-  if draft != original {
-    item.reworded = Changes.of(original, draft, exported)
-    expected = Scan { includes: in_draft, unclear_lines: found.unclear_lines }
-    actual = renumbered(includes.scan(item.path, draft), item.reworded)
-    if first_difference(expected, actual) is some(line) { item.faults.push(:altered_include(line)) }
-  }
-
+  gaps = rewordings.apply_around(original, found.includes)
+  proof joins_up(rewordings.rules, original, found.includes, item.links, gaps, found.includes.size)
+  exported = renaming.join(gaps, found.includes, item.links)
+  item.reworded =
+    rewording.find_changes(item.path, original, found, gaps, exported, edit item.faults)
   item.contents.bytes = exported
 }
 
@@ -152,61 +155,4 @@ pub fn add_notice(edit item: Item, was_text: Bool, policy: Policy) {
     edit item.faults,
     name => policy.declares_public(name),
   )
-}
-
-fn renumbered(take scan: Scan, changes: Changes) -> Scan {
-  for edit include in scan.includes { include.line = changes.original_line(include.line) }
-  for edit line in scan.unclear_lines { line = changes.original_line(line) }
-  scan
-}
-
-// Returns the first line with an include that only one of the scans has. Where an include is
-// counts, since a line could lose one and gain another of the same name.
-fn first_difference(one: Scan, other: Scan) -> Int? {
-  plain = in_just_one(one.includes, other.includes).map(include => include.line)
-  (plain + in_just_one(one.unclear_lines, other.unclear_lines)).min()
-}
-
-fn in_just_one<T: Key + Copy>(one: [T], other: [T]) -> List<T> {
-  first = Set.of(one)
-  second = Set.of(other)
-  first.difference(second).keys() + second.difference(first).keys()
-}
-
-// The draft keeps the includes' old names, so that it shows what the rewording does by itself.
-data Spliced { exported: List<u8>, draft: List<u8>, in_draft: List<Include> }
-
-fn splice(rewordings: Rewordings, bytes: [u8], all: [Include], links: [Link]) -> Spliced {
-  claim result.exported == rewritten(rewordings.rules, bytes, all, links, bytes.size)
-
-  var new_names = Map<Include, Name>()
-  for done, link in links {
-    invariant every include in all {
-      (new_names.get(include) else include.name) == exported_name(include, links[..done])
-    }
-
-    if link.new_name is some(name) { new_names[link.include] = name }
-  }
-
-  var exported = List<u8>(), draft = List<u8>(), in_draft = List<Include>(), copied = 0
-  for done, include in all {
-    invariant every end in copied..=bytes.size {
-      rewritten(rewordings.rules, bytes, all[..done], links, end)
-        == exported + reworded(rewordings.rules, bytes[copied..end])
-    }
-
-    gap = rewordings.apply(bytes[copied..include.start])
-    exported.extend(gap)
-    exported.extend((new_names.get(include) else include.name).stored())
-    draft.extend(gap)
-    start = draft.size
-    draft.extend(bytes[include.start..include.end])
-    in_draft.push(Include { ..include, start, end: draft.size })
-    copied = include.end
-  }
-
-  rest = rewordings.apply(bytes[copied..])
-  exported.extend(rest)
-  draft.extend(rest)
-  Spliced { exported, draft, in_draft }
 }

@@ -1,5 +1,5 @@
 // Finds the rules that have no effect on a project. One of those is usually a slip.
-import ./includes { Include }
+import ./includes
 import ./items { Item }
 import ./layout
 import ./places
@@ -66,21 +66,10 @@ fn idle_rewordings(policy: Policy, gathered: [Item]) -> List<Rewording> {
     idle.retain(rule => rule.from.has('/') or not path.contains(rule.from))
     bytes = item.contents.bytes
     if idle.any(rule => bytes.contains(rule.from)) and terms.is_text(bytes) {
-      gaps = around_names(bytes, includes.scan(item.path, bytes).includes)
+      gaps = includes.gaps_around(bytes, includes.scan(item.path, bytes).includes)
       idle.retain(rule => not gaps.any(gap => gap.contains(rule.from)))
     }
   }
 
   idle
-}
-
-fn around_names(bytes: [u8], all: [Include]) -> List<[u8]> {
-  var gaps = List<[u8]>(), start = 0
-  for include in all {
-    gaps.push(bytes[start..include.start])
-    start = include.end
-  }
-
-  gaps.push(bytes[start..])
-  gaps
 }
