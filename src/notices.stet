@@ -2,12 +2,13 @@
 import ./faults { Fault }
 import ./includes { Name, Scan }
 import ./source { ends_in_splice, line_ends }
+import ./terms { is_legible }
 
 const utf8_mark = "\u{feff}"
 
 // `file` is where it was read from, in the policy's folder.
 pub type Notice { pub readonly file: Text, pub readonly text: Text }
-  claim @text.bytes.last() == '\n'
+  claim @text.bytes.last() == '\n' and not @text.bytes.has(0)
 
 pub table Flaw | message: Str {
   empty        | "is empty"
@@ -78,6 +79,21 @@ spec fn first_line(bytes: [u8]) -> [u8] {
   bytes[..bytes.find_where(byte => byte is '\r' | '\n') else bytes.size]
 }
 
+// A notice goes between two characters, so a text file is still one with it.
+proof fn stays_legible(notice: [u8], bytes: [u8]) {
+  require is_legible(notice) and is_legible(bytes)
+  claim is_legible(noticed(notice, bytes))
+
+  if top_of(bytes) is some(at) {
+    utf8_chars_cut(bytes, at)
+    utf8_join(bytes[..at], notice)
+    utf8_join(bytes[..at] + notice, bytes[at..])
+  } else {
+    utf8_join(bytes, ['\n'])
+    utf8_join(bytes + ['\n'], notice)
+  }
+}
+
 // Adds the notice, and a fault if that harms the file's includes. Returns none if the file has the
 // notice already.
 pub fn Notice.add_to_file(
@@ -89,6 +105,7 @@ pub fn Notice.add_to_file(
 ) -> Added? {
   claim faults.size >= old faults.size
   claim was_added(self, old bytes, bytes, result)
+  claim if is_legible(old bytes) { is_legible(bytes) } by { stays_legible(@text.bytes, old bytes) }
 
   before = includes.scan(path, bytes)
   added = try @add_to(edit bytes)

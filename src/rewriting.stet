@@ -16,14 +16,7 @@ pub spec fn is_faithful(policy: Policy, item: Item) -> Bool {
     }
 }
 
-// The same, before any notice is added.
-spec fn is_rewritten(rules: [Rewording], item: Item) -> Bool {
-  item.contents.is_executable == item.original.is_executable
-    and if includes.scan(item.path, item.original.bytes) returns found {
-      item.contents.bytes == body_of(rules, item, found)
-    }
-}
-
+// The file's bytes before any notice is added.
 spec fn body_of(rules: [Rewording], item: Item, found: Scan) -> [u8] {
   bytes = item.original.bytes
   applied = if is_legible(bytes) { rules } else { [] }
@@ -89,7 +82,8 @@ proof fn joins_up(
   if count > 0 { joins_up(rules, bytes, all, links, gaps, count - 1) }
 }
 
-pub fn rewrite(take item: Item, renamer: Renamer, rewordings: Rewordings) -> Item {
+// Returns the file as it would leave. This is the one place that asks whether it's text.
+pub fn rewrite(take item: Item, renamer: Renamer, policy: Policy) -> Item {
   claim result.path == old item.path and result.origin == old item.origin
   claim result.faults.size >= old item.faults.size
   claim result.links.size == old item.links.size
@@ -99,15 +93,53 @@ pub fn rewrite(take item: Item, renamer: Renamer, rewordings: Rewordings) -> Ite
   }
 
   claim result.original == old item.original and result.is_wanted == old item.is_wanted
-  claim if old item.contents == old item.original { is_rewritten(rewordings.rules, result) }
+  claim if (old item).is_as_read() and result.faults.is_empty() {
+    is_faithful(policy, result)
+      and if result.is_text {
+        is_legible(result.original.bytes) and is_legible(result.contents.bytes)
+      }
+  }
 
+  if not item.is_read() { return item }
+
+  is_text_as_read = terms.is_text(item.contents.bytes)
   renamer.rename_includes(edit item)
-  if not rewordings.rules.is_empty() and terms.is_text(item.contents.bytes) {
-    rewrite_body(edit item, rewordings)
-  } else if item.links.any(link => link.new_name is not none) {
-    rewrite_body(edit item, Rewordings())
-  } else {
-    spec bytes = item.contents.bytes
+  rewrite_body(edit item, if is_text_as_read { policy.rewordings } else { no_rewordings })
+
+  // A new name needn't be UTF-8, and a rewording may put in a zero byte. A notice does neither.
+  item.is_text = is_text_as_read and terms.is_text(item.contents.bytes)
+
+  // The notice comes last, so that it goes in as it's written.
+  if item.is_text and policy.notice_for(item.path) is some(notice) {
+    item.notice = notice.add_to_file(
+      item.path,
+      edit item.contents.bytes,
+      edit item.faults,
+      name => policy.declares_public(name),
+    )
+  }
+
+  item
+}
+
+const no_rewordings = Rewordings()
+
+// Rewords what lies around the includes' names, and puts their exported names in between.
+fn rewrite_body(edit item: Item, rewordings: Rewordings) {
+  claim item.faults.size >= old item.faults.size
+  claim item.contents.is_executable == old item.contents.is_executable
+  claim if includes.scan(item.path, old item.contents.bytes) returns found {
+    item.contents.bytes == rewritten(
+      rewordings.rules,
+      old item.contents.bytes,
+      found.includes,
+      item.links,
+      old item.contents.bytes.size,
+    )
+  }
+
+  bytes = item.contents.bytes
+  if rewordings.rules.is_empty() and item.links.all(link => link.new_name is none) {
     prove if includes.scan(item.path, bytes) returns found {
       rewritten([], bytes, found.includes, item.links, bytes.size) == bytes
     } by {
@@ -118,41 +150,14 @@ pub fn rewrite(take item: Item, renamer: Renamer, rewordings: Rewordings) -> Ite
         bytes.size,
       )
     }
+
+    return
   }
 
-  item
-}
-
-// Rewords what lies around the includes' names, and puts their exported names in between.
-fn rewrite_body(edit item: Item, rewordings: Rewordings) {
-  original = item.contents.bytes
-  found = includes.scan(item.path, original)
-  gaps = rewordings.apply_around(original, found.includes)
-  proof joins_up(rewordings.rules, original, found.includes, item.links, gaps, found.includes.size)
+  found = includes.scan(item.path, bytes)
+  gaps = rewordings.apply_around(bytes, found.includes)
+  proof joins_up(rewordings.rules, bytes, found.includes, item.links, gaps, found.includes.size)
   exported = renaming.join(gaps, found.includes, item.links)
-  item.reworded =
-    rewording.find_changes(item.path, original, found, gaps, exported, edit item.faults)
+  item.reworded = rewording.find_changes(item.path, bytes, found, gaps, exported, edit item.faults)
   item.contents.bytes = exported
-}
-
-// This comes after the rewriting, so that the notice goes in as it's written.
-// `was_text` is about the file before that.
-pub fn add_notice(edit item: Item, was_text: Bool, policy: Policy) {
-  claim item.faults.size >= old item.faults.size
-  claim item.contents.is_executable == old item.contents.is_executable
-  claim if item.faults.is_empty()
-      and old item.notice is none
-      and was_text == is_legible(item.original.bytes) {
-    has_its_notice(policy, item, old item.contents.bytes)
-  }
-
-  notice = policy.notice_for(item.path) else return
-  if not (item.is_read() and was_text and terms.is_text(item.contents.bytes)) { return }
-
-  item.notice = notice.add_to_file(
-    item.path,
-    edit item.contents.bytes,
-    edit item.faults,
-    name => policy.declares_public(name),
-  )
 }

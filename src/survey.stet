@@ -123,10 +123,7 @@ fn inspect_all(take gathered: List<Item>, policy: Policy) -> List<Item> {
   for at, item in take gathered {
     invariant every done in 0..at { comes_from(all[done], (old gathered)[done]) }
 
-    was_text = terms.is_text(item.contents.bytes)
-    var rewritten = rewriting.rewrite(item, renamer, policy.rewordings)
-    rewriting.add_notice(edit rewritten, was_text, policy)
-    all.push(inspect(rewritten, was_text, policy))
+    all.push(inspect(rewriting.rewrite(item, renamer, policy), policy))
   }
 
   all
@@ -146,9 +143,11 @@ spec fn comes_from(item: Item, gathered: Item) -> Bool {
 }
 
 // Adds a fault for each term that the item holds, and for each way that it could hide one.
-// `was_text` is about the file before it was rewritten, since a name needn't be UTF-8.
-fn inspect(take item: Item, was_text: Bool, policy: Policy) -> Item {
-  proved require if item.faults.is_empty() and was_text { is_legible(item.original.bytes) }
+fn inspect(take item: Item, policy: Policy) -> Item {
+  proved require if item.faults.is_empty() and item.is_text {
+    is_legible(item.original.bytes) and is_legible(item.contents.bytes)
+  }
+
   proved require if item.faults.is_empty() {
     is_admitted(policy, item) and is_faithful(policy, item)
   }
@@ -168,7 +167,6 @@ fn inspect(take item: Item, was_text: Bool, policy: Policy) -> Item {
     Fault.term_in_file(Sighting { ..sighting, line })
   }))
 
-  item.is_text = was_text and terms.is_text(item.contents.bytes)
   if not item.is_text and not policy.declares_checked(item.path) { item.faults.push(:unchecked) }
   item
 }
