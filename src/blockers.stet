@@ -1,7 +1,8 @@
 // Works out which blockers hold back which wanted files.
 //
-// A blocker is an item with a fault. It holds back each file that reaches it through files with no
-// fault. What lies behind another blocker doesn't count, since it goes when that one is replaced.
+// A blocker is a missing include, or a file with a fault. It holds back each file that reaches it
+// through files with no fault. What lies behind another blocker doesn't count, since it goes when
+// that one is replaced.
 import ./selection
 import ./survey { Survey, needs_of }
 
@@ -34,27 +35,26 @@ pub fn ranking(survey: Survey) -> List<Rank> {
   each_hold(survey, (blocker, held) => {
     edit rank = ranks.get_or_insert(blocker, Rank { blocker })
     rank.holds += 1
-    if found[held].count == 1 and survey.items[held].faults.is_empty() { rank.releases += 1 }
+    if found[held].count == 1 and not survey.items[held].is_blocker() { rank.releases += 1 }
   })
 
   for blocker, edit rank in ranks {
-    if rank.releases > 0 and survey.has_blocking_notice(survey.items[blocker].path) {
+    if rank.releases > 0 and survey.has_blocking_notice(survey.items[blocker].name()) {
       rank.releases = 0
     }
   }
 
-  ranks.values()
-    .sorted_by(rank => (-rank.releases, -rank.holds, survey.items[rank.blocker].path[..]))
+  ranks.values().sorted_by(rank => (-rank.releases, -rank.holds, survey.items[rank.blocker].name()))
 }
 
 // Calls `visit` once for each blocker and each other wanted file that it holds back. The pairs
 // aren't stored, since there can be as many as files times blockers.
 fn each_hold(survey: Survey, visit: fn(Size, Size)) {
   users = selection.reversed(needs_of(survey.items))
-  is_faulty = survey.items.map(item => not item.faults.is_empty())
-  is_wanted = survey.items.map(item => item.is_wanted)
+  is_blocker = survey.items.map(item => item.is_blocker())
+  is_wanted = survey.items.map(item => item.is_wanted())
   var last_reached_from = List.filled(users.size, -1), pending = List<Size>()
-  for blocker in survey.by_path().filter(at => is_faulty[at]) {
+  for blocker in survey.by_name().filter(at => is_blocker[at]) {
     last_reached_from[blocker] = blocker
     pending.push(blocker)
     while pending.pop() is some(at) {
@@ -62,7 +62,7 @@ fn each_hold(survey: Survey, visit: fn(Size, Size)) {
         if last_reached_from[user] == blocker { continue }
         last_reached_from[user] = blocker
         if is_wanted[user] { visit(blocker, user) }
-        if not is_faulty[user] { pending.push(user) }
+        if not is_blocker[user] { pending.push(user) }
       }
     }
   }
@@ -79,14 +79,14 @@ pub fn chains(survey: Survey, start: Size) -> List<Chain> {
   var arrivals = Map<Size, Step>(), pending = Deque<Size>(), found = List<Chain>()
   pending.push_back(start)
   while pending.pop_front() is some(from) {
-    for link in survey.items[from].links {
+    for link in survey.items[from].links() {
       to = link.target
       if to == start or arrivals.has(to) { continue }
       arrivals[to] = Step { from, line: link.include.line, to }
-      if survey.items[to].faults.is_empty() {
-        pending.push_back(to)
-      } else {
+      if survey.items[to].is_blocker() {
         found.push(Chain { blocker: to, steps: steps_to(to, arrivals) })
+      } else {
+        pending.push_back(to)
       }
     }
   }

@@ -4,7 +4,7 @@ import ./fixtures { survey_of }
 fn ranked(files: [(Str, Str)]) -> Text {
   survey = survey_of("owner us **\nowner client p*\npermit us\nterm acme\nsearch .\nshare *", files)
   ranking(survey)
-    .map(rank => "{survey.items[rank.blocker].path} {rank.releases}/{rank.holds}")
+    .map(rank => "{survey.items[rank.blocker].name()} {rank.releases}/{rank.holds}")
     .join(", ")
 }
 

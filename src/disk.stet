@@ -1,7 +1,7 @@
 // All reading from the disk. No link is followed below a folder that the user named.
 import file_details
 import io
-import ./items { Contents, Item }
+import ./items { Contents, File }
 import ./policy { Policy }
 import ./survey { Survey }
 
@@ -14,13 +14,13 @@ pub spec fn was_parsed(rules: Policy) -> Bool {
   any policy.parse(_, _) returned parsed { identical(parsed, rules) }
 }
 
-// The item's original bytes were read from the file that its origin names, in the right folder.
-pub spec fn was_read(item: Item, policy_path: Path, project_path: Path) -> Bool {
+// The file's original bytes were read from the file that its origin names, in the right folder.
+pub spec fn was_read(file: File, policy_path: Path, project_path: Path) -> Bool {
   any io.Folder.read(folder, name, _) returned bytes {
-    bytes == item.original.bytes and any io.Folder.open_to_read(top) returned opened {
-      identical(opened, folder) and match item.origin {
+    bytes == file.original.bytes and any io.Folder.open_to_read(top) returned opened {
+      identical(opened, folder) and match file.origin {
         :project(path) => top == project_path and name == path
-        :stand_in(file) => top == policy_path and name == file
+        :stand_in(path) => top == policy_path and name == path
       }
     }
   }
@@ -30,7 +30,9 @@ pub fn read_survey(policy_path: Path, project_path: Path) -> Survey {
   claim if succeeds { was_parsed(result.policy) }
   claim if succeeds {
     every at in 0..result.items.size {
-      if result.leaves[at] { was_read(result.items[at], policy_path, project_path) }
+      if result.leaves[at] {
+        result.items[at] is :file(file) and was_read(file, policy_path, project_path)
+      }
     }
   }
 
@@ -61,7 +63,9 @@ pub fn read_survey(policy_path: Path, project_path: Path) -> Survey {
   }
 
   prove every at in 0..survey.items.size {
-    if survey.leaves[at] { was_read(survey.items[at], policy_path, project_path) }
+    if survey.leaves[at] {
+      survey.items[at] is :file(file) and was_read(file, policy_path, project_path)
+    }
   }
 
   survey

@@ -1,6 +1,6 @@
 // The clean tree. A preview prints an Export, and the export command saves one.
 import ./includes { Include }
-import ./items { Item }
+import ./items { File }
 import ./layout { Tree }
 import ./places
 import ./policy { IdleRule }
@@ -27,20 +27,23 @@ pub type Export {
   }
   claim has_just(@tree.files, @survey, @files) and are_apart(@survey, @files)
   claim every at in @files {
-    if includes.scan(@survey.items[at].path, @survey.items[at].contents.bytes) returns found {
-      found.unclear_lines.is_empty() and every include in found.includes {
-        is_supplied(include, @survey.items[at], @survey, @tree)
+    @survey.items[at] is :file(file)
+      and if includes.scan(file.path, file.contents.bytes) returns found {
+        found.unclear_lines.is_empty()
+          and every include in found.includes { is_supplied(include, file, @survey, @tree) }
       }
-    }
   }
+
+// The exported path of the item at a position, if that's a file.
+spec fn destination_at(survey: Survey, at: Int) -> Text? {
+  if survey.items.get(at) is some(:file(file)) { file.destination } else { none }
+}
 
 // The paths are those that the files go to.
 spec fn has_just(paths: Set<Text>, survey: Survey, files: [Size]) -> Bool {
-  (every at in files {
-    at < survey.items.size and paths.has(survey.items[at].destination)
-  })
+  (every at in files { destination_at(survey, at) is some(path) and paths.has(path) })
     and (every path in paths {
-      any at in files { survey.items[at].destination == path }
+      any at in files { destination_at(survey, at) == path }
     })
 }
 
@@ -48,19 +51,18 @@ spec fn has_just(paths: Set<Text>, survey: Survey, files: [Size]) -> Bool {
 spec fn are_apart(survey: Survey, files: [Size]) -> Bool {
   (every at in files { at < survey.items.size }) and every first in files {
     every second in files {
-      first == second or survey.items[first].destination != survey.items[second].destination
+      first == second or destination_at(survey, first) != destination_at(survey, second)
     }
   }
 }
 
 // In the tree, the include finds the file that its line led to in the project. Or it finds none,
 // and is declared public.
-spec fn is_supplied(include: Include, item: Item, survey: Survey, tree: Tree) -> Bool {
-  match includes.resolve(include.name, item.destination, tree.search_folders, tree.files) {
-    some(path) => tree.files.has(path) and any link in item.links {
-      item.original_line(include.line) == link.include.line
-        and link.target < survey.items.size
-        and survey.items[link.target].destination == path
+spec fn is_supplied(include: Include, file: File, survey: Survey, tree: Tree) -> Bool {
+  match includes.resolve(include.name, file.destination, tree.search_folders, tree.files) {
+    some(path) => tree.files.has(path) and any link in file.links {
+      file.original_line(include.line) == link.include.line
+        and destination_at(survey, link.target) == path
     }
     none => survey.policy.declares_public(include.name.text)
   }
@@ -93,7 +95,7 @@ pub fn Export.of(take survey: Survey) -> Export {
 
   search_folders = survey.policy.new_search_folders()
   tree = Tree { files: destinations(survey, files), search_folders }
-  for at in files { check_includes(survey, survey.items[at], tree) }
+  for at in files { check_includes(survey, survey.file(at), tree) }
   Export { survey, files, tree }
 }
 
@@ -108,7 +110,7 @@ fn leaving_files(survey: Survey) -> List<Size> {
     if leaves { files.push(at) }
   }
 
-  files.sorted_by(at => survey.items[at].destination[..])
+  files.sorted_by(at => survey.file(at).destination[..])
 }
 
 // Fails if the files can't all be in one tree.
@@ -118,21 +120,19 @@ fn destinations(survey: Survey, files: [Size]) -> Set<Text> {
   var sources = Map<Text, Text>()
   for done, at in files {
     invariant every other in files[..done] {
-      other < survey.items.size and sources.has(survey.items[other].destination)
+      destination_at(survey, other) is some(path) and sources.has(path)
     }
 
     invariant every path, _ in sources {
-      any other in files {
-        other < survey.items.size and survey.items[other].destination == path
-      }
+      any other in files { destination_at(survey, other) == path }
     }
 
-    item = survey.items[at]
-    if sources.get(item.destination) is some(first) {
-      fail Refusal.same_destination(first, item.path, item.destination)
+    file = survey.file(at)
+    if sources.get(file.destination) is some(first) {
+      fail Refusal.same_destination(first, file.path, file.destination)
     }
 
-    sources[item.destination] = item.path
+    sources[file.destination] = file.path
   }
 
   for destination, inside in sources {
@@ -148,31 +148,29 @@ fn destinations(survey: Survey, files: [Size]) -> Set<Text> {
 
 // Reads the include lines again from the final bytes, and looks each one up in the final tree. It
 // isn't proved that a new name is read back the same, so this is what stops such a slip.
-fn check_includes(survey: Survey, item: Item, tree: Tree) {
-  claim if succeeds and includes.scan(item.path, item.contents.bytes) returns found {
+fn check_includes(survey: Survey, file: File, tree: Tree) {
+  claim if succeeds and includes.scan(file.path, file.contents.bytes) returns found {
     found.unclear_lines.is_empty()
-      and every include in found.includes { is_supplied(include, item, survey, tree) }
+      and every include in found.includes { is_supplied(include, file, survey, tree) }
   }
 
-  scan = includes.scan(item.path, item.contents.bytes)
+  scan = includes.scan(file.path, file.contents.bytes)
   if not scan.unclear_lines.is_empty() { panic("an exported file has an unclear include") }
 
   // The links are in the same order, without the public includes.
   var links_done = 0
   for include in scan.includes {
-    found = includes.resolve(include.name, item.destination, tree.search_folders, tree.files)
-    if item.links.get(links_done) is some(link) and link.became(include, item) {
-      if found != survey.items[link.target].destination {
-        panic("an include doesn't find its file")
-      }
+    found = includes.resolve(include.name, file.destination, tree.search_folders, tree.files)
+    if file.links.get(links_done) is some(link) and link.became(include, file) {
+      if found != survey.file(link.target).destination { panic("an include doesn't find its file") }
 
       links_done += 1
     } else if found is some(path) {
-      fail Refusal.hidden_public(item.path, item.original_line(include.line), path)
+      fail Refusal.hidden_public(file.path, file.original_line(include.line), path)
     } else if not survey.policy.declares_public(include.name.text) {
       panic("an include is neither exported nor public")
     }
   }
 
-  if links_done != item.links.size { panic("an include was lost in the rewriting") }
+  if links_done != file.links.size { panic("an include was lost in the rewriting") }
 }

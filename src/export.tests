@@ -7,7 +7,7 @@ fn export_of(moves: Str) -> Export {
 
 test "the files are in the order of their new paths" {
   export = export_of("move a c")
-  expect export.files.map(at => export.survey.items[at].destination).join(" ")
+  expect export.files.map(at => export.survey.file(at).destination).join(" ")
     == "b/time.h b/x.c c/x.c"
 }
 
@@ -38,13 +38,13 @@ test "an include keeps to its own file when another is reworded to its name" {
   rules = "owner us **\npermit us\nshare a.c\nsearch one two\nreword my_ \"\""
   files = [("a.c", "#include <my_x.h>\n#include <x.h>"), ("one/my_x.h", ""), ("two/x.h", "")]
   export = Export.of(survey_of(rules, files))
-  expect export.survey.items[0].contents.bytes == "#include <x.h>\n#include \"two/x.h\"".bytes
+  expect export.survey.file(0).contents.bytes == "#include <x.h>\n#include \"two/x.h\"".bytes
 }
 
 test "a file that takes a search folder's own path is named from its includer" {
   rules = "owner us **\npermit us\nshare a.c\nsearch include vendor\nmove vendor/ring.h include"
   export = Export.of(survey_of(rules, [("a.c", "#include <ring.h>"), ("vendor/ring.h", "")]))
-  leaving = export.files.map(at => export.survey.items[at])
+  leaving = export.files.map(at => export.survey.file(at))
   expect leaving.map(item => item.destination).join(" ") == "a.c include"
   expect leaving[0].contents.bytes == `#include "include"`.bytes
 }
@@ -54,7 +54,7 @@ test "each include on a line is rewritten and checked by itself" {
   text = `#include "b.h" */ #include <time.h> */ #include "c.h"`
   export = Export.of(survey_of(rules, [("a.c", text), ("b.h", ""), ("c.h", "")]))
   expect export.files.size == 3
-  expect export.survey.items[0].contents.bytes.utf8() == text.replace("b.h", "lib/b.h")
+  expect export.survey.file(0).contents.bytes.utf8() == text.replace("b.h", "lib/b.h")
 }
 
 // What a file is made of, where a new name could change how the rest of it is read.
@@ -93,14 +93,14 @@ fn check_odd_text(pieces: [Piece]) {
   for to in ["i/c.h", "c.h", "i/*c", "i/c>", "i/c\\", "i/é", "i/c*", "i/c*/#include <x>", "i"] {
     rules = "owner us **\npermit us\nshare a.c\npublic time.h\nsearch i\nmove i/b.h \"{to}\""
     survey = survey_of("{rules}\nchecked a.c", [("a.c", text[..]), ("i/b.h", "")])
-    if survey.items[0].faults.any(fault => fault is :unclear_include(_)) {
+    if survey.file(0).faults.any(fault => fault is :unclear_include(_)) {
       expect to.contains("*/")
         or to.has('\\')
         or not includes.scan("a.c", text).unclear_lines.is_empty()
       continue
     }
 
-    var restored = Export.of(survey).survey.items[0].contents.bytes.utf8_lossy()
+    var restored = Export.of(survey).survey.file(0).contents.bytes.utf8_lossy()
     for name in [to, to.trim_prefix("i/")] {
       restored = restored.replace("\"{name}\"", `"b.h"`).replace("<{name}>", `"b.h"`)
     }

@@ -1,4 +1,4 @@
-// The reasons why something can't leave, whatever it includes.
+// The reasons why a file can't leave, whatever it includes.
 import ./includes { Name }
 import ./terms { Sighting }
 
@@ -6,7 +6,6 @@ pub type Fault =
   | no_owner
   | private_owner(Text)
   | not_a_file
-  | missing
   | unclear_include(line: Int)
   | unclear_route(line: Int, through: Text)
   | altered_include(line: Int)

@@ -19,13 +19,42 @@ pub data Link {
 }
 
 // Returns true if this is what the link's include looks like in the export.
-pub fn Link.became(self, include: Include, item: Item) -> Bool {
-  item.original_line(include.line) == @include.line
+pub fn Link.became(self, include: Include, file: File) -> Bool {
+  file.original_line(include.line) == @include.line
     and include.name == (@new_name else @include.name)
 }
 
-// A file, or an include that names no file. Then its path is the name, and its fault is `missing`.
-pub data Item {
+// What's gathered: a file, or an include that finds no file and isn't declared public.
+pub type Item = file(File) | missing(name: Text)
+
+// Returns a file's path, or a missing include's name as it's written.
+pub fn Item.name(self) -> Str {
+  match self {
+    :file(file) => file.path
+    :missing(name) => name
+  }
+}
+
+pub fn Item.links(self) -> [Link] {
+  match self {
+    :file(file) => file.links
+    :missing(_) => []
+  }
+}
+
+pub fn Item.is_file_at(self, path: Str) -> Bool { self is :file(file) and file.path == path }
+
+pub fn Item.is_wanted(self) -> Bool { self is :file(file) and file.is_wanted }
+
+// Returns true if it can't leave, whatever it includes.
+pub fn Item.is_blocker(self) -> Bool {
+  match self {
+    :file(file) => not file.faults.is_empty()
+    :missing(_) => true
+  }
+}
+
+pub data File {
   path: Text,
   destination: Text,  // its path in the export
   origin: Origin,
@@ -40,18 +69,18 @@ pub data Item {
 }
 
 // Returns the original's number for a line of the export, or none for a line of an added notice.
-pub fn Item.original_line(self, line: Int) -> Int? {
+pub fn File.original_line(self, line: Int) -> Int? {
   claim if @notice is none and @reworded.lost_before.is_empty() { result == line }
 
   before = if @notice is some(added) { try added.line_before(line) } else { line }
   @reworded.original_line(before)
 }
 
-pub fn Item.is_read(self) -> Bool {
-  not @faults.any(fault => fault is :no_owner | :private_owner(_) | :not_a_file | :missing)
+pub fn File.is_read(self) -> Bool {
+  not @faults.any(fault => fault is :no_owner | :private_owner(_) | :not_a_file)
 }
 
-pub spec fn Item.is_as_read(self) -> Bool { @contents == @original and @notice is none }
+pub spec fn File.is_as_read(self) -> Bool { @contents == @original and @notice is none }
 
 // The origin is the path's approved stand-in, or else that very file, whose owner is permitted.
 pub spec fn is_permitted(policy: Policy, path: Str, origin: Origin) -> Bool {
@@ -64,10 +93,10 @@ pub spec fn is_permitted(policy: Policy, path: Str, origin: Origin) -> Bool {
   }
 }
 
-// The item's original contents are what a read of its own origin returned.
-pub spec fn was_fetched(item: Item) -> Bool {
+// The file's original contents are what a read of its own origin returned.
+pub spec fn was_fetched(file: File) -> Bool {
   any fetch(origin, _) returned some(contents) {
-    origin == item.origin and contents == item.original
+    origin == file.origin and contents == file.original
   }
 }
 
@@ -86,27 +115,36 @@ spec fn accounts_for(policy: Policy, found: includes.Scan, links: [Link]) -> Boo
 }
 
 // What's known of a file with no fault, once it's gathered.
-pub spec fn is_admitted(policy: Policy, item: Item) -> Bool {
-  is_permitted(policy, item.path, item.origin)
-    and is_traced(policy, item.path, item.original.bytes, item.links)
+pub spec fn is_admitted(policy: Policy, file: File) -> Bool {
+  is_permitted(policy, file.path, file.origin)
+    and is_traced(policy, file.path, file.original.bytes, file.links)
+}
+
+// No file has been rewritten yet, and each that has no fault is admitted.
+pub spec fn are_as_gathered(policy: Policy, items: [Item]) -> Bool {
+  every item in items {
+    if item is :file(file) {
+      file.is_as_read() and if file.faults.is_empty() { is_admitted(policy, file) }
+    }
+  }
 }
 
 pub spec fn has_valid_links(items: [Item]) -> Bool {
-  every item in items { links_below(item, items.size) }
+  every item in items { links_below(item.links(), items.size) }
 }
 
-pub spec fn links_below(item: Item, count: Int) -> Bool {
-  every link in item.links { link.target < count }
+pub spec fn links_below(links: [Link], count: Int) -> Bool {
+  every link in links { link.target < count }
 }
 
 // No wanted file is overlooked, and no other is taken for wanted.
 pub spec fn has_the_wanted(policy: Policy, files: Set<Text>, items: [Item]) -> Bool {
   (every item in items {
-    if item.is_wanted { policy.wants(item.path) }
+    if item is :file(file) and file.is_wanted { policy.wants(file.path) }
   })
     and every path in files {
       if policy.wants(path) {
-        any item in items { item.path == path and item.is_wanted }
+        any item in items { item.is_file_at(path) and item.is_wanted() }
       }
     }
 }
@@ -114,11 +152,15 @@ pub spec fn has_the_wanted(policy: Policy, files: Set<Text>, items: [Item]) -> B
 // An include that finds a file is linked to that very file, even if its name is public too.
 pub spec fn has_true_links(policy: Policy, files: Set<Text>, items: [Item]) -> Bool {
   every item in items {
-    if item.faults.is_empty() and includes.scan(item.path, item.original.bytes) returns found {
+    if item is :file(file)
+        and file.faults.is_empty()
+        and includes.scan(file.path, file.original.bytes) returns found {
       every include in found.includes {
-        if includes.resolve(include.name, item.path, policy.search_folders, files) is some(path) {
-          any link in item.links {
-            link.include == include and link.target < items.size and items[link.target].path == path
+        if includes.resolve(include.name, file.path, policy.search_folders, files) is some(path) {
+          any link in file.links {
+            link.include == include
+              and link.target < items.size
+              and items[link.target].is_file_at(path)
           }
         }
       }
@@ -126,42 +168,46 @@ pub spec fn has_true_links(policy: Policy, files: Set<Text>, items: [Item]) -> B
   }
 }
 
-// No link leads anywhere else: it's to the file that its include finds, or else to a blocker.
+// No link leads anywhere else: it's to the file that its include finds, or else to a missing
+// include.
 pub spec fn has_no_false_links(policy: Policy, files: Set<Text>, items: [Item]) -> Bool {
   every item in items {
-    every link in item.links {
-      link.target < items.size
-        and match includes.resolve(link.include.name, item.path, policy.search_folders, files) {
-          some(path) => items[link.target].path == path
-          none => not items[link.target].faults.is_empty()
-        }
+    if item is :file(file) {
+      every link in file.links {
+        link.target < items.size
+          and match includes.resolve(link.include.name, file.path, policy.search_folders, files) {
+            some(path) => items[link.target].is_file_at(path)
+            none => items[link.target] is :missing(_)
+          }
+      }
     }
   }
 }
 
-type Target = file(Text) | missing(Text)
+// What tells one item from another, before it's loaded.
+type ItemKey = file(path: Text) | missing(name: Text)
 
-spec fn stands_for(policy: Policy, item: Item, target: Target) -> Bool {
-  match target {
-    :file(path) => item.path == path and item.is_wanted == policy.wants(path)
-    :missing(_) => not item.faults.is_empty() and not item.is_wanted
+spec fn stands_for(policy: Policy, item: Item, key: ItemKey) -> Bool {
+  match key {
+    :file(path) => item.is_file_at(path) and item.is_wanted() == policy.wants(path)
+    :missing(_) => item is :missing(_)
   }
 }
 
-// Each include that finds a file has a link to where that file is among the targets.
-spec fn links_all_found(policy: Policy, files: Set<Text>, item: Item, targets: [Target]) -> Bool {
-  includes.scan(item.path, item.original.bytes) returns _
-    and every include in includes.scan(item.path, item.original.bytes).includes {
-      is_linked(policy, files, item.path, include, item.links, targets)
+// Each include that finds a file has a link to where that file is among the keys.
+spec fn links_all_found(policy: Policy, files: Set<Text>, file: File, keys: [ItemKey]) -> Bool {
+  includes.scan(file.path, file.original.bytes) returns _
+    and every include in includes.scan(file.path, file.original.bytes).includes {
+      is_linked(policy, files, file.path, include, file.links, keys)
     }
 }
 
-spec fn links_only_found(policy: Policy, files: Set<Text>, item: Item, targets: [Target]) -> Bool {
-  every link in item.links {
-    link.target < targets.size
-      and match includes.resolve(link.include.name, item.path, policy.search_folders, files) {
-        some(path) => targets[link.target] is :file(linked) and linked == path
-        none => targets[link.target] is :missing(_)
+spec fn links_only_found(policy: Policy, files: Set<Text>, file: File, keys: [ItemKey]) -> Bool {
+  every link in file.links {
+    link.target < keys.size
+      and match includes.resolve(link.include.name, file.path, policy.search_folders, files) {
+        some(path) => keys[link.target] is :file(linked) and linked == path
+        none => keys[link.target] is :missing(_)
       }
   }
 }
@@ -172,32 +218,30 @@ spec fn is_linked(
   from: Str,
   include: Include,
   links: [Link],
-  targets: [Target],
+  keys: [ItemKey],
 ) -> Bool {
   if includes.resolve(include.name, from, policy.search_folders, files) is some(path) {
     any link in links {
       link.include == include
-        and link.target < targets.size
-        and targets[link.target] is :file(linked)
+        and link.target < keys.size
+        and keys[link.target] is :file(linked)
         and linked == path
     }
   }
 }
 
-// Gives each target a position, in the order that they're first met.
-type Queue { targets: List<Target> = [], positions: Map<Target, Size> = Map() }
-  claim every target, position in @positions {
-    position < @targets.size and @targets[position] == target
-  }
+// Gives each item a position, in the order that they're first met.
+type Queue { keys: List<ItemKey> = [], positions: Map<ItemKey, Size> = Map() }
+  claim every key, position in @positions { position < @keys.size and @keys[position] == key }
 
-fn Queue.add(edit self, target: Target) -> ignorable Size {
-  claim result < @targets.size and @targets.size >= old @targets.size
-  claim @targets[result] == target and (old @targets).is_prefix_of(@targets)
+fn Queue.add(edit self, key: ItemKey) -> ignorable Size {
+  claim result < @keys.size and @keys.size >= old @keys.size
+  claim @keys[result] == key and (old @keys).is_prefix_of(@keys)
 
-  if @positions.get(target) is some(position) { return position }
-  @targets.push(target)
-  @positions[target] = @targets.size - 1
-  @targets.size - 1
+  if @positions.get(key) is some(position) { return position }
+  @keys.push(key)
+  @positions[key] = @keys.size - 1
+  @keys.size - 1
 }
 
 // `read` returns none for a link or another special file. It's never asked for a private file.
@@ -220,49 +264,45 @@ pub fn gather<E>(
 
   claim if succeeds {
     every item in result {
-      if item.faults.is_empty() { was_fetched(item) }
+      if item is :file(file) and file.faults.is_empty() { was_fetched(file) }
     }
   }
 
-  claim if succeeds {
-    every item in result {
-      item.is_as_read() and if item.faults.is_empty() { is_admitted(policy, item) }
-    }
-  }
+  claim if succeeds { are_as_gathered(policy, result) }
 
   files = with_stand_ins(policy, project_files)
   routes = Routes.of(files, symlinks)
   var queue = Queue {}, items = List<Item>()
   for path in files {
     invariant every done in files {
-      if not _rest.has(done) and policy.wants(done) { queue.targets.has(:file(done)) }
+      if not _rest.has(done) and policy.wants(done) { queue.keys.has(:file(done)) }
     }
 
     if policy.wants(path) { queue.add(:file(path)) }
   }
 
-  while items.size < queue.targets.size {
+  while items.size < queue.keys.size {
     invariant every path in files {
-      if policy.wants(path) { queue.targets.has(:file(path)) }
+      if policy.wants(path) { queue.keys.has(:file(path)) }
     }
 
-    invariant every item in items { links_only_found(policy, files, item, queue.targets) }
-    invariant every at in 0..items.size { stands_for(policy, items[at], queue.targets[at]) }
     invariant every item in items {
-      if item.faults.is_empty() { links_all_found(policy, files, item, queue.targets) }
+      if item is :file(file) { links_only_found(policy, files, file, queue.keys) }
     }
 
-    match copy queue.targets[items.size] {
-      :missing(name) => items.push(Item {
-        path: name,
-        destination: name,
-        origin: :project(name),
-        faults: [:missing],
-      })
+    invariant every at in 0..items.size { stands_for(policy, items[at], queue.keys[at]) }
+    invariant every item in items {
+      if item is :file(file) and file.faults.is_empty() {
+        links_all_found(policy, files, file, queue.keys)
+      }
+    }
+
+    match copy queue.keys[items.size] {
+      :missing(name) => items.push(:missing(name))
       :file(path) => {
-        var item = load(policy, path, read)
-        item.add_links(policy, files, routes, edit queue)
-        items.push(item)
+        var file = load(policy, path, read)
+        file.add_links(policy, files, routes, edit queue)
+        items.push(:file(file))
       }
     }
   }
@@ -278,7 +318,7 @@ pub fn with_stand_ins(policy: Policy, project_files: Set<Text>) -> Set<Text> {
   project_files.union(Set.of(policy.stand_ins.keys()))
 }
 
-fn load<E>(policy: Policy, path: Str, read: fn(Origin) -> Contents? fails E) -> Item {
+fn load<E>(policy: Policy, path: Str, read: fn(Origin) -> Contents? fails E) -> File {
   claim if succeeds and result.faults.is_empty() {
     is_permitted(policy, result.path, result.origin) and was_fetched(result)
   }
@@ -289,24 +329,24 @@ fn load<E>(policy: Policy, path: Str, read: fn(Origin) -> Contents? fails E) -> 
 
   claim if succeeds { result.links.is_empty() and result.is_as_read() }
 
-  origin: Origin = if policy.stand_ins.get(path) is some(file) {
-    :stand_in(file)
+  origin: Origin = if policy.stand_ins.get(path) is some(stand_in) {
+    :stand_in(stand_in)
   } else {
     :project(path)
   }
 
   destination = policy.destination_of(path)
-  var item = Item { path, destination, origin, is_wanted: policy.wants(path) }
+  var file = File { path, destination, origin, is_wanted: policy.wants(path) }
   if origin is :project(_) and ownership_fault(policy, path) is some(fault) {
-    item.faults.push(fault)
+    file.faults.push(fault)
   } else if fetch(origin, read) is some(contents) {
-    item.original = proof_only(contents)
-    item.contents = contents
+    file.original = proof_only(contents)
+    file.contents = contents
   } else {
-    item.faults.push(:not_a_file)
+    file.faults.push(:not_a_file)
   }
 
-  item
+  file
 }
 
 // Every read goes through here, so that claims can name it.
@@ -318,13 +358,13 @@ fn ownership_fault(policy: Policy, path: Str) -> Fault? {
 }
 
 // A project file comes before a public name, since it's the one that the client's build uses.
-fn Item.add_links(edit self, policy: Policy, files: Set<Text>, routes: Routes, edit queue: Queue) {
-  claim queue.targets.size >= old queue.targets.size
-  claim if (old @links).is_empty() { links_below(self, queue.targets.size) }
-  claim if (old @links).is_empty() { links_only_found(policy, files, self, queue.targets) }
+fn File.add_links(edit self, policy: Policy, files: Set<Text>, routes: Routes, edit queue: Queue) {
+  claim queue.keys.size >= old queue.keys.size
+  claim if (old @links).is_empty() { links_below(@links, queue.keys.size) }
+  claim if (old @links).is_empty() { links_only_found(policy, files, self, queue.keys) }
   claim @faults.size >= old @faults.size
-  claim (old queue.targets).is_prefix_of(queue.targets)
-  claim if @contents == @original { links_all_found(policy, files, self, queue.targets) }
+  claim (old queue.keys).is_prefix_of(queue.keys)
+  claim if @contents == @original { links_all_found(policy, files, self, queue.keys) }
   claim if (old @links).is_empty() and @faults.is_empty() {
     is_traced(policy, @path, @contents.bytes, @links)
   }
@@ -333,7 +373,7 @@ fn Item.add_links(edit self, policy: Policy, files: Set<Text>, routes: Routes, e
   for line in found.unclear_lines { @faults.push(:unclear_include(line)) }
   for done, include in found.includes {
     invariant every earlier in found.includes[..done] {
-      is_linked(policy, files, @path, earlier, @links, queue.targets)
+      is_linked(policy, files, @path, earlier, @links, queue.keys)
     }
 
     invariant if (old @links).is_empty() {

@@ -41,9 +41,9 @@ data Failure { problem: Problem, message: Text }
 fn run(command: Command) -> Text {
   // Only an export writes files. Each was read from the folders that the command names, and is
   // cleared by the rules just as they were parsed.
-  claim before saving.add_file(_, rules, item) {
+  claim before saving.add_file(_, rules, file) {
     command is :export(policy, project, _)
-      and disk.was_read(item, policy.path(), project.path())
+      and disk.was_read(file, policy.path(), project.path())
       and disk.was_parsed(rules)
   }
 

@@ -329,11 +329,11 @@ fn check_export(world: World) {
     expect Export.of(survey) fails Refusal.hidden_public(_, _, _)
   } else {
     export = Export.of(survey)
-    leaving = export.files.map(at => export.survey.items[at])
-    expect leaving.map(item => item.destination) == paths
+    leaving = export.files.map(at => export.survey.file(at))
+    expect leaving.map(file => file.destination) == paths
     expect export.tree.search_folders == searches
 
-    tree = Map.of(leaving, item => (item.destination, item.contents.bytes.utf8_lossy()))
+    tree = Map.of(leaving, file => (file.destination, file.contents.bytes.utf8_lossy()))
     for slot in expected { check_file(world, slot, tree, searches) }
   }
 }
@@ -361,13 +361,13 @@ fn check_ranking(world: World) {
   survey = world.survey()
   ranks = blockers.ranking(survey)
   expect ranks
-    .map(rank => (-rank.releases, -rank.holds, survey.items[rank.blocker].path))
+    .map(rank => (-rank.releases, -rank.holds, Text(survey.items[rank.blocker].name())))
     .is_sorted()
 
-  promised = Map.of(ranks, rank => (survey.items[rank.blocker].path, rank.releases))
+  promised = Map.of(ranks, rank => (Text(survey.items[rank.blocker].name()), rank.releases))
   for slot in Slot.all {
     at = survey.find_file(slot.path) else continue
-    if survey.items[at].faults.is_empty() { continue }
+    if survey.file(at).faults.is_empty() { continue }
 
     var mended = copy world
     mended.files[Int(slot)] = File { ..replacement(world.files[Int(slot)]), is_renamed: true }
@@ -383,7 +383,7 @@ fn check_ranking(world: World) {
 }
 
 fn ready_count(survey: Survey) -> Int {
-  survey.by_path().count(at => survey.items[at].is_wanted and survey.leaves[at])
+  survey.by_name().count(at => survey.items[at].is_wanted() and survey.leaves[at])
 }
 
 test "the export has the model's files, and each include finds the right one" (

@@ -104,14 +104,14 @@ fn check(in_notice: [Piece], in_file: [Piece]) {
     return
   }
 
-  plain = survey_of(rules, files).items[0]
+  plain = survey_of(rules, files).file(0)
   survey = survey_of("{rules}\nnotice n a.c", files)
   body = plain.contents.bytes.utf8_lossy()
   expected = slowly_noticed(notice, body)
-  expect survey.items[0].contents.bytes == expected.bytes
+  expect survey.file(0).contents.bytes == expected.bytes
 
   is_inert = in_notice.all(piece => piece is :mark | :line_feed | :carriage_return | :erased)
-  if is_inert and not in_file.has(:spliced_star) { expect survey.items[0].faults == plain.faults }
+  if is_inert and not in_file.has(:spliced_star) { expect survey.file(0).faults == plain.faults }
   if not survey.leaves[0] { return }
 
   expect plain.faults.is_empty() and not expected.contains("acme")

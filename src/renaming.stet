@@ -1,6 +1,6 @@
 // Gives a file's includes new names, so that they still work in the open project's layout.
 import ./includes { Include, Name }
-import ./items { Item, Link }
+import ./items { File, Item, Link }
 import ./layout { Tree }
 import ./places
 import ./policy { Policy }
@@ -20,23 +20,23 @@ pub fn Renamer.of(policy: Policy, all: [Item]) -> Renamer {
   Renamer { tree: Tree { files, search_folders: policy.new_search_folders() }, placements }
 }
 
-// Returns none if the item is missing, or if its destination isn't UTF-8 or holds a term.
+// Returns none for a missing include, or a file whose destination isn't UTF-8 or holds a term.
 fn placement_of(item: Item, policy: Policy) -> Placement? {
-  is_usable = not item.faults.has(:missing)
-    and terms.is_utf8_path(item.destination)
-    and terms.find_in_path(item.destination, policy.terms).is_empty()
+  :file(file) = item else return none
+  is_usable = terms.is_utf8_path(file.destination)
+    and terms.find_in_path(file.destination, policy.terms).is_empty()
   if not is_usable { return none }
-  Placement { path: item.path, destination: item.destination }
+  Placement { path: file.path, destination: file.destination }
 }
 
 // Gives a new name to each link that needs one, or adds a fault if no include line could hold it.
-pub fn Renamer.rename_includes(self, edit item: Item) {
-  for at in 0..item.links.size {
-    include = item.links[at].include
-    if @name_for(item.links[at], item.path, item.destination) is some(name) {
-      if name != include.name { item.links[at].new_name = name }
+pub fn Renamer.rename_includes(self, edit file: File) {
+  for at in 0..file.links.size {
+    include = file.links[at].include
+    if @name_for(file.links[at], file.path, file.destination) is some(name) {
+      if name != include.name { file.links[at].new_name = name }
     } else {
-      item.faults.push(:unclear_include(include.line))
+      file.faults.push(:unclear_include(include.line))
     }
   }
 }

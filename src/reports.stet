@@ -6,23 +6,23 @@ import ./blockers { Holdup }
 import ./disk
 import ./export { Export, Refusal }
 import ./faults { Fault }
-import ./items { Item }
+import ./items { File }
 import ./lines { Line }
-import ./survey { Survey }
+import ./survey { Survey, terms_in_path }
 import ./warnings
 
 pub fn status(survey: Survey) -> Text {
   holdups = blockers.holdups(survey)
   var rows = List<List<Text>>()
-  for at in survey.by_path() {
-    item = survey.items[at]
-    if not item.is_wanted { continue }
+  for at in survey.by_name() {
+    :file(file) = survey.items[at] else continue
+    if not file.is_wanted { continue }
 
     var reasons = List<Text>()
-    if not item.faults.is_empty() {
-      reasons.push(faults_of(item))
-    } else if item.origin is :stand_in(file) {
-      reasons.push("replaced by {file}")
+    if not file.faults.is_empty() {
+      reasons.push(faults_of(file))
+    } else if file.origin is :stand_in(stand_in) {
+      reasons.push("replaced by {stand_in}")
     }
 
     if holdups[at].count > 0 {
@@ -30,7 +30,7 @@ pub fn status(survey: Survey) -> Text {
     }
 
     rows.push(
-      [mark(survey, at), item.path] + if reasons.is_empty() { [] } else { [reasons.join("; ")] }
+      [mark(survey, at), file.path] + if reasons.is_empty() { [] } else { [reasons.join("; ")] }
     )
   }
 
@@ -39,17 +39,17 @@ pub fn status(survey: Survey) -> Text {
 
 fn mark(survey: Survey, at: Size) -> Text {
   if survey.leaves[at] { return "ready" }
-  if survey.items[at].faults.is_empty() { "waiting" } else { "blocked" }
+  if survey.items[at].is_blocker() { "blocked" } else { "waiting" }
 }
 
 fn name_blockers(survey: Survey, holdup: Holdup) -> Text {
-  names = holdup.first.map(at => survey.items[at].path).join(", ")
+  names = holdup.first.map(at => survey.items[at].name()).join(", ")
   unnamed = holdup.count - holdup.first.size
   if unnamed == 0 { names } else { "{names} and {unnamed} more" }
 }
 
 fn summary(survey: Survey) -> Text {
-  wanted = survey.by_path().filter(at => survey.items[at].is_wanted)
+  wanted = survey.by_name().filter(at => survey.items[at].is_wanted())
   ready = wanted.count(at => survey.leaves[at])
   "{ready.with_commas()} of {wanted.size.with_noun("wanted file", "wanted files")} can leave."
 }
@@ -62,33 +62,37 @@ pub fn ranking(survey: Survey) -> Text {
 
   var rows: List<List<Text>> = [["releases", "holds", "blocker", "why"]]
   for rank in ranks {
-    item = survey.items[rank.blocker]
-    rows.push([rank.releases.with_commas(), rank.holds.with_commas(), item.path, faults_of(item)])
+    rows.push([
+      rank.releases.with_commas(),
+      rank.holds.with_commas(),
+      survey.items[rank.blocker].name(),
+      why_it_blocks(survey, rank.blocker),
+    ])
   }
 
   "{unicode.format_table(rows, [:right, :right])}{summary(survey)}\n"
 }
 
 pub fn why(survey: Survey, at: Size) -> Text {
-  item = survey.items[at]
+  file = survey.file(at)
   chains = blockers.chains(survey, at)
   var lines: List<Text> = [
-    if not item.faults.is_empty() {
-      "{item.path} is blocked ({faults_of(item)})."
+    if not file.faults.is_empty() {
+      "{file.path} is blocked ({faults_of(file)})."
     } else if not chains.is_empty() {
-      "{item.path} is waiting."
+      "{file.path} is waiting."
     } else if survey.leaves[at] {
-      "{item.path} is ready."
+      "{file.path} is ready."
     } else {
-      "{item.path} could leave, but no file that leaves needs it."
+      "{file.path} could leave, but no file that leaves needs it."
     },
   ]
   for chain in chains {
-    blocker = survey.items[chain.blocker]
-    lines.push("It relies on {blocker.path} ({faults_of(blocker)}):")
+    blocker = survey.items[chain.blocker].name()
+    lines.push("It relies on {blocker} ({why_it_blocks(survey, chain.blocker)}):")
     for step in chain.steps {
       lines.push(
-        "  {survey.items[step.from].path}:{step.line} includes {survey.items[step.to].path}"
+        "  {survey.items[step.from].name()}:{step.line} includes {survey.items[step.to].name()}"
       )
     }
   }
@@ -99,14 +103,14 @@ pub fn why(survey: Survey, at: Size) -> Text {
 pub fn listing(export: Export) -> Text {
   var rows: List<List<Text>> = [["path", "from"]]
   for at in export.files {
-    item = export.survey.items[at]
-    source = match item.origin {
+    file = export.survey.file(at)
+    source = match file.origin {
       :project(path) => copy path
-      :stand_in(file) => "{file}, standing in for {item.path}"
+      :stand_in(stand_in) => "{stand_in}, standing in for {file.path}"
     }
 
-    rows.push([item.destination, source])
-    for note in notes_on(item) { rows.push(["", "  {note}"]) }
+    rows.push([file.destination, source])
+    for note in notes_on(file) { rows.push(["", "  {note}"]) }
   }
 
   var lines = List<Text>()
@@ -120,21 +124,21 @@ pub fn listing(export: Export) -> Text {
 }
 
 // What a reviewer of the export might not expect.
-fn notes_on(item: Item) -> List<Text> {
+fn notes_on(file: File) -> List<Text> {
   var notes = List<Text>()
-  if not item.is_wanted { notes.push("not asked for, but included by another file") }
-  if not item.is_text { notes.push("not UTF-8 text, checked by hand") }
-  if item.notice is some(added) { notes.push("notice added from {added.file}") }
+  if not file.is_wanted { notes.push("not asked for, but included by another file") }
+  if not file.is_text { notes.push("not UTF-8 text, checked by hand") }
+  if file.notice is some(added) { notes.push("notice added from {added.file}") }
 
   var on_lines = List<(Int, Text)>()
-  for link in item.links {
+  for link in file.links {
     name = link.new_name else continue
     line = link.include.line
     on_lines.push((line, "line {line}: {link.include.name.written()} becomes {name.written()}"))
   }
 
   // The sort is stable, so these come after the notes on the same line's includes.
-  for line in item.reworded.lines { on_lines.push((line.number, note_on(line))) }
+  for line in file.reworded.lines { on_lines.push((line.number, note_on(line))) }
   on_lines.sort_by_int(note => note.0)
   notes + on_lines.map(note => note.1)
 }
@@ -175,9 +179,20 @@ fn as_lines(lines: [Text]) -> Text {
   lines.map(line => "{printf.replace_control_chars(line)}\n").join("")
 }
 
-fn faults_of(item: Item) -> Text {
-  faults = item.faults.map(describe).join("; ")
-  if item.origin is :stand_in(file) { "its stand-in {file}: {faults}" } else { faults }
+// A term in a missing include's name is reported too, since a stand-in would have that name.
+fn why_it_blocks(survey: Survey, blocker: Size) -> Text {
+  match survey.items[blocker] {
+    :file(file) => faults_of(file)
+    :missing(name) => {
+      reason = Text("not found, and not declared public")
+      ([reason] + terms_in_path(name, survey.policy).map(describe)).join("; ")
+    }
+  }
+}
+
+fn faults_of(file: File) -> Text {
+  faults = file.faults.map(describe).join("; ")
+  if file.origin is :stand_in(stand_in) { "its stand-in {stand_in}: {faults}" } else { faults }
 }
 
 fn describe(fault: Fault) -> Text {
@@ -185,7 +200,6 @@ fn describe(fault: Fault) -> Text {
     :no_owner => "private: no known owner"
     :private_owner(owner) => "private: owned by {owner}"
     :not_a_file => "a link or a special file"
-    :missing => "not found, and not declared public"
     :unclear_include(line) => "the include on line {line} can't be followed"
     :unclear_route(line, place) => "the include on line {line} can't be followed through {place}"
     :altered_include(line) => "rewording alters an include on line {line}"

@@ -1,6 +1,6 @@
 // Takes a file through renaming, rewording and its notice, and says what that may change.
 import ./includes { Include, Scan }
-import ./items { Item, Link }
+import ./items { File, Link }
 import ./notices { noticed }
 import ./policy { Policy }
 import ./renaming { Renamer, exported_name, joined }
@@ -9,33 +9,33 @@ import ./terms { is_legible }
 
 // The file is as it was read, but for the names of the includes whose links have new ones. If it's
 // text, then all that lies outside its includes' names is reworded too, and it has its notice.
-pub spec fn is_faithful(policy: Policy, item: Item) -> Bool {
-  item.contents.is_executable == item.original.is_executable
-    and if includes.scan(item.path, item.original.bytes) returns found {
-      has_its_notice(policy, item, body_of(policy.rewordings.rules, item, found))
+pub spec fn is_faithful(policy: Policy, file: File) -> Bool {
+  file.contents.is_executable == file.original.is_executable
+    and if includes.scan(file.path, file.original.bytes) returns found {
+      has_its_notice(policy, file, body_of(policy.rewordings.rules, file, found))
     }
 }
 
 // The file's bytes before any notice is added.
-spec fn body_of(rules: [Rewording], item: Item, found: Scan) -> [u8] {
-  bytes = item.original.bytes
+spec fn body_of(rules: [Rewording], file: File, found: Scan) -> [u8] {
+  bytes = file.original.bytes
   applied = if is_legible(bytes) { rules } else { [] }
-  rewritten(applied, bytes, found.includes, item.links, bytes.size)
+  rewritten(applied, bytes, found.includes, file.links, bytes.size)
 }
 
-// The file is `body`, with the notice for its path if it's text. The item names that notice just if
-// it made a difference.
-spec fn has_its_notice(policy: Policy, item: Item, body: [u8]) -> Bool {
-  is_text = is_legible(item.original.bytes) and is_legible(body)
-  if is_text and policy.notice_for(item.path) is some(notice) {
-    item.contents.bytes == noticed(notice.text.bytes, body)
-      and if item.contents.bytes == body {
-        item.notice is none
+// The file is `body`, with the notice for its path if it's text. It names that notice just if
+// that made a difference.
+spec fn has_its_notice(policy: Policy, file: File, body: [u8]) -> Bool {
+  is_text = is_legible(file.original.bytes) and is_legible(body)
+  if is_text and policy.notice_for(file.path) is some(notice) {
+    file.contents.bytes == noticed(notice.text.bytes, body)
+      and if file.contents.bytes == body {
+        file.notice is none
       } else {
-        item.notice?.file == notice.file
+        file.notice?.file == notice.file
       }
   } else {
-    item.contents.bytes == body and item.notice is none
+    file.contents.bytes == body and file.notice is none
   }
 }
 
@@ -83,70 +83,70 @@ proof fn joins_up(
 }
 
 // Returns the file as it would leave. This is the one place that asks whether it's text.
-pub fn rewrite(take item: Item, renamer: Renamer, policy: Policy) -> Item {
-  claim result.path == old item.path and result.origin == old item.origin
-  claim result.faults.size >= old item.faults.size
-  claim result.links.size == old item.links.size
+pub fn rewrite(take file: File, renamer: Renamer, policy: Policy) -> File {
+  claim result.path == old file.path and result.origin == old file.origin
+  claim result.faults.size >= old file.faults.size
+  claim result.links.size == old file.links.size
   claim every at in 0..result.links.size {
-    result.links[at].target == (old item.links)[at].target
-      and result.links[at].include == (old item.links)[at].include
+    result.links[at].target == (old file.links)[at].target
+      and result.links[at].include == (old file.links)[at].include
   }
 
-  claim result.original == old item.original and result.is_wanted == old item.is_wanted
-  claim if (old item).is_as_read() and result.faults.is_empty() {
+  claim result.original == old file.original and result.is_wanted == old file.is_wanted
+  claim if (old file).is_as_read() and result.faults.is_empty() {
     is_faithful(policy, result)
       and if result.is_text {
         is_legible(result.original.bytes) and is_legible(result.contents.bytes)
       }
   }
 
-  if not item.is_read() { return item }
+  if not file.is_read() { return file }
 
-  is_text_as_read = terms.is_text(item.contents.bytes)
-  renamer.rename_includes(edit item)
-  rewrite_body(edit item, if is_text_as_read { policy.rewordings } else { no_rewordings })
+  is_text_as_read = terms.is_text(file.contents.bytes)
+  renamer.rename_includes(edit file)
+  rewrite_body(edit file, if is_text_as_read { policy.rewordings } else { no_rewordings })
 
   // A new name needn't be UTF-8, and a rewording may put in a zero byte. A notice does neither.
-  item.is_text = is_text_as_read and terms.is_text(item.contents.bytes)
+  file.is_text = is_text_as_read and terms.is_text(file.contents.bytes)
 
   // The notice comes last, so that it goes in as it's written.
-  if item.is_text and policy.notice_for(item.path) is some(notice) {
-    item.notice = notice.add_to_file(
-      item.path,
-      edit item.contents.bytes,
-      edit item.faults,
+  if file.is_text and policy.notice_for(file.path) is some(notice) {
+    file.notice = notice.add_to_file(
+      file.path,
+      edit file.contents.bytes,
+      edit file.faults,
       name => policy.declares_public(name),
     )
   }
 
-  item
+  file
 }
 
 const no_rewordings = Rewordings()
 
 // Rewords what lies around the includes' names, and puts their exported names in between.
-fn rewrite_body(edit item: Item, rewordings: Rewordings) {
-  claim item.faults.size >= old item.faults.size
-  claim item.contents.is_executable == old item.contents.is_executable
-  claim if includes.scan(item.path, old item.contents.bytes) returns found {
-    item.contents.bytes == rewritten(
+fn rewrite_body(edit file: File, rewordings: Rewordings) {
+  claim file.faults.size >= old file.faults.size
+  claim file.contents.is_executable == old file.contents.is_executable
+  claim if includes.scan(file.path, old file.contents.bytes) returns found {
+    file.contents.bytes == rewritten(
       rewordings.rules,
-      old item.contents.bytes,
+      old file.contents.bytes,
       found.includes,
-      item.links,
-      old item.contents.bytes.size,
+      file.links,
+      old file.contents.bytes.size,
     )
   }
 
-  bytes = item.contents.bytes
-  if rewordings.rules.is_empty() and item.links.all(link => link.new_name is none) {
-    prove if includes.scan(item.path, bytes) returns found {
-      rewritten([], bytes, found.includes, item.links, bytes.size) == bytes
+  bytes = file.contents.bytes
+  if rewordings.rules.is_empty() and file.links.all(link => link.new_name is none) {
+    prove if includes.scan(file.path, bytes) returns found {
+      rewritten([], bytes, found.includes, file.links, bytes.size) == bytes
     } by {
       unchanged_without_new_names(
         bytes,
-        includes.scan(item.path, bytes).includes,
-        item.links,
+        includes.scan(file.path, bytes).includes,
+        file.links,
         bytes.size,
       )
     }
@@ -154,10 +154,10 @@ fn rewrite_body(edit item: Item, rewordings: Rewordings) {
     return
   }
 
-  found = includes.scan(item.path, bytes)
+  found = includes.scan(file.path, bytes)
   gaps = rewordings.apply_around(bytes, found.includes)
-  proof joins_up(rewordings.rules, bytes, found.includes, item.links, gaps, found.includes.size)
-  exported = renaming.join(gaps, found.includes, item.links)
-  item.reworded = rewording.find_changes(item.path, bytes, found, gaps, exported, edit item.faults)
-  item.contents.bytes = exported
+  proof joins_up(rewordings.rules, bytes, found.includes, file.links, gaps, found.includes.size)
+  exported = renaming.join(gaps, found.includes, file.links)
+  file.reworded = rewording.find_changes(file.path, bytes, found, gaps, exported, edit file.faults)
+  file.contents.bytes = exported
 }

@@ -97,8 +97,8 @@ fn check(pieces: [Piece], rules: Map<Text, Text>) {
   if not is_sound { return }
 
   export = Export.of(survey)
-  expect export.files.all(at => export.survey.items[at].path != "key.h")
-  expect export.survey.items[0].contents.bytes == expected.bytes
+  expect export.files.all(at => export.survey.file(at).path != "key.h")
+  expect export.survey.file(0).contents.bytes == expected.bytes
   listing = reports.listing(export)
   expect listing.lines().map(line => Text(line.trim())).filter(line => line.starts_with("line "))
     == expected_notes(rules, text)

@@ -2,7 +2,7 @@
 import file_trees { TreeWriter }
 import system
 import ./export { Export }
-import ./items { Item }
+import ./items { File }
 import ./policy { Policy }
 import ./survey { is_cleared }
 
@@ -22,18 +22,18 @@ const options = system.TreeOptions {
 pub fn save(export: Export, out: Path) {
   file_trees.save_tree_with(out, options, tree => {
     for at in export.files {
-      add_file(edit tree, export.survey.policy, export.survey.items[at])
+      add_file(edit tree, export.survey.policy, export.survey.file(at))
     }
   })
 }
 
-fn add_file(edit tree: TreeWriter, policy: Policy, item: Item) {
-  proved require is_cleared(policy, item)
-  claim before TreeWriter.add_file(_, path, _, _) { path == item.destination }
-  claim before write(bytes, _) { bytes == item.contents.bytes }
+fn add_file(edit tree: TreeWriter, policy: Policy, file: File) {
+  proved require is_cleared(policy, file)
+  claim before TreeWriter.add_file(_, path, _, _) { path == file.destination }
+  claim before write(bytes, _) { bytes == file.contents.bytes }
 
-  mode = if item.contents.is_executable { 0o777 } else { 0o666 }
-  tree.add_file(item.destination, mode, add => write(item.contents.bytes, add))
+  mode = if file.contents.is_executable { 0o777 } else { 0o666 }
+  tree.add_file(file.destination, mode, add => write(file.contents.bytes, add))
 }
 
 // The bytes go through here so that a claim can name them.

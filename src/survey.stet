@@ -1,7 +1,7 @@
 // Finds each file's faults, and so which files leave.
 import system
 import ./faults { Fault }
-import ./items { Contents, Item, Origin, has_valid_links, is_admitted }
+import ./items { Contents, File, Item, Origin, has_valid_links, is_admitted }
 import ./policy { IdleRule, Policy, lists_all_idle }
 import ./renaming { Renamer }
 import ./rewriting { is_faithful }
@@ -20,21 +20,21 @@ pub type Survey {
   claim lists_all_idle(@policy, @project_files, @idle_rules)
   claim @leaves.size == @items.size and has_valid_links(@items)
   claim every at in 0..@items.size {
-    if @leaves[at] { is_cleared(@policy, @items[at]) }
+    if @leaves[at] { @items[at] is :file(file) and is_cleared(@policy, file) }
   }
   claim every at in 0..@items.size {
     if @leaves[at] {
-      every link in @items[at].links { @leaves[link.target] }
+      every link in @items[at].links() { @leaves[link.target] }
     }
   }
   claim is_best_choice(@items, @leaves)
 
-// The set holds no file with a fault, and all that its files include.
+// The set holds no blocker, and all that its files include.
 spec fn could_leave(all: [Item], set: [Bool]) -> Bool {
   set.size == all.size and every at in 0..all.size {
     if set[at] {
-      all[at].faults.is_empty()
-        and every link in all[at].links { link.target < set.size and set[link.target] }
+      not all[at].is_blocker()
+        and every link in all[at].links() { link.target < set.size and set[link.target] }
     }
   }
 }
@@ -51,7 +51,7 @@ spec fn is_best_choice(all: [Item], leaves: [Bool]) -> Bool {
 
 spec fn has_wanted_of(all: [Item], set: [Bool], other: [Bool]) -> Bool {
   set.size == all.size and other.size == all.size and every at in 0..all.size {
-    if other[at] and all[at].is_wanted { set[at] }
+    if other[at] and all[at].is_wanted() { set[at] }
   }
 }
 
@@ -59,14 +59,14 @@ spec fn has_wanted_of(all: [Item], set: [Bool], other: [Bool]) -> Bool {
 // public. Only their names have changed, and what the rules reword, and it has its notice. Neither
 // its new path nor its bytes hold a term, and that path is UTF-8. It's text, both as it was read
 // and as it leaves, or else a person has looked at it.
-pub spec fn is_cleared(policy: Policy, item: Item) -> Bool {
-  is_admitted(policy, item)
-    and is_faithful(policy, item)
-    and is_utf8(system.raw_name_bytes(item.destination))
-    and is_free_of(item.destination.bytes, policy.terms)
-    and is_free_of(item.contents.bytes, policy.terms)
-    and ((is_legible(item.original.bytes) and is_legible(item.contents.bytes))
-      or any pattern in policy.checked { pattern.covers(item.path) })
+pub spec fn is_cleared(policy: Policy, file: File) -> Bool {
+  is_admitted(policy, file)
+    and is_faithful(policy, file)
+    and is_utf8(system.raw_name_bytes(file.destination))
+    and is_free_of(file.destination.bytes, policy.terms)
+    and is_free_of(file.contents.bytes, policy.terms)
+    and ((is_legible(file.original.bytes) and is_legible(file.contents.bytes))
+      or any pattern in policy.checked { pattern.covers(file.path) })
 }
 
 pub fn Survey.of<E>(
@@ -87,7 +87,7 @@ pub fn Survey.of<E>(
 
   claim if succeeds {
     every at in 0..result.items.size {
-      if result.leaves[at] { items.was_fetched(result.items[at]) }
+      if result.leaves[at] { result.items[at] is :file(file) and items.was_fetched(file) }
     }
   }
 
@@ -107,68 +107,76 @@ pub fn Survey.of<E>(
 
 fn inspect_all(take gathered: List<Item>, policy: Policy) -> List<Item> {
   proved require has_valid_links(gathered)
-  proved require every item in gathered {
-    item.is_as_read() and if item.faults.is_empty() { is_admitted(policy, item) }
-  }
-
+  proved require items.are_as_gathered(policy, gathered)
   claim has_valid_links(result)
   claim result.size == (old gathered).size
-    and every at in 0..result.size { comes_from(result[at], (old gathered)[at]) }
+    and every at in 0..result.size { is_same_item(result[at], (old gathered)[at]) }
   claim every item in result {
-    if item.faults.is_empty() { is_cleared(policy, item) }
+    if item is :file(file) and file.faults.is_empty() { is_cleared(policy, file) }
   }
 
   renamer = Renamer.of(policy, gathered)
   var all = List<Item>()
   for at, item in take gathered {
-    invariant every done in 0..at { comes_from(all[done], (old gathered)[done]) }
+    invariant every done in 0..at { is_same_item(all[done], (old gathered)[done]) }
 
-    all.push(inspect(rewriting.rewrite(item, renamer, policy), policy))
+    all.push(match take item {
+      :file(file) => :file(inspect(rewriting.rewrite(file, renamer, policy), policy))
+      :missing(name) => :missing(name)
+    })
   }
 
   all
 }
 
+spec fn is_same_item(item: Item, gathered: Item) -> Bool {
+  match gathered {
+    :file(before) => item is :file(file) and comes_from(file, before)
+    :missing(_) => item == gathered
+  }
+}
+
 // It's the same file with the same links, and has lost no fault.
-spec fn comes_from(item: Item, gathered: Item) -> Bool {
-  item.path == gathered.path
-    and item.is_wanted == gathered.is_wanted
-    and item.origin == gathered.origin
-    and item.original == gathered.original
-    and item.faults.size >= gathered.faults.size
-    and item.links.size == gathered.links.size
+spec fn comes_from(file: File, gathered: File) -> Bool {
+  file.path == gathered.path
+    and file.is_wanted == gathered.is_wanted
+    and file.origin == gathered.origin
+    and file.original == gathered.original
+    and file.faults.size >= gathered.faults.size
+    and file.links.size == gathered.links.size
     and every at, link in gathered.links {
-      item.links[at].include == link.include and item.links[at].target == link.target
+      file.links[at].include == link.include and file.links[at].target == link.target
     }
 }
 
-// Adds a fault for each term that the item holds, and for each way that it could hide one.
-fn inspect(take item: Item, policy: Policy) -> Item {
-  proved require if item.faults.is_empty() and item.is_text {
-    is_legible(item.original.bytes) and is_legible(item.contents.bytes)
+// Adds a fault for each term that the file holds, and for each way that it could hide one.
+fn inspect(take file: File, policy: Policy) -> File {
+  proved require if file.faults.is_empty() and file.is_text {
+    is_legible(file.original.bytes) and is_legible(file.contents.bytes)
   }
 
-  proved require if item.faults.is_empty() {
-    is_admitted(policy, item) and is_faithful(policy, item)
+  proved require if file.faults.is_empty() {
+    is_admitted(policy, file) and is_faithful(policy, file)
   }
 
   claim if result.faults.is_empty() { is_cleared(policy, result) }
-  claim result.links == old item.links and comes_from(result, old item)
+  claim result.links == old file.links and comes_from(result, old file)
 
-  if not terms.is_utf8_path(item.destination) and not item.faults.has(:missing) {
-    item.faults.push(:path_not_utf8)
-  }
+  if not terms.is_utf8_path(file.destination) { file.faults.push(:path_not_utf8) }
 
-  in_path = terms.find_in_path(item.destination, policy.terms)
-  in_file = terms.find(item.contents.bytes, policy.terms)
-  item.faults.append(in_path.map(sighting => Fault.term_in_path(sighting.term)))
-  item.faults.append(in_file.map(sighting => {
-    line = item.original_line(sighting.line) else return Fault.term_in_notice(sighting.term)
+  file.faults.append(terms_in_path(file.destination, policy))
+  in_file = terms.find(file.contents.bytes, policy.terms)
+  file.faults.append(in_file.map(sighting => {
+    line = file.original_line(sighting.line) else return Fault.term_in_notice(sighting.term)
     Fault.term_in_file(Sighting { ..sighting, line })
   }))
 
-  if not item.is_text and not policy.declares_checked(item.path) { item.faults.push(:unchecked) }
-  item
+  if not file.is_text and not policy.declares_checked(file.path) { file.faults.push(:unchecked) }
+  file
+}
+
+pub fn terms_in_path(path: Str, policy: Policy) -> List<Fault> {
+  terms.find_in_path(path, policy.terms).map(sighting => Fault.term_in_path(sighting.term))
 }
 
 fn choose(all: [Item]) -> List<Bool> {
@@ -176,12 +184,12 @@ fn choose(all: [Item]) -> List<Bool> {
   claim result.size == all.size and is_best_choice(all, result)
   claim every at in 0..all.size {
     if result[at] {
-      all[at].faults.is_empty() and every link in all[at].links { result[link.target] }
+      not all[at].is_blocker() and every link in all[at].links() { result[link.target] }
     }
   }
 
-  is_faulty = all.map(item => not item.faults.is_empty())
-  selection.select(needs_of(all), is_faulty, all.map(item => item.is_wanted))
+  is_faulty = all.map(item => item.is_blocker())
+  selection.select(needs_of(all), is_faulty, all.map(item => item.is_wanted()))
 }
 
 // Returns, for each item, the positions of the items that it includes.
@@ -189,26 +197,32 @@ pub fn needs_of(all: [Item]) -> List<List<Size>> {
   claim result.size == all.size
   claim if has_valid_links(all) { selection.is_graph(result) }
   claim every at in 0..all.size {
-    every link in all[at].links { result[at].has(link.target) }
+    every link in all[at].links() { result[at].has(link.target) }
   }
 
   claim every at in 0..all.size {
     every target in result[at] {
-      any link in all[at].links { link.target == target }
+      any link in all[at].links() { link.target == target }
     }
   }
 
-  all.map(item => item.links.map(link => link.target))
+  all.map(item => item.links().map(link => link.target))
 }
 
-// Returns the items' positions, in the order of their paths.
-pub fn Survey.by_path(self) -> List<Size> {
-  List.filled_by(@items.size, at => Size(at)).sorted_by(at => @items[at].path[..])
+// Returns the items' positions, in the order of their names.
+pub fn Survey.by_name(self) -> List<Size> {
+  List.filled_by(@items.size, at => Size(at)).sorted_by(at => @items[at].name())
+}
+
+// Returns the item at a position that's known to hold a file, such as one that's wanted or leaves.
+pub fn Survey.file(self, at: Size) -> read File {
+  :file(file) = @items[at] else panic("a missing include isn't a file")
+  file
 }
 
 // Returns none for a file that isn't wanted, and that no wanted file leads to.
 pub fn Survey.find_file(self, path: Str) -> Size? {
-  @items.find_where(item => item.path == path and not item.faults.has(:missing))
+  @items.find_where(item => item.is_file_at(path))
 }
 
 // Returns true if even an empty stand-in for this path would be blocked, by the notice it gained.

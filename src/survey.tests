@@ -6,13 +6,13 @@ const rules =
   "owner us src\nowner client src/private\npermit us\nterm Acme\npublic stdio.h\nshare src/a.c"
 
 fn Survey.leaving(self) -> Text {
-  range_of(@items.size).filter(at => @leaves[at]).map(at => @items[at].path).sorted().join(" ")
+  range_of(@items.size).filter(at => @leaves[at]).map(at => @file(at).path).sorted().join(" ")
 }
 
 fn range_of(size: Size) -> List<Int> { List.filled_by(size, at => at) }
 
 fn Survey.faults_of(self, path: Str) -> List<Fault> {
-  (@items.first_where(item => item.path == path) else panic("it wasn't gathered")).faults
+  @file(@find_file(path) else panic("it wasn't gathered")).faults
 }
 
 test "a wanted file takes along what it includes, and nothing else" {
@@ -43,7 +43,7 @@ test "each kind of fault holds back the file that includes it" {
 
 test "an include that's neither in the project nor public holds its file back" {
   survey = survey_of(rules, [("src/a.c", "#include <gone.h>")])
-  expect survey.leaving() == "" and survey.faults_of("gone.h") == [:missing]
+  expect survey.leaving() == "" and survey.items[1] is :missing("gone.h")
 }
 
 test "a private file with a public name is still private" {
@@ -86,7 +86,7 @@ test "a stand-in takes a private file's place, with includes of its own" {
     ("policy/x.h", `#include "../b.h"`),
   ])
   expect survey.leaving() == "src/a.c src/b.h src/private/x.h"
-  expect survey.items[try survey.find_file("src/private/x.h")].contents.bytes
+  expect survey.file(try survey.find_file("src/private/x.h")).contents.bytes
     == `#include "../b.h"`.bytes
 }
 
@@ -106,14 +106,14 @@ test "only the names in a file change when the layout does" {
     ("src/b.h", ""),
     ("src/c.h", ""),
   ])
-  expect survey.items[0].contents.bytes.utf8()
+  expect survey.file(0).contents.bytes.utf8()
     == "#include <stdio.h>\r\n  #include \"../include/b.h\" // b.h\r\n#include \"c.h\"\n#include \"../include/b.h\""
 }
 
 test "an include that needed no search folder doesn't come to need one" {
   files = [("src/a.c", `#include "b.h"`), ("src/b.h", "")]
   survey = survey_of("{rules}\nsearch src\nmove src/a.c lib/", files)
-  expect survey.items[0].contents.bytes.utf8() == `#include "../src/b.h"`
+  expect survey.file(0).contents.bytes.utf8() == `#include "../src/b.h"`
 }
 
 test "a term in a missing include's name isn't held against its includer" {
@@ -123,7 +123,7 @@ test "a term in a missing include's name isn't held against its includer" {
 test "a missing include's name isn't taken for a file that's in another's way" {
   files = [("src/a.c", `#include "b.h"`), ("src/c.c", "#include <src/b.h>"), ("src/inc/b.h", "")]
   survey = survey_of("{rules}\nshare src/c.c\nsearch src/inc", files)
-  expect survey.items[0].contents.bytes.utf8() == `#include "b.h"`
+  expect survey.file(0).contents.bytes.utf8() == `#include "b.h"`
 }
 
 test "a term in a header's path is that header's fault, and a move can mend it" {
@@ -182,7 +182,7 @@ test "no rule matches in an include's name, or across either end of it" {
   text = "#include <stdio.h>// stdio\n#include \"b.h\" // b.h <b.h>"
   survey = survey_of("{rules}\n{more_rules}", [("src/a.c", text), ("src/b.h", "")])
   expect survey.leaving() == "src/a.c src/b.h"
-  expect survey.items[0].contents.bytes.utf8()
+  expect survey.file(0).contents.bytes.utf8()
     == "#include <stdio.h>/* x\n#include \"c.h\" /* c.h <c.h>"
 }
 

@@ -60,13 +60,14 @@ fn idle_rewordings(policy: Policy, gathered: [Item]) -> List<Rewording> {
   var idle = copy policy.rewordings.rules
   for item in gathered {
     if idle.is_empty() { break }
-    if not item.is_read() { continue }
+    :file(file) = item else continue
+    if not file.is_read() { continue }
 
-    path = layout.move_file(policy.moves, item.path)
+    path = layout.move_file(policy.moves, file.path)
     idle.retain(rule => rule.from.has('/') or not path.contains(rule.from))
-    bytes = item.contents.bytes
+    bytes = file.contents.bytes
     if idle.any(rule => bytes.contains(rule.from)) and terms.is_text(bytes) {
-      gaps = includes.gaps_around(bytes, includes.scan(item.path, bytes).includes)
+      gaps = includes.gaps_around(bytes, includes.scan(file.path, bytes).includes)
       idle.retain(rule => not gaps.any(gap => gap.contains(rule.from)))
     }
   }
