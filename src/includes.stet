@@ -3,9 +3,10 @@
 // Conditions and comments around a line aren't evaluated, so one under `#if 0` still counts. That
 // can hold a file back, but never lets one out without something that it needs.
 import system
+import ./lines { line_ends }
 import ./places
 import ./scripts
-import ./source { Source, blanks, line_ends, word_bytes }
+import ./source { Source, blanks, word_bytes }
 
 pub table Form | open: Str | close: Str {
   quoted       | `"`       | `"`
@@ -124,7 +125,7 @@ fn scan_lines(bytes: [u8], is_script: Bool) -> Scan {
       comments_done += 1
     }
 
-    start = source.after_line_end(end) else break
+    start = lines.after_ending(bytes, end) else break
     line += 1
   }
 

@@ -1,7 +1,7 @@
 // Gathers the wanted files, and all that their include lines lead to.
 import ./faults { Fault }
 import ./includes { Include, Name }
-import ./lines { Changes }
+import ./changes { Changes }
 import ./notices { Added }
 import ./policy { Policy }
 import ./routes { Routes }

@@ -1,55 +1,29 @@
-// Works out which lines of a file the rewording changed.
-import ./source { line_ends }
+// How text is divided into lines. Wherever it comes from, a line ends in LF, CR LF or a lone CR.
 
-// A line's number in the original, and what it reads in the export.
-pub data Line { number: Int, text: Text }
+pub const line_ends = ascii_set("\r\n")
 
-// A line between a lone CR and an LF is lost if it's reworded to nothing, since those then make one
-// line ending. For each such line, `lost_before` has the export's number for the next one.
-pub data Changes { lines: List<Line> = [], lost_before: List<Int> = [] }
-
-// `draft` is the original with only the rewording done, and `exported` has the new names too. No
-// rule or name holds a CR or an LF, so all three have as many parts between those.
-pub fn Changes.of(original: [u8], draft: [u8], exported: [u8]) -> Changes {
-  draft_parts = draft.split_in(line_ends)
-  exported_parts = exported.split_in(line_ends)
-  var changes = Changes {}, number = 1, start = 0
-  for at, part in original.split_in(line_ends) {
-    end = start + part.size
-    if draft_parts[at] != part {
-      changes.lines.push(Line { number, text: exported_parts[at].utf8_lossy() })
-      is_between = original.get(start - 1) == '\r' and original.get(end) == '\n'
-      if is_between and draft_parts[at].is_empty() {
-        changes.lost_before.push(number - changes.lost_before.size)
-      }
-    }
-
-    if original.slice(end, end + 2) != "\r\n".bytes { number += 1 }
-    start = end + 1
-  }
-
-  changes
+// Returns the lines without their endings. The last is empty if the text ends with one.
+pub fn split(text: Str) -> List<Text> {
+  text.replace("\r\n", "\n").split_in(line_ends).map(line => Text(line))
 }
 
-// Returns the original's number for a line of the export.
-pub fn Changes.original_line(self, line: Int) -> Int {
-  claim if @lost_before.is_empty() { result == line }
+pub fn count_endings(text: Str) -> Int { text.count("\n") + text.count("\r") - text.count("\r\n") }
 
-  line + @lost_before.partition_point(next => next <= line)
+// Returns the number of the line that a position is on, counting from 1.
+pub fn number_at(text: Str, at: Int) -> Int { 1 + count_endings(text[..at]) }
+
+// Returns the position after a line ending, if one begins at `at`.
+pub fn after_ending(bytes: [u8], at: Size) -> Size? {
+  if bytes[at..].starts_with("\r\n") { return at + 2 }
+  if line_ends.has(try bytes.get(at)) { at + 1 } else { none }
 }
 
-test "lines are counted with any ending" {
+test "each kind of ending ends one line" {
   ending = each("\n", "\r\n", "\r")
-  original = ["a", "", "b", "c", "d"].join(ending)
-  draft = ["A", "", "b", "c", ""].join(ending)
-  expect Changes.of(original, draft, draft.replace("A", "x").replace("c", "y"))
-    == Changes { lines: [Line { number: 1, text: "x" }, Line { number: 5, text: "" }] }
+  text = "a{ending}{ending}b"
+  expect split(text).join("|") == "a||b"
+  expect count_endings(text) == 2 and number_at(text, text.size - 1) == 3
+  expect after_ending(text, 0) is none and after_ending(text, 1) == 1 + ending.size
 }
 
-test "the lines after a lost one keep their numbers" {
-  original = "a\rx\n\rx\nb\r\nx\nc\rx\nd"
-  draft = original.replace("x", "")
-  changes = Changes.of(original, draft, draft)
-  expect changes.lines.map(line => line.number) == [2, 4, 6, 8]
-  expect [1, 2, 3, 4, 5, 6].map(line => changes.original_line(line)) == [1, 3, 5, 6, 7, 9]
-}
+expect count_endings("\n\r") == 2

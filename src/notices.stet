@@ -1,7 +1,8 @@
 // A licence notice: where it goes in a file, and what it may not do there.
 import ./faults { Fault }
 import ./includes { Name, Scan }
-import ./source { ends_in_splice, line_ends }
+import ./lines { line_ends }
+import ./source { ends_in_splice }
 import ./terms { is_legible }
 
 const utf8_mark = "\u{feff}"
@@ -143,7 +144,7 @@ fn Notice.add_to(self, edit bytes: List<u8>) -> Added? {
   top = find_top(bytes)
   if bytes[top.at..].starts_with(@text) { return none }
 
-  var line_count = @text.count("\n") + @text.count("\r") - @text.count("\r\n")
+  var line_count = lines.count_endings(@text)
 
   // A lone CR and the LF after it make one line ending.
   if bytes[..top.at].ends_with("\r") and @text.starts_with("\n") { line_count -= 1 }
@@ -160,6 +161,8 @@ fn find_top(bytes: [u8]) -> Top {
   start = if bytes.starts_with(utf8_mark) { utf8_mark.size } else { 0 }
   if not bytes[start..].starts_with("#!") { return Top { at: start, line: 1 } }
 
-  end = bytes.find_in(line_ends) else return Top { at: bytes.size, line: 2, lacks_ending: true }
-  Top { at: if bytes[end..].starts_with("\r\n") { end + 2 } else { end + 1 }, line: 2 }
+  match lines.after_ending(bytes, bytes.find_in_or_end(line_ends)) {
+    some(at) => Top { at, line: 2 }
+    none => Top { at: bytes.size, line: 2, lacks_ending: true }
+  }
 }

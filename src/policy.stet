@@ -1,6 +1,7 @@
 // What the consultancy supplies in its rules file, and the questions that those rules answer.
 import unicode
 import ./layout { Move, Moves }
+import ./lines
 import ./notices { Notice }
 import ./patterns { Pattern }
 import ./places
@@ -146,10 +147,7 @@ table Keyword | word: Str  | operands: Str     | least: Int | takes_more: Bool {
 // `read` returns a file in the policy's folder, or none for a link, a folder or a special file.
 pub fn parse<E>(text: Str, read: fn(Str) -> List<u8>? fails E) -> Policy {
   var policy = Policy {}
-  for index, source in text.trim_prefix("\u{feff}")
-      .replace("\r\n", "\n")
-      .split_in(line_ends)
-      .list() {
+  for index, source in lines.split(text.trim_prefix("\u{feff}")) {
     line = index + 1
     all_words = words.split(source) catch _ {
       fail BadRule { line, message: "double quotes have to go around a whole word" }
@@ -189,8 +187,6 @@ pub fn parse<E>(text: Str, read: fn(Str) -> List<u8>? fails E) -> Policy {
 
   policy
 }
-
-const line_ends = ascii_set("\r\n")
 
 // Returns the first word outside double quotes that begins with the mark.
 fn find_bare(all: [Word], mark: Str) -> Word? {

@@ -7,7 +7,7 @@ import ./disk
 import ./export { Export, Refusal }
 import ./faults { Fault }
 import ./items { File }
-import ./lines { Line }
+import ./changes { Line }
 import ./survey { Survey, terms_in_path }
 import ./warnings
 

@@ -2,7 +2,7 @@
 import system
 import ./faults { Fault }
 import ./includes { Include, Scan }
-import ./lines { Changes }
+import ./changes as lines { Changes }
 
 pub data Rewording { from: Text, to: Text, line: Int }
 

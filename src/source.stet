@@ -2,8 +2,8 @@
 //
 // A splice is a backslash at the end of a line. It joins that line to the next, even in the middle
 // of a word or of a comment's /* or */.
+import ./lines { line_ends }
 
-pub const line_ends = ascii_set("\r\n")
 pub const blanks = ascii_set(" \t\u{b}\u{c}\0")  // A compiler takes a zero byte for one too.
 pub const word_bytes = ascii_set_where(byte => byte is 'a'..='z' | 'A'..='Z' | '0'..='9' | '_')
 
@@ -75,11 +75,6 @@ pub fn Source.rest_of_line(self, from: Size) -> [u8] {
   rest[..rest.find_in_or_end(line_ends)]
 }
 
-pub fn Source.after_line_end(self, at: Size) -> Size? {
-  if @bytes[at..].starts_with("\r\n") { return at + 2 }
-  if line_ends.has(try @bytes.get(at)) { at + 1 } else { none }
-}
-
 // Returns true if the last line ends in a splice, or would once it had an ending.
 pub fn ends_in_splice(bytes: [u8]) -> Bool {
   unended = bytes.strip_suffix("\n") else bytes
@@ -97,5 +92,5 @@ inline fn Source.skip_splices(self, from: Size) -> Size {
 // Compilers allow blanks after the backslash, and some take the trigraph ??/ for one.
 fn Source.after_splice(self, at: Size) -> Size? {
   rest = try (@bytes[at..].strip_prefix(`\`) else @bytes[at..].strip_prefix("??/"))
-  @after_line_end(@bytes.skip(@bytes.size - rest.size, blanks))
+  lines.after_ending(@bytes, @bytes.skip(@bytes.size - rest.size, blanks))
 }

@@ -1,6 +1,7 @@
 // Finds confidential terms in a file's bytes or in a path.
 import system
 import unicode
+import ./lines
 
 // A confidential term, with the forms that are searched for.
 pub type Term { pub readonly text: Text, folded: Text, spellings: List<Spelling> }
@@ -99,13 +100,7 @@ pub fn find_in_path(path: Str, terms: [Term]) -> List<Sighting> {
 fn line_of(text: Str, part: Str) -> Int? {
   claim (result is none) == not text.contains(part)
 
-  line_at(text, try text.bytes.find_bytes(part.bytes))
-}
-
-// A line ends in LF, CR LF or CR, as it does for includes.
-fn line_at(text: Str, at: Int) -> Int {
-  earlier = text[..at]
-  1 + earlier.count("\n") + earlier.count("\r") - earlier.count("\r\n")
+  lines.number_at(text, try text.bytes.find_bytes(part.bytes))
 }
 
 // What some bytes could say. `others` has an entry for each way with accents, which is filled in
@@ -115,12 +110,12 @@ data Readings { bytes: [u8], folded: Str, others: [List<Text>?; 3] = [none, none
 fn Readings.line_of(edit self, term: Term) -> Int? {
   for spelling in term.spellings {
     is_exact = spelling.words.size == 1 and spelling.words[0] == term.folded
-    if not is_exact and spelling.find(@folded) is some(at) { return line_at(@folded, at) }
+    if not is_exact and spelling.find(@folded) is some(at) { return lines.number_at(@folded, at) }
 
     edit others = @others[Int(spelling.accents)]
     if others is none { others = other_readings(@bytes, spelling.accents) }
     for reading in others else panic("it was just filled in") {
-      if spelling.find(reading) is some(at) { return line_at(reading, at) }
+      if spelling.find(reading) is some(at) { return lines.number_at(reading, at) }
     }
   }
 
