@@ -3,6 +3,7 @@
 // Conditions and comments around a line aren't evaluated, so one under `#if 0` still counts. That
 // can hold a file back, but never lets one out without something that it needs.
 import system
+import ./encodings
 import ./lines { line_ends }
 import ./places
 import ./scripts
@@ -71,14 +72,12 @@ pub data Scan {
   unclear_lines: List<Int> = [],  // includes that don't plainly name a file, such as by a macro
 }
 
-const utf8_mark = "\u{feff}"
-
 pub fn scan(path: Str, bytes: [u8]) -> Scan {
   claim are_placed(bytes, result.includes)
 
   is_script = scripts.is_script(path, bytes)
   var found = scan_lines(bytes, is_script)
-  if bytes.has(0) or has_utf16_mark(bytes) {
+  if bytes.has(0) or encodings.has_utf16_mark(bytes) {
     found.unclear_lines.append(wide_lines(bytes, is_script, found.includes))
     found.unclear_lines.sort()
     found.unclear_lines.dedup()
@@ -92,7 +91,7 @@ pub fn scan(path: Str, bytes: [u8]) -> Scan {
 // that's every include but the plain ones.
 fn wide_lines(bytes: [u8], is_script: Bool, plain: [Include]) -> List<Int> {
   narrowed = bytes.filter(byte => byte != 0)
-  mark_size = if has_utf16_mark(narrowed) { 2 } else { 0 }
+  mark_size = if encodings.has_utf16_mark(narrowed) { 2 } else { 0 }
   found = scan_lines(narrowed[mark_size..], is_script)
 
   // A line may have one name twice, so the plain includes are known by where they now start.
@@ -107,8 +106,6 @@ fn wide_lines(bytes: [u8], is_script: Bool, plain: [Include]) -> List<Int> {
   hidden.map(include => include.line) + found.unclear_lines
 }
 
-fn has_utf16_mark(bytes: [u8]) -> Bool { bytes.be16(0) is some(0xfffe | 0xfeff) }
-
 // A directive can begin at the start of any line, and after any */. Trying all of those places
 // finds it whichever comments and strings are open, so one line may have several.
 fn scan_lines(bytes: [u8], is_script: Bool) -> Scan {
@@ -116,7 +113,7 @@ fn scan_lines(bytes: [u8], is_script: Bool) -> Scan {
 
   source = Source.of(bytes)
   var found = Scan {}, line = 1, comments_done = 0
-  var start: Size = if bytes.starts_with(utf8_mark) { utf8_mark.size } else { 0 }
+  var start = encodings.after_utf8_mark(bytes)
   while start < bytes.size {
     end = start + source.rest_of_line(start).size
     found.try_at(source, start, line, is_script)

@@ -5,6 +5,7 @@ import io
 import printf
 import system
 import ./disk
+import ./encodings
 import ./export { Export }
 import ./places
 import ./policy { BadRule }
@@ -89,7 +90,7 @@ fn save(export: Export, project: cli.File, out: cli.File) {
     }
   }
 
-  if not terms.is_utf8_path(name) {
+  if not encodings.is_utf8_path(name) {
     fail Failure { problem: :refused, message: "the name {name} isn't UTF-8" }
   }
 

@@ -1,11 +1,9 @@
 // A licence notice: where it goes in a file, and what it may not do there.
+import ./encodings { is_legible, utf8_mark }
 import ./faults { Fault }
 import ./includes { Name, Scan }
 import ./lines { line_ends }
 import ./source { ends_in_splice }
-import ./terms { is_legible }
-
-const utf8_mark = "\u{feff}"
 
 // `file` is where it was read from, in the policy's folder.
 pub type Notice { pub readonly file: Text, pub readonly text: Text }
@@ -158,7 +156,7 @@ fn Notice.add_to(self, edit bytes: List<u8>) -> Added? {
 data Top { at: Size, line: Int, lacks_ending: Bool = false }
 
 fn find_top(bytes: [u8]) -> Top {
-  start = if bytes.starts_with(utf8_mark) { utf8_mark.size } else { 0 }
+  start = encodings.after_utf8_mark(bytes)
   if not bytes[start..].starts_with("#!") { return Top { at: start, line: 1 } }
 
   match lines.after_ending(bytes, bytes.find_in_or_end(line_ends)) {

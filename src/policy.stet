@@ -1,5 +1,6 @@
 // What the consultancy supplies in its rules file, and the questions that those rules answer.
 import unicode
+import ./encodings { utf8_mark }
 import ./layout { Move, Moves }
 import ./lines
 import ./notices { Notice }
@@ -147,7 +148,7 @@ table Keyword | word: Str  | operands: Str     | least: Int | takes_more: Bool {
 // `read` returns a file in the policy's folder, or none for a link, a folder or a special file.
 pub fn parse<E>(text: Str, read: fn(Str) -> List<u8>? fails E) -> Policy {
   var policy = Policy {}
-  for index, source in lines.split(text.trim_prefix("\u{feff}")) {
+  for index, source in lines.split(text.trim_prefix(utf8_mark)) {
     line = index + 1
     all_words = words.split(source) catch _ {
       fail BadRule { line, message: "double quotes have to go around a whole word" }

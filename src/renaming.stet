@@ -1,4 +1,5 @@
 // Gives a file's includes new names, so that they still work in the open project's layout.
+import ./encodings
 import ./includes { Include, Name }
 import ./items { File, Item, Link }
 import ./layout { Tree }
@@ -23,7 +24,7 @@ pub fn Renamer.of(policy: Policy, all: [Item]) -> Renamer {
 // Returns none for a missing include, or a file whose destination isn't UTF-8 or holds a term.
 fn placement_of(item: Item, policy: Policy) -> Placement? {
   :file(file) = item else return none
-  is_usable = terms.is_utf8_path(file.destination)
+  is_usable = encodings.is_utf8_path(file.destination)
     and terms.find_in_path(file.destination, policy.terms).is_empty()
   if not is_usable { return none }
   Placement { path: file.path, destination: file.destination }

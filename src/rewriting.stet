@@ -1,11 +1,11 @@
 // Takes a file through renaming, rewording and its notice, and says what that may change.
+import ./encodings { is_legible }
 import ./includes { Include, Scan }
 import ./items { File, Link }
 import ./notices { noticed }
 import ./policy { Policy }
 import ./renaming { Renamer, exported_name, joined }
 import ./rewording { Rewording, Rewordings, are_reworded_gaps, reworded }
-import ./terms { is_legible }
 
 // The file is as it was read, but for the names of the includes whose links have new ones. If it's
 // text, then all that lies outside its includes' names is reworded too, and it has its notice.
@@ -102,12 +102,12 @@ pub fn rewrite(take file: File, renamer: Renamer, policy: Policy) -> File {
 
   if not file.is_read() { return file }
 
-  is_text_as_read = terms.is_text(file.contents.bytes)
+  is_text_as_read = encodings.is_text(file.contents.bytes)
   renamer.rename_includes(edit file)
   rewrite_body(edit file, if is_text_as_read { policy.rewordings } else { no_rewordings })
 
   // A new name needn't be UTF-8, and a rewording may put in a zero byte. A notice does neither.
-  file.is_text = is_text_as_read and terms.is_text(file.contents.bytes)
+  file.is_text = is_text_as_read and encodings.is_text(file.contents.bytes)
 
   // The notice comes last, so that it goes in as it's written.
   if file.is_text and policy.notice_for(file.path) is some(notice) {

@@ -2,6 +2,7 @@
 import ./export { Export }
 import ./fixtures { reword_lines, slowly_reworded, survey_of }
 import ./reports
+import ./terms
 
 table Piece       | text: Str {
   ours            | `#include "acme.h"`

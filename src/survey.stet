@@ -1,12 +1,13 @@
 // Finds each file's faults, and so which files leave.
 import system
+import ./encodings { is_legible }
 import ./faults { Fault }
 import ./items { Contents, File, Item, Origin, has_valid_links, is_admitted }
 import ./policy { IdleRule, Policy, lists_all_idle }
 import ./renaming { Renamer }
 import ./rewriting { is_faithful }
 import ./selection
-import ./terms { Sighting, is_free_of, is_legible }
+import ./terms { Sighting, is_free_of }
 import ./warnings
 
 pub type Survey {
@@ -162,7 +163,7 @@ fn inspect(take file: File, policy: Policy) -> File {
   claim if result.faults.is_empty() { is_cleared(policy, result) }
   claim result.links == old file.links and comes_from(result, old file)
 
-  if not terms.is_utf8_path(file.destination) { file.faults.push(:path_not_utf8) }
+  if not encodings.is_utf8_path(file.destination) { file.faults.push(:path_not_utf8) }
 
   file.faults.append(terms_in_path(file.destination, policy))
   in_file = terms.find(file.contents.bytes, policy.terms)

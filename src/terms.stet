@@ -1,6 +1,7 @@
 // Finds confidential terms in a file's bytes or in a path.
 import system
 import unicode
+import ./encodings
 import ./lines
 
 // A confidential term, with the forms that are searched for.
@@ -159,25 +160,17 @@ fn starts_with_gapped(text: [u8], words: [Text]) -> Bool {
   true
 }
 
-pub spec fn is_legible(bytes: [u8]) -> Bool { is_utf8(bytes) and not bytes.has(0) }
-
-// Returns true for UTF-8 with no zero bytes. Anything else may hide a term from the search.
-pub fn is_text(bytes: [u8]) -> Bool { bytes.utf8() is not none and not bytes.has(0) }
-
-// A path in any other encoding may hide a term too. This goes by the bytes that it's stored as.
-pub fn is_utf8_path(path: Str) -> Bool { system.raw_name_bytes(path).utf8() is not none }
-
 // The loosened texts that the bytes could stand for. Nothing says what a file's encoding is, so
 // this tries each likely one, and UTF-16 from both an even and an odd offset.
 fn other_readings(bytes: [u8], accents: Accents) -> List<Text> {
   var readings = List<Text>()
   if not bytes.is_ascii() { readings.push(loosen(bytes.utf8_lossy(), accents)) }
-  if is_text(bytes) { return readings }
+  if encodings.is_text(bytes) { return readings }
 
-  readings.push(loosen(from_latin1(bytes), accents))
+  readings.push(loosen(encodings.from_latin1(bytes), accents))
   for offset in 0..2 {
-    readings.push(loosen(from_utf16(bytes, offset, is_big_endian: false), accents))
-    readings.push(loosen(from_utf16(bytes, offset, is_big_endian: true), accents))
+    readings.push(loosen(encodings.from_utf16(bytes, offset, is_big_endian: false), accents))
+    readings.push(loosen(encodings.from_utf16(bytes, offset, is_big_endian: true), accents))
   }
 
   readings
@@ -202,31 +195,4 @@ fn loosen(text: Str, accents: Accents) -> Text {
   }
 
   visible
-}
-
-// Leaves out zero bytes, so that this also reads Western text in UTF-32.
-fn from_latin1(bytes: [u8]) -> Text {
-  var text = ""
-  for byte in bytes {
-    if byte != 0 { text.push_char(Char(byte)) }
-  }
-
-  text
-}
-
-fn from_utf16(bytes: [u8], offset: Size, is_big_endian: Bool) -> Text {
-  var text = "", previous: u32 = 0
-  for at in offset..bytes.size by 2 {
-    unit: u32 = (if is_big_endian { bytes.be16(at) } else { bytes.le16(at) }) else break
-    if previous is 0xd800..=0xdbff and unit is 0xdc00..=0xdfff {
-      code = 0x10000 + (previous - 0xd800) * 0x400 + (unit - 0xdc00)
-      text.push_char(Char.of(code) else panic("a surrogate pair is a character"))
-    } else if Char.of(unit) is some(char) {
-      text.push_char(char)
-    }
-
-    previous = unit
-  }
-
-  text
 }

@@ -1,11 +1,11 @@
 // Finds the rules that have no effect on a project. One of those is usually a slip.
+import ./encodings
 import ./includes
 import ./items { Item }
 import ./layout
 import ./places
 import ./policy { IdleRule, Policy }
 import ./rewording { Rewording }
-import ./terms
 
 // Returns every warning. The items have to be as they were read, before any rewriting.
 pub fn find(
@@ -66,7 +66,7 @@ fn idle_rewordings(policy: Policy, gathered: [Item]) -> List<Rewording> {
     path = layout.move_file(policy.moves, file.path)
     idle.retain(rule => rule.from.has('/') or not path.contains(rule.from))
     bytes = file.contents.bytes
-    if idle.any(rule => bytes.contains(rule.from)) and terms.is_text(bytes) {
+    if idle.any(rule => bytes.contains(rule.from)) and encodings.is_text(bytes) {
       gaps = includes.gaps_around(bytes, includes.scan(file.path, bytes).includes)
       idle.retain(rule => not gaps.any(gap => gap.contains(rule.from)))
     }
