@@ -2,6 +2,7 @@
 import file_details
 import io
 import ./items { Contents, File }
+import ./parsing
 import ./policy { Policy }
 import ./survey { Survey }
 
@@ -11,7 +12,7 @@ pub const rules_name = "rules.txt"
 const history_names = [".git", ".hg", ".svn"]
 
 pub spec fn was_parsed(rules: Policy) -> Bool {
-  any policy.parse(_, _) returned parsed { identical(parsed, rules) }
+  any parsing.parse(_, _) returned parsed { identical(parsed, rules) }
 }
 
 // The file's original bytes were read from the file that its origin names, in the right folder.
@@ -37,7 +38,7 @@ pub fn read_survey(policy_path: Path, project_path: Path) -> Survey {
   }
 
   policy_folder = io.Folder.open_to_read(policy_path)
-  rules = policy.parse(
+  rules = parsing.parse(
     policy_folder.read_text(rules_name),
     file => read_contents(policy_folder, file)?.bytes,
   )

@@ -1,13 +1,17 @@
-// Builds a survey of a project that's held in memory, and models what rewording does to a text.
+// Builds policies and surveys in memory, and models what rewording does to a text.
 import ./items { Contents }
-import ./policy
+import ./parsing
+import ./policy { Policy }
 import ./survey { Survey }
+
+// Each file in this policy's folder holds its own name.
+pub fn policy_of(rules: Str) -> Policy { parsing.parse(rules, file => copy file.bytes) }
 
 // `files` has the stand-ins and notices too, under policy/.
 pub fn survey_of(rules: Str, files: [(Str, Str)]) -> Survey {
   texts = Map.of(files, ((path, text)) => (Text(path), Text(text)))
   project = Set.of(texts.keys().filter(path => not path.starts_with("policy/")))
-  parsed = policy.parse(rules, file => copy (try texts.get("policy/{file}")).bytes)
+  parsed = parsing.parse(rules, file => copy (try texts.get("policy/{file}")).bytes)
   Survey.of(parsed, project, Set(), origin => {
     path = match origin {
       :project(file) => copy file

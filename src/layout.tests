@@ -1,7 +1,7 @@
-import ./policy
+import ./parsing
 
 test "the nearest move applies, and only to whole names" {
-  moves = policy.parse(
+  moves = parsing.parse(
     """
       move src/net lib
       move src .
@@ -25,7 +25,7 @@ test "the nearest move applies, and only to whole names" {
 }
 
 test "the top can move, and a file can move to the top" {
-  moves = policy.parse("move . contrib\nmove a/b.c .", _ => none).moves
+  moves = parsing.parse("move . contrib\nmove a/b.c .", _ => none).moves
   expect move_file(moves, "a/a.c") == "contrib/a/a.c" and move_file(moves, "a/b.c") == "b.c"
 }
 

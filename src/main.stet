@@ -7,8 +7,8 @@ import system
 import ./disk
 import ./encodings
 import ./export { Export }
+import ./parsing { BadRule }
 import ./places
-import ./policy { BadRule }
 import ./reports
 import ./saving
 import ./survey { Survey }

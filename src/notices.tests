@@ -1,7 +1,7 @@
 import ./export { Export }
 import ./fixtures { survey_of }
 import ./includes
-import ./policy { BadRule }
+import ./parsing { BadRule }
 import ./reports
 
 test "a notice is its file's text, with a line feed at its end" {

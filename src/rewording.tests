@@ -1,7 +1,7 @@
-import ./policy
+import ./parsing
 
 fn rewordings_of(pairs: [Str]) -> Rewordings {
-  policy.parse(pairs.map(pair => "reword {pair}").join("\n"), _ => none).rewordings
+  parsing.parse(pairs.map(pair => "reword {pair}").join("\n"), _ => none).rewordings
 }
 
 test "the first match wins, then the longest, and what's put in stays" {

@@ -1,5 +1,6 @@
 import ./fixtures { survey_of }
 import ./faults { Fault }
+import ./parsing { BadRule }
 import ./terms { Sighting }
 
 const rules =
@@ -230,5 +231,5 @@ test "each way for a notice to add or remove an include is found" {
 test "a notice that a splice would carry into its file's include is refused" {
   (notice, text) = each((`#inc\`, "lude <stdio.h>"), (`/* *\`, "/ #include <x.h>"))
   files = [("src/a.c", text), ("policy/n", notice)]
-  expect survey_of("{rules}\nnotice n *", files) fails policy.BadRule { line: 7, .. }
+  expect survey_of("{rules}\nnotice n *", files) fails BadRule { line: 7, .. }
 }
