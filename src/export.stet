@@ -3,7 +3,7 @@ import ./includes { Include }
 import ./items { File }
 import ./layout { Tree }
 import ./places
-import ./policy { IdleRule }
+import ./policy { IdleOwnership }
 import ./survey { Survey }
 
 pub type Export {
@@ -70,7 +70,7 @@ spec fn is_supplied(include: Include, file: File, survey: Survey, tree: Tree) ->
 
 // Why no tree can be made of the files that could leave.
 pub type Refusal =
-  | idle_private_rule(IdleRule)
+  | idle_private_rule(IdleOwnership)
   | unknown_permitted(name: Text)
   | nothing_leaves
   | same_destination(first: Text, second: Text, destination: Text)
@@ -81,7 +81,7 @@ pub fn Export.of(take survey: Survey) -> Export {
   claim if succeeds { identical(result.survey, old survey) }
 
   // Such a rule is likely a slip, which leaves the files that it meant to some other owner.
-  for idle in survey.idle_rules {
+  for idle in survey.idle_ownerships {
     if not survey.policy.permitted.has(idle.rule.owner) { fail Refusal.idle_private_rule(idle) }
   }
 

@@ -51,10 +51,10 @@ pub fn Policy.owner_of(self, path: Str) -> Text? {
   @ownerships[try @deciding_rule(path)].owner
 }
 
-// An owner rule that decides no file: it covers none, or later rules take all that it does.
-pub data IdleRule { rule: Ownership, is_overridden: Bool }
+// An owner's pattern that decides no file: it covers none, or later rules take all that it does.
+pub data IdleOwnership { rule: Ownership, is_overridden: Bool }
 
-pub spec fn lists_all_idle(policy: Policy, files: Set<Text>, idle: [IdleRule]) -> Bool {
+pub spec fn lists_idle_ownerships(policy: Policy, files: Set<Text>, idle: [IdleOwnership]) -> Bool {
   every at, rule in policy.ownerships {
     (any path in files { decides(policy, at, path) })
       or any each in idle { identical(each.rule, rule) }
@@ -62,8 +62,8 @@ pub spec fn lists_all_idle(policy: Policy, files: Set<Text>, idle: [IdleRule]) -
 }
 
 // Returns them in the order that they're written.
-pub fn Policy.idle_rules(self, files: Set<Text>) -> List<IdleRule> {
-  claim lists_all_idle(self, files, result)
+pub fn Policy.idle_ownerships(self, files: Set<Text>) -> List<IdleOwnership> {
+  claim lists_idle_ownerships(self, files, result)
 
   var is_deciding = List.filled(@ownerships.size, false)
   for path in files {
@@ -76,10 +76,10 @@ pub fn Policy.idle_rules(self, files: Set<Text>) -> List<IdleRule> {
     if @deciding_rule(path) is some(at) { is_deciding[at] = true }
   }
 
-  var idle = List<IdleRule>()
+  var idle = List<IdleOwnership>()
   for at, rule in @ownerships {
     if is_deciding[at] { continue }
-    idle.push(IdleRule { rule, is_overridden: files.any(path => rule.pattern.covers(path)) })
+    idle.push(IdleOwnership { rule, is_overridden: files.any(path => rule.pattern.covers(path)) })
   }
 
   idle

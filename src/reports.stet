@@ -159,7 +159,7 @@ pub fn file_count(export: Export) -> Text { export.files.size.with_noun("file", 
 pub fn refusal(reason: Refusal) -> Text {
   match reason {
     :idle_private_rule(idle) => {
-      slip = "{disk.rules_name}: {warnings.about_idle_rule(idle)}"
+      slip = "{disk.rules_name}: {warnings.about_idle_ownership(idle)}"
       "{slip}, so files of {idle.rule.owner} could leave by mistake"
     }
     :unknown_permitted(name) =>

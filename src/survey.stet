@@ -3,7 +3,7 @@ import system
 import ./encodings { is_legible }
 import ./faults { Fault }
 import ./items { Contents, File, Item, Origin, has_valid_links, is_admitted }
-import ./policy { IdleRule, Policy, lists_all_idle }
+import ./policy { IdleOwnership, Policy, lists_idle_ownerships }
 import ./renaming { Renamer }
 import ./rewriting { is_faithful }
 import ./selection
@@ -13,12 +13,12 @@ import ./warnings
 pub type Survey {
   pub readonly policy: Policy,
   pub readonly project_files: ProofOnly<Set<Text>>,
-  pub readonly idle_rules: List<IdleRule>,
+  pub readonly idle_ownerships: List<IdleOwnership>,
   pub readonly warnings: List<Text>,  // about the rules that have no effect
   pub readonly items: List<Item>,
   pub readonly leaves: List<Bool>,  // a flag for each item
 }
-  claim lists_all_idle(@policy, @project_files, @idle_rules)
+  claim lists_idle_ownerships(@policy, @project_files, @idle_ownerships)
   claim @leaves.size == @items.size and has_valid_links(@items)
   claim every at in 0..@items.size {
     if @leaves[at] { @items[at] is :file(file) and is_cleared(@policy, file) }
@@ -93,14 +93,14 @@ pub fn Survey.of<E>(
   }
 
   gathered = items.gather(policy, files, symlinks, read)
-  idle_rules = policy.idle_rules(files)
-  doubts = warnings.find(policy, files, idle_rules, gathered)
+  idle_ownerships = policy.idle_ownerships(files)
+  doubts = warnings.find(policy, files, idle_ownerships, gathered)
   all = inspect_all(gathered, policy)
   Survey {
     leaves: choose(all),
     policy,
     project_files: proof_only(files),
-    idle_rules,
+    idle_ownerships,
     warnings: doubts,
     items: all,
   }

@@ -4,41 +4,30 @@ import ./includes
 import ./items { Item }
 import ./layout
 import ./places
-import ./policy { IdleRule, Policy }
+import ./policy { IdleOwnership, Policy }
 import ./rewording { Rewording }
+import ./patterns
 
 // Returns every warning. The items have to be as they were read, before any rewriting.
 pub fn find(
   policy: Policy,
   project_files: Set<Text>,
-  idle_rules: [IdleRule],
+  idle_ownerships: [IdleOwnership],
   gathered: [Item],
 ) -> List<Text> {
   var warnings =
-    idle_rules.map(about_idle_rule) + policy.unknown_permitted().map(about_unknown_name)
+    idle_ownerships.map(about_idle_ownership) + policy.unknown_permitted().map(about_unknown_name)
   if policy.terms.is_empty() { warnings.push("no confidential terms are listed") }
 
-  for path, _ in policy.stand_ins {
-    if not project_files.has(path) { warnings.push("the stand-in for {path} replaces no file") }
-  }
-
   paths = project_files.keys() + policy.stand_ins.keys()
-  for pattern in policy.wanted + policy.checked + policy.notices.flat_map(rule => rule.patterns) {
-    if not paths.any(path => pattern.covers(path)) {
-      warnings.push("line {pattern.line}: {pattern.text} matches no file")
-    }
-  }
-
-  for place in policy.search_folders + policy.moves.keys() {
-    if place != "" and not paths.any(path => places.below(place, path) is not none) {
-      warnings.push("the project has no {place}")
-    }
-  }
-
-  warnings + idle_rewordings(policy, gathered).map(about_idle_rewording)
+  warnings
+    + idle_stand_ins(policy, project_files).map(path => "the stand-in for {path} replaces no file")
+    + idle_patterns(policy, paths).map(idle => "line {idle.line}: {idle.text} matches no file")
+    + idle_places(policy, paths).map(place => "the project has no {place}")
+    + idle_rewordings(policy, gathered).map(about_idle_rewording)
 }
 
-pub fn about_idle_rule(idle: IdleRule) -> Text {
+pub fn about_idle_ownership(idle: IdleOwnership) -> Text {
   problem = if idle.is_overridden {
     "is overridden by a later owner rule"
   } else {
@@ -53,6 +42,21 @@ fn about_idle_rewording(rule: Rewording) -> Text {
 }
 
 pub fn about_unknown_name(name: Text) -> Text { "{name} is permitted, but is in no owner rule" }
+
+fn idle_stand_ins(policy: Policy, project_files: Set<Text>) -> List<Text> {
+  policy.stand_ins.keys().filter(path => not project_files.has(path))
+}
+
+fn idle_patterns(policy: Policy, paths: [Text]) -> List<patterns.Pattern> {
+  patterns = policy.wanted + policy.checked + policy.notices.flat_map(rule => rule.patterns)
+  patterns.filter(pattern => not paths.any(path => pattern.covers(path)))
+}
+
+// Returns the search folders, and the places that moves start from, which hold no file.
+fn idle_places(policy: Policy, paths: [Text]) -> List<Text> {
+  named = policy.search_folders + policy.moves.keys()
+  named.filter(place => place != "" and paths.all(path => places.below(place, path) is none))
+}
 
 // Returns the rules that match nothing where rewording looks in the files that were read. A rule
 // matches even where another wins.
