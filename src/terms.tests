@@ -242,3 +242,8 @@ test "spaces around a long word count too, with or without the punctuation at it
   expect not holds(each("yahoos ", " yahoos", "myyahoo "), each(" Yahoo ", " (Yahoo!) "))
   expect holds("myRollsRoyces", " Rolls-Royce ")
 }
+
+test "a space behind an invisible character counts only where a term keeps its punctuation" {
+  expect holds("myyahoo", "\u{200b} Yahoo")
+  expect holds("my at&t", "\u{200b} AT&T") and not holds("myat&t", "\u{200b} AT&T")
+}
