@@ -53,12 +53,26 @@ pub fn read_survey(policy_path: Path, project_path: Path) -> Survey {
     top == policy_path and identical(opened, policy_folder)
   }
 
+  prove any io.Folder.open_to_read(top) returned opened {
+    top == project_path and identical(opened, project)
+  }
+
   // The survey only knows what each fetch returned, so this says where that came from.
   prove every items.fetch(origin, _) returned fetched {
     if fetched is some(contents) {
       match origin {
         :project(path) => came_from(project, path, contents)
         :stand_in(file) => came_from(policy_folder, file, contents)
+      }
+    }
+  }
+
+  // Without this step, the search for the next one is long and may give up.
+  prove every at in 0..survey.items.size {
+    if survey.leaves[at] and survey.items[at] is :file(file) {
+      match file.origin {
+        :project(path) => came_from(project, path, file.original)
+        :stand_in(path) => came_from(policy_folder, path, file.original)
       }
     }
   }
