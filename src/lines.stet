@@ -3,8 +3,14 @@
 pub const line_ends = ascii_set("\r\n")
 
 // Returns the lines without their endings. The last is empty if the text ends with one.
-pub fn split(text: Str) -> List<Text> {
-  text.replace("\r\n", "\n").split_in(line_ends).map(line => Text(line))
+pub fn split(text: Str) -> List<Str> {
+  var all = List<Str>(), rest = text
+  loop {
+    end = rest.bytes.find_in_or_end(line_ends)
+    all.push(rest[..end])
+    next = after_ending(rest, end) else return all
+    rest = rest[next..]
+  }
 }
 
 pub fn count_endings(text: Str) -> Int { text.count("\n") + text.count("\r") - text.count("\r\n") }

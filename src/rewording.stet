@@ -143,7 +143,7 @@ pub fn find_changes(
   path: Str,
   original: [u8],
   found: Scan,
-  gaps: [List<u8>],
+  take gaps: List<List<u8>>,
   exported: [u8],
   edit faults: List<Fault>,
 ) -> Changes {
@@ -159,15 +159,16 @@ pub fn find_changes(
 
 // A draft keeps the includes' old names, so that it shows what the rewording does by itself.
 // `includes` has the original's, at their places in the draft.
-data Draft { bytes: List<u8>, includes: List<Include> = [] }
+data Draft { bytes: List<u8> = [], includes: List<Include> = [] }
 
-fn Draft.of(original: [u8], all: [Include], gaps: [List<u8>]) -> Draft {
-  var draft = Draft { bytes: gaps[0] }
-  for at, include in all {
+fn Draft.of(original: [u8], all: [Include], take gaps: List<List<u8>>) -> Draft {
+  var draft = Draft {}
+  for at, gap in take gaps {
+    draft.bytes.append(gap)
+    include = all.get(at) else break
     start = draft.bytes.size
     draft.bytes.extend(original[include.start..include.end])
     draft.includes.push(Include { ..include, start, end: draft.bytes.size })
-    draft.bytes.extend(gaps[at + 1])
   }
 
   draft

@@ -82,7 +82,7 @@ proof fn joins_up(
   if count > 0 { joins_up(rules, bytes, all, links, gaps, count - 1) }
 }
 
-// Returns the file as it would leave. This is the one place that asks whether it's text.
+// Returns the file as it would leave. It sets `is_text`, which the later stages go by.
 pub fn rewrite(take file: File, renamer: Renamer, policy: Policy) -> File {
   claim result.path == old file.path and result.origin == old file.origin
   claim result.faults.size >= old file.faults.size
@@ -158,6 +158,10 @@ fn rewrite_body(edit file: File, rewordings: Rewordings) {
   gaps = rewordings.apply_around(bytes, found.includes)
   proof joins_up(rewordings.rules, bytes, found.includes, file.links, gaps, found.includes.size)
   exported = renaming.join(gaps, found.includes, file.links)
-  file.reworded = rewording.find_changes(file.path, bytes, found, gaps, exported, edit file.faults)
+  if not rewordings.rules.is_empty() {
+    file.reworded =
+      rewording.find_changes(file.path, bytes, found, gaps, exported, edit file.faults)
+  }
+
   file.contents.bytes = exported
 }
