@@ -15,7 +15,7 @@ pub spec fn was_parsed(rules: Policy) -> Bool {
   any parsing.parse(_, _) returned parsed { identical(parsed, rules) }
 }
 
-// The file's original bytes were read from the file that its origin names, in the right folder.
+// The original bytes were read from the path that the file's origin names, in the right folder.
 pub spec fn was_read(file: File, policy_path: Path, project_path: Path) -> Bool {
   any io.Folder.read(folder, name, _) returned bytes {
     bytes == file.original.bytes and any io.Folder.open_to_read(top) returned opened {

@@ -44,8 +44,7 @@ pub spec fn are_placed(bytes: [u8], all: [Include]) -> Bool {
     and every at in 1..all.size { all[at - 1].end <= all[at].start }
 }
 
-// Returns the bytes that lie outside the includes' names: a gap before each, and one after the
-// last.
+// Returns what lies outside the includes' names: a gap before each, and one after the last.
 pub fn gaps_around(bytes: [u8], all: [Include]) -> List<[u8]> {
   claim result.size == all.size + 1
   claim every at, gap in result { gap == gap_at(bytes, all, at) }

@@ -1,7 +1,7 @@
 // Gathers the wanted files, and all that their include lines lead to.
+import ./changes { Changes }
 import ./faults { Fault }
 import ./includes { Include, Name }
-import ./changes { Changes }
 import ./notices { Added }
 import ./policy { Policy }
 import ./routes { Routes }
@@ -54,6 +54,7 @@ pub fn Item.is_blocker(self) -> Bool {
   }
 }
 
+// A project file, or its stand-in. It has no contents or links unless it's read.
 pub data File {
   path: Text,
   destination: Text,  // its path in the export

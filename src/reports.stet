@@ -3,11 +3,11 @@
 import printf
 import unicode
 import ./blockers { Holdup }
+import ./changes { Line }
 import ./disk
 import ./export { Export, Refusal }
 import ./faults { Fault }
 import ./items { File }
-import ./changes { Line }
 import ./survey { Survey, terms_in_path }
 import ./warnings
 

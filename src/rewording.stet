@@ -1,8 +1,8 @@
 // The replacements that a policy approves, and what they make of a text, a path or a file.
 import system
+import ./changes as lines { Changes }
 import ./faults { Fault }
 import ./includes { Include, Scan }
-import ./changes as lines { Changes }
 
 pub data Rewording { from: Text, to: Text, line: Int }
 

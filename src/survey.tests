@@ -1,5 +1,5 @@
-import ./fixtures { survey_of }
 import ./faults { Fault }
+import ./fixtures { survey_of }
 import ./parsing { BadRule }
 import ./terms { Sighting }
 

@@ -3,10 +3,10 @@ import ./encodings
 import ./includes
 import ./items { Item }
 import ./layout
+import ./patterns { Pattern }
 import ./places
 import ./policy { IdleOwnership, Policy }
 import ./rewording { Rewording }
-import ./patterns
 
 // Returns every warning. The items have to be as they were read, before any rewriting.
 pub fn find(
@@ -47,7 +47,7 @@ fn idle_stand_ins(policy: Policy, project_files: Set<Text>) -> List<Text> {
   policy.stand_ins.keys().filter(path => not project_files.has(path))
 }
 
-fn idle_patterns(policy: Policy, paths: [Text]) -> List<patterns.Pattern> {
+fn idle_patterns(policy: Policy, paths: [Text]) -> List<Pattern> {
   patterns = policy.wanted + policy.checked + policy.notices.flat_map(rule => rule.patterns)
   patterns.filter(pattern => not paths.any(path => pattern.covers(path)))
 }

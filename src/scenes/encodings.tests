@@ -5,6 +5,7 @@ import ../main { all_ours, printed, with_project }
 
 with scenarios
 
+// A project with two files that aren't text, one of which is embedded.
 const picture_rules = "{all_ours}\nterm \"Blue Heron\""
 
 const picture_files = [

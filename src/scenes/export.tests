@@ -6,6 +6,7 @@ import ../main { all_ours, failed, printed, sample_files, sample_rules, with_pro
 
 with scenarios
 
+// The sample, with a stand-in and the open project's layout.
 const open_rules = """
   {sample_rules}
   stand-in src/billing/log.h log.h
