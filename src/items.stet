@@ -42,8 +42,6 @@ pub fn Item.links(self) -> [Link] {
   }
 }
 
-pub fn Item.is_file_at(self, path: Str) -> Bool { self is :file(file) and file.path == path }
-
 pub fn Item.is_wanted(self) -> Bool { self is :file(file) and file.is_wanted }
 
 // Returns true if it can't leave, whatever it includes.
@@ -138,6 +136,8 @@ pub spec fn links_below(links: [Link], count: Int) -> Bool {
   every link in links { link.target < count }
 }
 
+spec fn Item.is_file_at(self, path: Str) -> Bool { self is :file(file) and file.path == path }
+
 // No wanted file is overlooked, and no other is taken for wanted.
 pub spec fn has_the_wanted(policy: Policy, files: Set<Text>, items: [Item]) -> Bool {
   (every item in items {
@@ -145,7 +145,7 @@ pub spec fn has_the_wanted(policy: Policy, files: Set<Text>, items: [Item]) -> B
   })
     and every path in files {
       if policy.wants(path) {
-        any item in items { item.is_file_at(path) and item.is_wanted() }
+        any item in items { item is :file(file) and file.path == path and file.is_wanted }
       }
     }
 }

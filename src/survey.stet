@@ -25,17 +25,18 @@ pub type Survey {
   }
   claim every at in 0..@items.size {
     if @leaves[at] {
-      every link in @items[at].links() { @leaves[link.target] }
+      @items[at] is :file(file) and every link in file.links { @leaves[link.target] }
     }
   }
   claim is_best_choice(@items, @leaves)
 
-// The set holds no blocker, and all that its files include.
+// The set holds only files with no fault, and all that they include.
 spec fn could_leave(all: [Item], set: [Bool]) -> Bool {
   set.size == all.size and every at in 0..all.size {
     if set[at] {
-      not all[at].is_blocker()
-        and every link in all[at].links() { link.target < set.size and set[link.target] }
+      all[at] is :file(file)
+        and file.faults.is_empty()
+        and every link in file.links { link.target < set.size and set[link.target] }
     }
   }
 }
@@ -52,7 +53,7 @@ spec fn is_best_choice(all: [Item], leaves: [Bool]) -> Bool {
 
 spec fn has_wanted_of(all: [Item], set: [Bool], other: [Bool]) -> Bool {
   set.size == all.size and other.size == all.size and every at in 0..all.size {
-    if other[at] and all[at].is_wanted() { set[at] }
+    if other[at] and all[at] is :file(file) and file.is_wanted { set[at] }
   }
 }
 
@@ -185,7 +186,9 @@ fn choose(all: [Item]) -> List<Bool> {
   claim result.size == all.size and is_best_choice(all, result)
   claim every at in 0..all.size {
     if result[at] {
-      not all[at].is_blocker() and every link in all[at].links() { result[link.target] }
+      all[at] is :file(file)
+        and file.faults.is_empty()
+        and every link in file.links { result[link.target] }
     }
   }
 
@@ -223,7 +226,7 @@ pub fn Survey.file(self, at: Size) -> read File {
 
 // Returns none for a file that isn't wanted, and that no wanted file leads to.
 pub fn Survey.find_file(self, path: Str) -> Size? {
-  @items.find_where(item => item.is_file_at(path))
+  @items.find_where(item => item is :file(file) and file.path == path)
 }
 
 // Returns true if even an empty stand-in for this path would be blocked, by the notice it gained.
