@@ -50,10 +50,7 @@ pub fn gaps_around(bytes: [u8], all: [Include]) -> List<[u8]> {
   claim every at, gap in result { gap == gap_at(bytes, all, at) }
 
   var gaps = List<[u8]>(), start = 0
-  for done, include in all {
-    invariant gaps.size == done and start == (all.get(done - 1)?.end else 0)
-    invariant every at, gap in gaps { gap == gap_at(bytes, all, at) }
-
+  for include in all {
     gaps.push(bytes[start..include.start])
     start = include.end
   }

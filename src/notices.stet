@@ -84,10 +84,12 @@ proof fn stays_legible(notice: [u8], bytes: [u8]) {
   claim is_legible(noticed(notice, bytes))
 
   if top_of(bytes) is some(at) {
+    // Both parts of the file are UTF-8, and so is what joining them around the notice makes.
     utf8_chars_cut(bytes, at)
     utf8_join(bytes[..at], notice)
     utf8_join(bytes[..at] + notice, bytes[at..])
   } else {
+    // The whole file is a #! line, which gains an ending.
     utf8_join(bytes, ['\n'])
     utf8_join(bytes + ['\n'], notice)
   }
